@@ -1,0 +1,48 @@
+// The four times in a key's life.
+import time
+
+// The last second of the year 9999, which is the latest time that a key file can hold.
+pub const last_time = 253_402_300_799
+
+// Stands for a time that isn't set, and so comes after every time that is.
+pub const no_time = last_time + 1
+
+// Whole seconds since 1970, in UTC.
+pub type Time = Int where 0 <= it <= last_time
+
+pub data Times {
+  publish: Time? = none,   // The key joins the zone's DNSKEY records.
+  activate: Time? = none,  // It starts signing.
+  inactive: Time? = none,  // It retires, and signs nothing more.
+  delete: Time? = none,    // It's removed from the zone.
+}
+
+pub fn or_never(at: Time?) -> Int {
+  if at is some(set) { set } else { no_time }
+}
+
+pub fn has_passed(at: Time?, now: Time) -> Bool { or_never(at) <= now }
+
+// An event that has no time never happens, so the events after it can't have one either.
+pub fn Times.is_in_order(self) -> Bool {
+  0 <= or_never(@publish) <= or_never(@activate) <= or_never(@inactive) <= or_never(@delete)
+}
+
+pub table Stage | label: Str {
+  spare         | "spare"
+  scheduled     | "scheduled"
+  published     | "published"
+  signing       | "signing"
+  retired       | "retired"
+  removed       | "removed"
+}
+
+pub fn Times.stage(self, now: Time) -> Stage {
+  if has_passed(@delete, now) { return :removed }
+  if has_passed(@inactive, now) { return :retired }
+  if has_passed(@activate, now) { return :signing }
+  if has_passed(@publish, now) { return :published }
+  if @publish is none { :spare } else { :scheduled }
+}
+
+pub fn format(at: Time) -> Text { time.Timestamp.of(Moment.from_seconds(at)).format_fixed(0) }
