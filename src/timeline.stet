@@ -1,0 +1,107 @@
+// The two rollover timelines for zone-signing keys in RFC 7583, sections 3.2.1 and 3.2.2.
+import ./policy { Policy }
+import ./timing { Time, Times, has_passed, or_never }
+
+// A time that the rollover needs is after the year 9999.
+pub data TooLate {}
+
+// The claims below work out their intervals from the policy's fields, so that they share no
+// arithmetic with the code.
+
+// The old key retires only once its successor is signing, and is in every cache.
+pub spec fn retires_safely(key: Times, successor: Times, policy: Policy) -> Bool {
+  key.inactive is some(retired)
+    and successor.publish is some(published)
+    and successor.activate is some(activated)
+    and retired >= published + policy.propagation_delay + policy.max_ttl
+    and retired >= activated
+}
+
+// The old key is removed only once every cached record has its successor's signature. With double
+// signatures that's counted from when the successor starts, and otherwise from the retirement.
+pub spec fn is_removed_safely(key: Times, successor: Times, policy: Policy) -> Bool {
+  key.delete is some(removed)
+    and (if policy.method is :double_signature { successor.activate } else { key.inactive })
+      is some(replaced)
+    and removed >= replaced + policy.signing_delay + policy.propagation_delay + policy.max_ttl
+}
+
+// A time stays as it was, or else goes from one time in the future to a later one.
+pub spec fn is_kept_or_postponed(was: Time?, at: Time?, now: Time) -> Bool {
+  at == was or (or_never(at) > now and (was is none or now < or_never(was) < or_never(at)))
+}
+
+pub spec fn respects_history(was: Times, times: Times, now: Time) -> Bool {
+  is_kept_or_postponed(was.publish, times.publish, now)
+    and is_kept_or_postponed(was.activate, times.activate, now)
+    and is_kept_or_postponed(was.inactive, times.inactive, now)
+    and is_kept_or_postponed(was.delete, times.delete, now)
+}
+
+// Returns the time for an event that mustn't come before `earliest`. One that has passed is left
+// alone, and one that's already set is only ever postponed, since caches may be relying on it.
+fn settle(was: Time?, earliest: Int, now: Time) -> Time {
+  if was is some(set) and (set <= now or set >= earliest) { return set }
+  Time.of(max(earliest, now + 1)) else fail TooLate {}
+}
+
+// How long before a key retires its successor has to be published.
+fn lead_time(policy: Policy) -> Int {
+  match policy.method {
+    :pre_publication => policy.publication_interval()
+    :double_signature => policy.retire_interval()
+  }
+}
+
+// How long both keys sign.
+fn overlap(policy: Policy) -> Int {
+  match policy.method {
+    :pre_publication => 0
+    :double_signature => policy.retire_interval()
+  }
+}
+
+// Sets the times at which `successor` takes over from `key`. Neither may have retired yet.
+pub fn hand_over(edit key: Times, edit successor: Times, policy: Policy, now: Time) {
+  require key.activate is not none and or_never(key.publish) <= or_never(key.activate)
+  require or_never(successor.publish) <= or_never(successor.activate)
+  require not has_passed(key.inactive, now) and not has_passed(key.delete, now)
+  claim if succeeds { retires_safely(key, successor, policy) }
+  claim if succeeds { is_removed_safely(key, successor, policy) }
+  claim if succeeds { respects_history(old key, key, now) }
+  claim if succeeds { respects_history(old successor, successor, now) }
+  claim if succeeds { key.is_in_order() }
+  claim if succeeds { or_never(successor.publish) <= or_never(successor.activate) }
+  claim key.publish == old key.publish and key.activate == old key.activate
+  claim successor.inactive == old successor.inactive and successor.delete == old successor.delete
+
+  // With pre-publication, the successor doesn't start signing until every cache has it.
+  claim if succeeds and policy.method is :pre_publication and or_never(successor.activate) > now {
+    or_never(successor.activate)
+      >= or_never(successor.publish) + policy.propagation_delay + policy.max_ttl
+  }
+
+  started = or_never(key.activate)
+
+  // A new successor aims for the end of the key's lifetime, or for a retire time that the operator
+  // has set. One that already has its times has settled when the rollover is.
+  due = if successor.activate is none {
+    Int(key.inactive else started + policy.lifetime)
+  } else {
+    0
+  }
+
+  publish = successor.publish else settle(none, due - lead_time(policy), now)
+  ready = publish + policy.publication_interval()
+  may_sign = if policy.method is :pre_publication { ready } else { publish }
+
+  // The successor starts after the key did, so that the next run finds them in the same order.
+  activate = settle(successor.activate, max(max(may_sign, due - overlap(policy)), started + 1), now)
+  inactive = settle(key.inactive, max(max(ready, activate + overlap(policy)), started), now)
+  dead = inactive + policy.retire_interval() - overlap(policy)
+
+  key.delete = settle(key.delete, dead, now)
+  key.inactive = inactive
+  successor.publish = publish
+  successor.activate = activate
+}
