@@ -105,3 +105,24 @@ pub fn hand_over(edit key: Times, edit successor: Times, policy: Policy, now: Ti
   successor.publish = publish
   successor.activate = activate
 }
+
+// When a successor has to be published, if a key that started signing then is to retire on time.
+pub fn successor_due(started: Time, policy: Policy) -> Int {
+  started + policy.lifetime - lead_time(policy)
+}
+
+// Keeps a key that has already retired in the zone until its signatures have left every cache.
+// `replaced` is when the oldest key that's now signing began to.
+pub fn wait_to_remove(key: Times, replaced: Time, policy: Policy, now: Time) -> Times {
+  require key.is_in_order() and has_passed(key.inactive, now) and not has_passed(key.delete, now)
+  claim if succeeds { result.is_in_order() and respects_history(key, result, now) }
+  claim if succeeds {
+    wait = policy.signing_delay + policy.propagation_delay + policy.max_ttl
+    result.delete is some(removed)
+      and removed >= or_never(key.inactive) + wait
+      and removed >= replaced + wait
+  }
+
+  dead = max(or_never(key.inactive), replaced) + policy.retire_interval()
+  Times { ..key, delete: settle(key.delete, dead, now) }
+}

@@ -1,0 +1,117 @@
+// Decides what to change in one zone's keys, and in what order.
+import ./key { Key }
+import ./policy { Policy }
+import ./succession
+import ./timeline { TooLate }
+import ./timing { Time, Times, has_passed, or_never }
+
+pub data Change { key: Key, times: Times }
+
+// Each one names a key.
+pub type Notice =
+  | needs_spare(Text, Time)
+  | overdue(Text)
+  | retirement_withdrawn(Text)
+  | retired_early(Text)
+
+// The changes have to be saved in this order, which is safe wherever it's cut short.
+pub data Plan { changes: List<Change> = [], notices: List<Notice> = [] }
+
+pub type Unworkable = no_signer | mixed_zones(Text, Text) | ttl_above_policy(Text, u32)
+
+pub fn plan(keys: [Key], policy: Policy, now: Time) -> Plan {
+  require keys.all(key => key.times.is_in_order())
+
+  check_keys(keys, policy, now)
+  zone_signing = keys.filter(key => key.is_zone_signing())
+  signing = zone_signing.filter(key => key.times.stage(now) is :signing)
+  if signing.is_empty() { fail Unworkable.no_signer }
+
+  // Every algorithm has to sign the whole zone, so a key can only hand over to one of its own kind.
+  var planned = Plan {}
+  for algorithm in Set.of(signing.map(key => key.algorithm)) {
+    planned.add_line(zone_signing.filter(key => key.algorithm == algorithm), policy, now)
+  }
+
+  planned
+}
+
+fn check_keys(keys: [Key], policy: Policy, now: Time) {
+  for key in keys {
+    if not key.zone.equals_no_case_ascii(keys[0].zone) {
+      fail Unworkable.mixed_zones(keys[0].zone, key.zone)
+    }
+
+    if key.ttl is some(ttl) and ttl > policy.max_ttl and not has_passed(key.times.delete, now) {
+      fail Unworkable.ttl_above_policy(key.name, ttl)
+    }
+  }
+}
+
+// Plans for the keys of one algorithm, of which at least one is signing.
+fn Plan.add_line(edit self, keys: [Key], policy: Policy, now: Time) {
+  line = line_of(keys, now)
+  scheduled = succession.schedule(line.map(key => key.times), policy, now)
+  var changes = List<Change>()
+  for at, key in line { changes.push(Change { key, times: scheduled[at] }) }
+
+  oldest = line[0].times
+  replaced = oldest.activate else panic("a line starts with a key that's signing")
+  for key in keys.filter(key => key.times.stage(now) is :retired) {
+    @add_change(key, timeline.wait_to_remove(key.times, replaced, policy, now))
+    if or_never(key.times.inactive) < or_never(oldest.publish) + policy.publication_interval() {
+      @notices.push(:retired_early(key.name))
+    }
+  }
+
+  for change in in_saving_order(changes) { @add_change(change.key, change.times) }
+  if shortage(line[line.size - 1], policy, now) is some(notice) { @notices.push(notice) }
+}
+
+fn Plan.add_change(edit self, key: Key, times: Times) {
+  if times != key.times { @changes.push(Change { key, times }) }
+}
+
+// The keys that sign or are set to, in the order that they start, and then a spare if one is
+// needed.
+fn line_of(keys: [Key], now: Time) -> List<Key> {
+  var line = keys
+    .filter(key => key.times.activate is not none and not has_passed(key.times.inactive, now))
+    .sorted_by(key => (or_never(key.times.activate), or_never(key.times.inactive), key.name[..]))
+
+  // A standby key that's already published is the best, and after that the oldest.
+  spares = keys.filter(key => key.times.activate is none)
+  best = spares.min_by(key => (or_never(key.times.publish), or_never(key.created), key.name[..]))
+  if needs_successor(line[line.size - 1].times, now) and best is some(spare) { line.push(spare) }
+  line
+}
+
+// Only one rollover is scheduled ahead, unless the operator has given its key a retire time too.
+fn needs_successor(times: Times, now: Time) -> Bool {
+  has_passed(times.activate, now) or times.inactive is not none
+}
+
+// Says what's lacking if the last key in a line needs a successor, which it then didn't get.
+fn shortage(last: Key, policy: Policy, now: Time) -> Notice? {
+  if not needs_successor(last.times, now) { return none }
+  if last.times.inactive is not none { return :retirement_withdrawn(last.name) }
+
+  due = timeline.successor_due(try last.times.activate, policy)
+  if due <= now { return :overdue(last.name) }
+  :needs_spare(last.name, Time.of(due) else fail TooLate {})
+}
+
+// Each key has its own files, so a crash can come between any two changes to a line.
+// - A new successor goes first, since the others count on its being published.
+// - Keys that were already set to retire go next, oldest first, so that each one's retirement is
+//   postponed before its successor's start is.
+// - The rest go newest first, so that none gets a retire time until its successor is ready.
+fn in_saving_order(line: [Change]) -> List<Change> {
+  new = line.filter(change => change.key.times.activate is none)
+  retiring = line.filter(change => change.key.times.inactive is not none)
+  rest = line.filter(change => {
+    change.key.times.activate is not none and change.key.times.inactive is none
+  })
+
+  new + retiring + rest.reversed()
+}
