@@ -93,3 +93,131 @@ test "keys that can't be rolled safely are refused" {
   expect plan([signing, Key { ..zsk("b"), ttl: 101 }], sample, 100) fails :ttl_above_policy(_, 101)
   expect changes([signing, Key { ..zsk("b"), zone: "EXAMPLE.com.", ttl: 100 }], 100).size == 2
 }
+
+// A model of what resolvers see. It knows nothing of successors or methods, only of caches.
+
+const cache_seconds = 4  // The propagation delay and the TTL, together.
+const signing_seconds = 2
+
+fn is_between(start: Time?, at: Int, end: Time?) -> Bool {
+  start is some(first) and first <= at and (end is none or (end is some(last) and at < last))
+}
+
+// A resolver holds a record that was served at one moment, and the keys that were served at
+// another, up to `cache_seconds` earlier or later. The record was signed up to `signing_seconds`
+// before it was served, and has lost the signatures of any keys that were removed since.
+fn always_validates(keys: [Key], until: Int) -> Bool {
+  for served in 10..until {
+    for signed in served - signing_seconds..=served {
+      signers = keys.filter(key => {
+        is_between(key.times.activate, signed, key.times.inactive)
+          and is_between(key.times.publish, served, key.times.delete)
+      })
+
+      for fetched in served - cache_seconds..=served + cache_seconds {
+        if not signers.any(key => is_between(key.times.publish, fetched, key.times.delete)) {
+          return false
+        }
+      }
+    }
+  }
+
+  true
+}
+
+test "the model notices each wait that's a second short" {
+  expect always_validates([zsk("a", times(0, 0, 20, 26)), zsk("b", times(16, 20))], 40)
+  expect not always_validates([zsk("a", times(0, 0, 20, 26)), zsk("b", times(17, 20))], 40)
+  expect not always_validates([zsk("a", times(0, 0, 20, 25)), zsk("b", times(16, 20))], 40)
+  expect not always_validates([zsk("a", times(0, 0, 20, 26)), zsk("b", times(16, 21))], 40)
+  expect always_validates([zsk("a", times(0, 0, 26, 26)), zsk("b", times(20, 20))], 40)
+  expect not always_validates([zsk("a", times(0, 0, 25, 25)), zsk("b", times(20, 20))], 40)
+}
+
+type Few = Int where 0 <= it <= 7
+
+type Step =
+  | wait(Few)
+  | add_spare
+  | add_standby
+  | add_signer
+  | change_policy(is_double: Bool, extra_ttl: Few)
+  | retire_by_hand(which: Few, delay: Few)  // This is followed by a whole run.
+  | run
+  | crash_after(changes: Few)
+
+type Steps = List<Step> where it.size <= 30
+
+type Story {
+  keys: List<Key> = [zsk("0", times(0, 0))],
+  policy: Policy = small_policy(false, 0),
+  now: Time = 10,
+}
+
+fn small_policy(is_double: Bool, extra_ttl: Few) -> Policy {
+  Policy {
+    method: if is_double { :double_signature } else { :pre_publication },
+    lifetime: 14,
+    propagation_delay: 1,
+    max_ttl: 3 + extra_ttl,
+    signing_delay: 2,
+  }
+}
+
+fn Story.add_key(edit self, times: Times) { @keys.push(zsk("{@keys.size}", times)) }
+fn Story.is_safe(self) -> Bool { always_validates(@keys, @now + 50) }
+
+// Saves the changes that a run would, and checks that a zone that's safe stays so after each.
+fn Story.run(edit self, most_changes: Int = 99) {
+  was_safe = @is_safe()
+  for change in plan(@keys, @policy, @now).changes.first_items(most_changes) {
+    at = @keys.find(change.key) else panic("a change is to one of the keys")
+    @keys[at].times = change.times
+    expect change.times.is_in_order()
+    expect @is_safe() or not was_safe
+  }
+}
+
+test "whatever the operator does and wherever a run stops, resolvers can validate" (steps: Steps) {
+  var story = Story {}
+  for step in steps {
+    now = story.now
+    match step {
+      :wait(seconds) => story.now += seconds * 2
+      :add_spare => story.add_key(Times {})
+      :add_standby => story.add_key(times(now, none))
+      :add_signer => story.add_key(times(now, now))
+      :change_policy(is_double, extra_ttl) => story.policy = small_policy(is_double, extra_ttl)
+      :retire_by_hand(which, delay) => {
+        edit chosen = story.keys[which % story.keys.size].times
+        if chosen.activate is some(start) and not has_passed(chosen.inactive, now) {
+          chosen.inactive = max(start, now + 1) + delay
+          chosen.delete = chosen.inactive
+        }
+
+        story.run()
+      }
+      :run => story.run()
+      :crash_after(count) => story.run(count % 3)
+    }
+
+    expect story.is_safe()
+  }
+}
+
+test "with spares and regular runs, each key signs for its lifetime and is then removed" {
+  var story = Story { policy: small_policy(each(false, true), 0), now: 1 }
+  for _ in 0..5 { story.add_key(Times {}) }
+  for _ in 0..100 {
+    story.run()
+    expect plan(story.keys, story.policy, story.now).changes.is_empty()
+    story.now += 1
+  }
+
+  for key in story.keys[..5] {
+    expect or_never(key.times.inactive) - or_never(key.times.activate) == 14
+    expect key.times.stage(story.now) == :removed
+  }
+
+  expect story.keys[5].times.stage(story.now) == :signing
+}
