@@ -1,0 +1,273 @@
+#include "keymeta.h"
+
+#include <ctype.h>
+#include <errno.h>
+#include <stdio.h>
+#include <stdlib.h>
+#include <string.h>
+
+#define SECONDS_PER_DAY 86400
+
+static const char *const event_names[KEYMETA_EVENTS] = {"Publish", "Activate", "Inactive", "Delete"};
+
+static bool fail(keymeta_error *error, const char *path, size_t line, const char *reason) {
+  *error = (keymeta_error){path, line, reason};
+  return false;
+}
+
+/* Text */
+
+/* A part of a file, which may have any bytes in it. */
+typedef struct {
+  const char *start, *end;
+} span;
+
+static size_t size_of(span text) { return (size_t)(text.end - text.start); }
+static bool is_empty(span text) { return text.start == text.end; }
+static bool is_blank(char c) { return c == ' ' || c == '\t' || c == '\r' || c == '\n'; }
+
+static span trim(span text) {
+  while (!is_empty(text) && is_blank(*text.start)) text.start++;
+  while (!is_empty(text) && is_blank(text.end[-1])) text.end--;
+  return text;
+}
+
+/* Removes and returns the text up to and including the separator, or all of it if there's none. */
+static span take_through(span *text, char separator) {
+  span taken = {text->start, text->start};
+  while (taken.end < text->end && *taken.end++ != separator) continue;
+  text->start = taken.end;
+  return taken;
+}
+
+static span take_word(span *text) {
+  *text = trim(*text);
+  span word = {text->start, text->start};
+  while (word.end < text->end && !is_blank(*word.end)) word.end++;
+  text->start = word.end;
+  return word;
+}
+
+/* Removes "Name:" from the front of a line, and returns the name. It's empty if there's none. */
+static span take_field_name(span *line) {
+  span name = take_through(line, ':');
+  name.end = !is_empty(name) && name.end[-1] == ':' ? name.end - 1 : name.start;
+  *line = trim(*line);
+  return trim(name);
+}
+
+/* BIND ignores case in the names of fields, classes and types. */
+static bool is_word(span text, const char *word) {
+  if (size_of(text) != strlen(word)) return false;
+  for (size_t i = 0; word[i]; i++) {
+    if (tolower((unsigned char)text.start[i]) != tolower((unsigned char)word[i])) return false;
+  }
+  return true;
+}
+
+static bool parse_number(span text, int64_t most, int64_t *number) {
+  int64_t value = 0;
+  if (is_empty(text)) return false;
+  for (const char *c = text.start; c < text.end; c++) {
+    if (*c < '0' || *c > '9') return false;
+    value = value * 10 + (*c - '0');
+    if (value > most) return false;
+  }
+  *number = value;
+  return true;
+}
+
+/* Returns the event that a field sets, or KEYMETA_EVENTS for any other field. */
+static int event_named(span name) {
+  int event = 0;
+  while (event < KEYMETA_EVENTS && !is_word(name, event_names[event])) event++;
+  return event;
+}
+
+/* Dates. The standard library only converts them in local time, and time_t may end in 2038. */
+
+static int days_in_month(int64_t year, int64_t month) {
+  static const int days[12] = {31, 28, 31, 30, 31, 30, 31, 31, 30, 31, 30, 31};
+  bool is_leap = year % 4 == 0 && (year % 100 != 0 || year % 400 == 0);
+  return days[month - 1] + (month == 2 && is_leap);
+}
+
+/* Counts from 1970, and needs a year that isn't before it. */
+static int64_t days_before_year(int64_t year) {
+  int64_t leap_years = (year - 1) / 4 - (year - 1) / 100 + (year - 1) / 400;
+  return (year - 1970) * 365 + leap_years - (1969 / 4 - 1969 / 100 + 1969 / 400);
+}
+
+static bool digits_at(span text, int at, int count, int64_t most, int64_t *number) {
+  return parse_number((span){text.start + at, text.start + at + count}, most, number);
+}
+
+/* This and the other parsers return the reason that they failed, or NULL. */
+static const char *parse_time(span text, int64_t *time) {
+  int64_t year, month, day, hour, minute, second;
+  if (size_of(text) != 14 || !digits_at(text, 0, 4, 9999, &year) ||
+      !digits_at(text, 4, 2, 12, &month) || month == 0 ||
+      !digits_at(text, 6, 2, days_in_month(year, month), &day) || day == 0 ||
+      !digits_at(text, 8, 2, 23, &hour) || !digits_at(text, 10, 2, 59, &minute) ||
+      !digits_at(text, 12, 2, 59, &second)) {
+    return "the time isn't a valid YYYYMMDDHHMMSS";
+  }
+  if (year < 1970) return "the time is before 1970";
+
+  int64_t days = days_before_year(year) + day - 1;
+  while (--month > 0) days += days_in_month(year, month);
+  *time = days * SECONDS_PER_DAY + hour * 3600 + minute * 60 + second;
+  return NULL;
+}
+
+/* Reading */
+
+/* Returns a file's bytes, which the caller frees, or NULL. */
+static char *load(const char *path, span *contents, keymeta_error *error) {
+  FILE *file = fopen(path, "rb");
+  if (!file) return fail(error, path, 0, strerror(errno)), NULL;
+
+  char *bytes = NULL;
+  size_t size = 0, room = 0;
+  const char *reason = NULL;
+  while (!reason && size == room) {
+    char *grown = room < SIZE_MAX / 4 ? realloc(bytes, room = room * 2 + 4096) : NULL;
+    if (grown) {
+      bytes = grown;
+      size += fread(bytes + size, 1, room - size, file);
+      if (ferror(file)) reason = strerror(errno);
+    } else {
+      reason = "it's too large to hold in memory";
+    }
+  }
+  fclose(file);
+
+  if (reason) {
+    free(bytes);
+    return fail(error, path, 0, reason), NULL;
+  }
+  *contents = (span){bytes, bytes + size};
+  return bytes;
+}
+
+static bool is_record(span line) {
+  line = trim(line);
+  return !is_empty(line) && *line.start != ';';
+}
+
+/* Parses "ZONE [TTL] [IN] DNSKEY FLAGS 3 ALGORITHM KEY". */
+static bool parse_record(span line, keymeta_key *key) {
+  span zone = take_word(&line);
+  if (size_of(zone) >= sizeof key->zone) return false;
+  for (size_t i = 0; i < size_of(zone); i++) {
+    if (zone.start[i] < '!' || zone.start[i] > '~') return false;
+    key->zone[i] = zone.start[i];
+  }
+
+  span word = take_word(&line);
+  if (parse_number(word, UINT32_MAX, &key->ttl)) word = take_word(&line);
+  if (is_word(word, "IN")) word = take_word(&line);
+
+  int64_t flags, algorithm;
+  if (!is_word(word, "DNSKEY") || !parse_number(take_word(&line), UINT16_MAX, &flags) ||
+      !is_word(take_word(&line), "3") || !parse_number(take_word(&line), UINT8_MAX, &algorithm)) {
+    return false;
+  }
+  key->flags = (uint16_t)flags;
+  key->algorithm = (uint8_t)algorithm;
+  return !is_empty(take_word(&line));
+}
+
+static bool parse_public(const char *path, span rest, keymeta_key *key, keymeta_error *error) {
+  for (size_t number = 1; !is_empty(rest); number++) {
+    span line = take_through(&rest, '\n');
+    if (!is_record(line)) continue;
+    return parse_record(line, key) || fail(error, path, number, "this isn't a DNSKEY record");
+  }
+  return fail(error, path, 0, "it has no DNSKEY record");
+}
+
+/* BIND publishes and signs with a key in an older format at once, so one of those would look like a
+ * spare here while it was in use. */
+static bool format_has_times(span version) {
+  int64_t minor;
+  return is_word(take_through(&version, '.'), "v1.") && parse_number(version, INT32_MAX, &minor) &&
+         minor >= 3;
+}
+
+typedef struct {
+  bool format, algorithm, secret;
+} fields_seen;
+
+static const char *parse_field(span line, keymeta_key *key, fields_seen *seen) {
+  span name = take_field_name(&line);
+  if (is_empty(name)) return "this isn't a field, such as Name: value";
+
+  int event = event_named(name);
+  if (event < KEYMETA_EVENTS || is_word(name, "Created")) {
+    int64_t *time = event < KEYMETA_EVENTS ? &key->times[event] : &key->created;
+    return *time == KEYMETA_UNSET ? parse_time(line, time) : "the time is given twice";
+  }
+
+  if (is_word(name, "Private-key-format")) {
+    seen->format = true;
+    if (!format_has_times(line)) return "the format has to be v1.3 or a later v1";
+  } else if (is_word(name, "Algorithm")) {
+    int64_t algorithm;
+    seen->algorithm = true;
+    if (!parse_number(take_word(&line), UINT8_MAX, &algorithm) || algorithm != key->algorithm) {
+      return "the algorithm isn't the DNSKEY record's";
+    }
+  } else if (is_word(name, "PrivateKey") || is_word(name, "PrivateExponent") ||
+             is_word(name, "Label") /* The key is in a hardware module. */) {
+    if (!is_empty(line)) seen->secret = true;
+  }
+  return NULL;
+}
+
+static const char *find_disorder(const int64_t times[KEYMETA_EVENTS]) {
+  static const char *const reasons[KEYMETA_EVENTS] = {
+      NULL,
+      "its times are out of order: Activate needs a Publish at or before it",
+      "its times are out of order: Inactive needs an Activate at or before it",
+      "its times are out of order: Delete needs an Inactive at or before it",
+  };
+  for (int event = 1; event < KEYMETA_EVENTS; event++) {
+    if (times[event] == KEYMETA_UNSET) continue;
+    if (times[event - 1] == KEYMETA_UNSET || times[event] < times[event - 1]) return reasons[event];
+  }
+  return NULL;
+}
+
+static bool parse_private(const char *path, span rest, keymeta_key *key, keymeta_error *error) {
+  fields_seen seen = {false, false, false};
+  for (size_t number = 1; !is_empty(rest); number++) {
+    span line = trim(take_through(&rest, '\n'));
+    const char *reason = is_empty(line) ? NULL : parse_field(line, key, &seen);
+    if (reason) return fail(error, path, number, reason);
+  }
+
+  if (!seen.format) return fail(error, path, 0, "it has no Private-key-format");
+  if (!seen.algorithm) return fail(error, path, 0, "it has no Algorithm");
+  if (!seen.secret) return fail(error, path, 0, "it has no private key");
+  const char *disorder = find_disorder(key->times);
+  return !disorder || fail(error, path, 0, disorder);
+}
+
+typedef bool parser(const char *path, span contents, keymeta_key *key, keymeta_error *error);
+
+static bool read_with(parser *parse, const char *path, keymeta_key *key, keymeta_error *error) {
+  span contents;
+  char *bytes = load(path, &contents, error);
+  bool is_read = bytes && parse(path, contents, key, error);
+  free(bytes);
+  return is_read;
+}
+
+bool keymeta_read(const char *public_path, const char *private_path, keymeta_key *key,
+                  keymeta_error *error) {
+  *key = (keymeta_key){.ttl = KEYMETA_UNSET, .created = KEYMETA_UNSET};
+  for (int event = 0; event < KEYMETA_EVENTS; event++) key->times[event] = KEYMETA_UNSET;
+  return read_with(parse_public, public_path, key, error) &&
+         read_with(parse_private, private_path, key, error);
+}

@@ -1,0 +1,38 @@
+/* The metadata in BIND's DNSSEC key files. This needs only the C99 standard library, and keeps no
+ * state between calls.
+ *
+ * A key is two files. NAME.key has its DNSKEY record, below comments that repeat its times for
+ * people to read. NAME.private has lines such as "Publish: 20270131000000", in UTC, and those are
+ * the times that a signer goes by. */
+#ifndef KEYMETA_H
+#define KEYMETA_H
+
+#include <stdbool.h>
+#include <stddef.h>
+#include <stdint.h>
+
+#define KEYMETA_UNSET (-1)
+
+enum { KEYMETA_PUBLISH, KEYMETA_ACTIVATE, KEYMETA_INACTIVE, KEYMETA_DELETE, KEYMETA_EVENTS };
+
+/* Each time is in seconds since 1970, up to the end of the year 9999, or is KEYMETA_UNSET. */
+typedef struct {
+  char zone[1024]; /* A name has at most 255 bytes, and each may be written as \DDD. */
+  uint16_t flags;
+  uint8_t algorithm;
+  int64_t ttl; /* This may be KEYMETA_UNSET too. */
+  int64_t created;
+  int64_t times[KEYMETA_EVENTS];
+} keymeta_key;
+
+typedef struct {
+  const char *path;   /* One of the paths that the call was given. */
+  size_t line;        /* This is 0 if no one line is at fault. */
+  const char *reason; /* It never quotes the file, which may hold a private key. */
+} keymeta_error;
+
+/* Fails unless the times that are set come first, and are in the order of the enum above. */
+bool keymeta_read(const char *public_path, const char *private_path, keymeta_key *key,
+                  keymeta_error *error);
+
+#endif

@@ -1,0 +1,49 @@
+// The C side of key_files.stet, which converts between Stet's values and keymeta's.
+// files: keymeta
+// cc: -Ikeymeta keymeta/keymeta.c
+#include <stdio.h>
+#include <string.h>
+
+#include "keymeta.h"
+#include "stet.h"
+
+// Stet frees the result when the call ends.
+static const char *path_of(Text keys, Text zone, Text name, const char *suffix) {
+  size_t size = keys.size + zone.size + name.size + strlen(suffix) + sizeof "//";
+  char *path = stet_allocate(size);
+  snprintf(path, size, "%s/%s/%s%s", keys.data, zone.data, name.data, suffix);
+  return path;
+}
+
+static IntOrNone optional(int64_t value) { return (IntOrNone){value != KEYMETA_UNSET, value}; }
+
+static StetOutcome fail_with(keymeta_error error) {
+  return fail_with_FileProblem((FileProblem){
+      .file = stet_string(strrchr(error.path, '/') + 1),
+      .line = {error.line != 0, (int64_t)error.line},
+      .reason = stet_string(error.reason),
+  });
+}
+
+static StetOutcome key_files_read(Text keys, Text zone, Text name, StetOutcome ok(Key result)) {
+  keymeta_key key;
+  keymeta_error error;
+  const char *public_path = path_of(keys, zone, name, ".key");
+  const char *private_path = path_of(keys, zone, name, ".private");
+  if (!keymeta_read(public_path, private_path, &key, &error)) return fail_with(error);
+
+  return ok((Key){
+      .name = name,
+      .zone = stet_string(key.zone),
+      .flags = key.flags,
+      .algorithm = key.algorithm,
+      .ttl = {key.ttl != KEYMETA_UNSET, (uint32_t)key.ttl},
+      .created = optional(key.created),
+      .times = {
+          .publish = optional(key.times[KEYMETA_PUBLISH]),
+          .activate = optional(key.times[KEYMETA_ACTIVATE]),
+          .inactive = optional(key.times[KEYMETA_INACTIVE]),
+          .delete = optional(key.times[KEYMETA_DELETE]),
+      },
+  });
+}

@@ -1,0 +1,15 @@
+// The port to the C module in keymeta/. key_files.c is the glue between the two.
+import grants
+import ./key { Key }
+
+// `file` is a name in the zone's folder.
+pub data FileProblem { file: Text, line: Size?, reason: Text }
+
+// Each zone's key folder is `zone`, directly inside `keys`.
+pub port KeyFiles {
+  // The C module refuses a file whose times are out of order. The claim checks that it did.
+  read(keys: grants.Readable, zone: Str, name: Str) reads keys within forever
+    -> ok(Key) | failed(FileProblem)
+    require not zone.has(0) and not name.has(0)
+    guarded claim if result is :ok(key) { key.times.is_in_order() }
+}

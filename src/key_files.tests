@@ -1,0 +1,32 @@
+// These tests call the real C code, in its sandbox. test/keymeta.sh tries the format's details.
+import ./timing { Times }
+
+fn read(zone: Str, name: Str) -> KeyFiles.read {
+  KeyFiles.read(grants.readable("testdata/keys"), zone, name)
+}
+
+test "a key is read from its two files" {
+  expect read("example.com", "Kexample.com.+013+11111") == :ok(Key {
+    name: "Kexample.com.+013+11111",
+    zone: "example.com.",
+    flags: 256,
+    algorithm: 13,
+    ttl: 3600,
+    created: 1_796_083_200,
+    times: Times { publish: 1_798_588_800, activate: 1_798_761_600 },
+  })
+
+  expect read("example.com", "Kexample.com.+013+22222") is :ok(spare) and spare.times == Times {}
+}
+
+test "a file whose times are out of order is refused" {
+  expect read("broken.example", "Kbroken.example.+013+33333") == :failed(FileProblem {
+    file: "Kbroken.example.+013+33333.private",
+    line: none,
+    reason: "its times are out of order: Activate needs a Publish at or before it",
+  })
+}
+
+test "a missing file is named" {
+  expect read("example.com", "Knone") is :failed(problem) and problem.file == "Knone.key"
+}
