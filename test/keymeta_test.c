@@ -1,0 +1,144 @@
+/* Tests of keymeta/, which keymeta.sh builds and runs in an empty folder. */
+#include <stdio.h>
+#include <stdlib.h>
+#include <string.h>
+#include <time.h>
+
+#include "keymeta.h"
+
+#define CHECK(condition) \
+  ((condition) ? (void)0 : (fprintf(stderr, "line %d: %s\n", __LINE__, #condition), exit(1)))
+
+#define RECORD "example.com. 3600 IN DNSKEY 256 3 13 cHVibGlj\n"
+#define HEAD "Private-key-format: v1.3\nAlgorithm: 13 (ECDSAP256SHA256)\nPrivateKey: c2VjcmV0\n"
+#define LAST_TIME INT64_C(253402300799)
+
+static keymeta_key key;
+static keymeta_error error;
+
+static void save(const char *path, const char *bytes, size_t size) {
+  remove(path); /* Some file systems sync a file that's overwritten, which is slow. */
+  FILE *file = fopen(path, "wb");
+  CHECK(file && fwrite(bytes, 1, size, file) == size && fclose(file) == 0);
+}
+
+static bool reads(const char *public_text, const char *private_text) {
+  save("k.key", public_text, strlen(public_text));
+  save("k.private", private_text, strlen(private_text));
+  return keymeta_read("k.key", "k.private", &key, &error);
+}
+
+static bool refuses(const char *public_text, const char *private_text, size_t line,
+                    const char *reason) {
+  return !reads(public_text, private_text) && error.line == line && strstr(error.reason, reason);
+}
+
+static void test_records(void) {
+  CHECK(reads("; a comment\n\n" RECORD, HEAD));
+  CHECK(!strcmp(key.zone, "example.com.") && key.ttl == 3600);
+  CHECK(key.flags == 256 && key.algorithm == 13 && key.created == KEYMETA_UNSET);
+  CHECK(reads(".\tin dnskey 257 3 13 cHVi bGlj", HEAD));
+  CHECK(!strcmp(key.zone, ".") && key.ttl == KEYMETA_UNSET && key.flags == 257);
+
+  CHECK(refuses("", HEAD, 0, "no DNSKEY"));
+  CHECK(refuses(";\na. IN KEY 256 3 13 cA==\n", HEAD, 2, "isn't a DNSKEY"));
+  CHECK(refuses("a. IN DNSKEY 65536 3 13 cA==\n", HEAD, 1, "isn't a DNSKEY"));
+  CHECK(refuses("a. 4294967296 IN DNSKEY 256 3 13 cA==\n", HEAD, 1, "isn't a DNSKEY"));
+  CHECK(refuses("a. IN DNSKEY 256 3 13\n", HEAD, 1, "isn't a DNSKEY"));
+  CHECK(refuses("\xff. IN DNSKEY 256 3 13 cA==\n", HEAD, 1, "isn't a DNSKEY"));
+
+  char long_name[2000];
+  sprintf(long_name, "%01024d IN DNSKEY 256 3 13 cA==\n", 0);
+  CHECK(refuses(long_name, HEAD, 1, "isn't a DNSKEY"));
+  CHECK(reads(long_name + 1, HEAD) && strlen(key.zone) == 1023);
+}
+
+static void test_fields(void) {
+  CHECK(reads(RECORD, HEAD "\r\n publish:\t19700101000000\r\nSyncPublish: x\nACTIVATE: 19700101000001"));
+  CHECK(key.times[KEYMETA_PUBLISH] == 0 && key.times[KEYMETA_ACTIVATE] == 1);
+  CHECK(key.times[KEYMETA_INACTIVE] == KEYMETA_UNSET && key.times[KEYMETA_DELETE] == KEYMETA_UNSET);
+
+  /* Only the private file's times count. */
+  CHECK(reads("; Publish: 20270101000000\n" RECORD, HEAD));
+  CHECK(key.times[KEYMETA_PUBLISH] == KEYMETA_UNSET);
+
+  CHECK(refuses(RECORD, HEAD "Publish 20270101000000\n", 4, "isn't a field"));
+  CHECK(refuses(RECORD, HEAD "Publish: 20270101000000\nPublish: 20270101000000\n", 5, "twice"));
+  CHECK(refuses(RECORD, "Private-key-format: v1.2\n", 1, "v1.3"));
+  CHECK(refuses(RECORD, "Private-key-format: v1.3\nAlgorithm: 8 (RSASHA256)\n", 2, "algorithm"));
+  CHECK(refuses(RECORD, "Private-key-format: v1.3\nAlgorithm: 13\nExternal:\n", 0, "no private key"));
+  CHECK(refuses(RECORD, "Private-key-format: v1.3\nPrivateKey: cA==\n", 0, "no Algorithm"));
+  CHECK(refuses(RECORD, "", 0, "no Private-key-format"));
+}
+
+static void test_bad_times(void) {
+  static const char *const bad[] = {
+      "",               "none",           "-1",             "2027010100000",  "202701010000000",
+      "20270001000000", "20271301000000", "20270100000000", "20270229000000", "21000229000000",
+      "20270101240000", "20270101006000", "20270101000060", "-0270101000000", "20270101000000.5",
+  };
+  for (size_t i = 0; i < sizeof bad / sizeof *bad; i++) {
+    char text[200];
+    sprintf(text, HEAD "Publish: %s\n", bad[i]);
+    CHECK(refuses(RECORD, text, 4, "isn't a valid"));
+  }
+  CHECK(refuses(RECORD, HEAD "Publish: 19691231235959\n", 4, "before 1970"));
+}
+
+/* Tries every way to give each of the four fields one of three times, or none. */
+static void test_order(void) {
+  static const char *const names[] = {"Publish", "Activate", "Inactive", "Delete"};
+  for (int choices = 0; choices < 256; choices++) {
+    char text[400] = HEAD;
+    int second[4];
+    for (int i = 0; i < 4; i++) {
+      second[i] = choices >> (2 * i) & 3;
+      if (second[i] < 3) sprintf(strchr(text, 0), "%s: 2027010100000%d\n", names[i], second[i]);
+    }
+    bool is_sorted = second[0] <= second[1] && second[1] <= second[2] && second[2] <= second[3];
+    CHECK(is_sorted ? reads(RECORD, text) : refuses(RECORD, text, 0, "out of order"));
+  }
+}
+
+static void check_date(int64_t seconds) {
+  time_t moment = (time_t)seconds;
+  char text[200];
+  strftime(text, sizeof text, HEAD "Publish: %Y%m%d%H%M%S\n", gmtime(&moment));
+  CHECK(reads(RECORD, text) && key.times[KEYMETA_PUBLISH] == seconds);
+}
+
+/* The C library's own calendar is the reference. */
+static void test_dates(void) {
+  for (int64_t day = 0; day < 4 * 366; day++) check_date(day * 86400);
+  for (int64_t seconds = 0; seconds < LAST_TIME; seconds += 86399993) check_date(seconds);
+  check_date(951782400);  /* 29 February 2000 */
+  check_date(4107542400); /* 1 March 2100 */
+  check_date(LAST_TIME);
+}
+
+/* Every cut, and some changes to every byte. The memory checkers do the checking. */
+static void test_damage(const char *path, const char *text) {
+  CHECK(reads(RECORD, HEAD));
+  size_t size = strlen(text);
+  for (size_t at = 0; at < size; at++) {
+    save(path, text, at);
+    keymeta_read("k.key", "k.private", &key, &error);
+    for (size_t i = 0; i < sizeof "\n :;9\xff"; i++) {
+      char damaged[400];
+      strcpy(damaged, text)[at] = "\n :;9\xff"[i];
+      save(path, damaged, size);
+      keymeta_read("k.key", "k.private", &key, &error);
+    }
+  }
+}
+
+int main(void) {
+  test_records();
+  test_fields();
+  test_bad_times();
+  test_order();
+  test_dates();
+  test_damage("k.key", "; Publish: 20270101000000\n" RECORD);
+  test_damage("k.private", HEAD "Publish: 20270101000000\nActivate: 20270102000000\n");
+  return 0;
+}
