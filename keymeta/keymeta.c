@@ -5,6 +5,7 @@
 #include <stdio.h>
 #include <stdlib.h>
 #include <string.h>
+#include <time.h>
 
 #define SECONDS_PER_DAY 86400
 
@@ -270,4 +271,82 @@ bool keymeta_read(const char *public_path, const char *private_path, keymeta_key
   for (int event = 0; event < KEYMETA_EVENTS; event++) key->times[event] = KEYMETA_UNSET;
   return read_with(parse_public, public_path, key, error) &&
          read_with(parse_private, private_path, key, error);
+}
+
+/* Writing */
+
+static struct tm calendar_time(int64_t time) {
+  int64_t days = time / SECONDS_PER_DAY, year = 1970 + days / 366, month = 1;
+  int seconds = (int)(time % SECONDS_PER_DAY);
+  while (days_before_year(year + 1) <= days) year++;
+
+  int day = (int)(days - days_before_year(year));
+  while (day >= days_in_month(year, month)) day -= days_in_month(year, month++);
+  return (struct tm){
+      .tm_year = (int)year - 1900,
+      .tm_mon = (int)month - 1,
+      .tm_mday = day + 1,
+      .tm_wday = (int)((days + 4) % 7), /* 1970 began on a Thursday. */
+      .tm_hour = seconds / 3600,
+      .tm_min = seconds / 60 % 60,
+      .tm_sec = seconds % 60,
+  };
+}
+
+static void put_times(FILE *out, keymeta_part part, const int64_t times[KEYMETA_EVENTS],
+                      const char *newline) {
+  for (int event = 0; event < KEYMETA_EVENTS; event++) {
+    if (times[event] == KEYMETA_UNSET) continue;
+    struct tm time = calendar_time(times[event]);
+    char digits[32], words[64];
+    strftime(digits, sizeof digits, "%Y%m%d%H%M%S", &time);
+    if (part == KEYMETA_PUBLIC) {
+      strftime(words, sizeof words, "%a %b %e %H:%M:%S %Y", &time);
+      fprintf(out, "; %s: %s (%s)%s", event_names[event], digits, words, newline);
+    } else {
+      fprintf(out, "%s: %s%s", event_names[event], digits, newline);
+    }
+  }
+}
+
+static bool is_timing_line(keymeta_part part, span line) {
+  if (part == KEYMETA_PUBLIC) take_through(&line, ';');
+  return event_named(take_field_name(&line)) < KEYMETA_EVENTS;
+}
+
+/* As in BIND's own files, the times go above the DNSKEY record, or at the end of the private file. */
+static void put_file(FILE *out, keymeta_part part, span rest, const int64_t times[KEYMETA_EVENTS]) {
+  const char *newline = "\n";
+  bool is_line_open = false;
+  while (!is_empty(rest)) {
+    span after = rest, line = take_through(&after, '\n');
+    if (size_of(line) >= 2 && !memcmp(line.end - 2, "\r\n", 2)) newline = "\r\n";
+    if (part == KEYMETA_PUBLIC && is_record(line)) break;
+    rest = after;
+    if (is_timing_line(part, line)) continue;
+    fwrite(line.start, 1, size_of(line), out);
+    is_line_open = line.end[-1] != '\n';
+  }
+
+  if (is_line_open) fputs(newline, out);
+  put_times(out, part, times, newline);
+  fwrite(rest.start, 1, size_of(rest), out);
+}
+
+bool keymeta_copy_with_times(keymeta_part part, const char *source_path, const char *target_path,
+                             const int64_t times[KEYMETA_EVENTS], keymeta_error *error) {
+  span contents;
+  char *bytes = load(source_path, &contents, error);
+  if (!bytes) return false;
+
+  FILE *out = fopen(target_path, "r+b"); /* This mode never creates a file. */
+  bool is_written = out != NULL;
+  if (out) {
+    put_file(out, part, contents, times);
+    is_written = !ferror(out);
+    if (fclose(out) != 0) is_written = false;
+  }
+  if (!is_written) fail(error, target_path, 0, strerror(errno));
+  free(bytes);
+  return is_written;
 }

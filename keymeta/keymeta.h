@@ -35,4 +35,12 @@ typedef struct {
 bool keymeta_read(const char *public_path, const char *private_path, keymeta_key *key,
                   keymeta_error *error);
 
+typedef enum { KEYMETA_PUBLIC, KEYMETA_PRIVATE } keymeta_part;
+
+/* Copies one of a key's files with these times in place of its own, and every other line as it was.
+ * The target has to be an empty file that the caller has made, since standard C can't choose who
+ * may read a new one. */
+bool keymeta_copy_with_times(keymeta_part part, const char *source_path, const char *target_path,
+                             const int64_t times[KEYMETA_EVENTS], keymeta_error *error);
+
 #endif

@@ -16,6 +16,7 @@ static const char *path_of(Text keys, Text zone, Text name, const char *suffix) 
 }
 
 static IntOrNone optional(int64_t value) { return (IntOrNone){value != KEYMETA_UNSET, value}; }
+static int64_t or_unset(IntOrNone time) { return time.is_some ? time.value : KEYMETA_UNSET; }
 
 static StetOutcome fail_with(keymeta_error error) {
   return fail_with_FileProblem((FileProblem){
@@ -46,4 +47,23 @@ static StetOutcome key_files_read(Text keys, Text zone, Text name, StetOutcome o
           .delete = optional(key.times[KEYMETA_DELETE]),
       },
   });
+}
+
+static StetOutcome key_files_write(Text keys, Text zone, Text name, Text draft, Times times,
+                                   StetOutcome ok(void)) {
+  static const char *const suffixes[] = {[KEYMETA_PUBLIC] = ".key", [KEYMETA_PRIVATE] = ".private"};
+  const int64_t new_times[KEYMETA_EVENTS] = {
+      [KEYMETA_PUBLISH] = or_unset(times.publish),
+      [KEYMETA_ACTIVATE] = or_unset(times.activate),
+      [KEYMETA_INACTIVE] = or_unset(times.inactive),
+      [KEYMETA_DELETE] = or_unset(times.delete),
+  };
+
+  for (keymeta_part part = KEYMETA_PUBLIC; part <= KEYMETA_PRIVATE; part++) {
+    keymeta_error error;
+    const char *source = path_of(keys, zone, name, suffixes[part]);
+    const char *target = path_of(keys, zone, draft, suffixes[part]);
+    if (!keymeta_copy_with_times(part, source, target, new_times, &error)) return fail_with(error);
+  }
+  return ok();
 }

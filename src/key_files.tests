@@ -1,5 +1,4 @@
 // These tests call the real C code, in its sandbox. test/keymeta.sh tries the format's details.
-import ./timing { Times }
 
 fn read(zone: Str, name: Str) -> KeyFiles.read {
   KeyFiles.read(grants.readable("testdata/keys"), zone, name)
@@ -29,4 +28,11 @@ test "a file whose times are out of order is refused" {
 
 test "a missing file is named" {
   expect read("example.com", "Knone") is :failed(problem) and problem.file == "Knone.key"
+}
+
+// A file that C created could be read by anyone that the umask allows.
+test "a private key is never copied to a file that wasn't made for it" {
+  name = "Kexample.com.+013+11111"
+  answer = KeyFiles.write(grants.writable("testdata/keys"), "example.com", name, "new", Times {})
+  expect answer is :failed(problem) and problem.file == "new.key"
 }

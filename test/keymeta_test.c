@@ -33,6 +33,20 @@ static bool refuses(const char *public_text, const char *private_text, size_t li
   return !reads(public_text, private_text) && error.line == line && strstr(error.reason, reason);
 }
 
+static bool copies_as(keymeta_part part, const char *source, const int64_t *times,
+                      const char *expected) {
+  save("source", source, strlen(source));
+  save("target", "", 0);
+  CHECK(keymeta_copy_with_times(part, "source", "target", times, &error));
+
+  static char written[20000];
+  FILE *file = fopen("target", "rb");
+  CHECK(file);
+  written[fread(written, 1, sizeof written - 1, file)] = 0;
+  fclose(file);
+  return !strcmp(written, expected);
+}
+
 static void test_records(void) {
   CHECK(reads("; a comment\n\n" RECORD, HEAD));
   CHECK(!strcmp(key.zone, "example.com.") && key.ttl == 3600);
@@ -100,11 +114,38 @@ static void test_order(void) {
   }
 }
 
+static void test_copies(void) {
+  const int64_t all[] = {0, 1, 86400, LAST_TIME};
+  const int64_t first[] = {0, KEYMETA_UNSET, KEYMETA_UNSET, KEYMETA_UNSET};
+  CHECK(copies_as(KEYMETA_PRIVATE, HEAD "delete: 1\n Publish: 2\nSyncPublish: 3\n", all,
+                  HEAD "SyncPublish: 3\nPublish: 19700101000000\nActivate: 19700101000001\n"
+                       "Inactive: 19700102000000\nDelete: 99991231235959\n"));
+  CHECK(copies_as(KEYMETA_PRIVATE, "A: 1\r\nInactive: 2\r\nB: 3", first,
+                  "A: 1\r\nB: 3\r\nPublish: 19700101000000\r\n"));
+  CHECK(copies_as(KEYMETA_PUBLIC, "; Delete: 1\n; Created: 2\n; Delete me\n" RECORD "; end", first,
+                  "; Created: 2\n; Delete me\n"
+                  "; Publish: 19700101000000 (Thu Jan  1 00:00:00 1970)\n" RECORD "; end"));
+
+  static char long_line[10000], expected[11000];
+  sprintf(long_line, "Modulus: %09000d\n", 0);
+  sprintf(expected, "%sPublish: 19700101000000\n", long_line);
+  CHECK(copies_as(KEYMETA_PRIVATE, long_line, first, expected));
+
+  CHECK(!keymeta_copy_with_times(KEYMETA_PRIVATE, "source", "missing", all, &error));
+  CHECK(!strcmp(error.path, "missing") && !fopen("missing", "rb"));
+  CHECK(!keymeta_copy_with_times(KEYMETA_PRIVATE, "source", "/dev/full", all, &error));
+}
+
 static void check_date(int64_t seconds) {
   time_t moment = (time_t)seconds;
   char text[200];
   strftime(text, sizeof text, HEAD "Publish: %Y%m%d%H%M%S\n", gmtime(&moment));
   CHECK(reads(RECORD, text) && key.times[KEYMETA_PUBLISH] == seconds);
+
+  const int64_t times[] = {seconds, KEYMETA_UNSET, KEYMETA_UNSET, KEYMETA_UNSET};
+  CHECK(copies_as(KEYMETA_PRIVATE, HEAD, times, text));
+  strftime(text, sizeof text, "; Publish: %Y%m%d%H%M%S (%a %b %e %T %Y)\n" RECORD, gmtime(&moment));
+  CHECK(copies_as(KEYMETA_PUBLIC, RECORD, times, text));
 }
 
 /* The C library's own calendar is the reference. */
@@ -116,18 +157,31 @@ static void test_dates(void) {
   check_date(LAST_TIME);
 }
 
-/* Every cut, and some changes to every byte. The memory checkers do the checking. */
+/* Whatever can be read can be given new times, and then reads back with those. */
+static void check_damaged(const char *path, const char *bytes, size_t size) {
+  const int64_t times[] = {1, 2, 3, KEYMETA_UNSET};
+  save(path, bytes, size);
+  if (!keymeta_read("k.key", "k.private", &key, &error)) return;
+
+  save("new.key", "", 0);
+  save("new.private", "", 0);
+  CHECK(keymeta_copy_with_times(KEYMETA_PUBLIC, "k.key", "new.key", times, &error));
+  CHECK(keymeta_copy_with_times(KEYMETA_PRIVATE, "k.private", "new.private", times, &error));
+  CHECK(keymeta_read("new.key", "new.private", &key, &error));
+  CHECK(!memcmp(key.times, times, sizeof times));
+}
+
+/* Tries every cut, and some changes to every byte, including to a zero. */
 static void test_damage(const char *path, const char *text) {
+  static const char new_bytes[] = "\n :;9\xff";
   CHECK(reads(RECORD, HEAD));
   size_t size = strlen(text);
   for (size_t at = 0; at < size; at++) {
-    save(path, text, at);
-    keymeta_read("k.key", "k.private", &key, &error);
-    for (size_t i = 0; i < sizeof "\n :;9\xff"; i++) {
+    check_damaged(path, text, at);
+    for (size_t i = 0; i < sizeof new_bytes; i++) {
       char damaged[400];
-      strcpy(damaged, text)[at] = "\n :;9\xff"[i];
-      save(path, damaged, size);
-      keymeta_read("k.key", "k.private", &key, &error);
+      strcpy(damaged, text)[at] = new_bytes[i];
+      check_damaged(path, damaged, size);
     }
   }
 }
@@ -137,6 +191,7 @@ int main(void) {
   test_fields();
   test_bad_times();
   test_order();
+  test_copies();
   test_dates();
   test_damage("k.key", "; Publish: 20270101000000\n" RECORD);
   test_damage("k.private", HEAD "Publish: 20270101000000\nActivate: 20270102000000\n");
