@@ -1,5 +1,6 @@
 // A zone's policy.json, and the intervals of RFC 7583 that follow from it.
 import json { Json }
+import system
 import ./timing { last_time }
 
 pub type Method = pre_publication | double_signature
@@ -28,7 +29,8 @@ BadPolicy is Shown {
     match self {
       :unreadable(e) => "{e}"
       :bad_method => "method must be pre-publication or double-signature"
-      :bad_duration(field) => "{field} must be a length of time, such as 90d, 1h30m or 300s"
+      :bad_duration(field) =>
+        "{system.unquoted_line(field)} must be a length of time, such as 90d, 1h30m or 300s"
       :short_lifetime => "lifetime must be above signing_delay + propagation_delay + max_ttl"
     }
   }

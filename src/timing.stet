@@ -28,14 +28,7 @@ pub fn Times.is_in_order(self) -> Bool {
   0 <= or_never(@publish) <= or_never(@activate) <= or_never(@inactive) <= or_never(@delete)
 }
 
-pub table Stage | label: Str {
-  spare         | "spare"
-  scheduled     | "scheduled"
-  published     | "published"
-  signing       | "signing"
-  retired       | "retired"
-  removed       | "removed"
-}
+pub type Stage = spare | scheduled | published | signing | retired | removed
 
 pub fn Times.stage(self, now: Time) -> Stage {
   if has_passed(@delete, now) { return :removed }

@@ -1,0 +1,60 @@
+// A zone's key folder. The C module reads and writes what's in the key files, and this does what
+// standard C can't.
+import grants
+import io
+import ./key { Key }
+import ./key_files { FileProblem, KeyFiles }
+import ./policy { Policy }
+
+pub type FolderProblem = not_a_file(Text) | managed_by_bind(Text) | no_answer(Text)
+
+// A link is included, so that one that can't be followed is reported.
+pub fn list_zones(keys: Path) -> List<Text> {
+  io.list(keys)
+    .filter(entry => entry.stat.kind is not :file and not entry.name.starts_with("."))
+    .map(entry => entry.name)
+}
+
+pub fn read_policy(keys: Path, zone: Str) -> Policy {
+  policy.parse(io.read("{keys}/{zone}/policy.json"))
+}
+
+// Whether a name has the form K<zone>+<algorithm>+<tag>. A signer ignores any other, such as a
+// backup's.
+fn is_key_name(name: Str) -> Bool {
+  (rest, some(tag)) = name.cut_last('+') else return false
+  (owner, some(algorithm)) = rest.cut_last('+') else return false
+  owner.starts_with("K") and tag.to_u64() is not none and algorithm.to_u64() is not none
+}
+
+// Fails if any key can't be read, since that one may be the key that's signing, or its successor.
+// A .key with no .private, as for a key-signing key that's kept offline, can't sign and is left
+// out.
+pub fn read_keys(keys: Path, zone: Str) -> List<Key> {
+  var found = List<Key>()
+  kinds = Map.of(io.list("{keys}/{zone}"), entry => (entry.name, entry.stat.kind))
+  for file, _ in kinds {
+    name = file.strip_suffix(".private") else continue
+    if not is_key_name(name) { continue }
+
+    // Reading a pipe would hang, and saving would replace a link.
+    for part in ["{name}.key", "{name}.private"] {
+      if kinds.get(part) is some(kind) and kind is not :file { fail FolderProblem.not_a_file(part) }
+    }
+
+    key = match KeyFiles.read(grants.readable(keys), zone, name) {
+      :ok(read) => read
+      :failed(problem) => fail problem
+      :timed_out | :canceled | :malformed => fail FolderProblem.no_answer(name)
+    }
+
+    // BIND would go by the .state file, and ignore the times that were set here.
+    if key.is_zone_signing() and kinds.has("{name}.state") {
+      fail FolderProblem.managed_by_bind(name)
+    }
+
+    found.push(key)
+  }
+
+  found
+}

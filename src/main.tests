@@ -1,0 +1,156 @@
+// These tests run main on a simulated machine. The C module can't see that machine's disk, so a
+// fake stands in for it here, and test/run.sh tries the two together.
+import grants
+import server/scenarios { CommandResult, run_command, write_file }
+import ./key { Key }
+import ./key_files { KeyFiles }
+import ./timing { Times }
+
+// A key's file has its four times as numbers, with a dash for one that isn't set.
+type FakeKeyFiles {}
+
+FakeKeyFiles is KeyFiles {
+  fn read(self, keys: grants.Readable, zone: Str, name: Str) -> KeyFiles.read {
+    file = "{name}.private"
+    text = keys.read_text("{zone}/{file}") catch _ { return :failed(problem(file, "unreadable")) }
+    [publish, activate, inactive, delete] = text.words().map(word => Time.of(try word.to_int()))
+      else return :failed(problem(file, "damaged"))
+
+    times = Times { publish, activate, inactive, delete }
+    :ok(Key { name, zone, flags: 256, algorithm: 13, ttl: none, created: none, times })
+  }
+
+  fn write(
+    self,
+    keys: grants.Writable,
+    zone: Str,
+    _name: Str,
+    draft: Str,
+    times: Times,
+  ) -> KeyFiles.write {
+    fields = [times.publish, times.activate, times.inactive, times.delete]
+    text = fields.map(field => if field is some(at) { "{at}" } else { "-" }).join(" ")
+    for file in ["{draft}.key", "{draft}.private"] {
+      keys.append("{zone}/{file}", text) catch _ { return :failed(problem(file, "unwritable")) }
+    }
+
+    :ok(())
+  }
+}
+
+with KeyFiles = FakeKeyFiles {}
+
+fn problem(file: Str, reason: Str) -> FileProblem { FileProblem { file, line: none, reason } }
+
+const sample_policy = `
+  {"method": "pre-publication", "lifetime": "30d",
+   "propagation_delay": "1h", "max_ttl": "1d", "signing_delay": "2d"}
+  `
+
+fn add_key(path: Str, times: Str) {
+  write_file("keys/{path}.key", times)
+  write_file("keys/{path}.private", times)
+}
+
+// Zone a has a key that has signed since 1970, and a spare.
+fn with_zone(scene: fn()) {
+  scenarios.run(main, autostart: false, files: [("keys/a/policy.json", sample_policy)], () => {
+    add_key("a/Ka+13+1", "0 0 - -")
+    add_key("a/Ka+13+2", "- - - -")
+    scene()
+  })
+}
+
+fn plan_at(day: Str, zones: Str = "") -> CommandResult {
+  run_command("plan --keys keys --at {day}T00:00:00Z {zones}")
+}
+
+fn refusal(message: Str) -> CommandResult {
+  CommandResult { exit_code: 1, stderr: "key-timing-bridge: {message}\n" }
+}
+
+const first_plan = """
+  a
+    Ka+13+1  signing
+      publish   1970-01-01T00:00:00Z
+      activate  1970-01-01T00:00:00Z
+      inactive  1970-01-31T00:00:00Z  (new)
+      delete    1970-02-03T01:00:00Z  (new)
+    Ka+13+2  scheduled
+      publish   1970-01-29T23:00:00Z  (new)
+      activate  1970-01-31T00:00:00Z  (new)
+
+  """
+
+test "plan shows the schedule, and ignores what isn't a zone or a key" with scenarios {
+  with_zone(() => {
+    write_file("keys/README", "")
+    write_file("keys/.git/config", "")
+    write_file("keys/a/Ka+13+1.old.private", "")
+    write_file("keys/a/Ka+13+3.key", "")
+    expect plan_at("1970-01-02") == CommandResult { stdout: first_plan }
+  })
+}
+
+test "a key that has no successor is shown as signing on" with scenarios {
+  with_zone(() => {
+    add_key("a/Ka+13+1", "0 0 60 60")
+    add_key("a/Ka+13+2", "0 1 864000 -")
+    expect plan_at("1970-01-02") == CommandResult {
+      ..refusal("a: Ka+13+2 has no successor, so its retirement is withdrawn"),
+      stdout: """
+        a
+          Ka+13+1  removed
+          Ka+13+2  signing
+            publish   1970-01-01T00:00:00Z
+            activate  1970-01-01T00:00:01Z
+            inactive  never  (was 1970-01-11T00:00:00Z)
+
+        """,
+    }
+  })
+}
+
+test "a missing spare is only a failure once it's overdue" with scenarios {
+  with_zone(() => {
+    write_file("keys/b/policy.json", sample_policy)
+    add_key("b/Kb+13+1", "0 0 - -")
+    expect plan_at("1970-01-29").exit_code == 0
+    expect plan_at("1970-01-29").stderr.contains("succeed it by 1970-01-29T23:00:00Z")
+    expect plan_at("1970-01-30").exit_code == 1
+    expect plan_at("1970-01-30").stderr.contains("b: Kb+13+1 is overdue")
+  })
+}
+
+test "a zone that's refused doesn't hold up the others" with scenarios {
+  with_zone(() => {
+    write_file("keys/0/policy.json", sample_policy)
+    add_key("0/K0+13+1", "")
+    expect plan_at("1970-01-02")
+      == CommandResult { ..refusal("0: K0+13+1.private: damaged"), stdout: first_plan }
+    expect plan_at("1970-01-02", "a") == CommandResult { stdout: first_plan }
+  })
+}
+
+test "each refusal says why" with scenarios {
+  with_zone(() => {
+    expect plan_at("1970-01-02", "b") == refusal("b: keys/b/: no such file or folder")
+    expect plan_at("1969-12-31") == refusal("a: the time isn't between the years 1970 and 9999")
+    expect plan_at("9999-12-31") == refusal("a: the rollover would end after the year 9999")
+
+    write_file("keys/a/Ka+13+2.state", "")
+    expect plan_at("1970-01-02")
+      == refusal("a: Ka+13+2 has a .state file, so BIND's dnssec-policy is managing it")
+
+    write_file("keys/a/policy.json", sample_policy.replace("1h", "1"))
+    expect plan_at("1970-01-02").stderr.contains("a: policy.json: propagation_delay must be")
+  })
+}
+
+test "a run that can't start exits with 2" with scenarios {
+  with_zone(() => {
+    expect run_command("plan").exit_code == 2
+    expect run_command("plan --keys keys/a")
+      == CommandResult { ..refusal("keys/a has no zone folders"), exit_code: 2 }
+  })
+}

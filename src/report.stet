@@ -1,0 +1,78 @@
+// The words for a zone's schedule, and for what's wrong with it.
+import printf
+import ./key { Key }
+import ./key_files { FileProblem }
+import ./key_folder { FolderProblem }
+import ./rollover { Notice, Plan, Unworkable }
+import ./timing { Time, Times, format, or_never }
+
+// Lists the zone-signing keys as they are once the plan is saved, and marks the times that differ.
+pub fn schedule(zone: Str, keys: [Key], plan: Plan, now: Time) -> Text {
+  changed = Map.of(plan.changes, change => (change.key.name, change.times))
+  rows = keys
+    .filter(key => key.is_zone_signing())
+    .map(key => (key.name, key.times, changed.get(key.name) else key.times))
+
+  var lines: List<Text> = [zone]
+  for (name, was, times) in rows.sorted_by(row => or_never(row.2.activate)) {
+    stage = times.stage(now)
+    lines.push("  {name}  {stage.name}")
+    if stage is not :removed { lines.append(event_lines(was, times)) }
+  }
+
+  lines.map(line => printf.replace_control_chars(line)).join("\n")
+}
+
+fn event_lines(was: Times, times: Times) -> List<Text> {
+  [
+    event_line("publish", was.publish, times.publish),
+    event_line("activate", was.activate, times.activate),
+    event_line("inactive", was.inactive, times.inactive),
+    event_line("delete", was.delete, times.delete),
+  ].filter_map(line => line)
+}
+
+fn event_line(event: Str, was: Time?, at: Time?) -> Text? {
+  if was is none and at is none { return none }
+  shown: Text = if at is some(set) { format(set) } else { "never" }
+  note: Text = if was == at {
+    ""
+  } else if was is some(set) {
+    "  (was {format(set)})"
+  } else {
+    "  (new)"
+  }
+
+  "    {event.pad_end(8)}  {shown}{note}"
+}
+
+pub fn notice(what: Notice) -> Text {
+  match what {
+    :needs_spare(name, due) => "{name} needs a spare key to succeed it by {format(due)}"
+    :overdue(name) =>
+      "{name} is overdue for a successor, and keeps signing until there's a spare key"
+    :retirement_withdrawn(name) => "{name} has no successor, so its retirement is withdrawn"
+    :retired_early(name) => "{name} was retired before its successor could have propagated"
+  }
+}
+
+pub fn file_problem(problem: FileProblem) -> Text {
+  place: Text = if problem.line is some(line) { "{problem.file}:{line}" } else { problem.file }
+  "{place}: {problem.reason}"
+}
+
+pub fn folder_problem(problem: FolderProblem) -> Text {
+  match problem {
+    :not_a_file(name) => "{name} isn't a regular file"
+    :managed_by_bind(name) => "{name} has a .state file, so BIND's dnssec-policy is managing it"
+    :no_answer(name) => "the C module gave no usable answer for {name}"
+  }
+}
+
+pub fn unworkable(why: Unworkable) -> Text {
+  match why {
+    :no_signer => "no zone-signing key is active, so there's nothing to roll"
+    :mixed_zones(first, second) => "the folder has keys for both {first} and {second}"
+    :ttl_above_policy(name, ttl) => "{name} has a TTL of {ttl}s, which is above max_ttl"
+  }
+}
