@@ -5,8 +5,10 @@ import io
 import ./key { Key }
 import ./key_files { FileProblem, KeyFiles }
 import ./policy { Policy }
+import ./rollover { Change }
+import ./timing { Time }
 
-pub type FolderProblem = not_a_file(Text) | managed_by_bind(Text) | no_answer(Text)
+pub type FolderProblem = not_a_file(Text) | managed_by_bind(Text) | no_answer(Text) | stalled
 
 // A link is included, so that one that can't be followed is reported.
 pub fn list_zones(keys: Path) -> List<Text> {
@@ -57,4 +59,58 @@ pub fn read_keys(keys: Path, zone: Str) -> List<Key> {
   }
 
   found
+}
+
+// A key's new files have this name until they're complete. No signer takes it for a key's.
+const draft = ".draft"
+
+// A plan's waits can start a second after it's made. If a key were published much later than its
+// file says, as when the machine was suspended, the waits would end before it had propagated.
+const longest_stall = 1m
+
+// Saves the changes in order, and stops at the first that fails. The caller holds the folder's
+// lock.
+pub fn save(keys: Path, zone: Str, changes: [Change], planned_at: Time) {
+  // An earlier run that failed may have left drafts, or a change that this plan builds on and that
+  // a power cut could still undo.
+  remove_drafts(keys, zone)
+  io.sync("{keys}/{zone}")
+
+  for change in changes {
+    save_key(keys, zone, change, Moment.from_seconds(planned_at) + longest_stall) catch failure {
+      remove_drafts(keys, zone)
+      fail failure
+    }
+  }
+}
+
+fn remove_drafts(keys: Path, zone: Str) {
+  io.remove("{keys}/{zone}/{draft}.key", durable: false)
+  io.remove("{keys}/{zone}/{draft}.private", durable: false)
+}
+
+fn save_key(keys: Path, zone: Str, change: Change, deadline: Moment) {
+  // A key's file is only replaced once its draft has been written in full.
+  claim before io.rename(_, _) { KeyFiles.write returned :ok(_) }
+
+  // The .private goes last. It's the one that counts, so a crash in between is redone next time.
+  folder: Path = "{keys}/{zone}"
+  name = change.key.name
+  suffixes: [Str; 2] = ["key", "private"]
+
+  // Each draft has its original's owner and permissions before anything is written to it.
+  for suffix in suffixes {
+    io.stage("{folder}/{name}.{suffix}", [], at: "{folder}/{draft}.{suffix}", durable: false)
+  }
+
+  match KeyFiles.write(grants.writable(keys), zone, name, draft, change.times) {
+    :ok(_) => {}
+    :failed(problem) => fail problem
+    :timed_out | :canceled | :malformed => fail FolderProblem.no_answer(name)
+  }
+
+  if Clock.now() > deadline { fail FolderProblem.stalled }
+  for suffix in suffixes {
+    io.rename("{folder}/{draft}.{suffix}", "{folder}/{name}.{suffix}")
+  }
 }

@@ -1,7 +1,8 @@
 // key-timing-bridge plan --keys FOLDER [--at TIME] [ZONE...]
+// key-timing-bridge roll --keys FOLDER [ZONE...]
 import cli
 import io
-import ./key_files { FileProblem }
+import ./key_files { FileProblem, KeyFiles }
 import ./key_folder { FolderProblem }
 import ./policy { BadPolicy }
 import ./report
@@ -16,7 +17,8 @@ data Options {
 }
 
 type Command =
-  | plan(zones: List<Text>, Preview)  // show each zone's schedule, and change nothing
+  | plan(zones: List<Text>, Preview)  // show what roll would do, and change nothing
+  | roll(zones: List<Text>)           // write each zone's schedule to its key files
 
 data Preview {
   at: Moment?,  // plan as if it were this time, such as 2027-01-31T00:00:00Z
@@ -41,6 +43,9 @@ fn show(zone: Str, schedule: Str, notices: [rollover.Notice]) -> Bool {
 }
 
 fn plan_zone(keys: Path, zone: Str, at: Moment?) -> Bool {
+  claim KeyFiles.write never called
+  claim never uses files except [files.read, io.lock, KeyFiles.read]
+
   _lock = io.lock("{keys}/{zone}/", shared: true)
   policy = key_folder.read_policy(keys, zone)
   found = key_folder.read_keys(keys, zone)
@@ -49,10 +54,23 @@ fn plan_zone(keys: Path, zone: Str, at: Moment?) -> Bool {
   show(zone, report.schedule(zone, found, plan, now), plan.notices)
 }
 
+fn roll_zone(keys: Path, zone: Str) -> Bool {
+  _lock = io.lock("{keys}/{zone}/")
+  policy = key_folder.read_policy(keys, zone)
+  found = key_folder.read_keys(keys, zone)
+
+  // The clock is read after any wait for the lock, or a new time might already be in the past.
+  now = whole_seconds(Clock.now())
+  plan = rollover.plan(found, policy, now)
+  key_folder.save(keys, zone, plan.changes, now)
+  show(zone, report.schedule(zone, found, plan, now), plan.notices)
+}
+
 fn run_zone(keys: Path, zone: Str, command: Command) -> Bool {
   {
     match command {
       :plan(_, preview) => plan_zone(keys, zone, preview.at)
+      :roll(_) => roll_zone(keys, zone)
     }
   } catch failure {
     complain(zone, match failure {
@@ -72,7 +90,10 @@ fn run_zone(keys: Path, zone: Str, command: Command) -> Bool {
 fn main() -> u8 {
   options = cli.read<Options>("key-timing-bridge") catch e { return cli.report(e) }
   keys = options.keys.path()
-  :plan(named, _) = options.command
+  named = match options.command {
+    :plan(names, _) | :roll(names) => names
+  }
+
   zones = if named.is_empty() {
     key_folder.list_zones(keys) catch e { return io.report(2, "key-timing-bridge: {e}") }
   } else {

@@ -1,13 +1,18 @@
 // These tests run main on a simulated machine. The C module can't see that machine's disk, so a
 // fake stands in for it here, and test/run.sh tries the two together.
 import grants
-import server/scenarios { CommandResult, run_command, write_file }
+import tasks
+import server/scenarios {
+  CommandResult, check_concurrent, move_clock, read_file, run_command, write_file,
+}
 import ./key { Key }
 import ./key_files { KeyFiles }
 import ./timing { Times }
 
 // A key's file has its four times as numbers, with a dash for one that isn't set.
 type FakeKeyFiles {}
+
+const slow_tag = 0  // Writing this key takes two minutes.
 
 FakeKeyFiles is KeyFiles {
   fn read(self, keys: grants.Readable, zone: Str, name: Str) -> KeyFiles.read {
@@ -24,10 +29,11 @@ FakeKeyFiles is KeyFiles {
     self,
     keys: grants.Writable,
     zone: Str,
-    _name: Str,
+    name: Str,
     draft: Str,
     times: Times,
   ) -> KeyFiles.write {
+    if name.ends_with("+{slow_tag}") { _ = tasks.sleep(2m) }
     fields = [times.publish, times.activate, times.inactive, times.delete]
     text = fields.map(field => if field is some(at) { "{at}" } else { "-" }).join(" ")
     for file in ["{draft}.key", "{draft}.private"] {
@@ -61,8 +67,8 @@ fn with_zone(scene: fn()) {
   })
 }
 
-fn plan_at(day: Str, zones: Str = "") -> CommandResult {
-  run_command("plan --keys keys --at {day}T00:00:00Z {zones}")
+fn plan_at(date: Str, zones: Str = "") -> CommandResult {
+  run_command("plan --keys keys --at {date}T00:00:00Z {zones}")
 }
 
 fn refusal(message: Str) -> CommandResult {
@@ -152,5 +158,106 @@ test "a run that can't start exits with 2" with scenarios {
     expect run_command("plan").exit_code == 2
     expect run_command("plan --keys keys/a")
       == CommandResult { ..refusal("keys/a has no zone folders"), exit_code: 2 }
+  })
+}
+
+fn saved(tag: Int) -> Text { read_file("keys/a/Ka+13+{tag}.private") else "missing" }
+
+fn has_drafts() -> Bool {
+  ["key", "private"].any(part => read_file("keys/a/.draft.{part}") is not none)
+}
+
+const roll = "roll --keys keys"
+const day = 86_400
+const ipub = day + 3600
+const iret = 3 * day + 3600
+
+// Puts the first key partway through its lifetime, so that it's still signing if a simulation sets
+// the clock back. Returns when that lifetime ends.
+fn start_signing() -> Int {
+  started = whole_seconds(Clock.now()) - 10 * day
+  add_key("a/Ka+13+1", "0 {started} - -")
+  started + 30 * day
+}
+
+fn is_rolled(end: Int) -> Bool {
+  saved(1) == "0 {end - 30 * day} {end} {end + iret}" and saved(2) == "{end - ipub} {end} - -"
+}
+
+test "roll saves what plan shows, and a second run changes nothing" with scenarios {
+  with_zone(() => {
+    end = start_signing()
+    shown = run_command("plan --keys keys")
+    expect saved(2) == "- - - -"
+    expect run_command(roll) == shown and is_rolled(end)
+    expect run_command(roll) == CommandResult { stdout: shown.stdout.replace("  (new)", "") }
+    expect is_rolled(end) and not has_drafts()
+  })
+}
+
+test "the next rollover is scheduled once the successor is signing" with scenarios {
+  with_zone(() => {
+    end = start_signing()
+    add_key("a/Ka+13+3", "- - - -")
+    expect run_command(roll).exit_code == 0 and saved(3) == "- - - -"
+
+    move_clock(20 * 24h)
+    expect run_command(roll).exit_code == 0
+    next = end + 30 * day
+    expect saved(2) == "{end - ipub} {end} {next} {next + iret}"
+    expect saved(3) == "{next - ipub} {next} - -"
+  })
+}
+
+test "one refused file leaves its whole zone as it was" with scenarios {
+  with_zone(() => {
+    add_key("a/Ka+13+3", "")
+    expect run_command(roll) == refusal("a: Ka+13+3.private: damaged")
+    expect saved(1) == "0 0 - -" and saved(2) == "- - - -"
+  })
+}
+
+test "a plan that has stalled isn't saved" with scenarios {
+  with_zone(() => {
+    add_key("a/Ka+13+{slow_tag}", "- - - -")
+    expect run_command(roll)
+      == refusal("a: saving stalled and the plan is out of date, so run this again")
+    expect saved(1) == "0 0 - -" and saved(slow_tag) == "- - - -" and not has_drafts()
+  })
+}
+
+test "whatever fails, the old key isn't set to retire before its successor is set" with scenarios {
+  with_zone(() => {
+    end = start_signing()
+    was = saved(1)
+    first = simulate(() => run_command(roll))
+    expect is_rolled(end)
+      or (first.exit_code != 0
+        and saved(1) == was
+        and (saved(2) == "- - - -" or saved(2) == "{end - ipub} {end} - -"))
+
+    expect run_command(roll).exit_code == 0 and is_rolled(end) and not has_drafts()
+    expect read_file("keys/a/Ka+13+1.key") == saved(1)
+      and read_file("keys/a/Ka+13+2.key") == saved(2)
+  })
+}
+
+test "whatever fails, a postponement leaves no time in which nothing signs" with scenarios {
+  with_zone(() => {
+    end = start_signing()
+    hasty_key = "0 {end - 30 * day} {end - day} {end}"
+    hasty_successor = "{end - ipub} {end - day} - -"
+    add_key("a/Ka+13+1", hasty_key)
+    add_key("a/Ka+13+2", hasty_successor)
+    _ = simulate(() => run_command(roll))
+    expect is_rolled(end) or saved(2) == hasty_successor
+    expect run_command(roll).exit_code == 0 and is_rolled(end)
+  })
+}
+
+test "two commands at once act as if one ran after the other" (is_plan: Bool) with scenarios {
+  with_zone(() => {
+    _ = start_signing()
+    check_concurrent(roll, if is_plan { "plan --keys keys" } else { roll })
   })
 }

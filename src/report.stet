@@ -66,6 +66,7 @@ pub fn folder_problem(problem: FolderProblem) -> Text {
     :not_a_file(name) => "{name} isn't a regular file"
     :managed_by_bind(name) => "{name} has a .state file, so BIND's dnssec-policy is managing it"
     :no_answer(name) => "the C module gave no usable answer for {name}"
+    :stalled => "saving stalled and the plan is out of date, so run this again"
   }
 }
 
