@@ -1,0 +1,123 @@
+#!/bin/sh
+# Runs the built program, $PROGRAM, with the real C module on real files.
+set -eu
+
+# Runs the program, saves what it prints in the files out and err, and checks its exit code.
+run() {
+  expected=$1
+  shift
+  code=0
+  "$PROGRAM" "$@" > out 2> err || code=$?
+  [ "$code" = "$expected" ] || { echo "$*: exit code $code, not $expected: $(cat err)"; exit 1; }
+}
+
+has() { grep -qF -- "$2" "$1" || { echo "expected '$2' in $1: $(cat "$1")"; exit 1; }; }
+
+# add_zone FOLDER METHOD LIFETIME
+add_zone() {
+  mkdir -p "keys/$1"
+  printf '{"method": "%s", "lifetime": "%s", %s}' "$2" "$3" \
+    '"propagation_delay": "1h", "max_ttl": "1d", "signing_delay": "2d"' > "keys/$1/policy.json"
+}
+
+private_file() {
+  printf '%s\n' 'Private-key-format: v1.3' 'Algorithm: 13 (ECDSAP256SHA256)' \
+    'PrivateKey: c2VjcmV0' 'Created: 20200101000000' "$@"
+}
+
+# add_key FOLDER TAG FLAGS [FIELD...]
+add_key() {
+  path="keys/$1/Kz.+013+$2"
+  printf '; A key\nz. 3600 IN DNSKEY %s 3 13 cHVibGlj\n' "$3" > "$path.key"
+  shift 3
+  private_file "$@" > "$path.private"
+}
+
+# A lifetime of a century makes the schedule the same whenever this runs.
+century=36524d
+publish='Publish: 20200101000000'
+activate='Activate: 20200101000000'
+for method in pre-publication double-signature; do
+  add_zone $method $method $century
+  add_key $method 1 256 "$publish" "$activate"
+  add_key $method 2 256
+  add_key $method 3 257 "$publish" "$activate"
+done
+pre=keys/pre-publication/Kz.+013
+double=keys/double-signature/Kz.+013
+chmod 600 $pre+1.private
+chmod 640 $pre+2.private
+
+echo "plan changes nothing, and shows what roll does"
+cp -R keys before
+run 0 plan --keys keys
+diff -r before keys
+mv out planned
+run 0 roll --keys keys
+diff planned out
+
+echo "each method writes its timeline, and nothing else changes"
+private_file "$publish" "$activate" 'Inactive: 21200101000000' 'Delete: 21200104010000' |
+  diff - $pre+1.private
+private_file 'Publish: 21191230230000' 'Activate: 21200101000000' | diff - $pre+2.private
+private_file "$publish" "$activate" 'Inactive: 21200101000000' 'Delete: 21200101000000' |
+  diff - $double+1.private
+private_file 'Publish: 21191228230000' 'Activate: 21191228230000' | diff - $double+2.private
+diff - $pre+2.key <<END
+; A key
+; Publish: 21191230230000 (Sat Dec 30 23:00:00 2119)
+; Activate: 21200101000000 (Mon Jan  1 00:00:00 2120)
+z. 3600 IN DNSKEY 256 3 13 cHVibGlj
+END
+diff before/pre-publication/Kz.+013+3.private $pre+3.private
+[ "$(ls -A keys/pre-publication)" = "$(ls -A before/pre-publication)" ]
+[ "$(ls -l $pre+1.private | cut -c1-10)" = -rw------- ]
+[ "$(ls -l $pre+2.private | cut -c1-10)" = -rw-r----- ]
+
+echo "the times read back as they were written"
+run 0 roll --keys keys
+sed 's/  (new)//' planned | diff - out
+
+echo "a key whose successor has gone doesn't retire"
+rm $pre+2.key $pre+2.private
+run 1 roll --keys keys pre-publication
+has err 'Kz.+013+1 has no successor'
+private_file "$publish" "$activate" | diff - $pre+1.private
+
+echo "a file that's out of order, negative or a pipe is refused, and its zone is left alone"
+rm -r keys before
+for zone in disordered negative pipe; do
+  add_zone $zone pre-publication 30d
+  add_key $zone 1 256 "$publish" "$activate"
+  add_key $zone 2 256
+done
+add_key disordered 3 256 'Publish: 20200101000001' "$activate"
+add_key negative 3 256 'Publish: 19691231235959'
+cp -R keys before
+mkfifo keys/pipe/Kz.+013+3.private
+run 1 roll --keys keys
+diff - err <<END
+key-timing-bridge: disordered: Kz.+013+3.private: its times are out of order: Activate needs a Publish at or before it
+key-timing-bridge: negative: Kz.+013+3.private:5: the time is before 1970
+key-timing-bridge: pipe: Kz.+013+3.private isn't a regular file
+END
+rm keys/pipe/Kz.+013+3.private
+diff -r before keys
+
+echo "runs at the same time use one spare between them"
+add_key pipe 3 256
+pids=
+for n in 1 2 3 4; do
+  "$PROGRAM" roll --keys keys pipe > out$n &
+  pids="$pids $!"
+done
+for pid in $pids; do wait "$pid"; done
+[ "$(cat out1 out2 out3 out4 | grep -c '(new)')" = 4 ]
+private_file | diff - keys/pipe/Kz.+013+3.private
+
+echo "a zone may have thousands of keys"
+add_zone large pre-publication $century
+add_key large 0 256 "$publish" "$activate"
+for tag in $(seq 5000); do add_key large "$tag" 256; done
+run 0 roll --keys keys large
+[ "$(grep -c '  spare$' out)" = 4999 ]
