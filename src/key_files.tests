@@ -1,4 +1,6 @@
 // These tests call the real C code, in its sandbox. test/keymeta.sh tries the format's details.
+import sim
+import tasks
 
 fn read(zone: Str, name: Str) -> KeyFiles.read {
   KeyFiles.read(grants.readable("testdata/keys"), zone, name)
@@ -35,4 +37,29 @@ test "a private key is never copied to a file that wasn't made for it" {
   name = "Kexample.com.+013+11111"
   answer = KeyFiles.write(grants.writable("testdata/keys"), "example.com", name, "new", Times {})
   expect answer is :failed(problem) and problem.file == "new.key"
+}
+
+type CarelessModule {}
+
+CarelessModule is KeyFiles {
+  fn read(self, _keys: grants.Readable, zone: Str, name: Str) -> KeyFiles.read {
+    times = Times { publish: 2, activate: 1 }
+    :ok(Key { name, zone, flags: 256, algorithm: 13, ttl: none, created: none, times })
+  }
+
+  fn write(
+    self,
+    _keys: grants.Writable,
+    _zone: Str,
+    _name: Str,
+    _draft: Str,
+    _times: Times,
+  ) -> KeyFiles.write {
+    :ok(())
+  }
+}
+
+test "times that are out of order don't get past the port" with KeyFiles = CarelessModule {} {
+  sim.allow_panics(1)
+  expect tasks.isolated(() => read("example.com", "Kany")) fails tasks.StopReport { .. }
 }

@@ -1,22 +1,21 @@
 // Schedules a line of keys, in which each one takes over from the one before.
 import ./policy { Policy }
-import ./timeline { is_removed_safely, respects_history, retires_safely }
+import ./timeline {
+  is_kept_or_postponed, is_removed_safely, respects_history, retires_safely, starts_safely,
+}
 import ./timing { Time, Times, has_passed, or_never }
 
 // The first key is signing, and none has retired. Only the last may still lack an activate time.
 pub fn is_line(line: [Times], now: Time) -> Bool {
   line.size > 0
     and has_passed(line[0].activate, now)
-    and (line.all(key => key.is_in_order() and not has_passed(key.inactive, now)))
+    and line.all(key => key.is_in_order() and not has_passed(key.inactive, now))
     and (every at in 0..line.size - 1 { line[at].activate is not none })
 }
 
 spec fn signs_at(key: Times, at: Int) -> Bool {
   key.activate is some(start) and start <= at and (if key.inactive is some(end) { at < end })
 }
-
-// The key as it stands when there's nothing to take over from it.
-fn without_end(key: Times) -> Times { Times { ..key, inactive: none, delete: none } }
 
 // Returns the new times of each key in the line.
 pub fn schedule(line: [Times], policy: Policy, now: Time) -> List<Times> {
@@ -30,6 +29,7 @@ pub fn schedule(line: [Times], policy: Policy, now: Time) -> List<Times> {
     every at in 1..line.size {
       retires_safely(result[at - 1], result[at], policy)
         and is_removed_safely(result[at - 1], result[at], policy)
+        and starts_safely(result[at], policy, now)
         and respects_history(line[at - 1], result[at - 1], now)
     }
   }
@@ -39,7 +39,8 @@ pub fn schedule(line: [Times], policy: Policy, now: Time) -> List<Times> {
     last = result[line.size - 1]
     last.inactive is none
       and last.delete is none
-      and respects_history(without_end(line[line.size - 1]), last, now)
+      and is_kept_or_postponed(line[line.size - 1].publish, last.publish, now)
+      and is_kept_or_postponed(line[line.size - 1].activate, last.activate, now)
   }
 
   // The harm that all this is for: from now on, the zone is never without a key that signs.
@@ -59,6 +60,6 @@ pub fn schedule(line: [Times], policy: Policy, now: Time) -> List<Times> {
     key = successor
   }
 
-  done.push(without_end(key))
+  done.push(Times { ..key, inactive: none, delete: none })
   done
 }

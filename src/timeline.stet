@@ -26,6 +26,15 @@ pub spec fn is_removed_safely(key: Times, successor: Times, policy: Policy) -> B
     and removed >= replaced + policy.signing_delay + policy.propagation_delay + policy.max_ttl
 }
 
+// With pre-publication, a successor isn't set to start signing until every cache has it.
+pub spec fn starts_safely(successor: Times, policy: Policy, now: Time) -> Bool {
+  successor.publish is some(published)
+    and successor.activate is some(activated)
+    and if policy.method is :pre_publication and activated > now {
+      activated >= published + policy.propagation_delay + policy.max_ttl
+    }
+}
+
 // A time stays as it was, or else goes from one time in the future to a later one.
 pub spec fn is_kept_or_postponed(was: Time?, at: Time?, now: Time) -> Bool {
   at == was or (or_never(at) > now and (was is none or now < or_never(was) < or_never(at)))
@@ -68,18 +77,13 @@ pub fn hand_over(edit key: Times, edit successor: Times, policy: Policy, now: Ti
   require not has_passed(key.inactive, now) and not has_passed(key.delete, now)
   claim if succeeds { retires_safely(key, successor, policy) }
   claim if succeeds { is_removed_safely(key, successor, policy) }
+  claim if succeeds { starts_safely(successor, policy, now) }
   claim if succeeds { respects_history(old key, key, now) }
   claim if succeeds { respects_history(old successor, successor, now) }
   claim if succeeds { key.is_in_order() }
   claim if succeeds { or_never(successor.publish) <= or_never(successor.activate) }
   claim key.publish == old key.publish and key.activate == old key.activate
   claim successor.inactive == old successor.inactive and successor.delete == old successor.delete
-
-  // With pre-publication, the successor doesn't start signing until every cache has it.
-  claim if succeeds and policy.method is :pre_publication and or_never(successor.activate) > now {
-    or_never(successor.activate)
-      >= or_never(successor.publish) + policy.propagation_delay + policy.max_ttl
-  }
 
   started = or_never(key.activate)
 

@@ -18,6 +18,8 @@ pub data Times {
 }
 
 pub fn or_never(at: Time?) -> Int {
+  claim if at is some(set) { result == set } else { result > last_time }
+
   if at is some(set) { set } else { no_time }
 }
 
