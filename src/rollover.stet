@@ -105,7 +105,7 @@ fn shortage(last: Key, policy: Policy, now: Time) -> Notice? {
 // - A new successor goes first, since the others count on its being published.
 // - Keys that were already set to retire go next, oldest first, so that each one's retirement is
 //   postponed before its successor's start is.
-// - The rest go newest first, so that none gets a retire time until its successor is ready.
+// - The rest go last, so that none gets a retire time while its successor's is still too early.
 fn in_saving_order(line: [Change]) -> List<Change> {
   new = line.filter(change => change.key.times.activate is none)
   retiring = line.filter(change => change.key.times.inactive is not none)
@@ -113,5 +113,5 @@ fn in_saving_order(line: [Change]) -> List<Change> {
     change.key.times.activate is not none and change.key.times.inactive is none
   })
 
-  new + retiring + rest.reversed()
+  new + retiring + rest
 }
