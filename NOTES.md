@@ -13,3 +13,21 @@
 4. Each key's times are whole seconds, nonnegative, and in the order publish, activate, inactive, delete. A file that breaks this is refused, not used.
 5. What has happened stays as it was: no time that has passed is changed, no new time is in the past, and no time is brought forward.
 6. Only timing fields change in my key files. A crash never damages a key, exposes it, or leaves a schedule less safe than it was.
+
+## Other rules
+- A time that isn't set counts as never, so a file with Activate but no Publish, or Delete but no Inactive, is out of order.
+- The times in the .private file count. The comments in the .key file are rewritten to match, in UTC.
+- One refused file leaves its whole zone unchanged, since it may be the key that's signing. Other zones carry on.
+- A key is also refused if it's in a format before v1.3, has no private key, or has a file that's a link or a pipe. So is a zone-signing key with a .state file, which BIND manages itself.
+- A zone is refused if it has no policy or no zone-signing key that's signing, if its folder has keys for two zones, if a DNSKEY's TTL is above `max_ttl`, if `lifetime` isn't above Iret, or if its rollover would end after the year 9999.
+- A .key file with no .private is ignored, and so are hidden folders, and files that aren't named as keys are. A zone or key whose name isn't UTF-8 is reported as missing.
+- Each algorithm has its own line of keys, in the order that they activate. An algorithm with no key that's signing is left alone.
+- The next rollover is scheduled as soon as the newest key is signing and there's a spare. A spare with a publish time is chosen first, and then the oldest.
+- A shorter lifetime or shorter waits only apply to times that aren't set yet. Longer waits postpone a rollover that's already scheduled, and a longer lifetime doesn't.
+- To roll early, set the signing key's Inactive time by hand, clear those of its successor's times that haven't passed, and run `roll` at once. The time is kept if it's safe, and otherwise postponed.
+- A key that's set to retire with no successor has its Inactive and Delete times removed, and the run exits with 1. So leave a zone out while you drop an algorithm or stop signing it.
+- A missing spare is only a message until its publish time is due, and from then on the run exits with 1.
+- A key that someone else has already retired too early isn't brought back. It stays published for Iret, and until it's removed the run exits with 1.
+- `roll` stops saving a zone if a minute has passed since it planned it.
+- Runs on one zone take turns. Other programs that edit key files don't, unless they `flock` the zone's folder.
+- If the `--keys` folder is missing, the runtime creates it empty, even for `plan`, and the run exits with 2.
