@@ -9,7 +9,8 @@
 
 #define SECONDS_PER_DAY 86400
 
-static const char *const event_names[KEYMETA_EVENTS] = {"Publish", "Activate", "Inactive", "Delete"};
+static const char *const event_names[KEYMETA_EVENTS] = {
+    "Publish", "Activate", "Inactive", "Delete"};
 
 static bool fail(keymeta_error *error, const char *path, size_t line, const char *reason) {
   *error = (keymeta_error){path, line, reason};
@@ -314,7 +315,7 @@ static bool is_timing_line(keymeta_part part, span line) {
   return event_named(take_field_name(&line)) < KEYMETA_EVENTS;
 }
 
-/* As in BIND's own files, the times go above the DNSKEY record, or at the end of the private file. */
+/* As in BIND's own files, the times go above the DNSKEY record, or last in the private file. */
 static void put_file(FILE *out, keymeta_part part, span rest, const int64_t times[KEYMETA_EVENTS]) {
   const char *newline = "\n";
   bool is_line_open = false;

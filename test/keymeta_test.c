@@ -68,7 +68,8 @@ static void test_records(void) {
 }
 
 static void test_fields(void) {
-  CHECK(reads(RECORD, HEAD "\r\n publish:\t19700101000000\r\nSyncPublish: x\nACTIVATE: 19700101000001"));
+  CHECK(reads(RECORD,
+              HEAD "\r\n publish:\t19700101000000\r\nSyncPublish: x\nACTIVATE: 19700101000001"));
   CHECK(key.times[KEYMETA_PUBLISH] == 0 && key.times[KEYMETA_ACTIVATE] == 1);
   CHECK(key.times[KEYMETA_INACTIVE] == KEYMETA_UNSET && key.times[KEYMETA_DELETE] == KEYMETA_UNSET);
 
@@ -80,7 +81,8 @@ static void test_fields(void) {
   CHECK(refuses(RECORD, HEAD "Publish: 20270101000000\nPublish: 20270101000000\n", 5, "twice"));
   CHECK(refuses(RECORD, "Private-key-format: v1.2\n", 1, "v1.3"));
   CHECK(refuses(RECORD, "Private-key-format: v1.3\nAlgorithm: 8 (RSASHA256)\n", 2, "algorithm"));
-  CHECK(refuses(RECORD, "Private-key-format: v1.3\nAlgorithm: 13\nExternal:\n", 0, "no private key"));
+  CHECK(refuses(RECORD, "Private-key-format: v1.3\nAlgorithm: 13\nExternal:\n", 0,
+                "no private key"));
   CHECK(refuses(RECORD, "Private-key-format: v1.3\nPrivateKey: cA==\n", 0, "no Algorithm"));
   CHECK(refuses(RECORD, "", 0, "no Private-key-format"));
 }
