@@ -12,7 +12,8 @@ import ./timing { Times }
 // A key's file has its four times as numbers, with a dash for one that isn't set.
 type FakeKeyFiles {}
 
-const slow_tag = 0  // Writing this key takes two minutes.
+const slow_tag = 0           // Writing this key takes two minutes.
+const key_signing_tag = 257  // This is a key-signing key, and its TTL is a day.
 
 FakeKeyFiles is KeyFiles {
   fn read(self, keys: grants.Readable, zone: Str, name: Str) -> KeyFiles.read {
@@ -22,7 +23,14 @@ FakeKeyFiles is KeyFiles {
       else return :failed(problem(file, "damaged"))
 
     times = Times { publish, activate, inactive, delete }
-    :ok(Key { name, zone, flags: 256, algorithm: 13, ttl: none, created: none, times })
+    key = Key { name, zone, flags: 256, algorithm: 13, ttl: none, created: none, times }
+    :ok(
+      if name.ends_with("+{key_signing_tag}") {
+        Key { ..key, flags: 257, ttl: 86_400 }
+      } else {
+        key
+      }
+    )
   }
 
   fn write(
@@ -94,6 +102,7 @@ test "plan shows the schedule, and ignores what isn't a zone or a key" with scen
     write_file("keys/.git/config", "")
     write_file("keys/a/Ka+13+1.old.private", "")
     write_file("keys/a/Ka+13+3.key", "")
+    write_file("keys/a/{each("Ka+4", "Ka+old+4", "old.Ka+13+4")}.private", "")
     expect plan_at("1970-01-02") == CommandResult { stdout: first_plan }
   })
 }
@@ -128,6 +137,31 @@ test "a missing spare is only a failure once it's overdue" with scenarios {
   })
 }
 
+test "a key that was retired too early fails the run until it's removed" with scenarios {
+  with_zone(() => {
+    add_key("a/Ka+13+1", "0 0 {day} {day + iret}")
+    add_key("a/Ka+13+2", "{day} {day} - -")
+    early = "key-timing-bridge: a: Ka+13+1 was retired before its successor could have propagated\n"
+    spare =
+      "key-timing-bridge: a: Ka+13+2 needs a spare key to succeed it by 1970-01-30T23:00:00Z\n"
+    expect plan_at("1970-01-05") is CommandResult { exit_code: 1, stderr, .. }
+      and stderr == early + spare
+    expect plan_at("1970-01-06") is CommandResult { exit_code: 0, stderr, .. } and stderr == spare
+  })
+}
+
+test "a key-signing key isn't shown, and only its TTL can refuse a zone" with scenarios {
+  with_zone(() => {
+    add_key("a/Ka+13+{key_signing_tag}", "0 0 - -")
+    write_file("keys/a/Ka+13+{key_signing_tag}.state", "")
+    expect plan_at("1970-01-02") == CommandResult { stdout: first_plan }
+
+    write_file("keys/a/policy.json", sample_policy.replace("1d", "23h59m59s"))
+    expect plan_at("1970-01-02")
+      == refusal("a: Ka+13+257 has a TTL of 86400s, which is above max_ttl")
+  })
+}
+
 test "a zone that's refused doesn't hold up the others" with scenarios {
   with_zone(() => {
     write_file("keys/0/policy.json", sample_policy)
@@ -143,6 +177,10 @@ test "each refusal says why" with scenarios {
     expect plan_at("1970-01-02", "b") == refusal("b: keys/b/: no such file or folder")
     expect plan_at("1969-12-31") == refusal("a: the time isn't between the years 1970 and 9999")
     expect plan_at("9999-12-31") == refusal("a: the rollover would end after the year 9999")
+
+    add_key("a/Ka+13+1", "0 - - -")
+    expect plan_at("1970-01-02")
+      == refusal("a: no zone-signing key is active, so there's nothing to roll")
 
     write_file("keys/a/Ka+13+2.state", "")
     expect plan_at("1970-01-02")

@@ -43,6 +43,21 @@ test "a key-signing key, or a key of another algorithm, is no successor" {
     == Plan { notices: [:needs_spare("a", 890)] }
 }
 
+// 384 is a revoked key, 0 isn't a zone key at all, and the rest have a flag that's reserved.
+test "a key with any other flags is neither a successor nor a signer" {
+  other = Key { ..zsk("b"), flags: each(0, 1, 258, 384, 385, 33_024) }
+  expect plan([zsk("a", times(0, 0)), other], sample, 100)
+    == Plan { notices: [:needs_spare("a", 890)] }
+  expect plan([Key { ..other, times: times(0, 0) }, zsk("c")], sample, 100) fails :no_signer
+}
+
+test "an algorithm with no key that's signing is left alone" {
+  dropped = Key { ..zsk("b", times(0, 0, 90, 101)), algorithm: 8 }
+  coming = Key { ..zsk("c", times(200, 200, 201, 201)), algorithm: 15 }
+  expect plan([zsk("a", times(0, 0)), dropped, coming], sample, 100)
+    == Plan { notices: [:needs_spare("a", 890)] }
+}
+
 test "each algorithm has its own rollover" {
   rsa = [Key { ..zsk("c", times(0, 50)), algorithm: 8 }, Key { ..zsk("d"), algorithm: 8 }]
   expect changes([zsk("a", times(0, 0)), zsk("b"), rsa[0], rsa[1]], 100) == [
@@ -77,6 +92,11 @@ test "a retired key stays until its signatures have gone" {
     == [("a", times(0, 0, 500, 670))]
 }
 
+test "every retired key gets its wait" {
+  keys = [zsk("a", times(0, 0, 500, 510)), zsk("b", times(0, 0, 502)), zsk("c", times(0, 500))]
+  expect changes(keys, 505) == [("a", times(0, 0, 500, 650)), ("b", times(0, 0, 502, 652))]
+}
+
 test "a key that someone retired too early is reported" {
   retired = zsk("a", times(0, 0, 500, 650))
   expect plan([retired, zsk("b", times(391, 500))], sample, 500).notices.has(:retired_early("a"))
@@ -92,6 +112,25 @@ test "keys that can't be rolled safely are refused" {
   )
   expect plan([signing, Key { ..zsk("b"), ttl: 101 }], sample, 100) fails :ttl_above_policy(_, 101)
   expect changes([signing, Key { ..zsk("b"), zone: "EXAMPLE.com.", ttl: 100 }], 100).size == 2
+}
+
+test "any key's TTL counts until that key is removed" {
+  long_lived = Key { ..zsk("b", times(0, 0, 50, 100)), flags: each(256, 257, 384), ttl: 101 }
+  keys = [zsk("a", times(0, 0)), Key { ..long_lived, algorithm: each(8, 13) }]
+  expect plan(keys, sample, each(10, 99)) fails :ttl_above_policy("b", 101)
+  expect changes(keys, 100) == []
+}
+
+test "a key-signing key of another zone is refused too" {
+  stray = Key { ..zsk("b", times(0, 0)), flags: 257, zone: "example.org." }
+  expect plan([zsk("a", times(0, 0)), stray], sample, 100) fails :mixed_zones(_, "example.org.")
+}
+
+test "a spare can't be asked for after the year 9999" {
+  start = timing.last_time - 890
+  expect plan([zsk("a", times(0, start))], sample, start).notices
+    == [:needs_spare("a", timing.last_time)]
+  expect plan([zsk("a", times(0, start + 1))], sample, start + 1) fails TooLate {}
 }
 
 // A model of what resolvers see. It knows nothing of successors or methods, only of caches.

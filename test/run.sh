@@ -104,6 +104,31 @@ END
 rm keys/pipe/Kz.+013+3.private
 diff -r before keys
 
+echo "a key with a file that's a link is refused, since saving would replace the link"
+for part in key private; do
+  mv keys/pipe/Kz.+013+2.$part keys/pipe/moved
+  ln -s moved keys/pipe/Kz.+013+2.$part
+  run 1 roll --keys keys pipe
+  has err "pipe: Kz.+013+2.$part isn't a regular file"
+  mv keys/pipe/moved keys/pipe/Kz.+013+2.$part
+done
+diff -r before keys
+
+echo "a revoked key is no successor, and a key-signing key's TTL and zone count"
+add_zone others pre-publication $century
+add_key others 1 256 "$publish" "$activate"
+add_key others 2 384
+run 0 roll --keys keys others
+has err 'Kz.+013+1 needs a spare key'
+add_key others 3 257
+echo 'z. 86401 IN DNSKEY 257 3 13 cHVibGlj' > keys/others/Kz.+013+3.key
+run 1 roll --keys keys others
+has err 'Kz.+013+3 has a TTL of 86401s, which is above max_ttl'
+echo 'y. IN DNSKEY 257 3 13 cHVibGlj' > keys/others/Kz.+013+3.key
+run 1 roll --keys keys others
+has err 'the folder has keys for both z. and y.'
+private_file | diff - keys/others/Kz.+013+2.private
+
 echo "runs at the same time use one spare between them"
 add_key pipe 3 256
 pids=
