@@ -135,28 +135,41 @@ test "a spare can't be asked for after the year 9999" {
 
 // A model of what resolvers see. It knows nothing of successors or methods, only of caches.
 
-const cache_seconds = 4  // The propagation delay and the TTL, together.
+const propagation_seconds = 1
 const signing_seconds = 2
+const least_ttl = 3
+const most_ttl = 10
+
+// From each of these times on, the zone's records have that TTL. Until the first, it's the least.
+type TtlChanges = List<(Time, Int)>
+
+// Until when a resolver can hold what was in the zone at this time.
+fn held_until(ttls: TtlChanges, at: Int) -> Int {
+  at + propagation_seconds + (ttls.last_where(change => change.0 <= at)?.1 else least_ttl)
+}
 
 fn is_between(start: Time?, at: Int, end: Time?) -> Bool {
   start is some(first) and first <= at and (end is none or (end is some(last) and at < last))
 }
 
 // A resolver holds a record that was served at one moment, and the keys that were served at
-// another, up to `cache_seconds` earlier or later. The record was signed up to `signing_seconds`
-// before it was served, and has lost the signatures of any keys that were removed since.
-fn always_validates(keys: [Key], until: Int) -> Bool {
+// another, for as long as each one's TTL then allowed. The record was signed up to
+// `signing_seconds` before it was served, and has lost the signatures of any keys that were removed
+// since. Only zone-signing keys sign records, and the resolver knows just one algorithm.
+fn always_validates(keys: [Key], until: Int, ttls: TtlChanges = [], algorithm: u8 = 13) -> Bool {
+  usable = keys.filter(key => key.flags == 256 and key.algorithm == algorithm).map(key => key.times)
+  longest = propagation_seconds + most_ttl
+  held = List.filled_by(until + longest, at => held_until(ttls, at))
   for served in 10..until {
     for signed in served - signing_seconds..=served {
-      signers = keys.filter(key => {
-        is_between(key.times.activate, signed, key.times.inactive)
-          and is_between(key.times.publish, served, key.times.delete)
+      signers = usable.filter(key => {
+        is_between(key.activate, signed, key.inactive)
+          and is_between(key.publish, served, key.delete)
       })
 
-      for fetched in served - cache_seconds..=served + cache_seconds {
-        if not signers.any(key => is_between(key.times.publish, fetched, key.times.delete)) {
-          return false
-        }
+      for fetched in max(served - longest, 0)..=held[served] {
+        if held[fetched] < served { continue }
+        if not signers.any(key => is_between(key.publish, fetched, key.delete)) { return false }
       }
     }
   }
@@ -173,79 +186,150 @@ test "the model notices each wait that's a second short" {
   expect not always_validates([zsk("a", times(0, 0, 25, 25)), zsk("b", times(20, 20))], 40)
 }
 
+test "the model notices a cache that has grown, from when it grew" {
+  keys = [zsk("a", times(0, 0, 20, 26)), zsk("b", times(16, 20))]
+  expect not always_validates(keys, 40, [(15, 4), (16, 3)])  // The keys from before b are held.
+  expect always_validates(keys, 40, [(16, 4), (21, 3)])
+  expect not always_validates(keys, 40, [(21, 4)])  // The last of a's signatures are held.
+  expect always_validates(keys, 40, [(22, most_ttl)])
+}
+
+test "the model notices a successor that can't sign for a key" {
+  successor = zsk("b", times(16, 20))
+  other = each(Key { ..successor, flags: 257 }, Key { ..successor, algorithm: 8 })
+  expect not always_validates([zsk("a", times(0, 0, 20, 26)), other], 40)
+}
+
 type Few = Int where 0 <= it <= 7
 
+// Like a change by hand, a longer TTL is followed by a whole run.
 type Step =
   | wait(Few)
   | add_spare
   | add_standby
   | add_signer
   | change_policy(is_double: Bool, extra_ttl: Few)
-  | retire_by_hand(which: Few, delay: Few)  // This is followed by a whole run.
+  | change_ttl(extra_ttl: Few)
+  | retire_by_hand(which: Few, delay: Few)
   | run
   | crash_after(changes: Few)
 
+table Kind    | flags: u16 | algorithm: u8 {
+  ecdsa       | 256        | 13
+  rsa         | 256        | 8
+  key_signing | 257        | 13
+  revoked     | 384        | 13
+}
+
 type Steps = List<Step> where it.size <= 30
+
+// A step that adds a key adds one of the kind that's beside it.
+type MixedSteps = List<(Step, Kind)> where it.size <= 30
 
 type Story {
   keys: List<Key> = [zsk("0", times(0, 0))],
-  policy: Policy = small_policy(false, 0),
+  algorithms: List<u8> = [13],
+  ttls: TtlChanges = [],
+  policy: Policy = small_policy(false, least_ttl),
   now: Time = 10,
 }
 
-fn small_policy(is_double: Bool, extra_ttl: Few) -> Policy {
+fn small_policy(is_double: Bool, max_ttl: Int) -> Policy {
   Policy {
     method: if is_double { :double_signature } else { :pre_publication },
     lifetime: 14,
-    propagation_delay: 1,
-    max_ttl: 3 + extra_ttl,
-    signing_delay: 2,
+    propagation_delay: propagation_seconds,
+    max_ttl,
+    signing_delay: signing_seconds,
   }
 }
 
-fn Story.add_key(edit self, times: Times) { @keys.push(zsk("{@keys.size}", times)) }
-fn Story.is_safe(self) -> Bool { always_validates(@keys, @now + 50) }
+fn Story.add_key(edit self, times: Times, kind: Kind = :ecdsa) {
+  @keys.push(Key { ..zsk("{@keys.size}", times), flags: kind.flags, algorithm: kind.algorithm })
+}
+
+fn Story.is_safe(self, algorithm: u8) -> Bool {
+  always_validates(@keys, @now + 50, @ttls, algorithm)
+}
+
+// The README has the operator keep a figure until the records that had it have run out.
+fn Story.largest_ttl_in_use(self) -> Int {
+  var largest = least_ttl
+  for at in 0..=@now {
+    until = held_until(@ttls, at)
+    if until >= @now { largest = max(largest, until - at - propagation_seconds) }
+  }
+
+  largest
+}
 
 // Saves the changes that a run would, and checks that a zone that's safe stays so after each.
 fn Story.run(edit self, most_changes: Int = 99) {
-  was_safe = @is_safe()
+  safe = @algorithms.filter(algorithm => @is_safe(algorithm))
   for change in plan(@keys, @policy, @now).changes.first_items(most_changes) {
     at = @keys.find(change.key) else panic("a change is to one of the keys")
     @keys[at].times = change.times
-    expect change.times.is_in_order()
-    expect @is_safe() or not was_safe
+    expect change.times.is_in_order() and change.key.flags == 256
+    expect @is_safe(change.key.algorithm) or not safe.has(change.key.algorithm)
   }
+}
+
+fn Story.take_step(edit self, step: Step, kind: Kind) {
+  now = @now
+  match step {
+    :wait(seconds) => @now += seconds * 2
+    :add_spare => @add_key(Times {}, kind)
+    :add_standby => @add_key(times(now, none), kind)
+    :add_signer => @add_key(times(now, now), kind)
+    :change_policy(is_double, extra_ttl) =>
+      @policy = small_policy(is_double, max(least_ttl + extra_ttl, @largest_ttl_in_use()))
+    :change_ttl(extra_ttl) => {
+      ttl = least_ttl + extra_ttl
+      @policy.max_ttl = max(@policy.max_ttl, ttl)
+      @ttls.push((now, ttl))
+      @run()
+    }
+    :retire_by_hand(which, delay) => {
+      edit chosen = @keys[which % @keys.size].times
+      if chosen.activate is some(start) and not has_passed(chosen.inactive, now) {
+        chosen.inactive = max(start, now + 1) + delay
+        chosen.delete = chosen.inactive
+      }
+
+      @run()
+    }
+    :run => @run()
+    :crash_after(count) => @run(count % 3)
+  }
+
+  expect @algorithms.all(algorithm => @is_safe(algorithm))
 }
 
 test "whatever the operator does and wherever a run stops, resolvers can validate" (steps: Steps) {
   var story = Story {}
-  for step in steps {
-    now = story.now
-    match step {
-      :wait(seconds) => story.now += seconds * 2
-      :add_spare => story.add_key(Times {})
-      :add_standby => story.add_key(times(now, none))
-      :add_signer => story.add_key(times(now, now))
-      :change_policy(is_double, extra_ttl) => story.policy = small_policy(is_double, extra_ttl)
-      :retire_by_hand(which, delay) => {
-        edit chosen = story.keys[which % story.keys.size].times
-        if chosen.activate is some(start) and not has_passed(chosen.inactive, now) {
-          chosen.inactive = max(start, now + 1) + delay
-          chosen.delete = chosen.inactive
-        }
+  for step in steps { story.take_step(step, :ecdsa) }
+}
 
-        story.run()
-      }
-      :run => story.run()
-      :crash_after(count) => story.run(count % 3)
-    }
+test "beside keys of other kinds, resolvers of each algorithm can validate" (steps: MixedSteps) {
+  var story = Story { algorithms: [13, 8] }
+  story.add_key(times(0, 0), :key_signing)
+  story.add_key(times(0, 3), :rsa)
+  for (step, kind) in steps { story.take_step(step, kind) }
+}
 
-    expect story.is_safe()
+test "resolvers can validate whenever in a rollover the TTLs grow" {
+  var story = Story { policy: small_policy(each(false, true), least_ttl), now: 1 }
+  for _ in 0..3 { story.add_key(Times {}) }
+  for _ in 0..each(0..30) {
+    story.run()
+    story.now += 1
   }
+
+  story.take_step(:change_ttl(each(1, 7)), :ecdsa)
 }
 
 test "with spares and regular runs, each key signs for its lifetime and is then removed" {
-  var story = Story { policy: small_policy(each(false, true), 0), now: 1 }
+  var story = Story { policy: small_policy(each(false, true), least_ttl), now: 1 }
   for _ in 0..5 { story.add_key(Times {}) }
   for _ in 0..100 {
     story.run()
