@@ -55,17 +55,24 @@ fn Plan.add_line(edit self, keys: [Key], policy: Policy, now: Time) {
   var changes = List<Change>()
   for at, key in line { changes.push(Change { key, times: scheduled[at] }) }
 
-  oldest = line[0].times
-  replaced = oldest.activate else panic("a line starts with a key that's signing")
+  replaced = line[0].times.activate else panic("a line starts with a key that's signing")
   for key in keys.filter(key => key.times.stage(now) is :retired) {
     @add_change(key, timeline.wait_to_remove(key.times, replaced, policy, now))
-    if or_never(key.times.inactive) < or_never(oldest.publish) + policy.publication_interval() {
-      @notices.push(:retired_early(key.name))
-    }
+    if retired_early(key.times, keys, policy) { @notices.push(:retired_early(key.name)) }
   }
 
   for change in in_saving_order(changes) { @add_change(change.key, change.times) }
   if shortage(line[line.size - 1], policy, now) is some(notice) { @notices.push(notice) }
+}
+
+// Whether a key retired when no other was both signing and in every cache. The one that took over
+// may have retired since, so the keys that sign now can't tell.
+fn retired_early(key: Times, keys: [Key], policy: Policy) -> Bool {
+  retired = key.inactive else return false
+  not keys.any(other => {
+    other.times.stage(retired) is :signing
+      and or_never(other.times.publish) + policy.publication_interval() <= retired
+  })
 }
 
 fn Plan.add_change(edit self, key: Key, times: Times) {

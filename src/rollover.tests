@@ -103,6 +103,31 @@ test "a key that someone retired too early is reported" {
   expect plan([retired, zsk("b", times(390, 500))], sample, 500).notices.size == 1
 }
 
+test "a key that retired safely isn't reported once its successor has retired too" {
+  keys = [
+    zsk("a", times(0, 0, 500, 650)),
+    zsk("b", times(390, 500, 620, 770)),
+    zsk("c", times(510, 620)),
+  ]
+
+  expect plan(keys, sample, 630).notices == [:needs_spare("c", 1510)]
+}
+
+test "a key that retired too early is still reported once a standby key has taken over" {
+  keys = [
+    zsk("a", times(0, 0, 500, 650)),
+    zsk("b", times(450, 500, 520, 670)),
+    zsk("c", times(0, 520)),
+  ]
+
+  expect plan(keys, sample, 530).notices == [:retired_early("a"), :needs_spare("c", 1410)]
+}
+
+test "a key that retired before any other was signing is reported" {
+  keys = [zsk("a", times(0, 0, 500, 650)), zsk("b", times(0, 501))]
+  expect plan(keys, sample, 530).notices == [:retired_early("a"), :needs_spare("b", 1391)]
+}
+
 test "keys that can't be rolled safely are refused" {
   signing = zsk("a", times(0, 0))
   expect plan([], sample, 100) fails :no_signer
@@ -303,6 +328,10 @@ fn Story.take_step(edit self, step: Step, kind: Kind) {
   }
 
   expect @algorithms.all(algorithm => @is_safe(algorithm))
+
+  // No key in a story retires early by the shortest waits that it has, so none may be reported.
+  notices = plan(@keys, small_policy(false, least_ttl), @now).notices
+  expect not notices.any(notice => notice is :retired_early(_))
 }
 
 test "whatever the operator does and wherever a run stops, resolvers can validate" (steps: Steps) {
