@@ -1,9 +1,10 @@
 // Schedules a line of keys, in which each one takes over from the one before.
 import ./policy { Policy }
 import ./timeline {
-  is_kept_or_postponed, is_removed_safely, respects_history, retires_safely, starts_safely,
+  iret, is_kept_or_postponed, is_prompt, is_removed_safely, is_set_by, respects_history,
+  retires_safely, starts_safely,
 }
-import ./timing { Time, Times, has_passed, or_never }
+import ./timing { Time, Times, has_passed, last_time, or_never }
 
 // The first key is signing, and none has retired. Only the last may still lack an activate time.
 pub fn is_line(line: [Times], now: Time) -> Bool {
@@ -15,6 +16,12 @@ pub fn is_line(line: [Times], now: Time) -> Bool {
 
 spec fn signs_at(key: Times, at: Int) -> Bool {
   key.activate is some(start) and start <= at and (if key.inactive is some(end) { at < end })
+}
+
+// A line of this many keys can always be scheduled if neither their times nor the present are
+// after this. With real policies, it's within a few years of the end of 9999.
+pub spec fn horizon(policy: Policy, key_count: Int) -> Int {
+  last_time - policy.lifetime - 3 * iret(policy) - key_count
 }
 
 // Returns the new times of each key in the line.
@@ -32,6 +39,17 @@ pub fn schedule(line: [Times], policy: Policy, now: Time) -> List<Times> {
         and starts_safely(result[at], policy, now)
         and respects_history(line[at - 1], result[at - 1], now)
     }
+  }
+
+  claim if succeeds {
+    every at in 1..line.size {
+      is_prompt(line[at - 1], result[at - 1], line[at], result[at], policy, now)
+    }
+  }
+
+  claim if now <= horizon(policy, line.size)
+      and (every key in line { is_set_by(key, horizon(policy, line.size)) }) {
+    succeeds
   }
 
   // The last key has no successor, so it doesn't retire, even if it was set to.
@@ -54,6 +72,22 @@ pub fn schedule(line: [Times], policy: Policy, now: Time) -> List<Times> {
 
   var done = List<Times>(), key = line[0]
   for at in 1..line.size {
+    invariant done.size == at - 1
+    invariant key.inactive == line[at - 1].inactive and key.delete == line[at - 1].delete
+    invariant is_kept_or_postponed(line[at - 1].publish, key.publish, now)
+    invariant is_kept_or_postponed(line[at - 1].activate, key.activate, now)
+    invariant every i in 0..done.size { respects_history(line[i], done[i], now) }
+    invariant every i in 1..done.size {
+      is_prompt(line[i - 1], done[i - 1], line[i], done[i], policy, now)
+    }
+
+    invariant at == 1 or is_prompt(line[at - 2], done[at - 2], line[at - 1], key, policy, now)
+    invariant if at < line.size
+        and now <= horizon(policy, line.size)
+        and (every other in line { is_set_by(other, horizon(policy, line.size)) }) {
+      is_set_by(key, horizon(policy, line.size) + iret(policy) + at - 1)
+    }
+
     var successor = line[at]
     timeline.hand_over(edit key, edit successor, policy, now)
     done.push(key)

@@ -1,6 +1,6 @@
 // The two rollover timelines for zone-signing keys in RFC 7583, sections 3.2.1 and 3.2.2.
 import ./policy { Policy }
-import ./timing { Time, Times, has_passed, or_never }
+import ./timing { Time, Times, has_passed, last_time, or_never }
 
 // A time that the rollover needs is after the year 9999.
 pub data TooLate {}
@@ -47,6 +47,51 @@ pub spec fn respects_history(was: Times, times: Times, now: Time) -> Bool {
     and is_kept_or_postponed(was.delete, times.delete, now)
 }
 
+pub spec fn ipub(policy: Policy) -> Int { policy.propagation_delay + policy.max_ttl }
+pub spec fn iret(policy: Policy) -> Int { policy.signing_delay + ipub(policy) }
+
+// A time stays as it was, or else is no later than `needed`, or than the next second.
+pub spec fn is_no_later(was: Time?, at: Time?, needed: Int, now: Time) -> Bool {
+  at == was or (at is some(set) and set <= max(needed, now + 1))
+}
+
+// A hand-over isn't put off. One to a spare aims for the end of the key's lifetime, or for the
+// operator's retire time. Beyond that, no time is set or moved later than the waits need.
+pub spec fn is_prompt(
+  was: Times,
+  key: Times,
+  successor_was: Times,
+  successor: Times,
+  policy: Policy,
+  now: Time,
+) -> Bool {
+  started = or_never(key.activate)
+  published = or_never(successor.publish)
+  activated = or_never(successor.activate)
+  retired = or_never(key.inactive)
+  end = if was.inactive is some(set) { set } else { started + policy.lifetime }
+  aim = if successor_was.activate is none { end } else { 0 }
+
+  // RFC 7583's gaps: from publication to signing, and from there to the old key's retirement.
+  warm_up = if policy.method is :pre_publication { ipub(policy) } else { 0 }
+  both_sign = if policy.method is :pre_publication { 0 } else { iret(policy) }
+  may_start = max(aim - both_sign, max(published + warm_up, started + 1))
+  may_retire = max(activated + both_sign, max(published + ipub(policy), started))
+
+  retired >= aim
+    and is_no_later(successor_was.publish, successor.publish, aim - both_sign - warm_up, now)
+    and is_no_later(successor_was.activate, successor.activate, may_start, now)
+    and is_no_later(was.inactive, key.inactive, may_retire, now)
+    and is_no_later(was.delete, key.delete, retired + iret(policy) - both_sign, now)
+}
+
+// No time that a rollover counts from is after `latest`.
+pub spec fn is_set_by(times: Times, latest: Int) -> Bool {
+  (if times.publish is some(at) { at <= latest })
+    and (if times.activate is some(at) { at <= latest })
+    and (if times.inactive is some(at) { at <= latest })
+}
+
 // Returns the time for an event that mustn't come before `earliest`. One that has passed is left
 // alone, and one that's already set is only ever postponed, since caches may be relying on it.
 fn settle(was: Time?, earliest: Int, now: Time) -> Time {
@@ -82,6 +127,17 @@ pub fn hand_over(edit key: Times, edit successor: Times, policy: Policy, now: Ti
   claim if succeeds { respects_history(old successor, successor, now) }
   claim if succeeds { key.is_in_order() }
   claim if succeeds { or_never(successor.publish) <= or_never(successor.activate) }
+  claim if succeeds {
+    is_prompt(old key, key, old successor, successor, policy, now)
+  }
+
+  claim {
+    latest = last_time - policy.lifetime - 2 * iret(policy) - 1
+    if now <= latest and is_set_by(old key, latest) and is_set_by(old successor, latest) {
+      succeeds
+    }
+  }
+
   claim key.publish == old key.publish and key.activate == old key.activate
   claim successor.inactive == old successor.inactive and successor.delete == old successor.delete
 
@@ -126,6 +182,14 @@ pub fn wait_to_remove(key: Times, replaced: Time, policy: Policy, now: Time) -> 
       and removed >= or_never(key.inactive) + wait
       and removed >= replaced + wait
   }
+
+  // It stays no longer than that, and only the year 9999 can stop it from getting its wait.
+  claim if succeeds {
+    needed = max(or_never(key.inactive), replaced) + iret(policy)
+    is_no_later(key.delete, result.delete, needed, now)
+  }
+
+  claim if max(now, replaced) + iret(policy) < last_time { succeeds }
 
   dead = max(or_never(key.inactive), replaced) + policy.retire_interval()
   Times { ..key, delete: settle(key.delete, dead, now) }

@@ -23,10 +23,24 @@ pub fn or_never(at: Time?) -> Int {
   if at is some(set) { set } else { no_time }
 }
 
-pub fn has_passed(at: Time?, now: Time) -> Bool { or_never(at) <= now }
+// Other claims use this and the next function, so each has a claim that's worded another way.
+pub fn has_passed(at: Time?, now: Time) -> Bool {
+  claim result == (at is some(set) and set <= now)
+
+  or_never(at) <= now
+}
+
+spec fn follows(at: Time?, previous: Time?) -> Bool {
+  if at is some(set) { previous is some(earlier) and 0 <= earlier <= set }
+}
 
 // An event that has no time never happens, so the events after it can't have one either.
 pub fn Times.is_in_order(self) -> Bool {
+  claim result
+    == (follows(@activate, @publish)
+      and follows(@inactive, @activate)
+      and follows(@delete, @inactive))
+
   0 <= or_never(@publish) <= or_never(@activate) <= or_never(@inactive) <= or_never(@delete)
 }
 
