@@ -13,6 +13,8 @@ pub port KeyFiles {
     -> ok(Key) | failed(FileProblem)
     require not zone.has(0) and not name.has(0)
     guarded claim if result is :ok(key) { key.times.is_in_order() }
+    // New times are saved under this name.
+    guarded claim if result is :ok(key) { key.name == name }
 
   // Copies a key's two files, with new times, into the empty files that `draft` names.
   write(keys: grants.Writable, zone: Str, name: Str, draft: Str, times: Times) writes keys,

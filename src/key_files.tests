@@ -39,12 +39,20 @@ test "a private key is never copied to a file that wasn't made for it" {
   expect answer is :failed(problem) and problem.file == "new.key"
 }
 
-type CarelessModule {}
+// It gives this answer, whichever key it's asked for.
+type CarelessModule { name: Text = "Kany", times: Times = Times {} }
 
 CarelessModule is KeyFiles {
-  fn read(self, _keys: grants.Readable, zone: Str, name: Str) -> KeyFiles.read {
-    times = Times { publish: 2, activate: 1 }
-    :ok(Key { name, zone, flags: 256, algorithm: 13, ttl: none, created: none, times })
+  fn read(self, _keys: grants.Readable, zone: Str, _name: Str) -> KeyFiles.read {
+    :ok(Key {
+      name: @name,
+      zone,
+      flags: 256,
+      algorithm: 13,
+      ttl: none,
+      created: none,
+      times: @times,
+    })
   }
 
   fn write(
@@ -59,7 +67,14 @@ CarelessModule is KeyFiles {
   }
 }
 
-test "times that are out of order don't get past the port" with KeyFiles = CarelessModule {} {
+test "times that are out of order don't get past the port"
+    with KeyFiles = CarelessModule { times: Times { publish: 2, activate: 1 } } {
   sim.allow_panics(1)
   expect tasks.isolated(() => read("example.com", "Kany")) fails tasks.StopReport { .. }
+}
+
+test "another key's answer doesn't get past the port" with KeyFiles = CarelessModule {} {
+  sim.allow_panics(1)
+  expect read("example.com", "Kany") is :ok(_)
+  expect tasks.isolated(() => read("example.com", "Kother")) fails tasks.StopReport { .. }
 }

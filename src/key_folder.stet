@@ -33,9 +33,17 @@ fn is_key_name(name: Str) -> Bool {
 // A .key with no .private, as for a key-signing key that's kept offline, can't sign and is left
 // out.
 pub fn read_keys(keys: Path, zone: Str) -> List<Key> {
+  claim if succeeds { result.all_distinct(key => key.name) }
+  claim if succeeds {
+    every key in result { key.times.is_in_order() }
+  }
+
   var found = List<Key>()
   kinds = Map.of(io.list("{keys}/{zone}"), entry => (entry.name, entry.stat.kind))
   for file, _ in kinds {
+    invariant found.all_distinct(key => key.name)
+    invariant every key in found { not _rest.has("{key.name}.private") }
+
     name = file.strip_suffix(".private") else continue
     if not is_key_name(name) { continue }
 

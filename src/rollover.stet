@@ -1,8 +1,14 @@
 // Decides what to change in one zone's keys, and in what order.
+part proofs/rollover
+
 import ./key { Key }
+import ./outcome {
+  all_hand_over, all_retired_wait, all_start_safely, hands_over, has_its_wait, is_always_signed,
+  is_in_line, is_in_use, is_next, is_retired, keys_for, none_is_left_out, once_saved, saved_times,
+}
 import ./policy { Policy }
-import ./succession
-import ./timeline { TooLate }
+import ./succession { signs_at }
+import ./timeline { TooLate, iret, is_no_later, respects_history, starts_safely }
 import ./timing { Time, Times, has_passed, or_never }
 
 pub data Change { key: Key, times: Times }
@@ -21,6 +27,8 @@ pub type Unworkable = no_signer | mixed_zones(Text, Text) | ttl_above_policy(Tex
 
 pub fn plan(keys: [Key], policy: Policy, now: Time) -> Plan {
   require keys.all(key => key.times.is_in_order())
+  proved require every key in keys { key.times.is_in_order() }
+  proved require keys.all_distinct(key => key.name)
 
   check_keys(keys, policy, now)
   zone_signing = keys.filter(key => key.is_zone_signing())
@@ -30,7 +38,9 @@ pub fn plan(keys: [Key], policy: Policy, now: Time) -> Plan {
   // Every algorithm has to sign the whole zone, so a key can only hand over to one of its own kind.
   var planned = Plan {}
   for algorithm in Set.of(signing.map(key => key.algorithm)) {
-    planned.add_line(zone_signing.filter(key => key.algorithm == algorithm), policy, now)
+    line = plan_line(zone_signing.filter(key => key.algorithm == algorithm), policy, now)
+    planned.changes.append(line.changes)
+    planned.notices.append(line.notices)
   }
 
   planned
@@ -48,21 +58,61 @@ fn check_keys(keys: [Key], policy: Policy, now: Time) {
   }
 }
 
-// Plans for the keys of one algorithm, of which at least one is signing.
-fn Plan.add_line(edit self, keys: [Key], policy: Policy, now: Time) {
-  line = line_of(keys, now)
-  scheduled = succession.schedule(line.map(key => key.times), policy, now)
-  var changes = List<Change>()
-  for at, key in line { changes.push(Change { key, times: scheduled[at] }) }
-
-  replaced = line[0].times.activate else panic("a line starts with a key that's signing")
-  for key in keys.filter(key => key.times.stage(now) is :retired) {
-    @add_change(key, timeline.wait_to_remove(key.times, replaced, policy, now))
-    if retired_early(key.times, keys, policy) { @notices.push(:retired_early(key.name)) }
+// Plans for the keys of one algorithm.
+fn plan_line(keys: [Key], policy: Policy, now: Time) -> Plan {
+  proved require can_plan(keys, now)
+  claim if succeeds {
+    every change in result.changes { is_fair(change, keys, now) }
   }
 
-  for change in in_saving_order(changes) { @add_change(change.key, change.times) }
-  if shortage(line[line.size - 1], policy, now) is some(notice) { @notices.push(notice) }
+  claim if succeeds { keeps_rules(once_saved(keys, result.changes), policy, now) }
+
+  line = line_of(keys, now)
+  hand_overs = schedule_line(line, policy, now)
+
+  replaced = line[0].times.activate else panic("a line starts with a key that's signing")
+  retired = keys.filter(key => key.times.stage(now) is :retired)
+  removals = schedule_removals(retired, replaced, policy, now)
+  spec waits = removals
+
+  changes =
+    (removals + in_saving_order(hand_overs)).filter(change => change.times != change.key.times)
+  proof changes_are_saved(keys, line, hand_overs, retired, waits, changes, policy, now)
+  proof rules_are_kept(keys, line, hand_overs, once_saved(keys, changes), policy, now)
+
+  var notices = retired
+    .filter(key => retired_early(key.times, keys, policy))
+    .map(key => Notice.retired_early(key.name))
+  if shortage(line[line.size - 1], policy, now) is some(notice) { notices.push(notice) }
+  Plan { changes, notices }
+}
+
+fn schedule_line(line: [Key], policy: Policy, now: Time) -> List<Change> {
+  proved require is_a_line(line, now)
+  claim if succeeds { is_scheduled(line, result, policy, now) }
+
+  scheduled = succession.schedule(line.map(key => key.times), policy, now)
+  var changes = List<Change>()
+  for at, key in line {
+    invariant changes.size == at
+    invariant every i in 0..at {
+      changes[i].key == line[i] and changes[i].times == scheduled[i]
+    }
+
+    changes.push(Change { key, times: scheduled[at] })
+  }
+
+  changes
+}
+
+fn schedule_removals(retired: [Key], replaced: Time, policy: Policy, now: Time) -> List<Change> {
+  proved require every key in retired { key.times.is_in_order() and is_retired(key, now) }
+  claim if succeeds { are_kept_waiting(retired, result, replaced, policy, now) }
+
+  retired.map(key => Change {
+    key,
+    times: timeline.wait_to_remove(key.times, replaced, policy, now),
+  })
 }
 
 // Whether a key retired when no other was both signing and in every cache. The one that took over
@@ -75,13 +125,13 @@ fn retired_early(key: Times, keys: [Key], policy: Policy) -> Bool {
   })
 }
 
-fn Plan.add_change(edit self, key: Key, times: Times) {
-  if times != key.times { @changes.push(Change { key, times }) }
-}
-
 // The keys that sign or are set to, in the order that they start, and then a spare if one is
 // needed.
 fn line_of(keys: [Key], now: Time) -> List<Key> {
+  proved require can_plan(keys, now)
+  claim is_a_line(result, now)
+  claim is_line_of(keys, result, now)
+
   var line = keys
     .filter(key => key.times.activate is not none and not has_passed(key.times.inactive, now))
     .sorted_by(key => (or_never(key.times.activate), or_never(key.times.inactive), key.name[..]))
@@ -114,6 +164,9 @@ fn shortage(last: Key, policy: Policy, now: Time) -> Notice? {
 //   postponed before its successor's start is.
 // - The rest go last, so that none gets a retire time while its successor's is still too early.
 fn in_saving_order(line: [Change]) -> List<Change> {
+  claim every change in result { line.has(change) }
+  claim every change in line { result.has(change) }
+
   new = line.filter(change => change.key.times.activate is none)
   retiring = line.filter(change => change.key.times.inactive is not none)
   rest = line.filter(change => {

@@ -14,7 +14,7 @@ pub fn is_line(line: [Times], now: Time) -> Bool {
     and (every at in 0..line.size - 1 { line[at].activate is not none })
 }
 
-spec fn signs_at(key: Times, at: Int) -> Bool {
+pub spec fn signs_at(key: Times, at: Int) -> Bool {
   key.activate is some(start) and start <= at and (if key.inactive is some(end) { at < end })
 }
 

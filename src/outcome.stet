@@ -1,0 +1,132 @@
+// The terms of the claims on `rollover.plan`. They describe the keys as they are once a plan is
+// saved, and know nothing of how it was made.
+import ./key { Key }
+import ./policy { Policy }
+import ./rollover { Change }
+import ./succession { signs_at }
+import ./timeline { iret, is_no_later, is_prompt, is_removed_safely, retires_safely, starts_safely }
+import ./timing { Time, Times, has_passed, or_never }
+
+// Changes are saved in order, each to the files that have its key's name.
+pub spec fn saved_times(key: Key, changes: [Change]) -> Times {
+  if changes.last_where(change => change.key.name == key.name) is some(last) {
+    last.times
+  } else {
+    key.times
+  }
+}
+
+// Each of these keys as it was, beside the times that it has once the changes are saved.
+pub spec fn once_saved(keys: [Key], changes: [Change]) -> [Change] {
+  keys.map(key => Change { key, times: saved_times(key, changes) })
+}
+
+// An algorithm's zone-signing keys.
+pub spec fn keys_for(algorithm: u8, keys: [Key]) -> [Key] {
+  keys.filter(key => key.flags == 256 and key.algorithm == algorithm)
+}
+
+pub spec fn is_in_use(algorithm: u8, keys: [Key], now: Time) -> Bool {
+  any key in keys {
+    key.flags == 256 and key.algorithm == algorithm and signs_at(key.times, now)
+  }
+}
+
+// It signs, or is set to.
+pub spec fn is_in_line(key: Key, now: Time) -> Bool {
+  key.times.activate is not none and not has_passed(key.times.inactive, now)
+}
+
+pub spec fn is_retired(key: Key, now: Time) -> Bool {
+  has_passed(key.times.inactive, now) and not has_passed(key.times.delete, now)
+}
+
+// In the rest, `kin` is what `once_saved` gives for one algorithm's zone-signing keys.
+
+// The successor is another key that hasn't retired, and none starts between the two. A spare
+// counts as starting last.
+pub spec fn is_next(key: Key, successor: Key, kin: [Change], now: Time) -> Bool {
+  start = or_never(key.times.activate)
+  next_start = or_never(successor.times.activate)
+  successor.name != key.name
+    and not has_passed(successor.times.inactive, now)
+    and start <= next_start
+    and (every other in kin {
+      not (is_in_line(other.key, now) and start < or_never(other.key.times.activate) < next_start)
+    })
+}
+
+pub spec fn hands_over(key: Change, successor: Change, policy: Policy, now: Time) -> Bool {
+  retires_safely(key.times, successor.times, policy)
+    and is_removed_safely(key.times, successor.times, policy)
+    and is_prompt(key.key.times, key.times, successor.key.times, successor.times, policy, now)
+}
+
+// Each key that's set to retire hands over to the next, after all its waits and no later.
+pub spec fn all_hand_over(kin: [Change], policy: Policy, now: Time) -> Bool {
+  every key in kin {
+    if key.times.inactive is some(end) and end > now {
+      any successor in kin {
+        is_next(key.key, successor.key, kin, now) and hands_over(key, successor, policy, now)
+      }
+    }
+  }
+}
+
+pub spec fn all_start_safely(kin: [Change], policy: Policy, now: Time) -> Bool {
+  every key in kin {
+    if key.times.activate is some(start) and start > now { starts_safely(key.times, policy, now) }
+  }
+}
+
+// A key that had retired stays for Iret after that, and after some key that's signing began to. It
+// isn't kept any longer than that needs.
+pub spec fn has_its_wait(key: Change, kin: [Change], policy: Policy, now: Time) -> Bool {
+  key.times.delete is some(removed)
+    and key.times.inactive is some(retired)
+    and removed >= retired + iret(policy)
+    and (any signer in kin {
+      signs_at(signer.key.times, now)
+        and removed >= or_never(signer.key.times.activate) + iret(policy)
+    })
+    and (every signer in kin {
+      if signs_at(signer.key.times, now) {
+        is_no_later(
+          key.key.times.delete,
+          key.times.delete,
+          max(retired, or_never(signer.key.times.activate)) + iret(policy),
+          now,
+        )
+      }
+    })
+}
+
+pub spec fn all_retired_wait(kin: [Change], policy: Policy, now: Time) -> Bool {
+  every key in kin {
+    if is_retired(key.key, now) { has_its_wait(key, kin, policy, now) }
+  }
+}
+
+pub spec fn is_always_signed(kin: [Change], now: Time) -> Bool {
+  every moment: Int {
+    if moment >= now {
+      any key in kin { signs_at(key.times, moment) }
+    }
+  }
+}
+
+// A key only goes without a retire time if it's the newest, and either hasn't started or has no
+// spare.
+pub spec fn none_is_left_out(kin: [Change], now: Time) -> Bool {
+  every key in kin {
+    if is_in_line(key.key, now) and key.times.inactive is none {
+      every other in kin {
+        if other.key.times.activate is some(start) {
+          has_passed(other.key.times.inactive, now) or start <= or_never(key.key.times.activate)
+        } else {
+          not has_passed(key.key.times.activate, now) and key.key.times.inactive is none
+        }
+      }
+    }
+  }
+}

@@ -1,0 +1,214 @@
+// How the claims on `plan` follow from those on a line of times.
+part of rollover
+
+spec fn can_plan(keys: [Key], now: Time) -> Bool {
+  keys.all_distinct(key => key.name)
+    and (every key in keys { key.times.is_in_order() })
+    and (any key in keys { signs_at(key.times, now) })
+}
+
+spec fn is_fair(change: Change, keys: [Key], now: Time) -> Bool {
+  keys.has(change.key)
+    and change.times.is_in_order()
+    and respects_history(change.key.times, change.times, now)
+}
+
+spec fn keeps_rules(kin: [Change], policy: Policy, now: Time) -> Bool {
+  all_hand_over(kin, policy, now)
+    and all_start_safely(kin, policy, now)
+    and all_retired_wait(kin, policy, now)
+    and is_always_signed(kin, now)
+    and none_is_left_out(kin, now)
+}
+
+spec fn is_a_line(line: [Key], now: Time) -> Bool {
+  line.size > 0
+    and has_passed(line[0].times.activate, now)
+    and (every key in line {
+      key.times.is_in_order() and not has_passed(key.times.inactive, now)
+    })
+    and (every at in 0..line.size - 1 { line[at].times.activate is not none })
+}
+
+// The line has each key that signs or is set to, once and in order, and a spare if it needs one.
+spec fn is_line_of(keys: [Key], line: [Key], now: Time) -> Bool {
+  line.size > 0
+    and line.all_distinct(key => key.name)
+    and (every key in line { keys.has(key) })
+    and (every key in keys {
+      if is_in_line(key, now) { line.has(key) }
+    })
+    and (every j in 0..line.size {
+      every i in 0..j {
+        or_never(line[i].times.activate) <= or_never(line[j].times.activate)
+      }
+    })
+    and (if needs_successor(line[line.size - 1].times, now) {
+      every key in keys { key.times.activate is not none }
+    })
+}
+
+spec fn is_scheduled(line: [Key], changes: [Change], policy: Policy, now: Time) -> Bool {
+  line.size > 0
+    and changes.size == line.size
+    and (every at in 0..line.size {
+      changes[at].key == line[at]
+        and changes[at].times.is_in_order()
+        and respects_history(line[at].times, changes[at].times, now)
+    })
+    and (every at in 1..line.size {
+      hands_over(changes[at - 1], changes[at], policy, now)
+        and starts_safely(changes[at].times, policy, now)
+    })
+    and changes[line.size - 1].times.inactive is none
+    and is_always_signed(changes, now)
+}
+
+spec fn is_kept_waiting(change: Change, replaced: Int, policy: Policy, now: Time) -> Bool {
+  needed = max(or_never(change.key.times.inactive), replaced) + iret(policy)
+  change.times.is_in_order()
+    and respects_history(change.key.times, change.times, now)
+    and change.times.delete is some(removed)
+    and removed >= needed
+    and is_no_later(change.key.times.delete, change.times.delete, needed, now)
+}
+
+spec fn are_kept_waiting(
+  retired: [Key],
+  changes: [Change],
+  replaced: Int,
+  policy: Policy,
+  now: Time,
+) -> Bool {
+  changes.size == retired.size and every at in 0..retired.size {
+    changes[at].key == retired[at] and is_kept_waiting(changes[at], replaced, policy, now)
+  }
+}
+
+// A key is in the line, or has retired and waits, or is left as it was.
+spec fn is_accounted_for(
+  key: Change,
+  line: [Key],
+  hand_overs: [Change],
+  policy: Policy,
+  now: Time,
+) -> Bool {
+  line.size > 0
+    and if is_retired(key.key, now) {
+      is_kept_waiting(key, or_never(line[0].times.activate), policy, now)
+    } else {
+      hand_overs.has(key) or (not is_in_line(key.key, now) and key.times == key.key.times)
+    }
+}
+
+proof fn same_name_is_same_key(keys: [Key], a: Key, b: Key) {
+  require keys.all_distinct(key => key.name), keys.has(a), keys.has(b)
+  claim if a.name == b.name { a == b }
+}
+
+proof fn is_saved_with(key: Key, times: Times, changes: [Change]) {
+  require every change in changes {
+    if change.key.name == key.name { change.times == times }
+  }
+
+  require times == key.times or any change in changes { change.key.name == key.name }
+  claim saved_times(key, changes) == times
+}
+
+proof fn changes_are_saved(
+  keys: [Key],
+  line: [Key],
+  hand_overs: [Change],
+  retired: [Key],
+  removals: [Change],
+  changes: [Change],
+  policy: Policy,
+  now: Time,
+) {
+  require can_plan(keys, now), is_a_line(line, now), is_line_of(keys, line, now)
+  require is_scheduled(line, hand_overs, policy, now)
+  require retired.all_distinct(key => key.name)
+  require every key in retired { keys.has(key) and is_retired(key, now) }
+  require every key in keys {
+    if is_retired(key, now) { retired.has(key) }
+  }
+
+  require are_kept_waiting(retired, removals, or_never(line[0].times.activate), policy, now)
+  require every change in changes { removals.has(change) or hand_overs.has(change) }
+  require every change in removals { change.times == change.key.times or changes.has(change) }
+  require every change in hand_overs { change.times == change.key.times or changes.has(change) }
+  claim every change in changes { is_fair(change, keys, now) }
+  claim every change in hand_overs { once_saved(keys, changes).has(change) }
+  claim every key in once_saved(keys, changes) {
+    is_accounted_for(key, line, hand_overs, policy, now)
+  }
+
+  prove every change in changes { is_fair(change, keys, now) }
+  prove every own in hand_overs { saved_times(own.key, changes) == own.times } by {
+    prove every change in changes {
+      if change.key.name == own.key.name { change.times == own.times }
+    } by {
+      same_name_is_same_key(keys, change.key, own.key)
+    }
+
+    is_saved_with(own.key, own.times, changes)
+  }
+
+  prove every own in removals { saved_times(own.key, changes) == own.times } by {
+    prove every change in changes {
+      if change.key.name == own.key.name { change.times == own.times }
+    } by {
+      same_name_is_same_key(keys, change.key, own.key)
+    }
+
+    is_saved_with(own.key, own.times, changes)
+  }
+
+  prove every key in keys {
+    if not line.has(key) and not retired.has(key) { saved_times(key, changes) == key.times }
+  } by {
+    prove every change in changes { change.key.name != key.name } by {
+      same_name_is_same_key(keys, change.key, key)
+    }
+
+    is_saved_with(key, key.times, changes)
+  }
+
+  prove every key in keys {
+    is_accounted_for(
+      Change { key, times: saved_times(key, changes) },
+      line,
+      hand_overs,
+      policy,
+      now,
+    )
+  }
+}
+
+proof fn rules_are_kept(
+  keys: [Key],
+  line: [Key],
+  hand_overs: [Change],
+  kin: [Change],
+  policy: Policy,
+  now: Time,
+) {
+  require is_a_line(line, now),
+    is_line_of(keys, line, now),
+    is_scheduled(line, hand_overs, policy, now)
+  require every key in kin {
+    keys.has(key.key)
+      and key.key.times.is_in_order()
+      and is_accounted_for(key, line, hand_overs, policy, now)
+  }
+
+  require every change in hand_overs { kin.has(change) }
+  claim keeps_rules(kin, policy, now)
+
+  prove every at in 1..line.size { is_next(line[at - 1], line[at], kin, now) }
+  prove all_hand_over(kin, policy, now)
+  prove all_start_safely(kin, policy, now)
+  prove all_retired_wait(kin, policy, now)
+  prove is_always_signed(kin, now)
+  prove none_is_left_out(kin, now)
+}
