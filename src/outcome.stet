@@ -3,8 +3,10 @@
 import ./key { Key }
 import ./policy { Policy }
 import ./rollover { Change }
-import ./succession { signs_at }
-import ./timeline { iret, is_no_later, is_prompt, is_removed_safely, retires_safely, starts_safely }
+import ./succession { horizon, signs_at }
+import ./timeline {
+  ipub, iret, is_no_later, is_set_by, is_prompt, is_removed_safely, retires_safely, starts_safely,
+}
 import ./timing { Time, Times, has_passed, or_never }
 
 // Changes are saved in order, each to the files that have its key's name.
@@ -32,6 +34,25 @@ pub spec fn is_in_use(algorithm: u8, keys: [Key], now: Time) -> Bool {
   }
 }
 
+// The keys are all for one zone, and none that's still to be served has a TTL above the policy's.
+pub spec fn fit_together(keys: [Key], policy: Policy, now: Time) -> Bool {
+  every key in keys {
+    key.zone.equals_no_case_ascii(keys[0].zone)
+      and (if key.ttl is some(ttl) { ttl <= policy.max_ttl or has_passed(key.times.delete, now) })
+  }
+}
+
+pub spec fn is_workable(keys: [Key], policy: Policy, now: Time) -> Bool {
+  fit_together(keys, policy, now)
+    and any key in keys { key.flags == 256 and signs_at(key.times, now) }
+}
+
+// Neither the present nor any key's times are near the end of the year 9999.
+pub spec fn has_time(keys: [Key], policy: Policy, now: Time) -> Bool {
+  latest = horizon(policy, keys.size)
+  now <= latest and every key in keys { is_set_by(key.times, latest) }
+}
+
 // It signs, or is set to.
 pub spec fn is_in_line(key: Key, now: Time) -> Bool {
   key.times.activate is not none and not has_passed(key.times.inactive, now)
@@ -42,6 +63,15 @@ pub spec fn is_retired(key: Key, now: Time) -> Bool {
 }
 
 // In the rest, `kin` is what `once_saved` gives for one algorithm's zone-signing keys.
+
+pub spec fn keeps_rules(kin: [Change], policy: Policy, now: Time) -> Bool {
+  all_hand_over(kin, policy, now)
+    and all_start_safely(kin, policy, now)
+    and all_retired_wait(kin, policy, now)
+    and none_is_left_out(kin, now)
+    and is_always_signed(kin, now)
+    and rolls_on_time(kin, policy, now)
+}
 
 // The successor is another key that hasn't retired, and none starts between the two. A spare
 // counts as starting last.
@@ -73,9 +103,17 @@ pub spec fn all_hand_over(kin: [Change], policy: Policy, now: Time) -> Bool {
   }
 }
 
+// Each key that's yet to start waits until it safely can. Its publish and activate times are only
+// set or moved for a hand-over.
 pub spec fn all_start_safely(kin: [Change], policy: Policy, now: Time) -> Bool {
   every key in kin {
-    if key.times.activate is some(start) and start > now { starts_safely(key.times, policy, now) }
+    was = key.key.times
+    (if key.times.activate is some(start) and start > now { starts_safely(key.times, policy, now) })
+      and (if key.times.publish != was.publish or key.times.activate != was.activate {
+        any previous in kin {
+          is_next(previous.key, key.key, kin, now) and hands_over(previous, key, policy, now)
+        }
+      })
   }
 }
 
@@ -107,14 +145,6 @@ pub spec fn all_retired_wait(kin: [Change], policy: Policy, now: Time) -> Bool {
   }
 }
 
-pub spec fn is_always_signed(kin: [Change], now: Time) -> Bool {
-  every moment: Int {
-    if moment >= now {
-      any key in kin { signs_at(key.times, moment) }
-    }
-  }
-}
-
 // A key only goes without a retire time if it's the newest, and either hasn't started or has no
 // spare.
 pub spec fn none_is_left_out(kin: [Change], now: Time) -> Bool {
@@ -127,6 +157,36 @@ pub spec fn none_is_left_out(kin: [Change], now: Time) -> Bool {
           not has_passed(key.key.times.activate, now) and key.key.times.inactive is none
         }
       }
+    }
+  }
+}
+
+// The first harm: that at some moment from now on, nothing signs the zone.
+pub spec fn is_always_signed(kin: [Change], now: Time) -> Bool {
+  every moment: Int {
+    if moment >= now {
+      any key in kin { signs_at(key.times, moment) }
+    }
+  }
+}
+
+// The second harm: that a key signs for longer than its operator meant. If it's the only one with a
+// schedule and there's a spare, it retires as its lifetime ends, or if it's too late for that, as
+// soon as a spare that's published in the next second can take over.
+pub spec fn rolls_on_time(kin: [Change], policy: Policy, now: Time) -> Bool {
+  wait = if policy.method is :pre_publication { ipub(policy) } else { iret(policy) }
+  every key in kin {
+    was = key.key.times
+    if signs_at(was, now)
+        and was.inactive is none
+        and (any spare in kin { spare.key.times.publish is none })
+        and (every other in kin {
+          other.key.name == key.key.name
+            or other.key.times.publish is none
+            or has_passed(other.key.times.inactive, now)
+        }) {
+      key.times.inactive is some(end)
+        and end == max(or_never(was.activate) + policy.lifetime, now + 1 + wait)
     }
   }
 }

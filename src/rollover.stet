@@ -3,13 +3,14 @@ part proofs/rollover
 
 import ./key { Key }
 import ./outcome {
-  all_hand_over, all_retired_wait, all_start_safely, hands_over, has_its_wait, is_always_signed,
-  is_in_line, is_in_use, is_next, is_retired, keys_for, none_is_left_out, once_saved, saved_times,
+  fit_together, has_time, is_workable, keeps_rules, rolls_on_time, all_hand_over, all_retired_wait,
+  all_start_safely, hands_over, has_its_wait, is_always_signed, is_in_line, is_in_use, is_next,
+  is_retired, keys_for, none_is_left_out, once_saved, saved_times,
 }
 import ./policy { Policy }
 import ./succession { signs_at }
 import ./timeline { TooLate, iret, is_no_later, respects_history, starts_safely }
-import ./timing { Time, Times, has_passed, or_never }
+import ./timing { Time, Times, has_passed, last_time, or_never }
 
 pub data Change { key: Key, times: Times }
 
@@ -30,15 +31,58 @@ pub fn plan(keys: [Key], policy: Policy, now: Time) -> Plan {
   proved require every key in keys { key.times.is_in_order() }
   proved require keys.all_distinct(key => key.name)
 
+  // Only a zone-signing key of an algorithm that's in use is changed. Its times stay in order, none
+  // that has passed is changed, none is brought forward, and each new one is in the future.
+  claim if succeeds {
+    every change in result.changes {
+      keys.has(change.key)
+        and change.key.flags == 256
+        and is_in_use(change.key.algorithm, keys, now)
+        and change.times.is_in_order()
+        and respects_history(change.key.times, change.times, now)
+    }
+  }
+
+  // Once the changes are saved, the keys of each algorithm that's in use keep every rule.
+  claim if succeeds {
+    every algorithm: u8 {
+      if is_in_use(algorithm, keys, now) {
+        keeps_rules(once_saved(keys_for(algorithm, keys), result.changes), policy, now)
+      }
+    }
+  }
+
+  // A zone is planned only if it's workable. One that is can only be refused near the year 9999.
+  claim if succeeds { is_workable(keys, policy, now) }
+  claim if is_workable(keys, policy, now) and has_time(keys, policy, now) { succeeds }
+  claim never panics
+
   check_keys(keys, policy, now)
-  zone_signing = keys.filter(key => key.is_zone_signing())
-  signing = zone_signing.filter(key => key.times.stage(now) is :signing)
+  signing = keys.filter(key => key.is_zone_signing() and key.times.stage(now) is :signing)
   if signing.is_empty() { fail Unworkable.no_signer }
 
   // Every algorithm has to sign the whole zone, so a key can only hand over to one of its own kind.
   var planned = Plan {}
-  for algorithm in Set.of(signing.map(key => key.algorithm)) {
-    line = plan_line(zone_signing.filter(key => key.algorithm == algorithm), policy, now)
+  algorithms = Set.of(signing.map(key => key.algorithm))
+  for algorithm in algorithms {
+    invariant every change in planned.changes {
+      is_fair(change, keys, now)
+        and change.key.flags == 256
+        and is_in_use(change.key.algorithm, keys, now)
+        and not _rest.has(change.key.algorithm)
+    }
+
+    invariant every done: u8 {
+      if is_in_use(done, keys, now) and not _rest.has(done) {
+        keeps_rules(once_saved(keys_for(done, keys), planned.changes), policy, now)
+      }
+    }
+
+    kin = keys.filter(key => key.is_zone_signing() and key.algorithm == algorithm)
+    prove identical(kin, keys_for(algorithm, keys))
+    prove if has_time(keys, policy, now) { has_time(kin, policy, now) }
+    line = plan_line(kin, policy, now)
+    proof algorithms_are_apart(keys, algorithm, planned.changes, line.changes)
     planned.changes.append(line.changes)
     planned.notices.append(line.notices)
   }
@@ -47,6 +91,8 @@ pub fn plan(keys: [Key], policy: Policy, now: Time) -> Plan {
 }
 
 fn check_keys(keys: [Key], policy: Policy, now: Time) {
+  claim succeeds == fit_together(keys, policy, now)
+
   for key in keys {
     if not key.zone.equals_no_case_ascii(keys[0].zone) {
       fail Unworkable.mixed_zones(keys[0].zone, key.zone)
@@ -66,8 +112,10 @@ fn plan_line(keys: [Key], policy: Policy, now: Time) -> Plan {
   }
 
   claim if succeeds { keeps_rules(once_saved(keys, result.changes), policy, now) }
+  claim if has_time(keys, policy, now) { succeeds }
 
   line = line_of(keys, now)
+  prove if has_time(keys, policy, now) { has_time(line, policy, now) }
   hand_overs = schedule_line(line, policy, now)
 
   replaced = line[0].times.activate else panic("a line starts with a key that's signing")
@@ -90,6 +138,7 @@ fn plan_line(keys: [Key], policy: Policy, now: Time) -> Plan {
 fn schedule_line(line: [Key], policy: Policy, now: Time) -> List<Change> {
   proved require is_a_line(line, now)
   claim if succeeds { is_scheduled(line, result, policy, now) }
+  claim if has_time(line, policy, now) { succeeds }
 
   scheduled = succession.schedule(line.map(key => key.times), policy, now)
   var changes = List<Change>()
@@ -108,6 +157,7 @@ fn schedule_line(line: [Key], policy: Policy, now: Time) -> List<Change> {
 fn schedule_removals(retired: [Key], replaced: Time, policy: Policy, now: Time) -> List<Change> {
   proved require every key in retired { key.times.is_in_order() and is_retired(key, now) }
   claim if succeeds { are_kept_waiting(retired, result, replaced, policy, now) }
+  claim if max(now, replaced) + iret(policy) < last_time { succeeds }
 
   retired.map(key => Change {
     key,
@@ -130,7 +180,7 @@ fn retired_early(key: Times, keys: [Key], policy: Policy) -> Bool {
 fn line_of(keys: [Key], now: Time) -> List<Key> {
   proved require can_plan(keys, now)
   claim is_a_line(result, now)
-  claim is_line_of(keys, result, now)
+  claim is_line_of(keys, result, now) and result.size <= keys.size
 
   var line = keys
     .filter(key => key.times.activate is not none and not has_passed(key.times.inactive, now))

@@ -13,14 +13,6 @@ spec fn is_fair(change: Change, keys: [Key], now: Time) -> Bool {
     and respects_history(change.key.times, change.times, now)
 }
 
-spec fn keeps_rules(kin: [Change], policy: Policy, now: Time) -> Bool {
-  all_hand_over(kin, policy, now)
-    and all_start_safely(kin, policy, now)
-    and all_retired_wait(kin, policy, now)
-    and is_always_signed(kin, now)
-    and none_is_left_out(kin, now)
-}
-
 spec fn is_a_line(line: [Key], now: Time) -> Bool {
   line.size > 0
     and has_passed(line[0].times.activate, now)
@@ -211,4 +203,63 @@ proof fn rules_are_kept(
   prove all_retired_wait(kin, policy, now)
   prove is_always_signed(kin, now)
   prove none_is_left_out(kin, now)
+  prove every key in kin { respects_history(key.key.times, key.times, now) }
+
+  prompt_is_on_time(kin, policy, now)
+}
+
+proof fn prompt_is_on_time(kin: [Change], policy: Policy, now: Time) {
+  require all_hand_over(kin, policy, now),
+    all_start_safely(kin, policy, now),
+    none_is_left_out(kin, now)
+  require every key in kin {
+    key.key.times.is_in_order() and respects_history(key.key.times, key.times, now)
+  }
+
+  claim rolls_on_time(kin, policy, now)
+}
+
+proof fn others_do_not_count(keys: [Key], before: [Change], own: [Change], after: [Change]) {
+  require every key in keys {
+    every change in before { change.key.name != key.name }
+  }
+
+  require every key in keys {
+    every change in after { change.key.name != key.name }
+  }
+
+  claim identical(once_saved(keys, before + own + after), once_saved(keys, own))
+
+  prove every key in keys {
+    saved_times(key, before + own + after) == saved_times(key, own)
+  }
+}
+
+// Adding one algorithm's changes to those of the others gives each key the same times as before.
+proof fn algorithms_are_apart(keys: [Key], algorithm: u8, earlier: [Change], added: [Change]) {
+  require keys.all_distinct(key => key.name)
+  require every change in earlier { keys.has(change.key) and change.key.algorithm != algorithm }
+  require every change in added { keys.has(change.key) and change.key.algorithm == algorithm }
+  claim every kind: u8 {
+    kin = keys_for(kind, keys)
+    identical(
+      once_saved(kin, earlier + added),
+      once_saved(kin, if kind == algorithm { added } else { earlier }),
+    )
+  } by {
+    kin = keys_for(kind, keys)
+    prove every key in kin {
+      every change in earlier + added {
+        change.key.name != key.name or change.key.algorithm == kind
+      }
+    } by {
+      same_name_is_same_key(keys, key, change.key)
+    }
+
+    if kind == algorithm {
+      others_do_not_count(kin, earlier, added, [])
+    } else {
+      others_do_not_count(kin, [], earlier, added)
+    }
+  }
 }
