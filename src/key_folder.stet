@@ -79,12 +79,32 @@ const longest_stall = 1m
 // Saves the changes in order, and stops at the first that fails. The caller holds the folder's
 // lock.
 pub fn save(keys: Path, zone: Str, changes: [Change], planned_at: Time) {
+  // Each change is written for its own key, in turn, once both files of the one before are in
+  // place.
+  claim before KeyFiles.write(_, folder, name, _, times) {
+    done = KeyFiles.write.calls.size
+    done < changes.size
+      and folder == zone
+      and name == changes[done].key.name
+      and times == changes[done].times
+      and io.rename.calls.size == 2 * done
+      and io.rename never failed
+  }
+
+  // None is left out, and no failure is hidden.
+  claim if succeeds {
+    io.rename.calls.size == 2 * changes.size and io.rename never failed
+  }
+
   // An earlier run that failed may have left drafts, or a change that this plan builds on and that
   // a power cut could still undo.
   remove_drafts(keys, zone)
   io.sync("{keys}/{zone}")
 
-  for change in changes {
+  for at, change in changes {
+    invariant KeyFiles.write.calls.size == at and io.rename.calls.size == 2 * at
+    invariant io.rename never failed
+
     save_key(keys, zone, change, Moment.from_seconds(planned_at) + longest_stall) catch failure {
       remove_drafts(keys, zone)
       fail failure

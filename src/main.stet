@@ -27,6 +27,10 @@ data Preview {
 Options is cli.Cli { keys as "--keys FOLDER", command as "COMMAND" }
 Preview is cli.Cli { at as "--at TIME" }
 
+// There's no other way to change a file.
+claim never uses files except [files.read, io.lock, KeyFiles.read, key_folder.save]
+claim never uses key_folder.save except [roll_zone]
+
 data TimeOutOfRange {}
 
 fn whole_seconds(moment: Moment) -> Time {
@@ -55,6 +59,22 @@ fn plan_zone(keys: Path, zone: Str, at: Moment?) -> Bool {
 }
 
 fn roll_zone(keys: Path, zone: Str) -> Bool {
+  // What's saved is the whole plan for this zone's own keys and policy.
+  claim before rollover.plan(given_keys, given_policy, _) {
+    (any key_folder.read_keys(folder, name) returned found {
+      folder == keys and name == zone and found == given_keys
+    })
+      and (any key_folder.read_policy(folder, name) returned stated {
+        folder == keys and name == zone and stated == given_policy
+      })
+  }
+
+  claim before key_folder.save(folder, name, changes, _) {
+    folder == keys and name == zone and last rollover.plan returned made and changes == made.changes
+  }
+
+  claim if succeeds { key_folder.save returned _ }
+
   _lock = io.lock("{keys}/{zone}/")
   policy = key_folder.read_policy(keys, zone)
   found = key_folder.read_keys(keys, zone)
