@@ -288,12 +288,35 @@ fn Story.largest_ttl_in_use(self) -> Int {
   largest
 }
 
-// Saves the changes that a run would, and checks that a zone that's safe stays so after each.
+fn Story.kin_of(self, key: Key) -> List<Key> {
+  @keys.filter(other => other.flags == 256 and other.algorithm == key.algorithm)
+}
+
+fn is_signed(keys: [Key], at: Int) -> Bool {
+  keys.any(key => is_between(key.times.activate, at, key.times.inactive))
+}
+
+// The spec's rule, by what the key files say at this point in a run.
+fn Story.has_successor_for(self, change: Change) -> Bool {
+  retired = or_never(change.times.inactive)
+  @kin_of(change.key).any(other => {
+    other.name != change.key.name
+      and or_never(change.key.times.activate) <= or_never(other.times.activate) <= retired
+      and or_never(other.times.publish) + propagation_seconds + @policy.max_ttl <= retired
+  })
+}
+
+// Saves the changes that a run would, and checks that a zone that's safe stays so after each. Even
+// in one that isn't, no change may open a gap in signing, or set a retire time without a successor.
 fn Story.run(edit self, most_changes: Int = 99) {
   safe = @algorithms.filter(algorithm => @is_safe(algorithm))
   for change in plan(@keys, @policy, @now).changes.first_items(most_changes) {
     at = @keys.find(change.key) else panic("a change is to one of the keys")
+    was = @kin_of(change.key)
     @keys[at].times = change.times
+    kin = @kin_of(change.key)
+    for moment in @now..@now + 50 { expect is_signed(kin, moment) or not is_signed(was, moment) }
+    if change.times.inactive is some(end) and end > @now { expect @has_successor_for(change) }
     expect change.times.is_in_order() and change.key.flags == 256
     expect @is_safe(change.key.algorithm) or not safe.has(change.key.algorithm)
   }
@@ -355,6 +378,27 @@ test "resolvers can validate whenever in a rollover the TTLs grow" {
   }
 
   story.take_step(:change_ttl(each(1, 7)), :ecdsa)
+}
+
+// Stories seldom have several keys to postpone at once, so this tries each such line that's small.
+test "a run that mends a line set by hand can stop after any change" {
+  var sketches = List<Times>()
+  for (publish, activate) in [(0, 12), (12, 12), (12, 16), (16, 20)] {
+    sketches.push(times(publish, activate))
+    for end in [activate, activate + 4] { sketches.push(times(publish, activate, end, end + 6)) }
+  }
+
+  policy = small_policy(each(false, true), each(least_ttl, most_ttl))
+  first = each(times(0, 0), times(0, 0, 12, 12), times(0, 0, 16, 22))
+  has_spare = each(false, true)
+  for at, second in sketches {
+    for third in sketches[at..] {
+      var story = Story { keys: [], policy }
+      for sketch in [first, second, third] { story.add_key(sketch) }
+      if has_spare { story.add_key(Times {}) }
+      story.take_step(:run, :ecdsa)
+    }
+  }
 }
 
 test "with spares and regular runs, each key signs for its lifetime and is then removed" {
