@@ -59,6 +59,10 @@ fn plan_zone(keys: Path, zone: Str, at: Moment?) -> Bool {
 }
 
 fn roll_zone(keys: Path, zone: Str) -> Bool {
+  // Neither the keys nor the clock are read until this run has its lock.
+  claim before key_folder.read_keys(_, _) { io.lock(shared: false) returned _ }
+  claim before Clock.now() { io.lock(shared: false) returned _ }
+
   // What's saved is the whole plan for this zone's own keys and policy.
   claim before rollover.plan(given_keys, given_policy, _) {
     (any key_folder.read_keys(folder, name) returned found {

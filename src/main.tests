@@ -12,7 +12,7 @@ import ./timing { Times }
 // A key's file has its four times as numbers, with a dash for one that isn't set.
 type FakeKeyFiles {}
 
-const slow_tag = 0           // Writing this key takes two minutes.
+const slow_tag = 0           // Writing this key takes just over a minute.
 const key_signing_tag = 257  // This is a key-signing key, and its TTL is a day.
 
 FakeKeyFiles is KeyFiles {
@@ -41,7 +41,7 @@ FakeKeyFiles is KeyFiles {
     draft: Str,
     times: Times,
   ) -> KeyFiles.write {
-    if name.ends_with("+{slow_tag}") { _ = tasks.sleep(2m) }
+    if name.ends_with("+{slow_tag}") { _ = tasks.sleep(61s) }
     fields = [times.publish, times.activate, times.inactive, times.delete]
     text = fields.map(field => if field is some(at) { "{at}" } else { "-" }).join(" ")
     for file in ["{draft}.key", "{draft}.private"] {
@@ -104,6 +104,16 @@ test "plan shows the schedule, and ignores what isn't a zone or a key" with scen
     write_file("keys/a/Ka+13+3.key", "")
     write_file("keys/a/{each("Ka+4", "Ka+old+4", "old.Ka+13+4")}.private", "")
     expect plan_at("1970-01-02") == CommandResult { stdout: first_plan }
+  })
+}
+
+test "keys are shown in the order that they start, and names can't control a terminal"
+    with scenarios {
+  with_zone(() => {
+    add_key("a/K\u{1b}+13+3", "- - - -")
+    add_key("a/Ka+13+2", "0 - - -")
+    headings = plan_at("1970-01-02").stdout.lines().filter(line => line.starts_with("  K"))
+    expect headings.size == 3 and not headings[2].has(0x1b) and headings[2].ends_with("+3  spare")
   })
 }
 

@@ -35,6 +35,38 @@ test "a published standby key is chosen first, and then the oldest spare" {
   keys = [zsk("a", times(0, 0)), Key { ..zsk("b"), created: 9 }, zsk("c"), zsk("d", times(5, none))]
   expect changes(keys, 100)[0] == ("d", times(5, 1000))
   expect changes(keys[..3], 100)[0].0 == "c"
+  expect changes([keys[0], zsk("e"), keys[2]], 100)[0].0 == "c"
+}
+
+// NOTES.md asks whether this is wanted.
+test "a spare's own publish time is waited for, however late it is" {
+  expect changes([zsk("a", times(0, 0)), zsk("b"), zsk("c", times(9000, none))], 100)
+    == [("c", times(9000, 9110)), ("a", times(0, 0, 9110, 9260))]
+}
+
+test "of two keys that started together, the one that's set to retire hands over to the other" {
+  expect changes([zsk("a", times(0, 0)), zsk("b", times(0, 0, 500, 650))], 100) == []
+}
+
+test "a key that hasn't started gets a successor once it's given a retire time" {
+  keys = [zsk("a", times(0, 0, 500, 650)), zsk("b", times(390, 500, 900))]
+  expect changes(keys + [zsk("c")], 100)
+    == [("c", times(790, 900)), ("b", times(390, 500, 900, 1050))]
+  expect plan(keys, sample, 100).notices == [:retirement_withdrawn("b")]
+}
+
+test "with double signatures, a spare is due Iret before the lifetime ends" {
+  double = Policy { ..sample, method: :double_signature }
+  expect plan([zsk("a", times(0, 0))], double, 849).notices == [:needs_spare("a", 850)]
+  expect plan([zsk("a", times(0, 0))], double, 850).notices == [:overdue("a")]
+}
+
+test "no notice hides another" {
+  retired = times(0, 0, 900, 1050)
+  rsa = Key { ..zsk("d", times(0, 0)), algorithm: 8 }
+  keys = [zsk("a", retired), zsk("b", retired), zsk("c", times(900, 900)), rsa]
+  expect plan(keys, sample, 900).notices
+    == [:retired_early("a"), :retired_early("b"), :needs_spare("c", 1790), :overdue("d")]
 }
 
 test "a key-signing key, or a key of another algorithm, is no successor" {

@@ -85,6 +85,11 @@ static void test_fields(void) {
                 "no private key"));
   CHECK(refuses(RECORD, "Private-key-format: v1.3\nPrivateKey: cA==\n", 0, "no Algorithm"));
   CHECK(refuses(RECORD, "", 0, "no Private-key-format"));
+
+  CHECK(reads(RECORD, "Private-key-format: v1.10\nAlgorithm: 13\nLabel: pkcs11:object=a\n"));
+  CHECK(refuses(RECORD, "Private-key-format: v2.3\n", 1, "v1.3"));
+  CHECK(refuses(RECORD, "Private-key-format: v1.3\nAlgorithm: 13\nPrivateKey:\n", 0,
+                "no private key"));
 }
 
 static void test_bad_times(void) {
@@ -135,6 +140,10 @@ static void test_copies(void) {
 
   CHECK(!keymeta_copy_with_times(KEYMETA_PRIVATE, "source", "missing", all, &error));
   CHECK(!strcmp(error.path, "missing") && !fopen("missing", "rb"));
+  CHECK(!keymeta_copy_with_times(KEYMETA_PRIVATE, "source", "/dev/full", all, &error));
+
+  /* A file of the usual size fits in the buffer, so only closing it finds that the disk is full. */
+  save("source", HEAD, strlen(HEAD));
   CHECK(!keymeta_copy_with_times(KEYMETA_PRIVATE, "source", "/dev/full", all, &error));
 }
 

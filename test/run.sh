@@ -129,6 +129,27 @@ run 1 roll --keys keys others
 has err 'the folder has keys for both z. and y.'
 private_file | diff - keys/others/Kz.+013+2.private
 
+echo "an RSA key with no TTL, that has signed since 1970 began, has a rollover of its own"
+add_zone rsa pre-publication 54786d
+add_key rsa 1 256 "$publish" "$activate"
+add_key rsa 2 256 'Publish: 19700101000000' 'Activate: 19700101000000'
+add_key rsa 3 256
+for path in keys/rsa/Kz.+013+2 keys/rsa/Kz.+013+3; do
+  echo 'z. IN DNSKEY 256 3 8 cHVibGlj' > $path.key
+  sed 's/^Algorithm:.*/Algorithm: 8 (RSASHA256)/; s/^PrivateKey:/PrivateExponent:/' $path.private > edited
+  mv edited $path.private
+done
+run 0 roll --keys keys rsa
+has err 'Kz.+013+1 needs a spare key'
+has keys/rsa/Kz.+013+2.private 'Inactive: 21200101000000'
+has keys/rsa/Kz.+013+3.private 'Activate: 21200101000000'
+
+echo "a link to a zone's folder that can't be followed is reported"
+mkdir linked
+ln -s nowhere linked/zone
+run 1 roll --keys linked
+has err 'zone: '
+
 echo "runs at the same time use one spare between them"
 add_key pipe 3 256
 pids=
