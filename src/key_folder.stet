@@ -103,7 +103,6 @@ pub fn save(keys: Path, zone: Str, changes: [Change], planned_at: Time) {
 
   for at, change in changes {
     invariant KeyFiles.write.calls.size == at and io.rename.calls.size == 2 * at
-    invariant io.rename never failed
 
     save_key(keys, zone, change, Moment.from_seconds(planned_at) + longest_stall) catch failure {
       remove_drafts(keys, zone)

@@ -4,8 +4,8 @@ part proofs/rollover
 import ./key { Key }
 import ./outcome {
   fit_together, has_time, is_workable, keeps_rules, rolls_on_time, all_hand_over, all_retired_wait,
-  all_start_safely, hands_over, has_its_wait, is_always_signed, is_in_line, is_in_use, is_next,
-  is_retired, keys_for, none_is_left_out, once_saved, saved_times,
+  all_start_safely, hands_over, is_always_signed, is_in_line, is_in_use, is_next, is_retired,
+  keys_for, none_is_left_out, once_saved, saved_times,
 }
 import ./policy { Policy }
 import ./succession { signs_at }
@@ -43,7 +43,8 @@ pub fn plan(keys: [Key], policy: Policy, now: Time) -> Plan {
     }
   }
 
-  // Once the changes are saved, the keys of each algorithm that's in use keep every rule.
+  // Once the changes are saved, the keys of each algorithm that's in use keep the rules in
+  // outcome.stet. The order of the changes, the choice of spare and the notices are only tested.
   claim if succeeds {
     every algorithm: u8 {
       if is_in_use(algorithm, keys, now) {
@@ -115,7 +116,6 @@ fn plan_line(keys: [Key], policy: Policy, now: Time) -> Plan {
   claim if has_time(keys, policy, now) { succeeds }
 
   line = line_of(keys, now)
-  prove if has_time(keys, policy, now) { has_time(line, policy, now) }
   hand_overs = schedule_line(line, policy, now)
 
   replaced = line[0].times.activate else panic("a line starts with a key that's signing")

@@ -76,12 +76,18 @@ pub fn schedule(line: [Times], policy: Policy, now: Time) -> List<Times> {
     invariant key.inactive == line[at - 1].inactive and key.delete == line[at - 1].delete
     invariant is_kept_or_postponed(line[at - 1].publish, key.publish, now)
     invariant is_kept_or_postponed(line[at - 1].activate, key.activate, now)
+
+    // The keys that are done have their final times.
     invariant every i in 0..done.size { respects_history(line[i], done[i], now) }
+
+    // So do the hand-overs between them.
     invariant every i in 1..done.size {
       is_prompt(line[i - 1], done[i - 1], line[i], done[i], policy, now)
     }
 
     invariant at == 1 or is_prompt(line[at - 2], done[at - 2], line[at - 1], key, policy, now)
+
+    // Only the first postponement can be long. Each one after it adds a second.
     invariant if at < line.size
         and now <= horizon(policy, line.size)
         and (every other in line { is_set_by(other, horizon(policy, line.size)) }) {

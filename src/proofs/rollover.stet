@@ -7,6 +7,7 @@ spec fn can_plan(keys: [Key], now: Time) -> Bool {
     and (any key in keys { signs_at(key.times, now) })
 }
 
+// The change is to one of the keys, and keeps its times in order and its past as it was.
 spec fn is_fair(change: Change, keys: [Key], now: Time) -> Bool {
   keys.has(change.key)
     and change.times.is_in_order()
@@ -40,6 +41,7 @@ spec fn is_line_of(keys: [Key], line: [Key], now: Time) -> Bool {
     })
 }
 
+// Each key in the line has its own change, and hands over to the one after it.
 spec fn is_scheduled(line: [Key], changes: [Change], policy: Policy, now: Time) -> Bool {
   line.size > 0
     and changes.size == line.size
@@ -107,6 +109,8 @@ proof fn is_saved_with(key: Key, times: Times, changes: [Change]) {
   claim saved_times(key, changes) == times
 }
 
+// No two keys share a name, so each ends up with the times that were worked out for it, in whatever
+// order the changes are saved.
 proof fn changes_are_saved(
   keys: [Key],
   line: [Key],
@@ -177,6 +181,7 @@ proof fn changes_are_saved(
   }
 }
 
+// A key's successor is the next in the line, and the keys outside the line don't get in the way.
 proof fn rules_are_kept(
   keys: [Key],
   line: [Key],
@@ -203,7 +208,6 @@ proof fn rules_are_kept(
   prove all_retired_wait(kin, policy, now)
   prove is_always_signed(kin, now)
   prove none_is_left_out(kin, now)
-  prove every key in kin { respects_history(key.key.times, key.times, now) }
 
   prompt_is_on_time(kin, policy, now)
 }
@@ -217,22 +221,6 @@ proof fn prompt_is_on_time(kin: [Change], policy: Policy, now: Time) {
   }
 
   claim rolls_on_time(kin, policy, now)
-}
-
-proof fn others_do_not_count(keys: [Key], before: [Change], own: [Change], after: [Change]) {
-  require every key in keys {
-    every change in before { change.key.name != key.name }
-  }
-
-  require every key in keys {
-    every change in after { change.key.name != key.name }
-  }
-
-  claim identical(once_saved(keys, before + own + after), once_saved(keys, own))
-
-  prove every key in keys {
-    saved_times(key, before + own + after) == saved_times(key, own)
-  }
 }
 
 // Adding one algorithm's changes to those of the others gives each key the same times as before.
@@ -252,14 +240,6 @@ proof fn algorithms_are_apart(keys: [Key], algorithm: u8, earlier: [Change], add
       every change in earlier + added {
         change.key.name != key.name or change.key.algorithm == kind
       }
-    } by {
-      same_name_is_same_key(keys, key, change.key)
-    }
-
-    if kind == algorithm {
-      others_do_not_count(kin, earlier, added, [])
-    } else {
-      others_do_not_count(kin, [], earlier, added)
     }
   }
 }
