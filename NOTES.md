@@ -5,6 +5,8 @@
 - **Where does the largest record lifetime come from?** The spec gives the command only key folders, so the operator states it in each zone's policy. The zone's records aren't read, so a figure that's too low is only noticed if a DNSKEY's own TTL is above it.
 - **Are key-signing keys rolled?** No. RFC 7583 gives the pre-publication and double-signature timelines for zone-signing keys, and a key-signing key has to wait for its parent's DS record, which this command can't see.
 - **Who makes a successor?** The operator, as a spare key with no times. The command only sets times.
+- **Should a spare whose publish time is years away be passed over for one with no times?** It isn't. It's chosen first and its time is never brought forward, so the old key signs on past its lifetime, and the run exits with 0.
+- **Do rules 1 to 3 hold for an algorithm that has no key signing?** They aren't applied there, so that an operator can drop an algorithm by hand. Its last key gets no wait from this command.
 
 ## Rules that must always hold
 1. No key is set to retire before its successor's publish time, plus the propagation delay, plus the zone's largest record lifetime.
@@ -13,6 +15,7 @@
 4. Each key's times are whole seconds, nonnegative, and in the order publish, activate, inactive, delete. A file that breaks this is refused, not used.
 5. What has happened stays as it was: no time that has passed is changed, no new time is in the past, and no time is brought forward.
 6. Only timing fields change in my key files. A crash never damages a key, exposes it, or leaves a schedule less safe than it was.
+7. Given a spare, a key retires as its lifetime ends. Only the waits, or a time that's already in a key file, can change that.
 
 ## Other rules
 - A time that isn't set counts as never, so a file with Activate but no Publish, or Delete but no Inactive, is out of order.

@@ -92,9 +92,12 @@ pub fn save(keys: Path, zone: Str, changes: [Change], planned_at: Time) {
   }
 
   // None is left out, and no failure is hidden.
+  claim if succeeds { KeyFiles.write.calls.size == changes.size }
   claim if succeeds {
     io.rename.calls.size == 2 * changes.size and io.rename never failed
   }
+
+  claim never uses files except [io.remove, io.sync, io.stage, io.rename, KeyFiles.write]
 
   // An earlier run that failed may have left drafts, or a change that this plan builds on and that
   // a power cut could still undo.

@@ -91,6 +91,8 @@ fn roll_zone(keys: Path, zone: Str) -> Bool {
 }
 
 fn run_zone(keys: Path, zone: Str, command: Command) -> Bool {
+  claim if command is :plan(_, _) { key_folder.save never called }
+
   {
     match command {
       :plan(_, preview) => plan_zone(keys, zone, preview.at)
