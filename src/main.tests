@@ -12,8 +12,8 @@ import ./timing { Times }
 // A key's file has its four times as numbers, with a dash for one that isn't set.
 type FakeKeyFiles {}
 
-const slow_tag = 0           // Writing this key takes just over a minute.
-const key_signing_tag = 257  // This is a key-signing key, and its TTL is a day.
+const slow_tag = "00000"         // Writing this key takes just over a minute.
+const key_signing_tag = "00257"  // This is a key-signing key, and its TTL is a day.
 
 FakeKeyFiles is KeyFiles {
   fn read(self, keys: grants.Readable, zone: Str, name: Str) -> KeyFiles.read {
@@ -69,8 +69,8 @@ fn add_key(path: Str, times: Str) {
 // Zone a has a key that has signed since 1970, and a spare.
 fn with_zone(scene: fn()) {
   scenarios.run(main, autostart: false, files: [("keys/a/policy.json", sample_policy)], () => {
-    add_key("a/Ka+13+1", "0 0 - -")
-    add_key("a/Ka+13+2", "- - - -")
+    add_key("a/Ka+013+00001", "0 0 - -")
+    add_key("a/Ka+013+00002", "- - - -")
     scene()
   })
 }
@@ -85,12 +85,12 @@ fn refusal(message: Str) -> CommandResult {
 
 const first_plan = """
   a
-    Ka+13+1  signing
+    Ka+013+00001  signing
       publish   1970-01-01T00:00:00Z
       activate  1970-01-01T00:00:00Z
       inactive  1970-01-31T00:00:00Z  (new)
       delete    1970-02-03T01:00:00Z  (new)
-    Ka+13+2  scheduled
+    Ka+013+00002  scheduled
       publish   1970-01-29T23:00:00Z  (new)
       activate  1970-01-31T00:00:00Z  (new)
 
@@ -100,9 +100,9 @@ test "plan shows the schedule, and ignores what isn't a zone or a key" with scen
   with_zone(() => {
     write_file("keys/README", "")
     write_file("keys/.git/config", "")
-    write_file("keys/a/Ka+13+1.old.private", "")
-    write_file("keys/a/Ka+13+3.key", "")
-    write_file("keys/a/{each("Ka+4", "Ka+old+4", "old.Ka+13+4")}.private", "")
+    write_file("keys/a/Ka+013+00001.old.private", "")
+    write_file("keys/a/Ka+013+00003.key", "")
+    write_file("keys/a/{each("Ka+4", "Ka+old+4", "old.Ka+013+00004")}.private", "")
     expect plan_at("1970-01-02") == CommandResult { stdout: first_plan }
   })
 }
@@ -110,23 +110,23 @@ test "plan shows the schedule, and ignores what isn't a zone or a key" with scen
 test "keys are shown in the order that they start, and names can't control a terminal"
     with scenarios {
   with_zone(() => {
-    add_key("a/K\u{1b}+13+3", "- - - -")
-    add_key("a/Ka+13+2", "0 - - -")
+    add_key("a/K\u{1b}+013+00003", "- - - -")
+    add_key("a/Ka+013+00002", "0 - - -")
     headings = plan_at("1970-01-02").stdout.lines().filter(line => line.starts_with("  K"))
-    expect headings.size == 3 and not headings[2].has(0x1b) and headings[2].ends_with("+3  spare")
+    expect headings.size == 3 and not headings[2].has(0x1b) and headings[2].ends_with("3  spare")
   })
 }
 
 test "a key that has no successor is shown as signing on" with scenarios {
   with_zone(() => {
-    add_key("a/Ka+13+1", "0 0 60 60")
-    add_key("a/Ka+13+2", "0 1 864000 -")
+    add_key("a/Ka+013+00001", "0 0 60 60")
+    add_key("a/Ka+013+00002", "0 1 864000 -")
     expect plan_at("1970-01-02") == CommandResult {
-      ..refusal("a: Ka+13+2 has no successor, so its retirement is withdrawn"),
+      ..refusal("a: Ka+013+00002 has no successor, so its retirement is withdrawn"),
       stdout: """
         a
-          Ka+13+1  removed
-          Ka+13+2  signing
+          Ka+013+00001  removed
+          Ka+013+00002  signing
             publish   1970-01-01T00:00:00Z
             activate  1970-01-01T00:00:01Z
             inactive  never  (was 1970-01-11T00:00:00Z)
@@ -139,21 +139,22 @@ test "a key that has no successor is shown as signing on" with scenarios {
 test "a missing spare is only a failure once it's overdue" with scenarios {
   with_zone(() => {
     write_file("keys/b/policy.json", sample_policy)
-    add_key("b/Kb+13+1", "0 0 - -")
+    add_key("b/Kb+013+00001", "0 0 - -")
     expect plan_at("1970-01-29").exit_code == 0
     expect plan_at("1970-01-29").stderr.contains("succeed it by 1970-01-29T23:00:00Z")
     expect plan_at("1970-01-30").exit_code == 1
-    expect plan_at("1970-01-30").stderr.contains("b: Kb+13+1 is overdue")
+    expect plan_at("1970-01-30").stderr.contains("b: Kb+013+00001 is overdue")
   })
 }
 
 test "a key that was retired too early fails the run until it's removed" with scenarios {
   with_zone(() => {
-    add_key("a/Ka+13+1", "0 0 {day} {day + iret}")
-    add_key("a/Ka+13+2", "{day} {day} - -")
-    early = "key-timing-bridge: a: Ka+13+1 was retired before its successor could have propagated\n"
+    add_key("a/Ka+013+00001", "0 0 {day} {day + iret}")
+    add_key("a/Ka+013+00002", "{day} {day} - -")
+    early =
+      "key-timing-bridge: a: Ka+013+00001 was retired before its successor could have propagated\n"
     spare =
-      "key-timing-bridge: a: Ka+13+2 needs a spare key to succeed it by 1970-01-30T23:00:00Z\n"
+      "key-timing-bridge: a: Ka+013+00002 needs a spare key to succeed it by 1970-01-30T23:00:00Z\n"
     expect plan_at("1970-01-05") is CommandResult { exit_code: 1, stderr, .. }
       and stderr == early + spare
     expect plan_at("1970-01-06") is CommandResult { exit_code: 0, stderr, .. } and stderr == spare
@@ -162,22 +163,22 @@ test "a key that was retired too early fails the run until it's removed" with sc
 
 test "a key-signing key isn't shown, and only its TTL can refuse a zone" with scenarios {
   with_zone(() => {
-    add_key("a/Ka+13+{key_signing_tag}", "0 0 - -")
-    write_file("keys/a/Ka+13+{key_signing_tag}.state", "")
+    add_key("a/Ka+013+{key_signing_tag}", "0 0 - -")
+    write_file("keys/a/Ka+013+{key_signing_tag}.state", "")
     expect plan_at("1970-01-02") == CommandResult { stdout: first_plan }
 
     write_file("keys/a/policy.json", sample_policy.replace("1d", "23h59m59s"))
     expect plan_at("1970-01-02")
-      == refusal("a: Ka+13+257 has a TTL of 86400s, which is above max_ttl")
+      == refusal("a: Ka+013+00257 has a TTL of 86400s, which is above max_ttl")
   })
 }
 
 test "a zone that's refused doesn't hold up the others" with scenarios {
   with_zone(() => {
     write_file("keys/0/policy.json", sample_policy)
-    add_key("0/K0+13+1", "")
+    add_key("0/K0+013+00001", "")
     expect plan_at("1970-01-02")
-      == CommandResult { ..refusal("0: K0+13+1.private: damaged"), stdout: first_plan }
+      == CommandResult { ..refusal("0: K0+013+00001.private: damaged"), stdout: first_plan }
     expect plan_at("1970-01-02", "a") == CommandResult { stdout: first_plan }
   })
 }
@@ -188,13 +189,13 @@ test "each refusal says why" with scenarios {
     expect plan_at("1969-12-31") == refusal("a: the time isn't between the years 1970 and 9999")
     expect plan_at("9999-12-31") == refusal("a: the rollover would end after the year 9999")
 
-    add_key("a/Ka+13+1", "0 - - -")
+    add_key("a/Ka+013+00001", "0 - - -")
     expect plan_at("1970-01-02")
       == refusal("a: no zone-signing key is active, so there's nothing to roll")
 
-    write_file("keys/a/Ka+13+2.state", "")
+    write_file("keys/a/Ka+013+00002.state", "")
     expect plan_at("1970-01-02")
-      == refusal("a: Ka+13+2 has a .state file, so BIND's dnssec-policy is managing it")
+      == refusal("a: Ka+013+00002 has a .state file, so BIND's dnssec-policy is managing it")
 
     write_file("keys/a/policy.json", sample_policy.replace("1h", "1"))
     expect plan_at("1970-01-02").stderr.contains("a: policy.json: propagation_delay must be")
@@ -209,7 +210,9 @@ test "a run that can't start exits with 2" with scenarios {
   })
 }
 
-fn saved(tag: Int) -> Text { read_file("keys/a/Ka+13+{tag}.private") else "missing" }
+fn saved(tag: Int) -> Text {
+  read_file("keys/a/Ka+013+{tag.zero_pad(5)}.private") else "missing"
+}
 
 fn has_drafts() -> Bool {
   ["key", "private"].any(part => read_file("keys/a/.draft.{part}") is not none)
@@ -224,7 +227,7 @@ const iret = 3 * day + 3600
 // the clock back. Returns when that lifetime ends.
 fn start_signing() -> Int {
   started = whole_seconds(Clock.now()) - 10 * day
-  add_key("a/Ka+13+1", "0 {started} - -")
+  add_key("a/Ka+013+00001", "0 {started} - -")
   started + 30 * day
 }
 
@@ -246,7 +249,7 @@ test "roll saves what plan shows, and a second run changes nothing" with scenari
 test "the next rollover is scheduled once the successor is signing" with scenarios {
   with_zone(() => {
     end = start_signing()
-    add_key("a/Ka+13+3", "- - - -")
+    add_key("a/Ka+013+00003", "- - - -")
     expect run_command(roll).exit_code == 0 and saved(3) == "- - - -"
 
     move_clock(20 * 24h)
@@ -259,18 +262,18 @@ test "the next rollover is scheduled once the successor is signing" with scenari
 
 test "one refused file leaves its whole zone as it was" with scenarios {
   with_zone(() => {
-    add_key("a/Ka+13+3", "")
-    expect run_command(roll) == refusal("a: Ka+13+3.private: damaged")
+    add_key("a/Ka+013+00003", "")
+    expect run_command(roll) == refusal("a: Ka+013+00003.private: damaged")
     expect saved(1) == "0 0 - -" and saved(2) == "- - - -"
   })
 }
 
 test "a plan that has stalled isn't saved" with scenarios {
   with_zone(() => {
-    add_key("a/Ka+13+{slow_tag}", "- - - -")
+    add_key("a/Ka+013+{slow_tag}", "- - - -")
     expect run_command(roll)
       == refusal("a: saving stalled and the plan is out of date, so run this again")
-    expect saved(1) == "0 0 - -" and saved(slow_tag) == "- - - -" and not has_drafts()
+    expect saved(1) == "0 0 - -" and saved(0) == "- - - -" and not has_drafts()
   })
 }
 
@@ -285,8 +288,8 @@ test "whatever fails, the old key isn't set to retire before its successor is se
         and (saved(2) == "- - - -" or saved(2) == "{end - ipub} {end} - -"))
 
     expect run_command(roll).exit_code == 0 and is_rolled(end) and not has_drafts()
-    expect read_file("keys/a/Ka+13+1.key") == saved(1)
-      and read_file("keys/a/Ka+13+2.key") == saved(2)
+    expect read_file("keys/a/Ka+013+00001.key") == saved(1)
+      and read_file("keys/a/Ka+013+00002.key") == saved(2)
   })
 }
 
@@ -295,8 +298,8 @@ test "whatever fails, a postponement leaves no time in which nothing signs" with
     end = start_signing()
     hasty_key = "0 {end - 30 * day} {end - day} {end}"
     hasty_successor = "{end - ipub} {end - day} - -"
-    add_key("a/Ka+13+1", hasty_key)
-    add_key("a/Ka+13+2", hasty_successor)
+    add_key("a/Ka+013+00001", hasty_key)
+    add_key("a/Ka+013+00002", hasty_successor)
     _ = simulate(() => run_command(roll))
     expect is_rolled(end) or saved(2) == hasty_successor
     expect run_command(roll).exit_code == 0 and is_rolled(end)

@@ -39,14 +39,14 @@ publish='Publish: 20200101000000'
 activate='Activate: 20200101000000'
 for method in pre-publication double-signature; do
   add_zone $method $method $century
-  add_key $method 1 256 "$publish" "$activate"
-  add_key $method 2 256
-  add_key $method 3 257 "$publish" "$activate"
+  add_key $method 00001 256 "$publish" "$activate"
+  add_key $method 00002 256
+  add_key $method 00003 257 "$publish" "$activate"
 done
 pre=keys/pre-publication/Kz.+013
 double=keys/double-signature/Kz.+013
-chmod 600 $pre+1.private
-chmod 640 $pre+2.private
+chmod 600 $pre+00001.private
+chmod 640 $pre+00002.private
 
 echo "plan changes nothing, and shows what roll does"
 cp -R keys before
@@ -58,91 +58,94 @@ diff planned out
 
 echo "each method writes its timeline, and nothing else changes"
 private_file "$publish" "$activate" 'Inactive: 21200101000000' 'Delete: 21200104010000' |
-  diff - $pre+1.private
-private_file 'Publish: 21191230230000' 'Activate: 21200101000000' | diff - $pre+2.private
+  diff - $pre+00001.private
+private_file 'Publish: 21191230230000' 'Activate: 21200101000000' | diff - $pre+00002.private
 private_file "$publish" "$activate" 'Inactive: 21200101000000' 'Delete: 21200101000000' |
-  diff - $double+1.private
-private_file 'Publish: 21191228230000' 'Activate: 21191228230000' | diff - $double+2.private
-diff - $pre+2.key <<END
+  diff - $double+00001.private
+private_file 'Publish: 21191228230000' 'Activate: 21191228230000' | diff - $double+00002.private
+diff - $pre+00002.key <<END
 ; A key
 ; Publish: 21191230230000 (Sat Dec 30 23:00:00 2119)
 ; Activate: 21200101000000 (Mon Jan  1 00:00:00 2120)
 z. 3600 IN DNSKEY 256 3 13 cHVibGlj
 END
-diff before/pre-publication/Kz.+013+3.private $pre+3.private
+diff before/pre-publication/Kz.+013+00003.private $pre+00003.private
 [ "$(ls -A keys/pre-publication)" = "$(ls -A before/pre-publication)" ]
-[ "$(ls -l $pre+1.private | cut -c1-10)" = -rw------- ]
-[ "$(ls -l $pre+2.private | cut -c1-10)" = -rw-r----- ]
+[ "$(ls -l $pre+00001.private | cut -c1-10)" = -rw------- ]
+[ "$(ls -l $pre+00002.private | cut -c1-10)" = -rw-r----- ]
 
 echo "the times read back as they were written"
 run 0 roll --keys keys
 sed 's/  (new)//' planned | diff - out
 
 echo "a key whose successor has gone doesn't retire"
-rm $pre+2.key $pre+2.private
+rm $pre+00002.key $pre+00002.private
 run 1 roll --keys keys pre-publication
-has err 'Kz.+013+1 has no successor'
-private_file "$publish" "$activate" | diff - $pre+1.private
+has err 'Kz.+013+00001 has no successor'
+private_file "$publish" "$activate" | diff - $pre+00001.private
 
 echo "a file that's out of order, negative or a pipe is refused, and its zone is left alone"
 rm -r keys before
 for zone in disordered negative pipe; do
   add_zone $zone pre-publication 30d
-  add_key $zone 1 256 "$publish" "$activate"
-  add_key $zone 2 256
+  add_key $zone 00001 256 "$publish" "$activate"
+  add_key $zone 00002 256
 done
-add_key disordered 3 256 'Publish: 20200101000001' "$activate"
-add_key negative 3 256 'Publish: 19691231235959'
+add_key disordered 00003 256 'Publish: 20200101000001' "$activate"
+add_key negative 00003 256 'Publish: 19691231235959'
 cp -R keys before
-mkfifo keys/pipe/Kz.+013+3.private
+mkfifo keys/pipe/Kz.+013+00003.private
 run 1 roll --keys keys
 diff - err <<END
-key-timing-bridge: disordered: Kz.+013+3.private: its times are out of order: Activate needs a Publish at or before it
-key-timing-bridge: negative: Kz.+013+3.private:5: the time is before 1970
-key-timing-bridge: pipe: Kz.+013+3.private isn't a regular file
+key-timing-bridge: disordered: Kz.+013+00003.private: its times are out of order: Activate needs a Publish at or before it
+key-timing-bridge: negative: Kz.+013+00003.private:5: the time is before 1970
+key-timing-bridge: pipe: Kz.+013+00003.private isn't a regular file
 END
-rm keys/pipe/Kz.+013+3.private
+rm keys/pipe/Kz.+013+00003.private
 diff -r before keys
 
 echo "a key with a file that's a link is refused, since saving would replace the link"
 for part in key private; do
-  mv keys/pipe/Kz.+013+2.$part keys/pipe/moved
-  ln -s moved keys/pipe/Kz.+013+2.$part
+  mv keys/pipe/Kz.+013+00002.$part keys/pipe/moved
+  ln -s moved keys/pipe/Kz.+013+00002.$part
   run 1 roll --keys keys pipe
-  has err "pipe: Kz.+013+2.$part isn't a regular file"
-  mv keys/pipe/moved keys/pipe/Kz.+013+2.$part
+  has err "pipe: Kz.+013+00002.$part isn't a regular file"
+  mv keys/pipe/moved keys/pipe/Kz.+013+00002.$part
 done
 diff -r before keys
 
 echo "a revoked key is no successor, and a key-signing key's TTL and zone count"
 add_zone others pre-publication $century
-add_key others 1 256 "$publish" "$activate"
-add_key others 2 384
+add_key others 00001 256 "$publish" "$activate"
+add_key others 00002 384
 run 0 roll --keys keys others
-has err 'Kz.+013+1 needs a spare key'
-add_key others 3 257
-echo 'z. 86401 IN DNSKEY 257 3 13 cHVibGlj' > keys/others/Kz.+013+3.key
+has err 'Kz.+013+00001 needs a spare key'
+add_key others 00003 257
+echo 'z. 86401 IN DNSKEY 257 3 13 cHVibGlj' > keys/others/Kz.+013+00003.key
 run 1 roll --keys keys others
-has err 'Kz.+013+3 has a TTL of 86401s, which is above max_ttl'
-echo 'y. IN DNSKEY 257 3 13 cHVibGlj' > keys/others/Kz.+013+3.key
+has err 'Kz.+013+00003 has a TTL of 86401s, which is above max_ttl'
+rm keys/others/Kz.+013+00003.key
+mv keys/others/Kz.+013+00003.private keys/others/Ky.+013+00003.private
+echo 'y. IN DNSKEY 257 3 13 cHVibGlj' > keys/others/Ky.+013+00003.key
 run 1 roll --keys keys others
-has err 'the folder has keys for both z. and y.'
-private_file | diff - keys/others/Kz.+013+2.private
+has err 'the folder has keys for both y. and z.'
+private_file | diff - keys/others/Kz.+013+00002.private
 
 echo "an RSA key with no TTL, that has signed since 1970 began, has a rollover of its own"
 add_zone rsa pre-publication 54786d
-add_key rsa 1 256 "$publish" "$activate"
-add_key rsa 2 256 'Publish: 19700101000000' 'Activate: 19700101000000'
-add_key rsa 3 256
-for path in keys/rsa/Kz.+013+2 keys/rsa/Kz.+013+3; do
-  echo 'z. IN DNSKEY 256 3 8 cHVibGlj' > $path.key
-  sed 's/^Algorithm:.*/Algorithm: 8 (RSASHA256)/; s/^PrivateKey:/PrivateExponent:/' $path.private > edited
-  mv edited $path.private
+add_key rsa 00001 256 "$publish" "$activate"
+add_key rsa 00002 256 'Publish: 19700101000000' 'Activate: 19700101000000'
+add_key rsa 00003 256
+for tag in 00002 00003; do
+  echo 'z. IN DNSKEY 256 3 8 cHVibGlj' > keys/rsa/Kz.+008+$tag.key
+  sed 's/^Algorithm:.*/Algorithm: 8 (RSASHA256)/; s/^PrivateKey:/PrivateExponent:/' \
+    keys/rsa/Kz.+013+$tag.private > keys/rsa/Kz.+008+$tag.private
+  rm keys/rsa/Kz.+013+$tag.*
 done
 run 0 roll --keys keys rsa
-has err 'Kz.+013+1 needs a spare key'
-has keys/rsa/Kz.+013+2.private 'Inactive: 21200101000000'
-has keys/rsa/Kz.+013+3.private 'Activate: 21200101000000'
+has err 'Kz.+013+00001 needs a spare key'
+has keys/rsa/Kz.+008+00002.private 'Inactive: 21200101000000'
+has keys/rsa/Kz.+008+00003.private 'Activate: 21200101000000'
 
 echo "a link to a zone's folder that can't be followed is reported"
 mkdir linked
@@ -151,7 +154,7 @@ run 1 roll --keys linked
 has err 'zone: '
 
 echo "runs at the same time use one spare between them"
-add_key pipe 3 256
+add_key pipe 00003 256
 pids=
 for n in 1 2 3 4; do
   "$PROGRAM" roll --keys keys pipe > out$n &
@@ -159,11 +162,11 @@ for n in 1 2 3 4; do
 done
 for pid in $pids; do wait "$pid"; done
 [ "$(cat out1 out2 out3 out4 | grep -c '(new)')" = 4 ]
-private_file | diff - keys/pipe/Kz.+013+3.private
+private_file | diff - keys/pipe/Kz.+013+00003.private
 
 echo "a zone may have thousands of keys"
 add_zone large pre-publication $century
-add_key large 0 256 "$publish" "$activate"
-for tag in $(seq 5000); do add_key large "$tag" 256; done
+add_key large 00000 256 "$publish" "$activate"
+for tag in $(seq 10001 15000); do add_key large "$tag" 256; done
 run 0 roll --keys keys large
 [ "$(grep -c '  spare$' out)" = 4999 ]
