@@ -147,6 +147,16 @@ has err 'Kz.+013+00001 needs a spare key'
 has keys/rsa/Kz.+008+00002.private 'Inactive: 21200101000000'
 has keys/rsa/Kz.+008+00003.private 'Activate: 21200101000000'
 
+echo "a key doesn't hand over to a backup of itself"
+add_zone backup pre-publication $century
+add_key backup 00001 256 "$publish" "$activate"
+for part in key private; do
+  cp keys/backup/Kz.+013+00001.$part keys/backup/Kz.old+013+00001.$part
+done
+run 1 roll --keys keys backup
+has err "Kz.old+013+00001 isn't named for its DNSKEY record"
+private_file "$publish" "$activate" | diff - keys/backup/Kz.+013+00001.private
+
 echo "a link to a zone's folder that can't be followed is reported"
 mkdir linked
 ln -s nowhere linked/zone
