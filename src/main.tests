@@ -268,6 +268,25 @@ test "one refused file leaves its whole zone as it was" with scenarios {
   })
 }
 
+// A signer loads zone a's keys by their names, and these are all that it looks for.
+fn signer_loads(name: Str) -> Bool {
+  tag = name.lower_ascii().strip_prefix("ka+013+") else return false
+  tag.size == 5 and tag.bytes.all(byte => byte.is_digit())
+}
+
+test "a key is set to retire just if the signer would load its successor" with scenarios {
+  owner = each("a", "A", "b", "a.old", "old.a", "a+013", "")
+  name = "K{owner}+{each("013", "13", "0013", "008")}+{each("00002", "2", "000002")}"
+  is_signing = each(false, true)
+  scenarios.run(main, autostart: false, files: [("keys/a/policy.json", sample_policy)], () => {
+    end = start_signing()
+    was = saved(1)
+    add_key("a/{name}", if is_signing { "0 {end - 29 * day} - -" } else { "- - - -" })
+    expect (run_command(roll).exit_code == 0) == signer_loads(name)
+    expect (saved(1) != was) == signer_loads(name)
+  })
+}
+
 test "a plan that has stalled isn't saved" with scenarios {
   with_zone(() => {
     add_key("a/Ka+013+{slow_tag}", "- - - -")
