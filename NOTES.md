@@ -22,8 +22,9 @@
 - The times in the .private file count. The comments in the .key file are rewritten to match, in UTC.
 - One refused file leaves its whole zone unchanged, since it may be the key that's signing. Other zones carry on.
 - A key is also refused if it's in a format before v1.3, has no private key, or has a file that's a link or a pipe. So is a zone-signing key with a .state file, which BIND manages itself.
+- A key is refused unless its name has its DNSKEY record's zone, its algorithm in three digits, and a tag of five, since a signer might not load it.
 - A zone is refused if it has no policy or no zone-signing key that's signing, if its folder has keys for two zones, if a DNSKEY's TTL is above `max_ttl`, if `lifetime` isn't above Iret, or if its rollover would end after the year 9999.
-- A .key file with no .private is ignored, and so are hidden folders, and files that aren't named as keys are. A zone or key whose name isn't UTF-8 is reported as missing.
+- A .key file with no .private is ignored, and so are hidden folders, and files whose names don't have the form `K…+<number>+<number>`. A zone or key whose name isn't UTF-8 is reported as missing.
 - Each algorithm has its own line of keys, in the order that they activate. An algorithm with no key that's signing is left alone.
 - The next rollover is scheduled as soon as the newest key is signing and there's a spare. A spare with a publish time is chosen first, and then the oldest.
 - A shorter lifetime or shorter waits only apply to times that aren't set yet. Longer waits postpone a rollover that's already scheduled, and a longer lifetime doesn't.

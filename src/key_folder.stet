@@ -8,7 +8,12 @@ import ./policy { Policy }
 import ./rollover { Change }
 import ./timing { Time }
 
-pub type FolderProblem = not_a_file(Text) | managed_by_bind(Text) | no_answer(Text) | stalled
+pub type FolderProblem =
+  | not_a_file(Text)
+  | misnamed(Text)
+  | managed_by_bind(Text)
+  | no_answer(Text)
+  | stalled
 
 // A link is included, so that one that can't be followed is reported.
 pub fn list_zones(keys: Path) -> List<Text> {
@@ -57,6 +62,9 @@ pub fn read_keys(keys: Path, zone: Str) -> List<Key> {
       :failed(problem) => fail problem
       :timed_out | :canceled | :malformed => fail FolderProblem.no_answer(name)
     }
+
+    // A signer may never load it, so it can't be counted on to sign.
+    if not key.is_named_for_its_record() { fail FolderProblem.misnamed(name) }
 
     // BIND would go by the .state file, and ignore the times that were set here.
     if key.is_zone_signing() and kinds.has("{name}.state") {

@@ -110,10 +110,14 @@ test "plan shows the schedule, and ignores what isn't a zone or a key" with scen
 test "keys are shown in the order that they start, and names can't control a terminal"
     with scenarios {
   with_zone(() => {
-    add_key("a/K\u{1b}+013+00003", "- - - -")
-    add_key("a/Ka+013+00002", "0 - - -")
-    headings = plan_at("1970-01-02").stdout.lines().filter(line => line.starts_with("  K"))
-    expect headings.size == 3 and not headings[2].has(0x1b) and headings[2].ends_with("3  spare")
+    zone = "\u{1b}"
+    write_file("keys/{zone}/policy.json", sample_policy)
+    add_key("{zone}/K{zone}+013+00001", "- - - -")
+    add_key("{zone}/K{zone}+013+00002", "0 - - -")
+    add_key("{zone}/K{zone}+013+00003", "0 0 - -")
+    shown = plan_at("1970-01-02", zone).stdout
+    headings = shown.lines().filter(line => line.starts_with("  K"))
+    expect headings.size == 3 and not shown.has(0x1b) and headings[2].ends_with("1  spare")
   })
 }
 

@@ -64,6 +64,7 @@ pub fn file_problem(problem: FileProblem) -> Text {
 pub fn folder_problem(problem: FolderProblem) -> Text {
   match problem {
     :not_a_file(name) => "{name} isn't a regular file"
+    :misnamed(name) => "{name} isn't named for its DNSKEY record, so a signer may not load it"
     :managed_by_bind(name) => "{name} has a .state file, so BIND's dnssec-policy is managing it"
     :no_answer(name) => "the C module gave no usable answer for {name}"
     :stalled => "saving stalled and the plan is out of date, so run this again"
