@@ -300,6 +300,15 @@ test "a plan that has stalled isn't saved" with scenarios {
   })
 }
 
+test "a spare isn't given a publish time that a slow disk has put in the past" with scenarios {
+  with_zone(() => {
+    scenarios.set_disk_fault(:slow(40s))
+    expect run_command(roll)
+      == refusal("a: saving stalled and the plan is out of date, so run this again")
+    expect saved(1) == "0 0 - -" and saved(2) == "- - - -" and not has_drafts()
+  })
+}
+
 test "whatever fails, the old key isn't set to retire before its successor is set" with scenarios {
   with_zone(() => {
     end = start_signing()
