@@ -309,6 +309,18 @@ test "a spare isn't given a publish time that a slow disk has put in the past" w
   })
 }
 
+// The minute runs out during each sync in turn.
+test "however slow the disk is, no times change once a plan is a minute old" with scenarios {
+  with_zone(() => {
+    scenarios.set_disk_fault(:slow(each(7s, 8s, 9s, 11s, 13s, 16s, 21s, 31s, 61s)))
+    process = scenarios.start_command(roll)
+    scenarios.wait(61s)
+    in_time = (saved(1), saved(2))
+    expect process.wait_for_exit(1h) == if in_time.0 == "0 0 - -" { 1 } else { 0 }
+    expect (saved(1), saved(2)) == in_time
+  })
+}
+
 test "whatever fails, the old key isn't set to retire before its successor is set" with scenarios {
   with_zone(() => {
     end = start_signing()
