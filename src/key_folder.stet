@@ -147,8 +147,11 @@ fn save_key(keys: Path, zone: Str, change: Change, deadline: Moment) {
     :timed_out | :canceled | :malformed => fail FolderProblem.no_answer(name)
   }
 
-  if Clock.now() > deadline { fail FolderProblem.stalled }
+  // The syncs are what a slow disk holds up, so none comes between the clock and the rename.
   for suffix in suffixes {
-    io.rename("{folder}/{draft}.{suffix}", "{folder}/{name}.{suffix}")
+    io.sync("{folder}/{draft}.{suffix}")
+    if Clock.now() > deadline { fail FolderProblem.stalled }
+    io.rename("{folder}/{draft}.{suffix}", "{folder}/{name}.{suffix}", durable: false)
+    io.sync(folder)
   }
 }
