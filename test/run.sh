@@ -157,6 +157,15 @@ run 1 roll --keys keys backup
 has err "Kz.old+013+00001 isn't named for its DNSKEY record"
 private_file "$publish" "$activate" | diff - keys/backup/Kz.+013+00001.private
 
+echo "a private key that's read-only is rolled, and stays read-only"
+add_zone protected pre-publication $century
+add_key protected 00001 256 "$publish" "$activate"
+add_key protected 00002 256
+chmod 400 keys/protected/*.private
+run 0 roll --keys keys protected
+has keys/protected/Kz.+013+00001.private 'Inactive: 21200101000000'
+[ "$(ls -l keys/protected/*.private | grep -c '^-r--------')" = 2 ]
+
 echo "a link to a zone's folder that can't be followed is reported"
 mkdir linked
 ln -s nowhere linked/zone
