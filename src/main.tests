@@ -1,5 +1,6 @@
 // These tests run main on a simulated machine. The C module can't see that machine's disk, so a
 // fake stands in for it here, and test/run.sh tries the two together.
+import file_details
 import grants
 import tasks
 import server/scenarios {
@@ -347,6 +348,37 @@ test "whatever fails, a postponement leaves no time in which nothing signs" with
     _ = simulate(() => run_command(roll))
     expect is_rolled(end) or saved(2) == hasty_successor
     expect run_command(roll).exit_code == 0 and is_rolled(end)
+  })
+}
+
+// The permissions of a file that its owner can read.
+type Mode = Int where 0o400 <= it <= 0o777
+
+fn mode_of(path: Path) -> Int? {
+  scenarios.main_host().run_function(() => file_details.metadata(path, follow: false)?.mode)
+}
+
+test "whatever fails, key files of any mode keep it, and can be rolled" (
+  public: Mode,
+  private: Mode,
+) with scenarios {
+  files: [(Path, Mode); 2] = [
+    ("keys/a/Ka+013+00002.key", public),
+    ("keys/a/Ka+013+00002.private", private),
+  ]
+  with_zone(() => {
+    end = start_signing()
+    scenarios.main_host().run_function(() => {
+      for (path, mode) in files {
+        file_details.chmod(path, mode)
+        io.sync(path)
+      }
+    })
+
+    _ = simulate(() => run_command(roll))
+    for (path, mode) in files { expect mode_of(path) == mode }
+    expect run_command(roll).exit_code == 0 and is_rolled(end)
+    for (path, mode) in files { expect mode_of(path) == mode }
   })
 }
 
