@@ -32,6 +32,7 @@
 - A key that's set to retire with no successor has its Inactive and Delete times removed, and the run exits with 1. So leave a zone out while you drop an algorithm or stop signing it.
 - A missing spare is only a message until its publish time is due, and from then on the run exits with 1.
 - A key was retired too early if, at that moment, no other key of its algorithm was signing and had been published for Ipub. That's judged by the present policy, and by the keys that are still in the folder. Such a key isn't brought back. It stays published for Iret, and until it's removed the run exits with 1.
+- A key file that's read-only is given its times like any other, and stays read-only.
 - `roll` stops saving a zone if a minute has passed since it planned it.
 - Runs on one zone take turns. Other programs that edit key files don't, unless they `flock` the zone's folder.
 - If the `--keys` folder is missing, the runtime creates it empty, even for `plan`, and the run exits with 2.

@@ -1,5 +1,6 @@
 // A zone's key folder. The C module reads and writes what's in the key files, and this does what
 // standard C can't.
+import file_details
 import grants
 import io
 import ./key { Key }
@@ -80,6 +81,8 @@ pub fn read_keys(keys: Path, zone: Str) -> List<Key> {
 // A key's new files have this name until they're complete. No signer takes it for a key's.
 const draft = ".draft"
 
+const owner_may_write = 0o200
+
 // A plan's waits can start a second after it's made. If a key were published much later than its
 // file says, as when the machine was suspended, the waits would end before it had propagated.
 const longest_stall = 1m
@@ -105,7 +108,15 @@ pub fn save(keys: Path, zone: Str, changes: [Change], planned_at: Time) {
     io.rename.calls.size == 2 * changes.size and io.rename never failed
   }
 
-  claim never uses files except [io.remove, io.sync, io.stage, io.rename, KeyFiles.write]
+  claim never uses files except [
+    io.remove,
+    io.sync,
+    io.stage,
+    io.rename,
+    file_details.metadata,
+    file_details.chmod,
+    KeyFiles.write,
+  ]
 
   // An earlier run that failed may have left drafts, or a change that this plan builds on and that
   // a power cut could still undo.
@@ -136,9 +147,17 @@ fn save_key(keys: Path, zone: Str, change: Change, deadline: Moment) {
   name = change.key.name
   suffixes: [Str; 2] = ["key", "private"]
 
-  // Each draft has its original's owner and permissions before anything is written to it.
+  // Each draft has its original's owner and permissions before anything is written to it. If those
+  // make it read-only, its owner may write it until the C module has.
+  var read_only = List<(Path, Int)>()
   for suffix in suffixes {
-    io.stage("{folder}/{name}.{suffix}", [], at: "{folder}/{draft}.{suffix}", durable: false)
+    path: Path = "{folder}/{draft}.{suffix}"
+    io.stage("{folder}/{name}.{suffix}", [], at: path, durable: false)
+    mode = file_details.metadata(path, follow: false)?.mode else fail io.error(path, :missing)
+    if (mode & owner_may_write) == 0 {
+      file_details.chmod(path, mode | owner_may_write)
+      read_only.push((path, mode))
+    }
   }
 
   match KeyFiles.write(grants.writable(keys), zone, name, draft, change.times) {
@@ -146,6 +165,8 @@ fn save_key(keys: Path, zone: Str, change: Change, deadline: Moment) {
     :failed(problem) => fail problem
     :timed_out | :canceled | :malformed => fail FolderProblem.no_answer(name)
   }
+
+  for (path, mode) in read_only { file_details.chmod(path, mode) }
 
   // The syncs are what a slow disk holds up, so none comes between the clock and the rename.
   for suffix in suffixes {

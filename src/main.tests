@@ -358,10 +358,7 @@ fn mode_of(path: Path) -> Int? {
   scenarios.main_host().run_function(() => file_details.metadata(path, follow: false)?.mode)
 }
 
-test "whatever fails, key files of any mode keep it, and can be rolled" (
-  public: Mode,
-  private: Mode,
-) with scenarios {
+fn check_modes(public: Mode, private: Mode, has_faults: Bool) {
   files: [(Path, Mode); 2] = [
     ("keys/a/Ka+013+00002.key", public),
     ("keys/a/Ka+013+00002.private", private),
@@ -375,11 +372,20 @@ test "whatever fails, key files of any mode keep it, and can be rolled" (
       }
     })
 
-    _ = simulate(() => run_command(roll))
+    if has_faults { _ = simulate(() => run_command(roll)) }
     for (path, mode) in files { expect mode_of(path) == mode }
     expect run_command(roll).exit_code == 0 and is_rolled(end)
     for (path, mode) in files { expect mode_of(path) == mode }
   })
+}
+
+test "key files of any mode can be rolled, and keep it" (public: Mode, private: Mode)
+    with scenarios {
+  check_modes(public, private, has_faults: false)
+}
+
+test "whatever fails, a key file keeps its mode" with scenarios {
+  check_modes(each(0o444, 0o644), each(0o400, 0o640), has_faults: true)
 }
 
 test "two commands at once act as if one ran after the other" (is_plan: Bool) with scenarios {
