@@ -38,10 +38,19 @@ test "a published standby key is chosen first, and then the oldest spare" {
   expect changes([keys[0], zsk("e"), keys[2]], 100)[0].0 == "c"
 }
 
+test "a spare that would be published too late is passed over for one with no times" {
+  expect changes([zsk("a", times(0, 0)), zsk("b"), zsk("c", times(each(891, 9000), none))], 100)
+    == [("b", times(890, 1000)), ("a", times(0, 0, 1000, 1150))]
+  expect changes([zsk("a", times(0, 0)), zsk("b"), zsk("c", times(890, none))], 100)
+    == [("c", times(890, 1000)), ("a", times(0, 0, 1000, 1150))]
+}
+
 // NOTES.md asks whether this is wanted.
-test "a spare's own publish time is waited for, however late it is" {
-  expect changes([zsk("a", times(0, 0)), zsk("b"), zsk("c", times(9000, none))], 100)
-    == [("c", times(9000, 9110)), ("a", times(0, 0, 9110, 9260))]
+test "with no better spare, one's own publish time is waited for, however late it is" {
+  expect changes(
+    [zsk("a", times(0, 0)), zsk("b", times(9001, none)), zsk("c", times(9000, none))],
+    100,
+  ) == [("c", times(9000, 9110)), ("a", times(0, 0, 9110, 9260))]
 }
 
 test "of two keys that started together, the one that's set to retire hands over to the other" {
