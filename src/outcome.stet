@@ -171,22 +171,26 @@ pub spec fn is_always_signed(kin: [Change], now: Time) -> Bool {
 }
 
 // The second harm: that a key signs for longer than its operator meant. If it's the only one with a
-// schedule and there's a spare, it retires as its lifetime ends, or if it's too late for that, as
-// soon as a spare that's published in the next second can take over.
+// schedule and there's a spare with no times, it retires as its lifetime ends, or if it's too late
+// for that, as soon as a spare that's published in the next second can take over. Another spare's
+// publish time can shorten that wait, and never lengthens it.
 pub spec fn rolls_on_time(kin: [Change], policy: Policy, now: Time) -> Bool {
   wait = if policy.method is :pre_publication { ipub(policy) } else { iret(policy) }
   every key in kin {
     was = key.key.times
+    due = or_never(was.activate) + policy.lifetime
     if signs_at(was, now)
         and was.inactive is none
         and (any spare in kin { spare.key.times.publish is none })
         and (every other in kin {
-          other.key.name == key.key.name
-            or other.key.times.publish is none
-            or has_passed(other.key.times.inactive, now)
+          other.key.name == key.key.name or not is_in_line(other.key, now)
         }) {
       key.times.inactive is some(end)
-        and end == max(or_never(was.activate) + policy.lifetime, now + 1 + wait)
+        and due <= end <= max(due, now + 1 + wait)
+        and (end == max(due, now + 1 + wait)
+          or (any standby in kin {
+            standby.key.times.activate is none and standby.key.times.publish is not none
+          }))
     }
   }
 }
