@@ -9,7 +9,7 @@ import ./outcome {
 }
 import ./policy { Policy }
 import ./succession { signs_at }
-import ./timeline { TooLate, iret, is_no_later, respects_history, starts_safely }
+import ./timeline { TooLate, ipub, iret, is_no_later, respects_history, starts_safely }
 import ./timing { Time, Times, has_passed, last_time, or_never }
 
 pub data Change { key: Key, times: Times }
@@ -44,7 +44,8 @@ pub fn plan(keys: [Key], policy: Policy, now: Time) -> Plan {
   }
 
   // Once the changes are saved, the keys of each algorithm that's in use keep the rules in
-  // outcome.stet. The order of the changes, the choice of spare and the notices are only tested.
+  // outcome.stet. The order of the changes, the choice among spares that are in time, and the
+  // notices are only tested.
   claim if succeeds {
     every algorithm: u8 {
       if is_in_use(algorithm, keys, now) {
@@ -115,7 +116,7 @@ fn plan_line(keys: [Key], policy: Policy, now: Time) -> Plan {
   claim if succeeds { keeps_rules(once_saved(keys, result.changes), policy, now) }
   claim if has_time(keys, policy, now) { succeeds }
 
-  line = line_of(keys, now)
+  line = line_of(keys, policy, now)
   hand_overs = schedule_line(line, policy, now)
 
   replaced = line[0].times.activate else panic("a line starts with a key that's signing")
@@ -177,20 +178,32 @@ fn retired_early(key: Times, keys: [Key], policy: Policy) -> Bool {
 
 // The keys that sign or are set to, in the order that they start, and then a spare if one is
 // needed.
-fn line_of(keys: [Key], now: Time) -> List<Key> {
+fn line_of(keys: [Key], policy: Policy, now: Time) -> List<Key> {
   proved require can_plan(keys, now)
   claim is_a_line(result, now)
   claim is_line_of(keys, result, now) and result.size <= keys.size
+  claim has_timely_spare(keys, result, policy, now)
 
   var line = keys
     .filter(key => key.times.activate is not none and not has_passed(key.times.inactive, now))
     .sorted_by(key => (or_never(key.times.activate), or_never(key.times.inactive), key.name[..]))
 
-  // A standby key that's already published is the best, and after that the oldest.
-  spares = keys.filter(key => key.times.activate is none)
-  best = spares.min_by(key => (or_never(key.times.publish), or_never(key.created), key.name[..]))
-  if needs_successor(line[line.size - 1].times, now) and best is some(spare) { line.push(spare) }
+  last = line[line.size - 1].times
+  if needs_successor(last, now) and best_spare(keys, last, policy, now) is some(spare) {
+    line.push(spare)
+  }
+
   line
+}
+
+// The spare that would be published first. One with no times would be published when it's due, so
+// it only beats a publish time that's later than that. Of several like it, the oldest is best.
+fn best_spare(keys: [Key], last: Times, policy: Policy, now: Time) -> Key? {
+  due = max(timeline.successor_due(last, policy), now + 1)
+  keys.filter(key => key.times.activate is none).min_by(key => {
+    published = if key.times.publish is some(set) { Int(set) } else { due }
+    (published, key.times.publish is none, or_never(key.created), key.name[..])
+  })
 }
 
 // Only one rollover is scheduled ahead, unless the operator has given its key a retire time too.
@@ -203,7 +216,7 @@ fn shortage(last: Key, policy: Policy, now: Time) -> Notice? {
   if not needs_successor(last.times, now) { return none }
   if last.times.inactive is not none { return :retirement_withdrawn(last.name) }
 
-  due = timeline.successor_due(try last.times.activate, policy)
+  due = timeline.successor_due(last.times, policy)
   if due <= now { return :overdue(last.name) }
   :needs_spare(last.name, Time.of(due) else fail TooLate {})
 }

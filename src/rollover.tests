@@ -45,6 +45,12 @@ test "a spare that would be published too late is passed over for one with no ti
     == [("c", times(890, 1000)), ("a", times(0, 0, 1000, 1150))]
 }
 
+test "a spare is too late if a retire time that the operator set would have to wait for it" {
+  keys = [zsk("a", times(0, 0, 500)), zsk("b")]
+  expect changes(keys + [zsk("c", times(391, none))], 100)[0] == ("b", times(390, 500))
+  expect changes(keys + [zsk("c", times(390, none))], 100)[0] == ("c", times(390, 500))
+}
+
 // NOTES.md asks whether this is wanted.
 test "with no better spare, one's own publish time is waited for, however late it is" {
   expect changes(

@@ -115,6 +115,11 @@ fn overlap(policy: Policy) -> Int {
   }
 }
 
+// A key is due to retire as its lifetime ends, unless the operator has set a time.
+fn retirement_due(key: Times, policy: Policy) -> Int {
+  if key.inactive is some(set) { set } else { or_never(key.activate) + policy.lifetime }
+}
+
 // Sets the times at which `successor` takes over from `key`. Neither may have retired yet.
 pub fn hand_over(edit key: Times, edit successor: Times, policy: Policy, now: Time) {
   require key.activate is not none and or_never(key.publish) <= or_never(key.activate)
@@ -143,13 +148,8 @@ pub fn hand_over(edit key: Times, edit successor: Times, policy: Policy, now: Ti
 
   started = or_never(key.activate)
 
-  // A new successor aims for the end of the key's lifetime, or for a retire time that the operator
-  // has set. One that already has its times has settled when the rollover is.
-  due = if successor.activate is none {
-    Int(key.inactive else started + policy.lifetime)
-  } else {
-    0
-  }
+  // A successor that already has its times has settled when the rollover is.
+  due = if successor.activate is none { retirement_due(key, policy) } else { 0 }
 
   publish = successor.publish else settle(none, due - lead_time(policy), now)
   ready = publish + policy.publication_interval()
@@ -166,9 +166,9 @@ pub fn hand_over(edit key: Times, edit successor: Times, policy: Policy, now: Ti
   successor.activate = activate
 }
 
-// When a successor has to be published, if a key that started signing then is to retire on time.
-pub fn successor_due(started: Time, policy: Policy) -> Int {
-  started + policy.lifetime - lead_time(policy)
+// When a successor has to be published, if this key is to retire on time.
+pub fn successor_due(key: Times, policy: Policy) -> Int {
+  retirement_due(key, policy) - lead_time(policy)
 }
 
 // Keeps a key that has already retired in the zone until its signatures have left every cache.

@@ -41,6 +41,19 @@ spec fn is_line_of(keys: [Key], line: [Key], now: Time) -> Bool {
     })
 }
 
+// If a spare has no times, the line's second key isn't one whose publish time would hold up the
+// first's retirement.
+spec fn has_timely_spare(keys: [Key], line: [Key], policy: Policy, now: Time) -> Bool {
+  wait = if policy.method is :pre_publication { ipub(policy) } else { iret(policy) }
+  if line.size > 1
+      and line[0].times.inactive is none
+      and line[1].times.activate is none
+      and line[1].times.publish is some(published)
+      and (any key in keys { key.times.publish is none }) {
+    published <= max(or_never(line[0].times.activate) + policy.lifetime - wait, now + 1)
+  }
+}
+
 // Each key in the line has its own change, and hands over to the one after it.
 spec fn is_scheduled(line: [Key], changes: [Change], policy: Policy, now: Time) -> Bool {
   line.size > 0
@@ -192,6 +205,7 @@ proof fn rules_are_kept(
 ) {
   require is_a_line(line, now),
     is_line_of(keys, line, now),
+    has_timely_spare(keys, line, policy, now),
     is_scheduled(line, hand_overs, policy, now)
   require every key in kin {
     keys.has(key.key)
@@ -209,18 +223,33 @@ proof fn rules_are_kept(
   prove is_always_signed(kin, now)
   prove none_is_left_out(kin, now)
 
-  prompt_is_on_time(kin, policy, now)
+  prompt_is_on_time(keys, line, hand_overs, kin, policy, now)
 }
 
-proof fn prompt_is_on_time(kin: [Change], policy: Policy, now: Time) {
-  require all_hand_over(kin, policy, now),
-    all_start_safely(kin, policy, now),
-    none_is_left_out(kin, now)
+// A key that's alone in having a schedule is the first in the line, and the second is its spare.
+proof fn prompt_is_on_time(
+  keys: [Key],
+  line: [Key],
+  hand_overs: [Change],
+  kin: [Change],
+  policy: Policy,
+  now: Time,
+) {
+  require is_a_line(line, now), is_line_of(keys, line, now)
+  require has_timely_spare(keys, line, policy, now), is_scheduled(line, hand_overs, policy, now)
   require every key in kin {
-    key.key.times.is_in_order() and respects_history(key.key.times, key.times, now)
+    keys.has(key.key)
+      and key.key.times.is_in_order()
+      and is_accounted_for(key, line, hand_overs, policy, now)
   }
 
+  require every change in hand_overs { kin.has(change) }
   claim rolls_on_time(kin, policy, now)
+
+  prove kin.has(hand_overs[0])
+  prove if line.size > 1 {
+    kin.has(hand_overs[1]) and hands_over(hand_overs[0], hand_overs[1], policy, now)
+  }
 }
 
 // Adding one algorithm's changes to those of the others gives each key the same times as before.
