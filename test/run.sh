@@ -147,6 +147,12 @@ has err 'Kz.+013+00001 needs a spare key'
 has keys/rsa/Kz.+008+00002.private 'Inactive: 21200101000000'
 has keys/rsa/Kz.+008+00003.private 'Activate: 21200101000000'
 
+echo "a key that retired too early is reported, even if no other key of its algorithm signs yet"
+sed '/^Inactive/d; /^Delete/d' keys/rsa/Kz.+008+00002.private > edited
+echo 'Inactive: 20200101000000' | cat edited - > keys/rsa/Kz.+008+00002.private
+run 1 roll --keys keys rsa
+has err 'Kz.+008+00002 was retired before its successor could have propagated'
+
 echo "a key doesn't hand over to a backup of itself"
 add_zone backup pre-publication $century
 add_key backup 00001 256 "$publish" "$activate"
