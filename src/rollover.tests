@@ -205,6 +205,48 @@ test "a spare can't be asked for after the year 9999" {
   expect plan([zsk("a", times(0, start + 1))], sample, start + 1) fails TooLate {}
 }
 
+// The spec's rule, at time 200. A key that nothing follows has no successor to wait for.
+fn check_waits_or_is_reported(take keys: List<Key>) {
+  planned = plan(keys, sample, 200)
+  for change in planned.changes {
+    keys[keys.find(change.key) else panic("a change is to one of the keys")].times = change.times
+  }
+
+  for key in keys {
+    end = key.times.inactive else continue
+    later = keys
+      .filter(other => other.algorithm == key.algorithm and other.times.activate is not none)
+      .filter(other => or_never(other.times.inactive) > end)
+    waits = later.any(other => {
+      or_never(other.times.activate) <= end and or_never(other.times.publish) + 10 + 100 <= end
+    })
+
+    is_reported = planned.notices.has(:retired_early(key.name))
+    if not later.is_empty() and or_never(key.times.delete) > 200 { expect is_reported != waits }
+  }
+}
+
+test "whatever was set by hand, a key of any algorithm waits for its successor or is reported" {
+  moments: [Time?; 6] = [0, 110, 200, 219, 310, none]
+  var sketches = List<Times>()
+  for publish in moments {
+    for activate in moments {
+      for inactive in moments {
+        for delete in moments { sketches.push(times(publish, activate, inactive, delete)) }
+      }
+    }
+  }
+
+  sketches.retain(sketch => sketch.is_in_order())
+  algorithm: u8 = each(8, 13)
+  for at, first in sketches {
+    for second in sketches[at..] {
+      pair = [Key { ..zsk("b", first), algorithm }, Key { ..zsk("c", second), algorithm }]
+      check_waits_or_is_reported([zsk("a", times(0, 0)), pair[0], pair[1]])
+    }
+  }
+}
+
 // A model of what resolvers see. It knows nothing of successors or methods, only of caches.
 
 const propagation_seconds = 1
