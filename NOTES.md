@@ -6,7 +6,7 @@
 - **Are key-signing keys rolled?** No. RFC 7583 gives the pre-publication and double-signature timelines for zone-signing keys, and a key-signing key has to wait for its parent's DS record, which this command can't see.
 - **Who makes a successor?** The operator, as a spare key with no times. The command only sets times.
 - **Should a run fail if a time that's already in a key file keeps a key signing past its lifetime?** It doesn't. If the only spare has a publish time that's years away, or a successor has such an activate time, that's taken to be what the operator wants. The rollover waits for it, a spare that's added later doesn't help, and the run exits with 0.
-- **Do rules 1 to 3 hold for an algorithm that has no key signing?** They aren't applied there, so that an operator can drop an algorithm by hand. Its last key gets no wait from this command.
+- **Do rules 1 to 3 hold for an algorithm that has no key signing?** They aren't applied there, so that an operator can drop an algorithm by hand. No time is changed, so a retired key's Delete time may be too soon, and its last key isn't reported. A key that retires too early for a later one is reported, and the run exits with 1.
 
 ## Rules that must always hold
 1. No key is set to retire before its successor's publish time, plus the propagation delay, plus the zone's largest record lifetime.
@@ -25,7 +25,7 @@
 - A key is refused unless its name has its DNSKEY record's zone, its algorithm in three digits, and a tag of five, since a signer might not load it.
 - A zone is refused if it has no policy or no zone-signing key that's signing, if its folder has keys for two zones, if a DNSKEY's TTL is above `max_ttl`, if `lifetime` isn't above Iret, or if its rollover would end after the year 9999.
 - A .key file with no .private is ignored, and so are hidden folders, and files whose names don't have the form `K…+<number>+<number>`. A zone or key whose name isn't UTF-8 is reported as missing.
-- Each algorithm has its own line of keys, in the order that they activate. An algorithm with no key that's signing is left alone.
+- Each algorithm has its own line of keys, in the order that they activate. An algorithm with no key that's signing has no times changed.
 - The next rollover is scheduled as soon as the newest key is signing and there's a spare. The spare with the earliest publish time is chosen, unless the rollover would have to wait for it and another has no times. Then the oldest of those is.
 - A shorter lifetime or shorter waits only apply to times that aren't set yet. Longer waits postpone a rollover that's already scheduled, and a longer lifetime doesn't.
 - To roll early, set the signing key's Inactive time by hand, clear those of its successor's times that haven't passed, and run `roll` at once. The time is kept if it's safe, and otherwise postponed.

@@ -53,6 +53,7 @@ pub fn notice(what: Notice) -> Text {
       "{name} is overdue for a successor, and keeps signing until there's a spare key"
     :retirement_withdrawn(name) => "{name} has no successor, so its retirement is withdrawn"
     :retired_early(name) => "{name} was retired before its successor could have propagated"
+    :will_retire_early(name) => "{name} is set to retire before its successor can have propagated"
   }
 }
 

@@ -20,6 +20,7 @@ pub type Notice =
   | overdue(Text)
   | retirement_withdrawn(Text)
   | retired_early(Text)
+  | will_retire_early(Text)
 
 // The changes have to be saved in this order, which is safe wherever it's cut short.
 pub data Plan { changes: List<Change> = [], notices: List<Notice> = [] }
@@ -89,6 +90,9 @@ pub fn plan(keys: [Key], policy: Policy, now: Time) -> Plan {
     planned.notices.append(line.notices)
   }
 
+  // The other algorithms are left alone, but a hand-over that comes too soon is still reported.
+  idle = keys.filter(key => key.is_zone_signing() and not algorithms.has(key.algorithm))
+  planned.notices.append(hasty_hand_overs(idle, policy, now))
   planned
 }
 
@@ -174,6 +178,26 @@ fn retired_early(key: Times, keys: [Key], policy: Policy) -> Bool {
     other.times.stage(retired) is :signing
       and or_never(other.times.publish) + policy.publication_interval() <= retired
   })
+}
+
+// An algorithm's last key has no successor to wait for, as when the operator is dropping it.
+fn hasty_hand_overs(keys: [Key], policy: Policy, now: Time) -> List<Notice> {
+  var notices = List<Notice>()
+  scheduled = keys.filter(key => key.times.activate is not none)
+  for _, kin in scheduled.group_by(key => key.algorithm) {
+    for key in kin {
+      if not has_passed(key.times.delete, now)
+          and kin.any(other => or_never(other.times.inactive) > or_never(key.times.inactive))
+          and retired_early(key.times, kin, policy) {
+        has_retired = has_passed(key.times.inactive, now)
+        notices.push(
+          if has_retired { :retired_early(key.name) } else { :will_retire_early(key.name) }
+        )
+      }
+    }
+  }
+
+  notices
 }
 
 // The keys that sign or are set to, in the order that they start, and then a spare if one is

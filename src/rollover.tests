@@ -221,7 +221,9 @@ fn check_waits_or_is_reported(take keys: List<Key>) {
       or_never(other.times.activate) <= end and or_never(other.times.publish) + 10 + 100 <= end
     })
 
-    is_reported = planned.notices.has(:retired_early(key.name))
+    is_reported = planned.notices.has(
+      if end <= 200 { :retired_early(key.name) } else { :will_retire_early(key.name) }
+    )
     if not later.is_empty() and or_never(key.times.delete) > 200 { expect is_reported != waits }
   }
 }
