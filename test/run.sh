@@ -195,3 +195,14 @@ add_key large 00000 256 "$publish" "$activate"
 for tag in $(seq 10001 15000); do add_key large "$tag" 256; done
 run 0 roll --keys keys large
 [ "$(grep -c '  spare$' out)" = 4999 ]
+
+# Four copies of the large zone's schedule are more than a pipe holds.
+echo "a run whose output is left unread doesn't hold up another"
+for command in plan roll; do
+  "$PROGRAM" $command --keys keys large large large large | {
+    read -r _
+    sleep 2
+    timeout 20 "$PROGRAM" roll --keys keys large > out
+    cat > rest
+  }
+done
