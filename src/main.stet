@@ -31,6 +31,9 @@ Preview is cli.Cli { at as "--at TIME" }
 claim never uses files except [files.read, io.lock, KeyFiles.read, key_folder.save]
 claim never uses key_folder.save except [roll_zone]
 
+// Printing waits for whoever reads it, so a function that takes a zone's lock mustn't print.
+claim never uses io.lock except [plan_zone, roll_zone]
+
 data TimeOutOfRange {}
 
 fn whole_seconds(moment: Moment) -> Time {
@@ -47,6 +50,8 @@ fn show(zone: Str, schedule: Str, notices: [rollover.Notice]) -> Bool {
 }
 
 fn plan_zone(keys: Path, zone: Str, at: Moment?) -> Bool {
+  claim never uses Console
+  claim never uses Stderr
   claim KeyFiles.write never called
   claim never uses files except [files.read, io.lock, KeyFiles.read]
 
@@ -59,6 +64,9 @@ fn plan_zone(keys: Path, zone: Str, at: Moment?) -> Bool {
 }
 
 fn roll_zone(keys: Path, zone: Str) -> Bool {
+  claim never uses Console
+  claim never uses Stderr
+
   // Neither the keys nor the clock are read until this run has its lock.
   claim before key_folder.read_keys(_, _) { io.lock(shared: false) returned _ }
   claim before Clock.now() { io.lock(shared: false) returned _ }
