@@ -42,14 +42,16 @@ fn whole_seconds(moment: Moment) -> Time {
 
 fn complain(zone: Str, message: Str) { io.print_error("key-timing-bridge: {zone}: {message}") }
 
+data Findings { schedule: Text, notices: List<rollover.Notice> }
+
 // Returns false if the zone needs the operator's attention.
-fn show(zone: Str, schedule: Str, notices: [rollover.Notice]) -> Bool {
-  Console.print(schedule)
-  for notice in notices { complain(zone, report.notice(notice)) }
-  notices.all(notice => notice is :needs_spare(_, _))
+fn show(zone: Str, findings: Findings) -> Bool {
+  Console.print(findings.schedule)
+  for notice in findings.notices { complain(zone, report.notice(notice)) }
+  findings.notices.all(notice => notice is :needs_spare(_, _))
 }
 
-fn plan_zone(keys: Path, zone: Str, at: Moment?) -> Bool {
+fn plan_zone(keys: Path, zone: Str, at: Moment?) -> Findings {
   claim never uses Console
   claim never uses Stderr
   claim KeyFiles.write never called
@@ -60,10 +62,10 @@ fn plan_zone(keys: Path, zone: Str, at: Moment?) -> Bool {
   found = key_folder.read_keys(keys, zone)
   now = whole_seconds(at else Clock.now())
   plan = rollover.plan(found, policy, now)
-  show(zone, report.schedule(zone, found, plan, now), plan.notices)
+  Findings { schedule: report.schedule(zone, found, plan, now), notices: plan.notices }
 }
 
-fn roll_zone(keys: Path, zone: Str) -> Bool {
+fn roll_zone(keys: Path, zone: Str) -> Findings {
   claim never uses Console
   claim never uses Stderr
 
@@ -95,17 +97,15 @@ fn roll_zone(keys: Path, zone: Str) -> Bool {
   now = whole_seconds(Clock.now())
   plan = rollover.plan(found, policy, now)
   key_folder.save(keys, zone, plan.changes, now)
-  show(zone, report.schedule(zone, found, plan, now), plan.notices)
+  Findings { schedule: report.schedule(zone, found, plan, now), notices: plan.notices }
 }
 
 fn run_zone(keys: Path, zone: Str, command: Command) -> Bool {
   claim if command is :plan(_, _) { key_folder.save never called }
 
-  {
-    match command {
-      :plan(_, preview) => plan_zone(keys, zone, preview.at)
-      :roll(_) => roll_zone(keys, zone)
-    }
+  findings = match command {
+    :plan(_, preview) => plan_zone(keys, zone, preview.at)
+    :roll(_) => roll_zone(keys, zone)
   } catch failure {
     complain(zone, match failure {
       io.Error(e) => e.unquoted()
@@ -117,8 +117,10 @@ fn run_zone(keys: Path, zone: Str, command: Command) -> Bool {
       TimeOutOfRange(_) => "the time isn't between the years 1970 and 9999"
     })
 
-    false
+    return false
   }
+
+  show(zone, findings)
 }
 
 fn main() -> u8 {

@@ -196,13 +196,14 @@ for tag in $(seq 10001 15000); do add_key large "$tag" 256; done
 run 0 roll --keys keys large
 [ "$(grep -c '  spare$' out)" = 4999 ]
 
-# Four copies of the large zone's schedule are more than a pipe holds.
+# A long schedule is written at once, and short ones are buffered. Either overfills the pipe.
 echo "a run whose output is left unread doesn't hold up another"
-for command in plan roll; do
-  "$PROGRAM" $command --keys keys large large large large | {
+long='large large large large'
+for command in "plan $long" "roll $long" "plan $(yes pipe | head -3000)"; do
+  "$PROGRAM" --keys keys $command | {
     read -r _
     sleep 2
-    timeout 20 "$PROGRAM" roll --keys keys large > out
+    timeout 20 "$PROGRAM" roll --keys keys large pipe > out
     cat > rest
   }
 done
