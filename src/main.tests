@@ -122,6 +122,14 @@ test "keys are shown in the order that they start, and names can't control a ter
   })
 }
 
+test "a name can't add a line or a color to a message" with scenarios {
+  with_zone(() => {
+    add_key("a/K\n\u{1b}[8m+013+00003", "")
+    message = plan_at("1970-01-02").stderr
+    expect message.lines().size == 1 and not message.has(0x1b)
+  })
+}
+
 test "a key that has no successor is shown as signing on" with scenarios {
   with_zone(() => {
     add_key("a/Ka+013+00001", "0 0 60 60")
