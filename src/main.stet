@@ -2,6 +2,7 @@
 // key-timing-bridge roll --keys FOLDER [ZONE...]
 import cli
 import io
+import printf
 import ./key_files { FileProblem, KeyFiles }
 import ./key_folder { FolderProblem }
 import ./policy { BadPolicy }
@@ -40,7 +41,9 @@ fn whole_seconds(moment: Moment) -> Time {
   Time.of(moment.micros().floor_div(1_000_000)) else fail TimeOutOfRange {}
 }
 
-fn complain(zone: Str, message: Str) { io.print_error("key-timing-bridge: {zone}: {message}") }
+fn complain(zone: Str, message: Str) {
+  io.print_error(printf.replace_control_chars("key-timing-bridge: {zone}: {message}"))
+}
 
 data Findings { schedule: Text, notices: List<rollover.Notice> }
 
