@@ -1,9 +1,12 @@
 # Notes
 
 ## Open questions about the spec
+- **Should a zone that's refused still have its retirements withdrawn?** It doesn't. If a successor's file is damaged after its rollover was scheduled, each run exits with 1 and changes nothing, so the old key still retires unless the operator acts.
+- **Should the keys themselves be checked?** They aren't. Neither a tag nor a private key is compared with the DNSKEY, so a copy of a key under another tag counts as another key, and can succeed it.
+- **Should times after 2106 be refused?** They're written, up to the year 9999. A signer that keeps times in 32 bits, as BIND is believed to, would take them for earlier ones.
 - **Which format is "their existing format"?** It's taken to be BIND's pair of files, `K<zone>+<algorithm>+<tag>.key` and `.private`, whose timing fields have the spec's four names.
 - **Where does the largest record lifetime come from?** The spec gives the command only key folders, so the operator states it in each zone's policy. The zone's records aren't read, so a figure that's too low is only noticed if a DNSKEY's own TTL is above it.
-- **Are key-signing keys rolled?** No. RFC 7583 gives the pre-publication and double-signature timelines for zone-signing keys, and a key-signing key has to wait for its parent's DS record, which this command can't see.
+- **Are key-signing keys rolled?** No. RFC 7583 gives the pre-publication and double-signature timelines for zone-signing keys, and a key-signing key has to wait for its parent's DS record, which this command can't see. So one that's set to retire too early isn't reported.
 - **Who makes a successor?** The operator, as a spare key with no times. The command only sets times.
 - **Should a run fail if a time that's already in a key file keeps a key signing past its lifetime?** It doesn't. If the only spare has a publish time that's years away, or a successor has such an activate time, that's taken to be what the operator wants. The rollover waits for it, a spare that's added later doesn't help, and the run exits with 0.
 - **Do rules 1 to 3 hold for an algorithm that has no key signing?** They aren't applied there, so that an operator can drop an algorithm by hand. No time is changed, so a retired key's Delete time may be too soon, and its last key isn't reported. A key that retires too early for a later one is reported, and the run exits with 1.
@@ -31,8 +34,10 @@
 - To roll early, set the signing key's Inactive time by hand, clear those of its successor's times that haven't passed, and run `roll` at once. The time is kept if it's safe, and otherwise postponed.
 - A key that's set to retire with no successor has its Inactive and Delete times removed, and the run exits with 1. So leave a zone out while you drop an algorithm or stop signing it.
 - A missing spare is only a message until its publish time is due, and from then on the run exits with 1.
-- A key was retired too early if, at that moment, no other key of its algorithm was signing and had been published for Ipub. That's judged by the present policy, and by the keys that are still in the folder. Such a key isn't brought back. It stays published for Iret, and until it's removed the run exits with 1.
+- A key was retired too early if, at that moment, no other key of its algorithm was signing and had been published for Ipub. That's judged by the present policy, and by the keys that are still in the folder. Such a key isn't brought back. If its algorithm is signing it stays published for Iret, and until it's removed the run exits with 1.
 - A key file that's read-only is given its times like any other, and stays read-only.
-- `roll` stops saving a zone if a minute has passed since it planned it.
+- A key file that has another hard link is replaced, and the other name keeps the old times.
+- `roll` stops saving a zone if a minute has passed since it planned it. It looks at the clock just before each rename, so it misses a stall in the rename itself.
 - Runs on one zone take turns. Other programs that edit key files don't, unless they `flock` the zone's folder.
+- A closed pipe, as after `| head`, ends the run with 141, and later zones aren't rolled. If output is lost in another way, they are, and the run exits with 101.
 - If the `--keys` folder is missing, the runtime creates it empty, even for `plan`, and the run exits with 2.
