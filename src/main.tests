@@ -281,6 +281,29 @@ test "one refused file leaves its whole zone as it was" with scenarios {
   })
 }
 
+const withdrawn =
+  "key-timing-bridge: a: Ka+013+00001 has no successor, so its retirement is withdrawn\n"
+
+test "a key doesn't retire while its successor is refused, and does once it's repaired"
+    with scenarios {
+  with_zone(() => {
+    end = start_signing()
+    unscheduled = saved(1)
+    expect run_command(roll).exit_code == 0
+    successor = saved(2)
+    write_file("keys/a/Ka+013+00002.private", "")
+    add_key("a/Ka+013+00003", "- - - -")
+
+    damaged = refusal("a: Ka+013+00002.private: damaged")
+    expect run_command(roll) == CommandResult { ..damaged, stderr: damaged.stderr + withdrawn }
+    expect saved(1) == unscheduled and saved(2) == "" and saved(3) == "- - - -"
+    expect run_command(roll) == damaged
+
+    write_file("keys/a/Ka+013+00002.private", successor)
+    expect run_command(roll).exit_code == 0 and is_rolled(end)
+  })
+}
+
 // A signer loads zone a's keys by their names, and these are all that it looks for.
 fn signer_loads(name: Str) -> Bool {
   tag = name.lower_ascii().strip_prefix("ka+013+") else return false

@@ -1,17 +1,7 @@
 #!/bin/sh
 # Runs the built program, $PROGRAM, with the real C module on real files.
 set -eu
-
-# Runs the program, saves what it prints in the files out and err, and checks its exit code.
-run() {
-  expected=$1
-  shift
-  code=0
-  "$PROGRAM" "$@" > out 2> err || code=$?
-  [ "$code" = "$expected" ] || { echo "$*: exit code $code, not $expected: $(cat err)"; exit 1; }
-}
-
-has() { grep -qF -- "$2" "$1" || { echo "expected '$2' in $1: $(cat "$1")"; exit 1; }; }
+. "$(dirname "$0")/common.sh"
 
 # add_zone FOLDER METHOD LIFETIME
 add_zone() {

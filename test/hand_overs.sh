@@ -1,0 +1,72 @@
+#!/bin/sh
+# Plans for a zone whose keys are of a real size, to see which of them may take over from another.
+set -eu
+. "$(dirname "$0")/common.sh"
+
+zone=keys/example.com
+k=Kexample.com.+013
+signer='TxNCOCshNEEB4d4RumH65E/q+NfKWfoLnLZD/KR/dbhE139TDwrnj2NO f5uci/oDyCvPm13ovE+MilGmtekfBw=='
+second='xc1bofGIY+H2c8Or4tXf8l7zSTvgmkgOadDnBBODvG6ds3RcKiFOswx/ 8WOYC9RxOY5OSO1zpfIQeNwJaZ4Gvg=='
+third='roHS9QfCjLvIoImwwSU2To4KVsvCuQEREVdPFOdbijhzJn8J5LMQCEYm 4YkvwjKnn0vDIBGuoslbDReieqMukQ=='
+
+signing='20261230000000 20270101000000'
+retiring="$signing 20270401000000 20270502020000"
+scheduled='20270330220000 20270401000000'
+
+# new_zone [LIFETIME]
+new_zone() {
+  rm -rf keys
+  mkdir -p $zone
+  printf '{"method": "pre-publication", "lifetime": "%s", %s}' "${1:-7776000s}" \
+    '"propagation_delay": "7200s", "max_ttl": "86400s", "signing_delay": "2592000s"' \
+    > $zone/policy.json
+}
+
+# add_key NAME FLAGS ALGORITHM PUBLIC_KEY [PUBLISH [ACTIVATE [INACTIVE [DELETE]]]]
+add_key() {
+  path=$zone/$1
+  printf '; a key\nexample.com. IN DNSKEY %s 3 %s %s\n' "$2" "$3" "$4" > "$path.key"
+  printf 'Private-key-format: v1.3\nAlgorithm: %s\nPrivateKey: c2Vj\n' "$3" > "$path.private"
+  shift 4
+  for field in Publish Activate Inactive Delete; do
+    [ $# -gt 0 ] || break
+    echo "$field: $1" >> "$path.private"
+    shift
+  done
+}
+
+plan() { run "$1" plan --keys keys --at 2027-01-07T00:00:00Z; }
+
+# is_refused MESSAGE...
+is_refused() {
+  plan 1
+  diff /dev/null out
+  printf 'key-timing-bridge: example.com: %s\n' "$@" | diff - err
+}
+
+withdrawn="$k+11111 has no successor, so its retirement is withdrawn"
+
+echo "a key doesn't retire if its successor's private key is lost, and no spare steps in"
+new_zone
+add_key $k+11111 256 13 "$signer" $retiring
+add_key $k+22222 256 13 "$second"
+: > $zone/$k+22222.private
+add_key $k+33333 256 13 "$third"
+is_refused "$k+22222.private: it has no Private-key-format" "$withdrawn"
+
+echo "once the successor is repaired, the key retires as it would have"
+new_zone
+add_key $k+11111 256 13 "$signer" $signing
+add_key $k+22222 256 13 "$second" $scheduled
+plan 0
+diff - out <<END
+example.com
+  $k+11111  signing
+    publish   2026-12-30T00:00:00Z
+    activate  2027-01-01T00:00:00Z
+    inactive  2027-04-01T00:00:00Z  (new)
+    delete    2027-05-02T02:00:00Z  (new)
+  $k+22222  scheduled
+    publish   2027-03-30T22:00:00Z
+    activate  2027-04-01T00:00:00Z
+END
