@@ -15,6 +15,7 @@ type FakeKeyFiles {}
 
 const slow_tag = "00000"         // Writing this key takes just over a minute.
 const key_signing_tag = "00257"  // This is a key-signing key, and its TTL is a day.
+const rsa_tags = "3"             // A key whose tag starts with this has algorithm 8, and not 13.
 
 FakeKeyFiles is KeyFiles {
   fn read(self, keys: grants.Readable, zone: Str, name: Str) -> KeyFiles.read {
@@ -24,7 +25,9 @@ FakeKeyFiles is KeyFiles {
       else return :failed(problem(file, "damaged"))
 
     times = Times { publish, activate, inactive, delete }
-    key = Key { name, zone, flags: 256, algorithm: 13, ttl: none, created: none, times }
+    tag = name.last_bytes(5)
+    algorithm: u8 = if tag.starts_with(rsa_tags) { 8 } else { 13 }
+    key = Key { name, zone, flags: 256, algorithm, ttl: none, created: none, times }
     :ok(
       if name.ends_with("+{key_signing_tag}") {
         Key { ..key, flags: 257, ttl: 86_400 }
@@ -43,8 +46,7 @@ FakeKeyFiles is KeyFiles {
     times: Times,
   ) -> KeyFiles.write {
     if name.ends_with("+{slow_tag}") { _ = tasks.sleep(61s) }
-    fields = [times.publish, times.activate, times.inactive, times.delete]
-    text = fields.map(field => if field is some(at) { "{at}" } else { "-" }).join(" ")
+    text = file_text(times)
     for file in ["{draft}.key", "{draft}.private"] {
       keys.append("{zone}/{file}", text) catch _ { return :failed(problem(file, "unwritable")) }
     }
@@ -54,6 +56,11 @@ FakeKeyFiles is KeyFiles {
 }
 
 with KeyFiles = FakeKeyFiles {}
+
+fn file_text(times: Times) -> Text {
+  fields = [times.publish, times.activate, times.inactive, times.delete]
+  fields.map(field => if field is some(at) { "{at}" } else { "-" }).join(" ")
+}
 
 fn problem(file: Str, reason: Str) -> FileProblem { FileProblem { file, line: none, reason } }
 
@@ -301,6 +308,77 @@ test "a key doesn't retire while its successor is refused, and does once it's re
 
     write_file("keys/a/Ka+013+00002.private", successor)
     expect run_command(roll).exit_code == 0 and is_rolled(end)
+  })
+}
+
+type Flaw = damaged | misnamed | managed_by_bind
+
+// Days from the present. There's no 0, so that no time passes while a test runs.
+table Offset | days: Int? {
+  past       | -1
+  soon       | 1
+  later      | 2
+  last       | 3
+  unset      | none
+}
+
+data Sketch { is_rsa: Bool, flaw: Flaw?, start: Offset, end: Offset }
+type Sketches = List<Sketch> where it.size <= 6
+
+data Placed { name: Text, is_rsa: Bool, is_sound: Bool, times: Times }
+
+fn place(sketch: Sketch, number: Int, now: Time) -> Placed {
+  [start, end] = [sketch.start, sketch.end]
+      .sorted_by(offset => Int(offset))
+      .map(offset => Time.of(now + day * try offset.days))
+    else panic("there are two")
+  times = Times { publish: 0, activate: start, inactive: end, delete: end }
+  owner = if sketch.flaw is :misnamed { "old" } else { "a" }
+  name = if sketch.is_rsa { "K{owner}+008+3000{number}" } else { "K{owner}+013+1000{number}" }
+  add_key("a/{name}", file_text(times))
+  if sketch.flaw is :damaged { write_file("keys/a/{name}.private", "") }
+  if sketch.flaw is :managed_by_bind { write_file("keys/a/{name}.state", "") }
+  Placed { name, is_rsa: sketch.is_rsa, is_sound: sketch.flaw is none, times }
+}
+
+fn is_signed(keys: [Placed], is_rsa: Bool, at: Time) -> Bool {
+  keys.any(key => key.is_sound and key.is_rsa == is_rsa and key.times.stage(at) is :signing)
+}
+
+test "whichever keys are refused, the rest go on signing, and nothing else changes" (
+  flaw: Flaw,
+  first: Sketch,
+  others: Sketches,
+) with scenarios {
+  scenarios.run(main, autostart: false, files: [("keys/a/policy.json", sample_policy)], () => {
+    now = whole_seconds(Clock.now())
+    var keys: List<Placed> = [place(Sketch { ..first, flaw }, 0, now)]
+    for sketch in others { keys.push(place(sketch, keys.size, now)) }
+    files = keys.map(key => read_file("keys/a/{key.name}.private"))
+
+    shown = run_command("plan --keys keys")
+    expect keys.map(key => read_file("keys/a/{key.name}.private")) == files
+    expect run_command(roll) == shown and shown.exit_code == 1 and shown.stdout == ""
+
+    var rolled = copy keys
+    for at, key in keys {
+      file = read_file("keys/a/{key.name}.private")
+      is_changed = file != files[at]
+      expect shown.stderr.contains(key.name) == (is_changed or not key.is_sound)
+      if not is_changed { continue }
+
+      // Only a retirement that would have left a gap is withdrawn.
+      expect key.is_sound and is_signed(keys, key.is_rsa, now)
+      expect key.times.inactive is some(end) and end > now and not is_signed(keys, key.is_rsa, end)
+      rolled[at].times = Times { ..key.times, inactive: none, delete: none }
+      expect file == file_text(rolled[at].times)
+      expect shown.stderr.contains("{key.name} has no successor, so its retirement is withdrawn")
+    }
+
+    for is_rsa in [false, true] {
+      if not is_signed(keys, is_rsa, now) { continue }
+      for days in 0..=4 { expect is_signed(rolled, is_rsa, now + days * day) }
+    }
   })
 }
 
