@@ -1,7 +1,10 @@
 # Notes
 
 ## Open questions about the spec
-- **Should a zone that's refused still have its retirements withdrawn?** It doesn't. If a successor's file is damaged after its rollover was scheduled, each run exits with 1 and changes nothing, so the old key still retires unless the operator acts.
+- **Should a retirement be withdrawn in more cases?** It's only done for a key that wasn't refused, and only if nothing would sign. Runs exit with 1, but a retirement stands in each of these:
+  - The retiring key is itself refused.
+  - The key that would sign in its place won't have been published for Ipub by then. Rule 1 would postpone it, but rule 9 allows no such change.
+  - No key is refused, but the whole zone is, as for its policy or a TTL.
 - **Should the keys themselves be checked?** They aren't. Neither a tag nor a private key is compared with the DNSKEY, so a copy of a key under another tag counts as another key, and can succeed it.
 - **Should times after 2106 be refused?** They're written, up to the year 9999. A signer that keeps times in 32 bits, as BIND is believed to, would take them for earlier ones.
 - **Which format is "their existing format"?** It's taken to be BIND's pair of files, `K<zone>+<algorithm>+<tag>.key` and `.private`, whose timing fields have the spec's four names.
@@ -18,12 +21,15 @@
 4. Each key's times are whole seconds, nonnegative, and in the order publish, activate, inactive, delete. A file that breaks this is refused, not used.
 5. What has happened stays as it was: no time that has passed is changed, no new time is in the past, and no time is brought forward.
 6. Only timing fields change in my key files. A crash never damages a key, exposes it, or leaves a schedule less safe than it was.
-7. Given a spare, a key retires as its lifetime ends. Only the waits, or a time that's already in a key file, can change that.
+7. Given a spare, a key retires as its lifetime ends. Only the waits, a time that's already in a key file, or a refusal can change that.
+8. No key that's refused counts as a successor.
+9. While a key is refused, the only change to its zone is to withdraw retirements that would leave it unsigned.
 
 ## Other rules
 - A time that isn't set counts as never, so a file with Activate but no Publish, or Delete but no Inactive, is out of order.
 - The times in the .private file count. The comments in the .key file are rewritten to match, in UTC.
-- One refused file leaves its whole zone unchanged, since it may be the key that's signing. Other zones carry on.
+- While a key is refused, a retirement is judged by the times as they were read, so two keys that are set to retire together both lose their times. It's withdrawn even if the folder has keys for two zones, or a TTL above `max_ttl`, and those are reported once no key is refused. `roll` still clears away its own drafts.
+- A key is refused if its files can't be read, even for a moment. If the policy is refused, the keys aren't read, so none is named. Other zones carry on.
 - A key is also refused if it's in a format before v1.3, has no private key, or has a file that's a link or a pipe. So is a zone-signing key with a .state file, which BIND manages itself.
 - A key is refused unless its name has its DNSKEY record's zone, its algorithm in three digits, and a tag of five, since a signer might not load it.
 - A zone is refused if it has no policy or no zone-signing key that's signing, if its folder has keys for two zones, if a DNSKEY's TTL is above `max_ttl`, if `lifetime` isn't above Iret, or if its rollover would end after the year 9999.

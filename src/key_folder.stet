@@ -3,6 +3,7 @@
 import file_details
 import grants
 import io
+import system
 import ./key { Key }
 import ./key_files { FileProblem, KeyFiles }
 import ./policy { Policy }
@@ -10,6 +11,7 @@ import ./rollover { Change }
 import ./timing { Time }
 
 pub type FolderProblem =
+  | bad_file(FileProblem)
   | not_a_file(Text)
   | misnamed(Text)
   | managed_by_bind(Text)
@@ -35,47 +37,59 @@ fn is_key_name(name: Str) -> Bool {
   owner.starts_with("K") and tag.to_u64() is not none and algorithm.to_u64() is not none
 }
 
-// Fails if any key can't be read, since that one may be the key that's signing, or its successor.
+// `refused` has one problem for each key that isn't in `keys`.
+pub data Contents { keys: List<Key> = [], refused: List<FolderProblem> = [] }
+
 // A .key with no .private, as for a key-signing key that's kept offline, can't sign and is left
 // out.
-pub fn read_keys(keys: Path, zone: Str) -> List<Key> {
-  claim if succeeds { result.all_distinct(key => key.name) }
+pub fn read_keys(keys: Path, zone: Str) -> Contents {
+  claim if succeeds { result.keys.all_distinct(key => key.name) }
   claim if succeeds {
-    every key in result { key.times.is_in_order() }
+    every key in result.keys { key.times.is_in_order() }
   }
 
-  var found = List<Key>()
+  var found = Contents {}
   kinds = Map.of(io.list("{keys}/{zone}"), entry => (entry.name, entry.stat.kind))
   for file, _ in kinds {
-    invariant found.all_distinct(key => key.name)
-    invariant every key in found { not _rest.has("{key.name}.private") }
+    invariant found.keys.all_distinct(key => key.name)
+    invariant every key in found.keys { not _rest.has("{key.name}.private") }
 
     name = file.strip_suffix(".private") else continue
     if not is_key_name(name) { continue }
 
-    // Reading a pipe would hang, and saving would replace a link.
-    for part in ["{name}.key", "{name}.private"] {
-      if kinds.get(part) is some(kind) and kind is not :file { fail FolderProblem.not_a_file(part) }
+    key = read_key(keys, zone, name, kinds) catch problem {
+      found.refused.push(problem)
+      continue
     }
 
-    key = match KeyFiles.read(grants.readable(keys), zone, name) {
-      :ok(read) => read
-      :failed(problem) => fail problem
-      :timed_out | :canceled | :malformed => fail FolderProblem.no_answer(name)
-    }
-
-    // A signer may never load it, so it can't be counted on to sign.
-    if not key.is_named_for_its_record() { fail FolderProblem.misnamed(name) }
-
-    // BIND would go by the .state file, and ignore the times that were set here.
-    if key.is_zone_signing() and kinds.has("{name}.state") {
-      fail FolderProblem.managed_by_bind(name)
-    }
-
-    found.push(key)
+    found.keys.push(key)
   }
 
   found
+}
+
+// `kinds` has each of the folder's files.
+fn read_key(keys: Path, zone: Str, name: Str, kinds: Map<Text, system.FileKind>) -> Key {
+  // Reading a pipe would hang, and saving would replace a link.
+  for part in ["{name}.key", "{name}.private"] {
+    if kinds.get(part) is some(kind) and kind is not :file { fail FolderProblem.not_a_file(part) }
+  }
+
+  key = match KeyFiles.read(grants.readable(keys), zone, name) {
+    :ok(read) => read
+    :failed(problem) => fail FolderProblem.bad_file(problem)
+    :timed_out | :canceled | :malformed => fail FolderProblem.no_answer(name)
+  }
+
+  // A signer may never load it, so it can't be counted on to sign.
+  if not key.is_named_for_its_record() { fail FolderProblem.misnamed(name) }
+
+  // BIND would go by the .state file, and ignore the times that were set here.
+  if key.is_zone_signing() and kinds.has("{name}.state") {
+    fail FolderProblem.managed_by_bind(name)
+  }
+
+  key
 }
 
 // A key's new files have this name until they're complete. No signer takes it for a key's.
@@ -162,7 +176,7 @@ fn save_key(keys: Path, zone: Str, change: Change, deadline: Moment) {
 
   match KeyFiles.write(grants.writable(keys), zone, name, draft, change.times) {
     :ok(_) => {}
-    :failed(problem) => fail problem
+    :failed(problem) => fail FolderProblem.bad_file(problem)
     :timed_out | :canceled | :malformed => fail FolderProblem.no_answer(name)
   }
 

@@ -3,13 +3,14 @@
 import cli
 import io
 import printf
-import ./key_files { FileProblem, KeyFiles }
-import ./key_folder { FolderProblem }
-import ./policy { BadPolicy }
+import ./key_files { KeyFiles }
+import ./key_folder { Contents, FolderProblem }
+import ./policy { BadPolicy, Policy }
 import ./report
-import ./rollover { Unworkable }
+import ./rollover { Plan, Unworkable }
 import ./timeline { TooLate }
 import ./timing { Time }
+import ./withdrawal
 
 // Rolls DNSSEC zone-signing keys over by the timelines of RFC 7583.
 data Options {
@@ -45,16 +46,47 @@ fn complain(zone: Str, message: Str) {
   io.print_error(printf.replace_control_chars("key-timing-bridge: {zone}: {message}"))
 }
 
-data Findings { schedule: Text, notices: List<rollover.Notice> }
+data Findings { schedule: Text?, notices: List<rollover.Notice> }
 
-// Returns false if the zone needs the operator's attention.
+fn findings_of(zone: Str, found: Contents, plan: Plan, now: Time) -> Findings {
+  if not found.refused.is_empty() { return Findings { schedule: none, notices: plan.notices } }
+  Findings { schedule: report.schedule(zone, found.keys, plan, now), notices: plan.notices }
+}
+
+// Returns false if a notice needs the operator's attention.
 fn show(zone: Str, findings: Findings) -> Bool {
-  Console.print(findings.schedule)
+  if findings.schedule is some(schedule) { Console.print(schedule) }
   for notice in findings.notices { complain(zone, report.notice(notice)) }
   findings.notices.all(notice => notice is :needs_spare(_, _))
 }
 
-fn plan_zone(keys: Path, zone: Str, at: Moment?) -> Findings {
+fn decide(found: Contents, policy: Policy, now: Time) -> Plan {
+  proved require found.keys.all_distinct(key => key.name)
+  proved require every key in found.keys { key.times.is_in_order() }
+
+  // While any key is refused, nothing is scheduled.
+  claim before rollover.plan(keys, stated, at) {
+    found.refused.is_empty() and keys == found.keys and stated == policy and at == now
+  }
+
+  claim before withdrawal.plan(keys, at) { keys == found.keys and at == now }
+  claim if succeeds and found.refused.is_empty() {
+    last rollover.plan returned made and result == made
+  }
+
+  claim if not found.refused.is_empty() {
+    succeeds and last withdrawal.plan returned made and result == made
+  }
+
+  if found.refused.is_empty() {
+    rollover.plan(found.keys, policy, now)
+  } else {
+    withdrawal.plan(found.keys, now)
+  }
+}
+
+// This and `roll_zone` set `refused` as soon as it's known, so that a later failure can't hide it.
+fn plan_zone(keys: Path, zone: Str, at: Moment?, edit refused: List<FolderProblem>) -> Findings {
   claim never uses Console
   claim never uses Stderr
   claim KeyFiles.write never called
@@ -63,12 +95,12 @@ fn plan_zone(keys: Path, zone: Str, at: Moment?) -> Findings {
   _lock = io.lock("{keys}/{zone}/", shared: true)
   policy = key_folder.read_policy(keys, zone)
   found = key_folder.read_keys(keys, zone)
+  refused = found.refused
   now = whole_seconds(at else Clock.now())
-  plan = rollover.plan(found, policy, now)
-  Findings { schedule: report.schedule(zone, found, plan, now), notices: plan.notices }
+  findings_of(zone, found, decide(found, policy, now), now)
 }
 
-fn roll_zone(keys: Path, zone: Str) -> Findings {
+fn roll_zone(keys: Path, zone: Str, edit refused: List<FolderProblem>) -> Findings {
   claim never uses Console
   claim never uses Stderr
 
@@ -77,7 +109,7 @@ fn roll_zone(keys: Path, zone: Str) -> Findings {
   claim before Clock.now() { io.lock(shared: false) returned _ }
 
   // What's saved is the whole plan for this zone's own keys and policy.
-  claim before rollover.plan(given_keys, given_policy, _) {
+  claim before decide(given_keys, given_policy, _) {
     (any key_folder.read_keys(folder, name) returned found {
       folder == keys and name == zone and found == given_keys
     })
@@ -87,7 +119,7 @@ fn roll_zone(keys: Path, zone: Str) -> Findings {
   }
 
   claim before key_folder.save(folder, name, changes, _) {
-    folder == keys and name == zone and last rollover.plan returned made and changes == made.changes
+    folder == keys and name == zone and last decide returned made and changes == made.changes
   }
 
   claim if succeeds { key_folder.save returned _ }
@@ -95,25 +127,32 @@ fn roll_zone(keys: Path, zone: Str) -> Findings {
   _lock = io.lock("{keys}/{zone}/")
   policy = key_folder.read_policy(keys, zone)
   found = key_folder.read_keys(keys, zone)
+  refused = found.refused
 
   // The clock is read after any wait for the lock, or a new time might already be in the past.
   now = whole_seconds(Clock.now())
-  plan = rollover.plan(found, policy, now)
+  plan = decide(found, policy, now)
   key_folder.save(keys, zone, plan.changes, now)
-  Findings { schedule: report.schedule(zone, found, plan, now), notices: plan.notices }
+  findings_of(zone, found, plan, now)
 }
 
+fn name_refused(zone: Str, refused: [FolderProblem]) {
+  for problem in refused { complain(zone, report.folder_problem(problem)) }
+}
+
+// Returns false if the zone needs the operator's attention.
 fn run_zone(keys: Path, zone: Str, command: Command) -> Bool {
   claim if command is :plan(_, _) { key_folder.save never called }
 
+  var refused = List<FolderProblem>()
   findings = match command {
-    :plan(_, preview) => plan_zone(keys, zone, preview.at)
-    :roll(_) => roll_zone(keys, zone)
+    :plan(_, preview) => plan_zone(keys, zone, preview.at, edit refused)
+    :roll(_) => roll_zone(keys, zone, edit refused)
   } catch failure {
+    name_refused(zone, refused)
     complain(zone, match failure {
       io.Error(e) => e.unquoted()
       BadPolicy(e) => "policy.json: {e}"
-      FileProblem(e) => report.file_problem(e)
       FolderProblem(e) => report.folder_problem(e)
       Unworkable(e) => report.unworkable(e)
       TooLate(_) => "the rollover would end after the year 9999"
@@ -123,7 +162,8 @@ fn run_zone(keys: Path, zone: Str, command: Command) -> Bool {
     return false
   }
 
-  show(zone, findings)
+  name_refused(zone, refused)
+  show(zone, findings) and refused.is_empty()
 }
 
 fn main() -> u8 {

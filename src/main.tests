@@ -7,7 +7,7 @@ import server/scenarios {
   CommandResult, check_concurrent, move_clock, read_file, run_command, write_file,
 }
 import ./key { Key }
-import ./key_files { KeyFiles }
+import ./key_files { FileProblem, KeyFiles }
 import ./timing { Times }
 
 // A key's file has its four times as numbers, with a dash for one that isn't set.
@@ -280,7 +280,7 @@ test "the next rollover is scheduled once the successor is signing" with scenari
   })
 }
 
-test "one refused file leaves its whole zone as it was" with scenarios {
+test "no spare is scheduled while a file is refused" with scenarios {
   with_zone(() => {
     add_key("a/Ka+013+00003", "")
     expect run_command(roll) == refusal("a: Ka+013+00003.private: damaged")
@@ -308,6 +308,52 @@ test "a key doesn't retire while its successor is refused, and does once it's re
 
     write_file("keys/a/Ka+013+00002.private", successor)
     expect run_command(roll).exit_code == 0 and is_rolled(end)
+  })
+}
+
+// Key 1 is set to hand over to key 2, which is damaged. Returns key 1's file with no retirement.
+fn lose_successor() -> Text {
+  end = start_signing()
+  unscheduled = saved(1)
+  add_key("a/Ka+013+00001", "0 {end - 30 * day} {end} {end + iret}")
+  add_key("a/Ka+013+00002", "")
+  unscheduled
+}
+
+test "no retirement is withdrawn if the policy is refused" with scenarios {
+  with_zone(() => {
+    _ = lose_successor()
+    was = saved(1)
+    write_file("keys/a/policy.json", sample_policy.replace("1h", "1"))
+    expect run_command(roll).exit_code == 1 and saved(1) == was
+  })
+}
+
+test "a withdrawal that can't be saved isn't reported, and the refused key still is"
+    with scenarios {
+  with_zone(() => {
+    _ = lose_successor()
+    was = saved(1)
+    scenarios.set_disk_fault(:slow(40s))
+    stalled = refusal("a: saving stalled and the plan is out of date, so run this again")
+    expect run_command(roll) == CommandResult {
+      ..stalled,
+      stderr: refusal("a: Ka+013+00002.private: damaged").stderr + stalled.stderr,
+    }
+
+    expect saved(1) == was
+  })
+}
+
+test "whatever fails, a withdrawal that's reported is saved, and the next run finishes it"
+    with scenarios {
+  with_zone(() => {
+    unscheduled = lose_successor()
+    was = saved(1)
+    first = simulate(() => run_command(roll))
+    expect saved(1) == unscheduled or (saved(1) == was and not first.stderr.contains(withdrawn))
+    expect run_command(roll).exit_code == 1 and saved(1) == unscheduled and not has_drafts()
+    expect read_file("keys/a/Ka+013+00001.key") == unscheduled and saved(2) == ""
   })
 }
 
@@ -499,7 +545,7 @@ test "whatever fails, a key file keeps its mode" with scenarios {
 
 test "two commands at once act as if one ran after the other" (is_plan: Bool) with scenarios {
   with_zone(() => {
-    _ = start_signing()
+    if each(false, true) { _ = lose_successor() } else { _ = start_signing() }
     check_concurrent(roll, if is_plan { "plan --keys keys" } else { roll })
   })
 }

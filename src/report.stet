@@ -57,13 +57,14 @@ pub fn notice(what: Notice) -> Text {
   }
 }
 
-pub fn file_problem(problem: FileProblem) -> Text {
+fn file_problem(problem: FileProblem) -> Text {
   place: Text = if problem.line is some(line) { "{problem.file}:{line}" } else { problem.file }
   "{place}: {problem.reason}"
 }
 
 pub fn folder_problem(problem: FolderProblem) -> Text {
   match problem {
+    :bad_file(details) => file_problem(details)
     :not_a_file(name) => "{name} isn't a regular file"
     :misnamed(name) => "{name} isn't named for its DNSKEY record, so a signer may not load it"
     :managed_by_bind(name) => "{name} has a .state file, so BIND's dnssec-policy is managing it"

@@ -74,6 +74,13 @@ run 1 roll --keys keys pre-publication
 has err 'Kz.+013+00001 has no successor'
 private_file "$publish" "$activate" | diff - $pre+00001.private
 
+echo "nor does one whose successor is refused"
+: > $double+00002.private
+run 1 roll --keys keys double-signature
+has err 'Kz.+013+00001 has no successor'
+private_file "$publish" "$activate" | diff - $double+00001.private
+diff /dev/null $double+00002.private
+
 echo "a file that's out of order, negative or a pipe is refused, and its zone is left alone"
 rm -r keys before
 for zone in disordered negative pipe; do
