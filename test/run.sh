@@ -15,10 +15,24 @@ private_file() {
     'PrivateKey: c2VjcmV0' 'Created: 20200101000000' "$@"
 }
 
+base64_digits="$(echo ABCDEFGHIJKLMNOPQRSTUVWXYZabcdefghijklmnopqrstuvwxyz0123456789+/ | fold -w1)"
+nth() { shift $(($1 + 1)); printf %s "$1"; }
+
+# dnskey TAG FLAGS ALGORITHM
+# Prints a record after its owner and TTL. The key's first two bytes give it that tag, if it's not 0.
+dnskey() {
+  word=$(((1$1 - 100000 - $2 - 3 * 256 - $3 + 65535) % 65535))
+  printf 'IN DNSKEY %s 3 %s ' "$2" "$3"
+  for digit in $((word >> 10)) $((word >> 4 & 63)) $((word << 2 & 63)); do
+    nth $digit $base64_digits
+  done
+  echo A
+}
+
 # add_key FOLDER TAG FLAGS [FIELD...]
 add_key() {
   path="keys/$1/Kz.+013+$2"
-  printf '; A key\nz. 3600 IN DNSKEY %s 3 13 cHVibGlj\n' "$3" > "$path.key"
+  { printf '; A key\nz. 3600 '; dnskey "$2" "$3" 13; } > "$path.key"
   shift 3
   private_file "$@" > "$path.private"
 }
@@ -57,7 +71,7 @@ diff - $pre+00002.key <<END
 ; A key
 ; Publish: 21191230230000 (Sat Dec 30 23:00:00 2119)
 ; Activate: 21200101000000 (Mon Jan  1 00:00:00 2120)
-z. 3600 IN DNSKEY 256 3 13 cHVibGlj
+z. 3600 $(dnskey 00002 256 13)
 END
 diff before/pre-publication/Kz.+013+00003.private $pre+00003.private
 [ "$(ls -A keys/pre-publication)" = "$(ls -A before/pre-publication)" ]
@@ -118,12 +132,12 @@ add_key others 00002 384
 run 0 roll --keys keys others
 has err 'Kz.+013+00001 needs a spare key'
 add_key others 00003 257
-echo 'z. 86401 IN DNSKEY 257 3 13 cHVibGlj' > keys/others/Kz.+013+00003.key
+echo "z. 86401 $(dnskey 00003 257 13)" > keys/others/Kz.+013+00003.key
 run 1 roll --keys keys others
 has err 'Kz.+013+00003 has a TTL of 86401s, which is above max_ttl'
 rm keys/others/Kz.+013+00003.key
 mv keys/others/Kz.+013+00003.private keys/others/Ky.+013+00003.private
-echo 'y. IN DNSKEY 257 3 13 cHVibGlj' > keys/others/Ky.+013+00003.key
+echo "y. $(dnskey 00003 257 13)" > keys/others/Ky.+013+00003.key
 run 1 roll --keys keys others
 has err 'the folder has keys for both y. and z.'
 private_file | diff - keys/others/Kz.+013+00002.private
@@ -134,7 +148,7 @@ add_key rsa 00001 256 "$publish" "$activate"
 add_key rsa 00002 256 'Publish: 19700101000000' 'Activate: 19700101000000'
 add_key rsa 00003 256
 for tag in 00002 00003; do
-  echo 'z. IN DNSKEY 256 3 8 cHVibGlj' > keys/rsa/Kz.+008+$tag.key
+  echo "z. $(dnskey $tag 256 8)" > keys/rsa/Kz.+008+$tag.key
   sed 's/^Algorithm:.*/Algorithm: 8 (RSASHA256)/; s/^PrivateKey:/PrivateExponent:/' \
     keys/rsa/Kz.+013+$tag.private > keys/rsa/Kz.+008+$tag.private
   rm keys/rsa/Kz.+013+$tag.*
@@ -188,7 +202,7 @@ private_file | diff - keys/pipe/Kz.+013+00003.private
 
 echo "a zone may have thousands of keys"
 add_zone large pre-publication $century
-add_key large 00000 256 "$publish" "$activate"
+add_key large 00001 256 "$publish" "$activate"
 for tag in $(seq 10001 15000); do add_key large "$tag" 256; done
 run 0 roll --keys keys large
 [ "$(grep -c '  spare$' out)" = 4999 ]
