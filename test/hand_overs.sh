@@ -70,3 +70,53 @@ example.com
     publish   2027-03-30T22:00:00Z
     activate  2027-04-01T00:00:00Z
 END
+
+# copy_key FROM TO
+copy_key() { for part in key private; do cp "$zone/$1.$part" "$zone/$2.$part"; done; }
+
+wrong_tag="isn't named for its DNSKEY record, whose key tag is"
+twin='has the same algorithm and tag as another key'
+
+echo "a copy of the signing key under another tag doesn't succeed it"
+new_zone
+add_key $k+11111 256 13 "$signer" $signing
+copy_key $k+11111 $k+11112
+is_refused "$k+11112 $wrong_tag 11111"
+
+echo "a retirement that was scheduled for such a copy is withdrawn"
+add_key $k+11111 256 13 "$signer" $retiring
+is_refused "$k+11112 $wrong_tag 11111" "$withdrawn"
+
+echo "a copy whose name only differs in case is refused, and so is the original"
+new_zone
+add_key $k+11111 256 13 "$signer" $signing
+copy_key $k+11111 KExample.com.+013+11111
+is_refused "KExample.com.+013+11111 $twin" "$k+11111 $twin"
+
+echo "a key doesn't retire if its successor's public key was cut short"
+new_zone
+add_key $k+11111 256 13 "$signer" $retiring
+add_key $k+22222 256 13 "${second% *}" $scheduled
+is_refused "$k+22222 $wrong_tag 32977" "$withdrawn"
+
+echo "the keys in RFC 4034 and RFC 6605 have the tags that are given there"
+new_zone
+add_key Kexample.com.+005+60485 256 5 "AQOeiiR0GOMYkDshWoSKz9XzfwJr1AYtsmx3TGkJaNXVbfi/2pHm822a \
+J5iI9BMzNXxeYCmZDRD99WYwYqUSdjMmmAphXdvxegXd/M5+X7OrzKBa \
+MbCVdFLUUh6DhweJBjEVv5f2wwjM9XzcnOf+EPbtG9DMBmADjFDc2w/r ljwvFw==" $signing
+add_key Kexample.com.+005+00042 256 5 "RiELUxI0BAfeFb1v3djNgbasu1ag8qkCDCEWTRO9ApGTyhRCgH8CvOfl \
+r+jniY7VLXtqr2DscdErLdoIr0kAAg=="
+add_key $k+55648 257 13 "GojIhhXUN/u4v54ZQqGSnyhWJwaubCvTmeexv7bR6edbkrSqQpF64cYb \
+cB7wNcP+e+MAnLr+Wi9xMWyQLc8NAA==" $signing
+plan 0
+diff - out <<END
+example.com
+  Kexample.com.+005+60485  signing
+    publish   2026-12-30T00:00:00Z
+    activate  2027-01-01T00:00:00Z
+    inactive  2027-04-01T00:00:00Z  (new)
+    delete    2027-05-02T02:00:00Z  (new)
+  Kexample.com.+005+00042  scheduled
+    publish   2027-03-30T22:00:00Z  (new)
+    activate  2027-04-01T00:00:00Z  (new)
+END
