@@ -3,7 +3,6 @@
 set -eu
 . "$(dirname "$0")/common.sh"
 
-zone=keys/example.com
 k=Kexample.com.+013
 signer='TxNCOCshNEEB4d4RumH65E/q+NfKWfoLnLZD/KR/dbhE139TDwrnj2NO f5uci/oDyCvPm13ovE+MilGmtekfBw=='
 second='xc1bofGIY+H2c8Or4tXf8l7zSTvgmkgOadDnBBODvG6ds3RcKiFOswx/ 8WOYC9RxOY5OSO1zpfIQeNwJaZ4Gvg=='
@@ -16,6 +15,8 @@ scheduled='20270330220000 20270401000000'
 # new_zone [LIFETIME]
 new_zone() {
   rm -rf keys
+  zone=keys/example.com
+  cases=0
   mkdir -p $zone
   printf '{"method": "pre-publication", "lifetime": "%s", %s}' "${1:-7776000s}" \
     '"propagation_delay": "7200s", "max_ttl": "86400s", "signing_delay": "2592000s"' \
@@ -98,6 +99,55 @@ new_zone
 add_key $k+11111 256 13 "$signer" $retiring
 add_key $k+22222 256 13 "${second% *}" $scheduled
 is_refused "$k+22222 $wrong_tag 32977" "$withdrawn"
+
+# Each case is a zone of its own, and one run plans them all.
+next_case() {
+  cases=$((cases + 1))
+  zone=keys/$cases
+  mkdir $zone
+  cp keys/example.com/policy.json $zone
+  add_key $k+11111 256 13 "$signer" $signing
+}
+
+# A zone that's refused has no schedule, and has one of its keys named.
+all_are_refused() {
+  rm -r keys/example.com
+  plan 1
+  [ ! -s out ] || { echo "$(grep -c '^[0-9]' out) of $cases were planned: $(head out)"; exit 1; }
+  [ "$(grep '^[^ ]* [0-9]*: K' err | cut -d' ' -f2 | sort -u | wc -l)" -eq $cases ]
+}
+
+echo "whatever a copy of the signing key is called, with its times or as a spare, it's refused"
+new_zone
+for owner in example.com. Example.com. EXAMPLE.COM. %65xample.com. %45xample%2ecom. example.com \
+  example.org. example.com.old; do
+  for numbers in 013+11111 013+11112 013+00000 013+76647 013+011111 13+11111 008+11111; do
+    [ K$owner+$numbers != $k+11111 ] || continue
+    for times in "$signing" ''; do
+      next_case
+      add_key K$owner+$numbers 256 13 "$signer" $times
+    done
+  done
+done
+all_are_refused
+
+echo "wherever a spare's public key is cut, or a character is changed or added, it's refused"
+new_zone
+before=
+after=$(echo "$second" | tr -d ' ')
+while [ -n "$after" ]; do
+  rest=${after#?}
+  character=${after%"$rest"}
+  if [ "$character" = A ]; then other=B; else other=A; fi
+  for damaged in "$before" "$before;$after" "$before$rest" "$before$other$rest" \
+    "$before$other$after" "$before=$after" "$before-$after" "$before($after"; do
+    next_case
+    add_key $k+22222 256 13 "$damaged"
+  done
+  before=$before$character
+  after=$rest
+done
+all_are_refused
 
 echo "the keys in RFC 4034 and RFC 6605 have the tags that are given there"
 new_zone
