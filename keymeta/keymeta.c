@@ -157,34 +157,72 @@ static bool is_record(span line) {
   return !is_empty(line) && *line.start != ';';
 }
 
-/* Parses "ZONE [TTL] [IN] DNSKEY FLAGS 3 ALGORITHM KEY". */
-static bool parse_record(span line, keymeta_key *key) {
-  span zone = take_word(&line);
+/* Parses "ZONE [TTL] [IN] DNSKEY FLAGS 3 ALGORITHM", and leaves the public key in the line. */
+static bool take_record_head(span *line, keymeta_key *key) {
+  span zone = take_word(line);
   if (size_of(zone) >= sizeof key->zone) return false;
   for (size_t i = 0; i < size_of(zone); i++) {
     if (zone.start[i] < '!' || zone.start[i] > '~') return false;
     key->zone[i] = zone.start[i];
   }
 
-  span word = take_word(&line);
-  if (parse_number(word, UINT32_MAX, &key->ttl)) word = take_word(&line);
-  if (is_word(word, "IN")) word = take_word(&line);
+  span word = take_word(line);
+  if (parse_number(word, UINT32_MAX, &key->ttl)) word = take_word(line);
+  if (is_word(word, "IN")) word = take_word(line);
 
   int64_t flags, algorithm;
-  if (!is_word(word, "DNSKEY") || !parse_number(take_word(&line), UINT16_MAX, &flags) ||
-      !is_word(take_word(&line), "3") || !parse_number(take_word(&line), UINT8_MAX, &algorithm)) {
+  if (!is_word(word, "DNSKEY") || !parse_number(take_word(line), UINT16_MAX, &flags) ||
+      !is_word(take_word(line), "3") || !parse_number(take_word(line), UINT8_MAX, &algorithm)) {
     return false;
   }
   key->flags = (uint16_t)flags;
   key->algorithm = (uint8_t)algorithm;
-  return !is_empty(take_word(&line));
+  return !is_empty(trim(*line));
+}
+
+/* Decodes the public key, and works out the record's key tag as in RFC 4034, appendix B. */
+static const char *parse_public_key(span text, keymeta_key *key) {
+  static const char digits[] = "ABCDEFGHIJKLMNOPQRSTUVWXYZabcdefghijklmnopqrstuvwxyz0123456789+/";
+  static const char not_base64[] = "the public key isn't base64";
+  const char *comment = memchr(text.start, ';', size_of(text));
+  text = trim((span){text.start, comment ? comment : text.end});
+
+  uint64_t sum = (uint64_t)key->flags + (3 << 8) + key->algorithm;
+  uint32_t bits = 0, last_bytes = 0;
+  size_t bit_count = 0, size = 0, padding = 0;
+  for (const char *c = text.start; c < text.end; c++) {
+    if (*c == '=') padding++;
+    if (*c == '=' || *c == ' ') continue;
+    const char *digit = memchr(digits, *c, sizeof digits - 1);
+    if (!digit || padding > 0) return not_base64;
+    bits = bits << 6 | (uint32_t)(digit - digits);
+    bit_count += 6;
+    if (bit_count < 8) continue;
+
+    bit_count -= 8;
+    uint32_t byte = bits >> bit_count;
+    bits -= byte << bit_count;
+    sum += size++ % 2 == 0 ? byte << 8 : byte;
+    last_bytes = last_bytes << 8 | byte;
+  }
+
+  /* Each = stands for two bits that are left over, which have to be zero. */
+  if (padding > 2 || bit_count != 2 * padding || bits != 0) return not_base64;
+
+  /* Appendix B.1: an RSA/MD5 key's tag is the two bytes before its last. */
+  bool is_rsa_md5 = key->algorithm == 1;
+  if (size < (is_rsa_md5 ? 3 : 1)) return "the public key is too short to have a tag";
+  key->tag = (uint16_t)(is_rsa_md5 ? last_bytes >> 8 : sum + (sum >> 16));
+  return NULL;
 }
 
 static bool parse_public(const char *path, span rest, keymeta_key *key, keymeta_error *error) {
   for (size_t number = 1; !is_empty(rest); number++) {
     span line = take_through(&rest, '\n');
     if (!is_record(line)) continue;
-    return parse_record(line, key) || fail(error, path, number, "this isn't a DNSKEY record");
+    const char *reason =
+        take_record_head(&line, key) ? parse_public_key(line, key) : "this isn't a DNSKEY record";
+    return !reason || fail(error, path, number, reason);
   }
   return fail(error, path, 0, "it has no DNSKEY record");
 }

@@ -20,6 +20,7 @@ typedef struct {
   char zone[1024]; /* A name has at most 255 bytes, and each may be written as \DDD. */
   uint16_t flags;
   uint8_t algorithm;
+  uint16_t tag; /* The DNSKEY record's key tag, whatever the files are called. */
   int64_t ttl; /* This may be KEYMETA_UNSET too. */
   int64_t created;
   int64_t times[KEYMETA_EVENTS];
@@ -31,7 +32,8 @@ typedef struct {
   const char *reason; /* It never quotes the file, which may hold a private key. */
 } keymeta_error;
 
-/* Fails unless the times that are set come first, and are in the order of the enum above. */
+/* Fails unless the public key is base64, and the times that are set come first, and are in the
+ * order of the enum above. */
 bool keymeta_read(const char *public_path, const char *private_path, keymeta_key *key,
                   keymeta_error *error);
 

@@ -6,6 +6,7 @@ pub data Key {
   zone: Text,
   flags: u16,
   algorithm: u8,
+  tag: u16,  // The DNSKEY record's key tag, which the name should end with.
   ttl: u32?,
   created: Time?,
   times: Times,
@@ -23,6 +24,13 @@ pub fn Key.is_named_for_its_record(self) -> Bool {
   named.equals_no_case_ascii(concat(["K", zone, "+{Int(@algorithm).zero_pad(3)}"]))
     and tag.size == 5
     and tag.to_u64() is not none
+}
+
+pub fn Key.is_named_for_its_tag(self) -> Bool { @name.ends_with("+{Int(@tag).zero_pad(5)}") }
+
+// Two well-formed names have the same zone, algorithm and tag just if this is the same for both.
+pub fn plain_spelling(name: Str) -> List<u8> {
+  if name.bytes.percent_decode() is some(decoded) { decoded.lower_ascii() } else { copy name.bytes }
 }
 
 // In a record, \X stands for the character X, and \DDD for the byte with that number.

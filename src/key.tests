@@ -1,5 +1,15 @@
 fn fits(name: Str, zone: Str, algorithm: u8 = 13) -> Bool {
-  key = Key { name, zone, flags: 256, algorithm, ttl: none, created: none, times: Times {} }
+  key = Key {
+    name,
+    zone,
+    flags: 256,
+    algorithm,
+    tag: 1234,
+    ttl: none,
+    created: none,
+    times: Times {},
+  }
+
   key.is_named_for_its_record()
 }
 
@@ -23,4 +33,21 @@ test "a zone's name may have any byte, and its keys' files need the same one" (
 test "a damaged name or zone fits nothing" {
   expect not fits(each("", "Ka.", "Ka.+013+0123x", "Ka%.+013+01234", "Ka+013+01234"), "a.")
   expect not fits("Ka.+013+01234", each(`a.\`, `\353.`))
+}
+
+test "a name has to end with its record's own tag" (tag: u16, other: u16) {
+  name = "Ka.+013+{Int(tag).zero_pad(5)}"
+  key = Key {
+    name,
+    zone: "a.",
+    flags: 256,
+    algorithm: 13,
+    tag,
+    ttl: none,
+    created: none,
+    times: Times {},
+  }
+
+  expect key.is_named_for_its_tag()
+  expect Key { ..key, tag: other }.is_named_for_its_tag() == (other == tag)
 }

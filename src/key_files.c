@@ -38,6 +38,7 @@ static StetOutcome key_files_read(Text keys, Text zone, Text name, StetOutcome o
       .zone = stet_string(key.zone),
       .flags = key.flags,
       .algorithm = key.algorithm,
+      .tag = key.tag,
       .ttl = {key.ttl != KEYMETA_UNSET, (uint32_t)key.ttl},
       .created = optional(key.created),
       .times = {

@@ -12,6 +12,7 @@ test "a key is read from its two files" {
     zone: "example.com.",
     flags: 256,
     algorithm: 13,
+    tag: 11_111,
     ttl: 3600,
     created: 1_796_083_200,
     times: Times { publish: 1_798_588_800, activate: 1_798_761_600 },
@@ -49,6 +50,7 @@ CarelessModule is KeyFiles {
       zone,
       flags: 256,
       algorithm: 13,
+      tag: 0,
       ttl: none,
       created: none,
       times: @times,

@@ -4,7 +4,7 @@ import file_details
 import grants
 import io
 import system
-import ./key { Key }
+import ./key { Key, plain_spelling }
 import ./key_files { FileProblem, KeyFiles }
 import ./policy { Policy }
 import ./rollover { Change }
@@ -14,6 +14,8 @@ pub type FolderProblem =
   | bad_file(FileProblem)
   | not_a_file(Text)
   | misnamed(Text)
+  | wrong_tag(Text)
+  | has_twin(Text)
   | managed_by_bind(Text)
   | no_answer(Text)
   | stalled
@@ -50,6 +52,7 @@ pub fn read_keys(keys: Path, zone: Str) -> Contents {
 
   var found = Contents {}
   kinds = Map.of(io.list("{keys}/{zone}"), entry => (entry.name, entry.stat.kind))
+  spellings = count_spellings(kinds)
   for file, _ in kinds {
     invariant found.keys.all_distinct(key => key.name)
     invariant every key in found.keys { not _rest.has("{key.name}.private") }
@@ -62,10 +65,29 @@ pub fn read_keys(keys: Path, zone: Str) -> Contents {
       continue
     }
 
+    // There's no telling which of the two a signer would load.
+    if spellings.get(plain_spelling(name)) != 1 {
+      found.refused.push(:has_twin(name))
+      continue
+    }
+
     found.keys.push(key)
   }
 
   found
+}
+
+// Twins go by their names. By their records, a copy under another tag would get the real key
+// refused too, and then a retirement that was scheduled for that copy couldn't be withdrawn.
+fn count_spellings(kinds: Map<Text, system.FileKind>) -> Map<List<u8>, Int> {
+  var counts = Map<List<u8>, Int>()
+  for file, _ in kinds {
+    if file.strip_suffix(".private") is some(name) and is_key_name(name) {
+      counts.increment(plain_spelling(name))
+    }
+  }
+
+  counts
 }
 
 // `kinds` has each of the folder's files.
@@ -83,6 +105,7 @@ fn read_key(keys: Path, zone: Str, name: Str, kinds: Map<Text, system.FileKind>)
 
   // A signer may never load it, so it can't be counted on to sign.
   if not key.is_named_for_its_record() { fail FolderProblem.misnamed(name) }
+  if not key.is_named_for_its_tag() { fail FolderProblem.wrong_tag(name) }
 
   // BIND would go by the .state file, and ignore the times that were set here.
   if key.is_zone_signing() and kinds.has("{name}.state") {

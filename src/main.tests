@@ -25,9 +25,10 @@ FakeKeyFiles is KeyFiles {
       else return :failed(problem(file, "damaged"))
 
     times = Times { publish, activate, inactive, delete }
-    tag = name.last_bytes(5)
-    algorithm: u8 = if tag.starts_with(rsa_tags) { 8 } else { 13 }
-    key = Key { name, zone, flags: 256, algorithm, ttl: none, created: none, times }
+    digits = name.cut_last('+').1 else panic("a key's name has a tag")
+    tag = u16(digits.to_int() else panic("a tag is a number"))
+    algorithm: u8 = if digits.starts_with(rsa_tags) { 8 } else { 13 }
+    key = Key { name, zone, flags: 256, algorithm, tag, ttl: none, created: none, times }
     :ok(
       if name.ends_with("+{key_signing_tag}") {
         Key { ..key, flags: 257, ttl: 86_400 }
@@ -444,6 +445,20 @@ test "a key is set to retire just if the signer would load its successor" with s
     add_key("a/{name}", if is_signing { "0 {end - 29 * day} - -" } else { "- - - -" })
     expect (run_command(roll).exit_code == 0) == signer_loads(name)
     expect (saved(1) != was) == signer_loads(name)
+  })
+}
+
+test "a successor that has a twin is refused, even if the twin is damaged" with scenarios {
+  with_zone(() => {
+    end = start_signing()
+    unscheduled = saved(1)
+    expect run_command(roll).exit_code == 0 and is_rolled(end)
+
+    twin = "K{each("A", "%61", "%41")}+013+00002"
+    add_key("a/{twin}", each(saved(2), "- - - -", ""))
+    result = run_command(roll)
+    expect result.exit_code == 1 and result.stderr.contains(twin) and saved(1) == unscheduled
+    expect result.stderr.contains("Ka+013+00002 has the same algorithm and tag as another key")
   })
 }
 

@@ -12,7 +12,16 @@ fn times(publish: Time?, activate: Time?, inactive: Time? = none, delete: Time? 
 }
 
 fn zsk(name: Str, times: Times = Times {}) -> Key {
-  Key { name, zone: "example.com.", flags: 256, algorithm: 13, ttl: none, created: 0, times }
+  Key {
+    name,
+    zone: "example.com.",
+    flags: 256,
+    algorithm: 13,
+    tag: 0,
+    ttl: none,
+    created: 0,
+    times,
+  }
 }
 
 fn changes(keys: [Key], now: Time) -> List<(Text, Times)> {

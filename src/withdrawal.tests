@@ -1,6 +1,15 @@
 fn zsk(name: Str, activate: Time?, inactive: Time? = none) -> Key {
   times = Times { publish: 0, activate, inactive, delete: inactive }
-  Key { name, zone: "example.com.", flags: 256, algorithm: 13, ttl: none, created: 0, times }
+  Key {
+    name,
+    zone: "example.com.",
+    flags: 256,
+    algorithm: 13,
+    tag: 0,
+    ttl: none,
+    created: 0,
+    times,
+  }
 }
 
 // At time 100.

@@ -75,18 +75,18 @@ END
 # copy_key FROM TO
 copy_key() { for part in key private; do cp "$zone/$1.$part" "$zone/$2.$part"; done; }
 
-wrong_tag="isn't named for its DNSKEY record, whose key tag is"
+wrong_tag="doesn't have its DNSKEY's key tag, so it may be a copy or damaged"
 twin='has the same algorithm and tag as another key'
 
 echo "a copy of the signing key under another tag doesn't succeed it"
 new_zone
 add_key $k+11111 256 13 "$signer" $signing
 copy_key $k+11111 $k+11112
-is_refused "$k+11112 $wrong_tag 11111"
+is_refused "$k+11112 $wrong_tag"
 
 echo "a retirement that was scheduled for such a copy is withdrawn"
 add_key $k+11111 256 13 "$signer" $retiring
-is_refused "$k+11112 $wrong_tag 11111" "$withdrawn"
+is_refused "$k+11112 $wrong_tag" "$withdrawn"
 
 echo "a copy whose name only differs in case is refused, and so is the original"
 new_zone
@@ -98,7 +98,7 @@ echo "a key doesn't retire if its successor's public key was cut short"
 new_zone
 add_key $k+11111 256 13 "$signer" $retiring
 add_key $k+22222 256 13 "${second% *}" $scheduled
-is_refused "$k+22222 $wrong_tag 32977" "$withdrawn"
+is_refused "$k+22222 $wrong_tag" "$withdrawn"
 
 # Each case is a zone of its own, and one run plans them all.
 next_case() {
@@ -139,6 +139,8 @@ while [ -n "$after" ]; do
   rest=${after#?}
   character=${after%"$rest"}
   if [ "$character" = A ]; then other=B; else other=A; fi
+  # In place of padding, an A would add a zero byte, which no key tag shows.
+  if [ "$character" = = ]; then other=E; fi
   for damaged in "$before" "$before;$after" "$before$rest" "$before$other$rest" \
     "$before$other$after" "$before=$after" "$before-$after" "$before($after"; do
     next_case

@@ -67,6 +67,67 @@ static void test_records(void) {
   CHECK(reads(long_name + 1, HEAD) && strlen(key.zone) == 1023);
 }
 
+static bool reads_key(int flags, int algorithm, const char *public_key) {
+  static char record[8000], fields[100];
+  sprintf(record, "a. IN DNSKEY %d 3 %d %s", flags, algorithm, public_key);
+  sprintf(fields, "Private-key-format: v1.3\nAlgorithm: %d\nPrivateKey: cA==\n", algorithm);
+  return reads(record, fields);
+}
+
+static void test_public_keys(void) {
+  static const char *const good[] = {
+      "AQIDBA==",  "A Q  IDB A= =", "\tAQIDBA==\t\r\n", "AQIDBA==;x",
+      "AQIDBA== ; a (comment); \xff", "AQIDBA==\n; more",
+  };
+  for (size_t i = 0; i < sizeof good / sizeof *good; i++) {
+    CHECK(reads_key(256, 13, good[i]) && key.tag == 0x0100 + 0x030d + 0x0102 + 0x0304);
+  }
+
+  static const char *const bad[] = {
+      ";AQID", "=",    "====", "A",        "A===",  "AQ",     "AQ=",       "AQ===", "AQI",
+      "AQI==", "AR==", "AQJ=", "AQ==AQ==", "AQID=", "AQ\tID", "AQ\nID",    "AQ-_",  "( AQID )",
+      "AQ\rID", "AQI\xff", "\"AQID\"",
+  };
+  for (size_t i = 0; i < sizeof bad / sizeof *bad; i++) {
+    CHECK(!reads_key(256, 13, bad[i]) && error.line == 1 && strstr(error.reason, "public key"));
+  }
+
+  static const char with_zero[] = "a. IN DNSKEY 256 3 13 AQI\0";
+  save("k.key", with_zero, sizeof with_zero - 1);
+  CHECK(!keymeta_read("k.key", "k.private", &key, &error) && strstr(error.reason, "base64"));
+
+  CHECK(reads_key(256, 1, "AQIDBA==") && key.tag == 0x0203);
+  CHECK(reads_key(256, 1, "AQID") && key.tag == 0x0102);
+  CHECK(!reads_key(256, 1, "AQI="));
+
+  /* The sum is 0x1ffff, and the second carry is dropped. */
+  CHECK(reads_key(256, 13, "///78w==") && key.tag == 0);
+}
+
+/* The reference is the code in RFC 4034, appendix B. */
+static void test_tags(void) {
+  static const char digits[] = "ABCDEFGHIJKLMNOPQRSTUVWXYZabcdefghijklmnopqrstuvwxyz0123456789+/";
+  for (size_t size = 5; size < 1100; size++) {
+    unsigned char data[1102] = {0};
+    for (size_t i = 0; i < size; i++) data[i] = (unsigned char)rand();
+    data[2] = 3;
+    if (data[3] == 1) data[3] = 13;
+
+    unsigned long ac = 0;
+    for (size_t i = 0; i < size; i++) ac += (i & 1) ? data[i] : data[i] << 8;
+    ac += (ac >> 16) & 0xFFFF;
+
+    char text[1500] = "", *out = text;
+    for (size_t at = 4; at < size; at += 3) {
+      long group = (long)data[at] << 16 | data[at + 1] << 8 | data[at + 2];
+      for (size_t i = 0; i < 4; i++) {
+        *out++ = at + i > size ? '=' : digits[group >> (18 - 6 * i) & 63];
+      }
+    }
+    CHECK(reads_key(data[0] << 8 | data[1], data[3], text) && key.tag == (ac & 0xFFFF));
+  }
+}
+
 static void test_fields(void) {
   CHECK(reads(RECORD,
               HEAD "\r\n publish:\t19700101000000\r\nSyncPublish: x\nACTIVATE: 19700101000001"));
@@ -199,6 +260,8 @@ static void test_damage(const char *path, const char *text) {
 
 int main(void) {
   test_records();
+  test_public_keys();
+  test_tags();
   test_fields();
   test_bad_times();
   test_order();

@@ -19,7 +19,7 @@ base64_digits="$(echo ABCDEFGHIJKLMNOPQRSTUVWXYZabcdefghijklmnopqrstuvwxyz012345
 nth() { shift $(($1 + 1)); printf %s "$1"; }
 
 # dnskey TAG FLAGS ALGORITHM
-# Prints a record after its owner and TTL. The key's first two bytes give it that tag, if it's not 0.
+# Prints a record after its owner and TTL. The key's first two bytes give it any tag but 0.
 dnskey() {
   word=$(((1$1 - 100000 - $2 - 3 * 256 - $3 + 65535) % 65535))
   printf 'IN DNSKEY %s 3 %s ' "$2" "$3"
@@ -157,6 +157,10 @@ run 0 roll --keys keys rsa
 has err 'Kz.+013+00001 needs a spare key'
 has keys/rsa/Kz.+008+00002.private 'Inactive: 21200101000000'
 has keys/rsa/Kz.+008+00003.private 'Activate: 21200101000000'
+
+echo "keys of two algorithms may have the same tag"
+add_key rsa 00002 256
+run 0 plan --keys keys rsa
 
 echo "a key that retired too early is reported, even if no other key of its algorithm signs yet"
 sed '/^Inactive/d; /^Delete/d' keys/rsa/Kz.+008+00002.private > edited
