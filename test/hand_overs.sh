@@ -172,3 +172,36 @@ example.com
     publish   2027-03-30T22:00:00Z  (new)
     activate  2027-04-01T00:00:00Z  (new)
 END
+
+echo "a rollover may end at the last second that 32 bits can hold"
+new_zone 2493520095s
+add_key $k+11111 256 13 "$signer" $signing
+add_key $k+22222 256 13 "$second"
+plan 0
+diff - out <<END
+example.com
+  $k+11111  signing
+    publish   2026-12-30T00:00:00Z
+    activate  2027-01-01T00:00:00Z
+    inactive  2106-01-07T04:28:15Z  (new)
+    delete    2106-02-07T06:28:15Z  (new)
+  $k+22222  scheduled
+    publish   2106-01-06T02:28:15Z  (new)
+    activate  2106-01-07T04:28:15Z  (new)
+END
+
+echo "one that would end any later is refused, but only once there's a spare"
+for lifetime in 2493520096s 36500d 2932896d; do
+  new_zone $lifetime
+  add_key $k+11111 256 13 "$signer" $signing
+  plan 0
+  has err "$k+11111 needs a spare key"
+  add_key $k+22222 256 13 "$second"
+  is_refused 'the rollover would end after 2106-02-07T06:28:15Z'
+done
+
+echo "a key that already has a later time is refused"
+new_zone
+add_key $k+11111 256 13 "$signer" $retiring
+add_key $k+22222 256 13 "$second" $scheduled 21060207062816
+is_refused "$k+22222.private:6: the time is after 2106-02-07T06:28:15Z" "$withdrawn"
