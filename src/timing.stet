@@ -10,11 +10,17 @@ pub const no_time = last_time + 1
 // Whole seconds since 1970, in UTC.
 pub type Time = Int where 0 <= it <= last_time
 
+// 2106-02-07T06:28:15Z. A signer that keeps times in 32 bits would wrap any later one.
+pub const last_key_time = 4_294_967_295
+
+// A time that a signer acts on. No other can be read from a key's files, or written to them.
+pub type KeyTime = Time where it <= last_key_time
+
 pub data Times {
-  publish: Time? = none,   // The key joins the zone's DNSKEY records.
-  activate: Time? = none,  // It starts signing.
-  inactive: Time? = none,  // It retires, and signs nothing more.
-  delete: Time? = none,    // It's removed from the zone.
+  publish: KeyTime? = none,   // The key joins the zone's DNSKEY records.
+  activate: KeyTime? = none,  // It starts signing.
+  inactive: KeyTime? = none,  // It retires, and signs nothing more.
+  delete: KeyTime? = none,    // It's removed from the zone.
 }
 
 pub fn or_never(at: Time?) -> Int {
