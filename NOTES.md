@@ -5,7 +5,6 @@
   - The retiring key is itself refused.
   - The key that would sign in its place won't have been published for Ipub by then. Rule 1 would postpone it, but rule 9 allows no such change.
   - No key is refused, but the whole zone is, as for its policy or a TTL.
-- **Should times after 2106 be refused?** They're written, up to the year 9999. A signer that keeps times in 32 bits, as BIND is believed to, would take them for earlier ones.
 - **Which format is "their existing format"?** It's taken to be BIND's pair of files, `K<zone>+<algorithm>+<tag>.key` and `.private`, whose timing fields have the spec's four names.
 - **Where does the largest record lifetime come from?** The spec gives the command only key folders, so the operator states it in each zone's policy. The zone's records aren't read, so a figure that's too low is only noticed if a DNSKEY's own TTL is above it.
 - **Are key-signing keys rolled?** No. RFC 7583 gives the pre-publication and double-signature timelines for zone-signing keys, and a key-signing key has to wait for its parent's DS record, which this command can't see. So one that's set to retire too early isn't reported.
@@ -23,6 +22,7 @@
 7. Given a spare, a key retires as its lifetime ends. Only the waits, a time that's already in a key file, or a refusal can change that.
 8. No copy of a key, and no key that's refused, counts as a successor.
 9. While a key is refused, the only change to its zone is to withdraw retirements that would leave it unsigned.
+10. No time after 2106-02-07T06:28:15Z is written.
 
 ## Other rules
 - A time that isn't set counts as never, so a file with Activate but no Publish, or Delete but no Inactive, is out of order.
@@ -33,7 +33,8 @@
 - A key is refused unless its name has its DNSKEY record's zone, its algorithm in three digits, and a tag of five, since a signer might not load it.
 - A public key's base64 has to be padded, with no stray bits in its last digit. Only spaces may split it, so a tab inside it or a parenthesis is refused. Algorithm 1 has the tag of RFC 4034's appendix B.1.
 - Two keys have the same algorithm and tag if their names only differ in case or in `%` escapes, even if one is damaged. A copy under any other name is refused alone, so that the real key's retirement can still be withdrawn.
-- A zone is refused if it has no policy or no zone-signing key that's signing, if its folder has keys for two zones, if a DNSKEY's TTL is above `max_ttl`, if `lifetime` isn't above Iret, or if its rollover would end after the year 9999.
+- A zone is refused if it has no policy or no zone-signing key that's signing, if its folder has keys for two zones, if a DNSKEY's TTL is above `max_ttl`, if `lifetime` isn't above Iret, or if its plan would set a time after 2106-02-07T06:28:15Z.
+- That limit is only on the four times that a signer acts on. A key's Created time and `--at` may be as late as the year 9999, and a length in a policy as long as from 1970 until then.
 - A .key file with no .private is ignored, and so are hidden folders, and files whose names don't have the form `K…+<number>+<number>`. A zone or key whose name isn't UTF-8 is reported as missing.
 - Each algorithm has its own line of keys, in the order that they activate. An algorithm with no key that's signing has no times changed.
 - The next rollover is scheduled as soon as the newest key is signing and there's a spare. The spare with the earliest publish time is chosen, unless the rollover would have to wait for it and another has no times. Then the oldest of those is.

@@ -246,7 +246,10 @@ static const char *parse_field(span line, keymeta_key *key, fields_seen *seen) {
   int event = event_named(name);
   if (event < KEYMETA_EVENTS || is_word(name, "Created")) {
     int64_t *time = event < KEYMETA_EVENTS ? &key->times[event] : &key->created;
-    return *time == KEYMETA_UNSET ? parse_time(line, time) : "the time is given twice";
+    const char *reason =
+        *time == KEYMETA_UNSET ? parse_time(line, time) : "the time is given twice";
+    if (reason || event == KEYMETA_EVENTS) return reason;
+    return *time > KEYMETA_LAST_TIME ? "the time is after 2106-02-07T06:28:15Z" : NULL;
   }
 
   if (is_word(name, "Private-key-format")) {

@@ -13,6 +13,9 @@
 
 #define KEYMETA_UNSET (-1)
 
+/* 2106-02-07T06:28:15Z. A signer that keeps times in 32 bits would wrap any later one. */
+#define KEYMETA_LAST_TIME INT64_C(4294967295)
+
 enum { KEYMETA_PUBLISH, KEYMETA_ACTIVATE, KEYMETA_INACTIVE, KEYMETA_DELETE, KEYMETA_EVENTS };
 
 /* Each time is in seconds since 1970, up to the end of the year 9999, or is KEYMETA_UNSET. */
@@ -32,8 +35,8 @@ typedef struct {
   const char *reason; /* It never quotes the file, which may hold a private key. */
 } keymeta_error;
 
-/* Fails unless the public key is base64, and the times that are set come first, and are in the
- * order of the enum above. */
+/* Fails unless the public key is base64, and the times that are set come first, are in the order
+ * of the enum above, and aren't after KEYMETA_LAST_TIME. Only `created` may be later. */
 bool keymeta_read(const char *public_path, const char *private_path, keymeta_key *key,
                   keymeta_error *error);
 

@@ -155,7 +155,7 @@ fn run_zone(keys: Path, zone: Str, command: Command) -> Bool {
       BadPolicy(e) => "policy.json: {e}"
       FolderProblem(e) => report.folder_problem(e)
       Unworkable(e) => report.unworkable(e)
-      TooLate(_) => "the rollover would end after the year 9999"
+      TooLate(_) => "the rollover would end after {timing.format(timing.last_key_time)}"
       TimeOutOfRange(_) => "the time isn't between the years 1970 and 9999"
     })
 

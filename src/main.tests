@@ -8,7 +8,7 @@ import server/scenarios {
 }
 import ./key { Key }
 import ./key_files { FileProblem, KeyFiles }
-import ./timing { Times }
+import ./timing { KeyTime, Times }
 
 // A key's file has its four times as numbers, with a dash for one that isn't set.
 type FakeKeyFiles {}
@@ -21,7 +21,7 @@ FakeKeyFiles is KeyFiles {
   fn read(self, keys: grants.Readable, zone: Str, name: Str) -> KeyFiles.read {
     file = "{name}.private"
     text = keys.read_text("{zone}/{file}") catch _ { return :failed(problem(file, "unreadable")) }
-    [publish, activate, inactive, delete] = text.words().map(word => Time.of(try word.to_int()))
+    [publish, activate, inactive, delete] = text.words().map(word => KeyTime.of(try word.to_int()))
       else return :failed(problem(file, "damaged"))
 
     times = Times { publish, activate, inactive, delete }
@@ -208,7 +208,8 @@ test "each refusal says why" with scenarios {
   with_zone(() => {
     expect plan_at("1970-01-02", "b") == refusal("b: keys/b/: no such file or folder")
     expect plan_at("1969-12-31") == refusal("a: the time isn't between the years 1970 and 9999")
-    expect plan_at("9999-12-31") == refusal("a: the rollover would end after the year 9999")
+    expect plan_at(each("2106-02-04", "9999-12-31"))
+      == refusal("a: the rollover would end after 2106-02-07T06:28:15Z")
 
     add_key("a/Ka+013+00001", "0 - - -")
     expect plan_at("1970-01-02")
@@ -377,7 +378,7 @@ data Placed { name: Text, is_rsa: Bool, is_sound: Bool, times: Times }
 fn place(sketch: Sketch, number: Int, now: Time) -> Placed {
   [start, end] = [sketch.start, sketch.end]
       .sorted_by(offset => Int(offset))
-      .map(offset => Time.of(now + day * try offset.days))
+      .map(offset => KeyTime.of(now + day * try offset.days))
     else panic("there are two")
   times = Times { publish: 0, activate: start, inactive: end, delete: end }
   owner = if sketch.flaw is :misnamed { "old" } else { "a" }

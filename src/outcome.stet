@@ -47,7 +47,7 @@ pub spec fn is_workable(keys: [Key], policy: Policy, now: Time) -> Bool {
     and any key in keys { key.flags == 256 and signs_at(key.times, now) }
 }
 
-// Neither the present nor any key's times are near the end of the year 9999.
+// Neither the present nor any key's times are near `last_key_time`, in 2106.
 pub spec fn has_time(keys: [Key], policy: Policy, now: Time) -> Bool {
   latest = horizon(policy, keys.size)
   now <= latest and every key in keys { is_set_by(key.times, latest) }

@@ -48,7 +48,8 @@ fn event_line(event: Str, was: Time?, at: Time?) -> Text? {
 
 pub fn notice(what: Notice) -> Text {
   match what {
-    :needs_spare(name, due) => "{name} needs a spare key to succeed it by {format(due)}"
+    :needs_spare(name, some(due)) => "{name} needs a spare key to succeed it by {format(due)}"
+    :needs_spare(name, none) => "{name} needs a spare key to succeed it after the year 9999"
     :overdue(name) =>
       "{name} is overdue for a successor, and keeps signing until there's a spare key"
     :retirement_withdrawn(name) => "{name} has no successor, so its retirement is withdrawn"

@@ -9,14 +9,14 @@ import ./outcome {
 }
 import ./policy { Policy }
 import ./succession { signs_at }
-import ./timeline { TooLate, ipub, iret, is_no_later, respects_history, starts_safely }
-import ./timing { Time, Times, has_passed, last_time, or_never }
+import ./timeline { ipub, iret, is_no_later, respects_history, starts_safely }
+import ./timing { Time, Times, has_passed, last_key_time, or_never }
 
 pub data Change { key: Key, times: Times }
 
 // Each one names a key.
 pub type Notice =
-  | needs_spare(Text, Time)
+  | needs_spare(Text, Time?)  // It has no time if that's after the year 9999.
   | overdue(Text)
   | retirement_withdrawn(Text)
   | retired_early(Text)
@@ -55,7 +55,7 @@ pub fn plan(keys: [Key], policy: Policy, now: Time) -> Plan {
     }
   }
 
-  // A zone is planned only if it's workable. One that is can only be refused near the year 9999.
+  // A zone is planned only if it's workable. One that is can only be refused near the year 2106.
   claim if succeeds { is_workable(keys, policy, now) }
   claim if is_workable(keys, policy, now) and has_time(keys, policy, now) { succeeds }
   claim never panics
@@ -162,7 +162,7 @@ fn schedule_line(line: [Key], policy: Policy, now: Time) -> List<Change> {
 fn schedule_removals(retired: [Key], replaced: Time, policy: Policy, now: Time) -> List<Change> {
   proved require every key in retired { key.times.is_in_order() and is_retired(key, now) }
   claim if succeeds { are_kept_waiting(retired, result, replaced, policy, now) }
-  claim if max(now, replaced) + iret(policy) < last_time { succeeds }
+  claim if max(now, replaced) + iret(policy) < last_key_time { succeeds }
 
   retired.map(key => Change {
     key,
@@ -242,7 +242,7 @@ fn shortage(last: Key, policy: Policy, now: Time) -> Notice? {
 
   due = timeline.successor_due(last.times, policy)
   if due <= now { return :overdue(last.name) }
-  :needs_spare(last.name, Time.of(due) else fail TooLate {})
+  :needs_spare(last.name, Time.of(due))
 }
 
 // Each key has its own files, so a crash can come between any two changes to a line.

@@ -60,7 +60,6 @@ test "a spare is too late if a retire time that the operator set would have to w
   expect changes(keys + [zsk("c", times(390, none))], 100)[0] == ("c", times(390, 500))
 }
 
-// NOTES.md asks whether this is wanted.
 test "with no better spare, one's own publish time is waited for, however late it is" {
   expect changes(
     [zsk("a", times(0, 0)), zsk("b", times(9001, none)), zsk("c", times(9000, none))],
@@ -207,11 +206,28 @@ test "a key-signing key of another zone is refused too" {
   expect plan([zsk("a", times(0, 0)), stray], sample, 100) fails :mixed_zones(_, "example.org.")
 }
 
-test "a spare can't be asked for after the year 9999" {
-  start = timing.last_time - 890
-  expect plan([zsk("a", times(0, start))], sample, start).notices
+test "with no spare, no lifetime is too long" (lifetime: policy.Seconds, start: timing.KeyTime) {
+  long = Policy { ..sample, lifetime: max(lifetime, 151) }
+  expect plan([zsk("a", times(0, start))], long, start)
+    == Plan { notices: [:needs_spare("a", Time.of(start + long.lifetime - 110))] }
+}
+
+test "a spare that's due after the year 9999 is asked for with no date" {
+  longest = Policy { ..sample, lifetime: timing.last_time }
+  expect plan([zsk("a", times(0, 110))], longest, 200).notices
     == [:needs_spare("a", timing.last_time)]
-  expect plan([zsk("a", times(0, start + 1))], sample, start + 1) fails TooLate {}
+  expect plan([zsk("a", times(0, 111))], longest, 200).notices == [:needs_spare("a", none)]
+}
+
+test "a retired key's wait has to end by the last time that 32 bits hold" {
+  end = last_key_time - 150
+  expect changes([zsk("a", times(0, 0, end)), zsk("b", times(0, 0))], end)
+    == [("a", times(0, 0, end, last_key_time))]
+  expect plan(
+    [zsk("a", times(0, 0, end + 1)), zsk("b", times(0, 0))],
+    sample,
+    end + 1,
+  ) fails timeline.TooLate {}
 }
 
 // The spec's rule, at time 200. A key that nothing follows has no successor to wait for.

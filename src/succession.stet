@@ -4,7 +4,7 @@ import ./timeline {
   iret, is_kept_or_postponed, is_prompt, is_removed_safely, is_set_by, respects_history,
   retires_safely, starts_safely,
 }
-import ./timing { Time, Times, has_passed, last_time, or_never }
+import ./timing { Time, Times, has_passed, last_key_time, or_never }
 
 // The first key is signing, and none has retired. Only the last may still lack an activate time.
 pub fn is_line(line: [Times], now: Time) -> Bool {
@@ -19,9 +19,9 @@ pub spec fn signs_at(key: Times, at: Int) -> Bool {
 }
 
 // A line of this many keys can always be scheduled if neither their times nor the present are
-// after this. With real policies, it's within a few years of the end of 9999.
+// after this. With real policies, it's within a few years of 2106.
 pub spec fn horizon(policy: Policy, key_count: Int) -> Int {
-  last_time - policy.lifetime - 3 * iret(policy) - key_count
+  last_key_time - policy.lifetime - 3 * iret(policy) - key_count
 }
 
 // Returns the new times of each key in the line.

@@ -1,8 +1,8 @@
 // The two rollover timelines for zone-signing keys in RFC 7583, sections 3.2.1 and 3.2.2.
 import ./policy { Policy }
-import ./timing { Time, Times, has_passed, last_time, or_never }
+import ./timing { KeyTime, Time, Times, has_passed, last_key_time, or_never }
 
-// A time that the rollover needs is after the year 9999.
+// A time that the rollover needs is after `last_key_time`.
 pub data TooLate {}
 
 // The claims below work out their intervals from the policy's fields, so that they share no
@@ -94,9 +94,9 @@ pub spec fn is_set_by(times: Times, latest: Int) -> Bool {
 
 // Returns the time for an event that mustn't come before `earliest`. One that has passed is left
 // alone, and one that's already set is only ever postponed, since caches may be relying on it.
-fn settle(was: Time?, earliest: Int, now: Time) -> Time {
+fn settle(was: KeyTime?, earliest: Int, now: Time) -> KeyTime {
   if was is some(set) and (set <= now or set >= earliest) { return set }
-  Time.of(max(earliest, now + 1)) else fail TooLate {}
+  KeyTime.of(max(earliest, now + 1)) else fail TooLate {}
 }
 
 // How long before a key retires its successor has to be published.
@@ -137,7 +137,7 @@ pub fn hand_over(edit key: Times, edit successor: Times, policy: Policy, now: Ti
   }
 
   claim {
-    latest = last_time - policy.lifetime - 2 * iret(policy) - 1
+    latest = last_key_time - policy.lifetime - 2 * iret(policy) - 1
     if now <= latest and is_set_by(old key, latest) and is_set_by(old successor, latest) {
       succeeds
     }
@@ -183,13 +183,13 @@ pub fn wait_to_remove(key: Times, replaced: Time, policy: Policy, now: Time) -> 
       and removed >= replaced + wait
   }
 
-  // It stays no longer than that, and only the year 9999 can stop it from getting its wait.
+  // It stays no longer than that, and only the year 2106 can stop it from getting its wait.
   claim if succeeds {
     needed = max(or_never(key.inactive), replaced) + iret(policy)
     is_no_later(key.delete, result.delete, needed, now)
   }
 
-  claim if max(now, replaced) + iret(policy) < last_time { succeeds }
+  claim if max(now, replaced) + iret(policy) < last_key_time { succeeds }
 
   dead = max(or_never(key.inactive), replaced) + policy.retire_interval()
   Times { ..key, delete: settle(key.delete, dead, now) }

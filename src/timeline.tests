@@ -1,5 +1,5 @@
 import ./policy { Method }
-import ./timing { last_time }
+import ./timing { last_key_time }
 
 // Ipub is 110, and Iret is 150.
 fn sample(method: Method) -> Policy {
@@ -57,8 +57,8 @@ test "a schedule is postponed if the waits have grown, and kept if they've shrun
     == (times(0, 200, 1200, 1900), times(500, 1200))
 }
 
-test "a rollover has to end by the year 9999" {
-  start = last_time - 1150
-  expect handed_over(:pre_publication, times(0, start), Times {}, start).0.delete == last_time
+test "a rollover has to end by the last time that 32 bits hold" {
+  start = last_key_time - 1150
+  expect handed_over(:pre_publication, times(0, start), Times {}, start).0.delete == last_key_time
   expect handed_over(:pre_publication, times(0, start + 1), Times {}, start) fails TooLate {}
 }

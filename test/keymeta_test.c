@@ -165,6 +165,16 @@ static void test_bad_times(void) {
     CHECK(refuses(RECORD, text, 4, "isn't a valid"));
   }
   CHECK(refuses(RECORD, HEAD "Publish: 19691231235959\n", 4, "before 1970"));
+
+  static const char *const names[] = {"Publish", "Activate", "Inactive", "Delete"};
+  char text[400] = HEAD;
+  for (size_t i = 0; i < 4; i++) {
+    char *end = strchr(text, 0);
+    sprintf(end, "%s: 21060207062816\n", names[i]);
+    CHECK(refuses(RECORD, text, 4 + i, "after 2106"));
+    sprintf(end, "%s: 21060207062815\n", names[i]);
+    CHECK(reads(RECORD, text) && key.times[i] == UINT32_MAX);
+  }
 }
 
 /* Tries every way to give each of the four fields one of three times, or none. */
@@ -211,8 +221,11 @@ static void test_copies(void) {
 static void check_date(int64_t seconds) {
   time_t moment = (time_t)seconds;
   char text[200];
+  strftime(text, sizeof text, HEAD "Created: %Y%m%d%H%M%S\n", gmtime(&moment));
+  CHECK(reads(RECORD, text) && key.created == seconds);
   strftime(text, sizeof text, HEAD "Publish: %Y%m%d%H%M%S\n", gmtime(&moment));
-  CHECK(reads(RECORD, text) && key.times[KEYMETA_PUBLISH] == seconds);
+  CHECK(seconds > UINT32_MAX ? refuses(RECORD, text, 4, "after 2106")
+                             : reads(RECORD, text) && key.times[KEYMETA_PUBLISH] == seconds);
 
   const int64_t times[] = {seconds, KEYMETA_UNSET, KEYMETA_UNSET, KEYMETA_UNSET};
   CHECK(copies_as(KEYMETA_PRIVATE, HEAD, times, text));

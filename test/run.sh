@@ -37,12 +37,12 @@ add_key() {
   private_file "$@" > "$path.private"
 }
 
-# A lifetime of a century makes the schedule the same whenever this runs.
-century=36524d
+# A lifetime of 80 years makes the schedule the same whenever this runs.
+decades=29220d
 publish='Publish: 20200101000000'
 activate='Activate: 20200101000000'
 for method in pre-publication double-signature; do
-  add_zone $method $method $century
+  add_zone $method $method $decades
   add_key $method 00001 256 "$publish" "$activate"
   add_key $method 00002 256
   add_key $method 00003 257 "$publish" "$activate"
@@ -61,16 +61,16 @@ run 0 roll --keys keys
 diff planned out
 
 echo "each method writes its timeline, and nothing else changes"
-private_file "$publish" "$activate" 'Inactive: 21200101000000' 'Delete: 21200104010000' |
+private_file "$publish" "$activate" 'Inactive: 21000101000000' 'Delete: 21000104010000' |
   diff - $pre+00001.private
-private_file 'Publish: 21191230230000' 'Activate: 21200101000000' | diff - $pre+00002.private
-private_file "$publish" "$activate" 'Inactive: 21200101000000' 'Delete: 21200101000000' |
+private_file 'Publish: 20991230230000' 'Activate: 21000101000000' | diff - $pre+00002.private
+private_file "$publish" "$activate" 'Inactive: 21000101000000' 'Delete: 21000101000000' |
   diff - $double+00001.private
-private_file 'Publish: 21191228230000' 'Activate: 21191228230000' | diff - $double+00002.private
+private_file 'Publish: 20991228230000' 'Activate: 20991228230000' | diff - $double+00002.private
 diff - $pre+00002.key <<END
 ; A key
-; Publish: 21191230230000 (Sat Dec 30 23:00:00 2119)
-; Activate: 21200101000000 (Mon Jan  1 00:00:00 2120)
+; Publish: 20991230230000 (Wed Dec 30 23:00:00 2099)
+; Activate: 21000101000000 (Fri Jan  1 00:00:00 2100)
 z. 3600 $(dnskey 00002 256 13)
 END
 diff before/pre-publication/Kz.+013+00003.private $pre+00003.private
@@ -115,6 +115,15 @@ END
 rm keys/pipe/Kz.+013+00003.private
 diff -r before keys
 
+echo "a zone whose rollover would end after 2106 is left alone"
+add_zone late pre-publication 36500d
+add_key late 00001 256 "$publish" "$activate"
+add_key late 00002 256
+cp -R keys/late before
+run 1 roll --keys keys late
+has err 2106
+diff -r before keys
+
 echo "a key with a file that's a link is refused, since saving would replace the link"
 for part in key private; do
   mv keys/pipe/Kz.+013+00002.$part keys/pipe/moved
@@ -126,7 +135,7 @@ done
 diff -r before keys
 
 echo "a revoked key is no successor, and a key-signing key's TTL and zone count"
-add_zone others pre-publication $century
+add_zone others pre-publication $decades
 add_key others 00001 256 "$publish" "$activate"
 add_key others 00002 384
 run 0 roll --keys keys others
@@ -143,7 +152,7 @@ has err 'the folder has keys for both y. and z.'
 private_file | diff - keys/others/Kz.+013+00002.private
 
 echo "an RSA key with no TTL, that has signed since 1970 began, has a rollover of its own"
-add_zone rsa pre-publication 54786d
+add_zone rsa pre-publication 47482d
 add_key rsa 00001 256 "$publish" "$activate"
 add_key rsa 00002 256 'Publish: 19700101000000' 'Activate: 19700101000000'
 add_key rsa 00003 256
@@ -155,11 +164,11 @@ for tag in 00002 00003; do
 done
 run 0 roll --keys keys rsa
 has err 'Kz.+013+00001 needs a spare key'
-has keys/rsa/Kz.+008+00002.private 'Inactive: 21200101000000'
-has keys/rsa/Kz.+008+00003.private 'Activate: 21200101000000'
+has keys/rsa/Kz.+008+00002.private 'Inactive: 21000101000000'
+has keys/rsa/Kz.+008+00003.private 'Activate: 21000101000000'
 
 echo "keys of two algorithms may have the same tag"
-add_key rsa 00002 256
+add_key rsa 00002 257
 run 0 plan --keys keys rsa
 
 echo "a key that retired too early is reported, even if no other key of its algorithm signs yet"
@@ -169,7 +178,7 @@ run 1 roll --keys keys rsa
 has err 'Kz.+008+00002 was retired before its successor could have propagated'
 
 echo "a key doesn't hand over to a backup of itself"
-add_zone backup pre-publication $century
+add_zone backup pre-publication $decades
 add_key backup 00001 256 "$publish" "$activate"
 for part in key private; do
   cp keys/backup/Kz.+013+00001.$part keys/backup/Kz.old+013+00001.$part
@@ -179,12 +188,12 @@ has err "Kz.old+013+00001 isn't named for its DNSKEY record"
 private_file "$publish" "$activate" | diff - keys/backup/Kz.+013+00001.private
 
 echo "a private key that's read-only is rolled, and stays read-only"
-add_zone protected pre-publication $century
+add_zone protected pre-publication $decades
 add_key protected 00001 256 "$publish" "$activate"
 add_key protected 00002 256
 chmod 400 keys/protected/*.private
 run 0 roll --keys keys protected
-has keys/protected/Kz.+013+00001.private 'Inactive: 21200101000000'
+has keys/protected/Kz.+013+00001.private 'Inactive: 21000101000000'
 [ "$(ls -l keys/protected/*.private | grep -c '^-r--------')" = 2 ]
 
 echo "a link to a zone's folder that can't be followed is reported"
@@ -205,7 +214,7 @@ for pid in $pids; do wait "$pid"; done
 private_file | diff - keys/pipe/Kz.+013+00003.private
 
 echo "a zone may have thousands of keys"
-add_zone large pre-publication $century
+add_zone large pre-publication $decades
 add_key large 00001 256 "$publish" "$activate"
 for tag in $(seq 10001 15000); do add_key large "$tag" 256; done
 run 0 roll --keys keys large
