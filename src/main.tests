@@ -182,6 +182,20 @@ test "a key that was retired too early fails the run until it's removed" with sc
   })
 }
 
+test "a key that's set to retire too early fails the run, even if its algorithm isn't signing"
+    with scenarios {
+  with_zone(() => {
+    end = 20 * day
+    add_key("a/Ka+008+30001", "{10 * day} {12 * day} {end} {end + iret}")
+    add_key("a/Ka+008+30002", "{end - ipub + 1} {end} - -")
+    early = refusal("a: Ka+008+30001 is set to retire before its successor can have propagated")
+    expect CommandResult { ..plan_at("1970-01-02"), stdout: "" } == early
+
+    add_key("a/Ka+008+30002", "{end - ipub} {end} - -")
+    expect plan_at("1970-01-02") is CommandResult { exit_code: 0, stderr: "", .. }
+  })
+}
+
 test "a key-signing key isn't shown, and only its TTL can refuse a zone" with scenarios {
   with_zone(() => {
     add_key("a/Ka+013+{key_signing_tag}", "0 0 - -")

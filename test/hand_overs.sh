@@ -205,3 +205,33 @@ new_zone
 add_key $k+11111 256 13 "$signer" $retiring
 add_key $k+22222 256 13 "$second" $scheduled 21060207062816
 is_refused "$k+22222.private:6: the time is after 2106-02-07T06:28:15Z" "$withdrawn"
+
+echo "a key that's set to retire too early fails the run, even if its algorithm isn't signing"
+new_zone
+add_key $k+11111 256 13 "$signer" $retiring
+add_key $k+22222 256 13 "$second" $scheduled
+add_key Kexample.com.+008+30001 256 8 "4pKloPHHgMIFDC4JIYPlTD4tfkBXrrnHqvRFZ7eA8s/3fZ7qbpPyivKE \
+46UTzWl5k8v0PV/Xn4gDoaPcClRPwg==" 20270201000000 20270203000000 20270301000000 20270501000000
+add_key Kexample.com.+008+30002 256 8 "/IElB957IH1dJPELWrgbawmTpVTr8aKbhXhLO3tCbt54ZHk9OFm007GA \
+sBp8Kcd/vdbkWQNOAdHLg+i6lrUdsw==" 20270228230000 20270301000000
+plan 1
+has err 'Kexample.com.+008+30001 is set to retire before its successor can have propagated'
+diff - out <<END
+example.com
+  $k+11111  signing
+    publish   2026-12-30T00:00:00Z
+    activate  2027-01-01T00:00:00Z
+    inactive  2027-04-01T00:00:00Z
+    delete    2027-05-02T02:00:00Z
+  Kexample.com.+008+30001  scheduled
+    publish   2027-02-01T00:00:00Z
+    activate  2027-02-03T00:00:00Z
+    inactive  2027-03-01T00:00:00Z
+    delete    2027-05-01T00:00:00Z
+  Kexample.com.+008+30002  scheduled
+    publish   2027-02-28T23:00:00Z
+    activate  2027-03-01T00:00:00Z
+  $k+22222  scheduled
+    publish   2027-03-30T22:00:00Z
+    activate  2027-04-01T00:00:00Z
+END
