@@ -5,12 +5,6 @@
   - The retiring key is itself refused.
   - The key that would sign in its place won't have been published for Ipub by then. Rule 1 would postpone it, but rule 9 allows no such change.
   - No key is refused, but the whole zone is, as for its policy or a TTL.
-- **Which format is "their existing format"?** It's taken to be BIND's pair of files, `K<zone>+<algorithm>+<tag>.key` and `.private`, whose timing fields have the spec's four names.
-- **Where does the largest record lifetime come from?** The spec gives the command only key folders, so the operator states it in each zone's policy. The zone's records aren't read, so a figure that's too low is only noticed if a DNSKEY's own TTL is above it.
-- **Are key-signing keys rolled?** No. RFC 7583 gives the pre-publication and double-signature timelines for zone-signing keys, and a key-signing key has to wait for its parent's DS record, which this command can't see. So one that's set to retire too early isn't reported.
-- **Who makes a successor?** The operator, as a spare key with no times. The command only sets times.
-- **Should a run fail if a time that's already in a key file keeps a key signing past its lifetime?** It doesn't. If the only spare has a publish time that's years away, or a successor has such an activate time, that's taken to be what the operator wants. The rollover waits for it, a spare that's added later doesn't help, and the run exits with 0.
-- **Do rules 1 to 3 hold for an algorithm that has no key signing?** They aren't applied there, so that an operator can drop an algorithm by hand. No time is changed, so a retired key's Delete time may be too soon, and its last key isn't reported. A key that retires too early for a later one is reported, and the run exits with 1.
 
 ## Rules that must always hold
 1. No key is set to retire before its successor's publish time, plus the propagation delay, plus the zone's largest record lifetime.
@@ -25,6 +19,10 @@
 10. No time after 2106-02-07T06:28:15Z is written.
 
 ## Other rules
+- The format is BIND's pair of files, `K<zone>+<algorithm>+<tag>.key` and `.private`. The operator makes the spares, as keys with no times, and the command only sets times.
+- The policy states the largest TTL. The zone's records aren't read, so a figure that's too low is only noticed if a DNSKEY's own TTL is above it.
+- Key-signing keys are neither rolled nor reported, since they have to wait for a DS record that this command can't see. One can still be refused, like any other key.
+- A time that's already in a key file may keep a key signing past its lifetime, with exit 0. If the only spare has a publish time that's years away, or a successor has such an activate time, the rollover waits for it, and a spare that's added later doesn't help.
 - A time that isn't set counts as never, so a file with Activate but no Publish, or Delete but no Inactive, is out of order.
 - The times in the .private file count. The comments in the .key file are rewritten to match, in UTC.
 - While a key is refused, a retirement is judged by the times as they were read, so two keys that are set to retire together both lose their times. It's withdrawn even if the folder has keys for two zones, or a TTL above `max_ttl`, and those are reported once no key is refused. `roll` still clears away its own drafts.
@@ -36,7 +34,8 @@
 - A zone is refused if it has no policy or no zone-signing key that's signing, if its folder has keys for two zones, if a DNSKEY's TTL is above `max_ttl`, if `lifetime` isn't above Iret, or if its plan would set a time after 2106-02-07T06:28:15Z.
 - That limit is only on the four times that a signer acts on. A key's Created time and `--at` may be as late as the year 9999, and a length in a policy as long as from 1970 until then.
 - A .key file with no .private is ignored, and so are hidden folders, and files whose names don't have the form `K…+<number>+<number>`. A zone or key whose name isn't UTF-8 is reported as missing.
-- Each algorithm has its own line of keys, in the order that they activate. An algorithm with no key that's signing has no times changed.
+- Each algorithm has its own line of keys, in the order that they activate.
+- An algorithm with no key that's signing has no times changed, so that an operator can drop it by hand. Rules 1 to 3 aren't applied there, so a retired key's Delete time may be too soon, and its last key isn't reported. A key that retires too early for a later one is reported, and the run exits with 1.
 - The next rollover is scheduled as soon as the newest key is signing and there's a spare. The spare with the earliest publish time is chosen, unless the rollover would have to wait for it and another has no times. Then the oldest of those is.
 - A shorter lifetime or shorter waits only apply to times that aren't set yet. Longer waits postpone a rollover that's already scheduled, and a longer lifetime doesn't.
 - To roll early, set the signing key's Inactive time by hand, clear those of its successor's times that haven't passed, and run `roll` at once. The time is kept if it's safe, and otherwise postponed.
