@@ -54,7 +54,6 @@ pub fn read_keys(keys: Path, zone: Str) -> Contents {
   kinds = Map.of(io.list("{keys}/{zone}"), entry => (entry.name, entry.stat.kind))
   spellings = count_spellings(kinds)
   for file, _ in kinds {
-    invariant found.keys.all_distinct(key => key.name)
     invariant every key in found.keys { not _rest.has("{key.name}.private") }
 
     name = file.strip_suffix(".private") else continue

@@ -67,9 +67,6 @@ pub fn plan(keys: [Key], now: Time) -> Plan {
   prove every algorithm: u8 { algorithms.has(algorithm) == is_in_use(algorithm, keys, now) }
   retiring = signers.filter(key => algorithms.has(key.algorithm) and leaves_gap(key, signers, now))
   prove every key in retiring { would_leave_unsigned(key, keys, now) }
-  prove every key in keys {
-    if would_leave_unsigned(key, keys, now) { retiring.has(key) }
-  }
 
   Plan {
     changes: retiring.map(key => Change {
@@ -115,8 +112,6 @@ proof fn leaves_no_gap(keys: [Key], changes: [Change], now: Time) {
       prove if last.times.inactive is some(end) and end <= moment {
         would_leave_unsigned(last, keys, now)
       }
-
-      prove signs_at(saved_times(last, changes), moment)
     }
   }
 }

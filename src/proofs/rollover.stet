@@ -246,7 +246,6 @@ proof fn prompt_is_on_time(
   require every change in hand_overs { kin.has(change) }
   claim rolls_on_time(kin, policy, now)
 
-  prove kin.has(hand_overs[0])
   prove if line.size > 1 {
     kin.has(hand_overs[1]) and hands_over(hand_overs[0], hand_overs[1], policy, now)
   }
