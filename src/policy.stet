@@ -14,6 +14,13 @@ pub data Policy {
   propagation_delay: Seconds,  // Dprp: until a change has reached every name server.
   max_ttl: Seconds,            // The largest record lifetime, which bounds TTLkey and TTLsig.
   signing_delay: Seconds,      // Dsgn: until a new key has signed every record.
+  ksk: KskPolicy? = none,      // Without it, key-signing keys are left alone.
+}
+
+pub data KskPolicy {
+  lifetime: Seconds,      // Lksk: how long each key-signing key signs.
+  parent_delay: Seconds,  // DprpP: until a change has reached each of the parent's name servers.
+  ds_ttl: Seconds,        // TTLds: the lifetime of the parent's DS records.
 }
 
 // Ipub: from a key's publication until every cache has it.
@@ -22,7 +29,20 @@ pub fn Policy.publication_interval(self) -> Int { @propagation_delay + @max_ttl 
 // Iret: from when a key takes over until every cache has its signatures.
 pub fn Policy.retire_interval(self) -> Int { @signing_delay + @propagation_delay + @max_ttl }
 
-pub type BadPolicy = unreadable(json.Error) | bad_method | bad_duration(Text) | short_lifetime
+// Ids: from when the parent serves a DS until every cache has it.
+pub fn KskPolicy.ds_interval(self) -> Int { @parent_delay + @ds_ttl }
+
+// How long before a key-signing key is due to retire its successor has to start.
+pub fn KskPolicy.lead(self, policy: Policy) -> Int {
+  max(policy.retire_interval(), policy.publication_interval() + @ds_interval())
+}
+
+pub type BadPolicy =
+  | unreadable(json.Error)
+  | bad_method
+  | bad_duration(Text)
+  | short_lifetime
+  | short_ksk_lifetime(lead: Int)
 
 BadPolicy is Shown {
   fn text(self) -> LogLine {
@@ -32,6 +52,7 @@ BadPolicy is Shown {
       :bad_duration(field) =>
         "{system.unquoted_line(field)} must be a length of time, such as 90d, 1h30m or 300s"
       :short_lifetime => "lifetime must be above signing_delay + propagation_delay + max_ttl"
+      :short_ksk_lifetime(lead) => "ksk.lifetime must be above the lead, which is {lead}s"
     }
   }
 }
@@ -43,9 +64,12 @@ data PolicyFile {
   propagation_delay: Text,
   max_ttl: Text,
   signing_delay: Text,
+  ksk: KskFile?,
 }
 
-PolicyFile is Json
+data KskFile { lifetime: Text, parent_delay: Text, ds_ttl: Text }
+
+PolicyFile is Json { null_is_none = false }
 
 table unit_seconds(unit: u8) -> Int? {
   's'  => 1
@@ -89,5 +113,17 @@ pub fn parse(source: [u8]) -> Policy {
 
   // Otherwise a key would be due to go before it had finished taking over.
   if policy.lifetime <= policy.retire_interval() { fail BadPolicy.short_lifetime }
-  policy
+  if file.ksk is some(ksk) { Policy { ..policy, ksk: parse_ksk(ksk, policy) } } else { policy }
+}
+
+fn parse_ksk(file: KskFile, policy: Policy) -> KskPolicy {
+  ksk = KskPolicy {
+    lifetime: duration("ksk.lifetime", file.lifetime),
+    parent_delay: duration("ksk.parent_delay", file.parent_delay),
+    ds_ttl: duration("ksk.ds_ttl", file.ds_ttl),
+  }
+
+  lead = ksk.lead(policy)
+  if ksk.lifetime <= lead { fail BadPolicy.short_ksk_lifetime(lead) }
+  ksk
 }

@@ -42,3 +42,32 @@ test "a key has to live longer than it takes to take over" {
   expect parse(sample.replace("30d", "3d1h")) fails :short_lifetime
   expect parse(sample.replace("30d", "3d1h1s")).lifetime == 262_801
 }
+
+const ksk_sample = `{"lifetime": "365d", "parent_delay": "2h", "ds_ttl": "12h"}`
+
+fn parse_with(ksk: Str) -> Policy {
+  parse(sample.replace(`"method"`, `"ksk": ` + ksk + `, "method"`))
+}
+
+test "a policy may have a part for key-signing keys" {
+  ksk = KskPolicy { lifetime: 31_536_000, parent_delay: 7200, ds_ttl: 43_200 }
+  expect parse_with(ksk_sample) == Policy { ..parse(sample), ksk }
+  expect parse(sample).ksk is none and ksk.ds_interval() == 50_400
+}
+
+test "that part needs its three fields, and may have no other" {
+  field = each(`"lifetime": "365d",`, `"parent_delay": "2h",`, `, "ds_ttl": "12h"`)
+  expect parse_with(ksk_sample.replace(field, "")) fails :unreadable(_)
+  expect parse_with(ksk_sample.replace(`"12h"`, `"12h", "ttl": "1d"`)) fails :unreadable(_)
+  expect parse_with(each("null", `{}`, "true")) fails :unreadable(_)
+  expect parse_with(ksk_sample.replace("12h", "12")) fails BadPolicy.bad_duration("ksk.ds_ttl")
+}
+
+test "a key-signing key has to live longer than both Iret and Ipub + Ids" {
+  expect parse_with(ksk_sample.replace("365d", "3d1h")) fails :short_ksk_lifetime(262_800)
+  expect parse_with(ksk_sample.replace("365d", "3d1h1s")).ksk?.lifetime == 262_801
+
+  slow_parent = ksk_sample.replace("12h", "2d")
+  expect parse_with(slow_parent.replace("365d", "3d3h")) fails :short_ksk_lifetime(270_000)
+  expect parse_with(slow_parent.replace("365d", "3d3h1s")).ksk?.lifetime == 270_001
+}
