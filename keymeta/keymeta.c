@@ -8,6 +8,7 @@
 #include <time.h>
 
 #define SECONDS_PER_DAY 86400
+#define KEY_SIGNING_FLAGS 257
 
 static const char *const event_names[KEYMETA_EVENTS] = {
     "Publish", "Activate", "Inactive", "Delete"};
@@ -177,6 +178,7 @@ static bool take_record_head(span *line, keymeta_key *key) {
   }
   key->flags = (uint16_t)flags;
   key->algorithm = (uint8_t)algorithm;
+  if (flags != KEY_SIGNING_FLAGS) key->ds = NULL;
   return !is_empty(trim(*line));
 }
 
@@ -202,6 +204,11 @@ static const char *parse_public_key(span text, keymeta_key *key) {
     bit_count -= 8;
     uint32_t byte = bits >> bit_count;
     bits -= byte << bit_count;
+    if (key->ds) {
+      if (size == KEYMETA_MOST_KEY_BYTES) return "the public key is too long for a record";
+      key->ds->public_key[size] = (uint8_t)byte;
+      key->ds->key_size = size + 1;
+    }
     sum += size++ % 2 == 0 ? byte << 8 : byte;
     last_bytes = last_bytes << 8 | byte;
   }
@@ -239,16 +246,23 @@ typedef struct {
   bool format, algorithm, secret;
 } fields_seen;
 
+/* Returns where a field's time is kept, or NULL if it isn't one that's read. */
+static int64_t *time_named(span name, keymeta_key *key) {
+  int event = event_named(name);
+  if (event < KEYMETA_EVENTS) return &key->times[event];
+  if (is_word(name, "Created")) return &key->created;
+  return key->ds && is_word(name, "DSPublish") ? &key->ds->publish : NULL;
+}
+
 static const char *parse_field(span line, keymeta_key *key, fields_seen *seen) {
   span name = take_field_name(&line);
   if (is_empty(name)) return "this isn't a field, such as Name: value";
 
-  int event = event_named(name);
-  if (event < KEYMETA_EVENTS || is_word(name, "Created")) {
-    int64_t *time = event < KEYMETA_EVENTS ? &key->times[event] : &key->created;
+  int64_t *time = time_named(name, key);
+  if (time) {
     const char *reason =
         *time == KEYMETA_UNSET ? parse_time(line, time) : "the time is given twice";
-    if (reason || event == KEYMETA_EVENTS) return reason;
+    if (reason || time == &key->created) return reason;
     return *time > KEYMETA_LAST_TIME ? "the time is after 2106-02-07T06:28:15Z" : NULL;
   }
 
@@ -308,8 +322,9 @@ static bool read_with(parser *parse, const char *path, keymeta_key *key, keymeta
 }
 
 bool keymeta_read(const char *public_path, const char *private_path, keymeta_key *key,
-                  keymeta_error *error) {
-  *key = (keymeta_key){.ttl = KEYMETA_UNSET, .created = KEYMETA_UNSET};
+                  keymeta_ds *ds, keymeta_error *error) {
+  *key = (keymeta_key){.ttl = KEYMETA_UNSET, .created = KEYMETA_UNSET, .ds = ds};
+  if (ds) ds->publish = KEYMETA_UNSET;
   for (int event = 0; event < KEYMETA_EVENTS; event++) key->times[event] = KEYMETA_UNSET;
   return read_with(parse_public, public_path, key, error) &&
          read_with(parse_private, private_path, key, error);

@@ -18,6 +18,16 @@
 
 enum { KEYMETA_PUBLISH, KEYMETA_ACTIVATE, KEYMETA_INACTIVE, KEYMETA_DELETE, KEYMETA_EVENTS };
 
+/* A record's data has at most 65,535 bytes, and a DNSKEY's other fields take four. */
+#define KEYMETA_MOST_KEY_BYTES 65531
+
+/* What it takes to roll a key-signing key, which is one with flags 257. */
+typedef struct {
+  int64_t publish; /* DSPublish, which may be KEYMETA_UNSET, and isn't after KEYMETA_LAST_TIME. */
+  size_t key_size;
+  uint8_t public_key[KEYMETA_MOST_KEY_BYTES];
+} keymeta_ds;
+
 /* Each time is in seconds since 1970, up to the end of the year 9999, or is KEYMETA_UNSET. */
 typedef struct {
   char zone[1024]; /* A name has at most 255 bytes, and each may be written as \DDD. */
@@ -27,6 +37,7 @@ typedef struct {
   int64_t ttl; /* This may be KEYMETA_UNSET too. */
   int64_t created;
   int64_t times[KEYMETA_EVENTS];
+  keymeta_ds *ds; /* The one that keymeta_read was given, or NULL for any other kind of key. */
 } keymeta_key;
 
 typedef struct {
@@ -36,9 +47,10 @@ typedef struct {
 } keymeta_error;
 
 /* Fails unless the public key is base64, and the times that are set come first, are in the order
- * of the enum above, and aren't after KEYMETA_LAST_TIME. Only `created` may be later. */
+ * of the enum above, and aren't after KEYMETA_LAST_TIME. Only `created` may be later.
+ * If `ds` is NULL, nothing that would go in it is read or checked. */
 bool keymeta_read(const char *public_path, const char *private_path, keymeta_key *key,
-                  keymeta_error *error);
+                  keymeta_ds *ds, keymeta_error *error);
 
 typedef enum { KEYMETA_PUBLIC, KEYMETA_PRIVATE } keymeta_part;
 

@@ -1,5 +1,5 @@
-// What a key's files say about it, apart from the key itself.
-import ./timing { Time, Times }
+// What a key's files say about it, apart from its private key.
+import ./timing { KeyTime, Time, Times }
 
 pub data Key {
   name: Text,  // The name of its files, without .key or .private.
@@ -10,10 +10,15 @@ pub data Key {
   ttl: u32?,
   created: Time?,
   times: Times,
+
+  // These are only read for a key-signing key, in a zone whose policy rolls those.
+  ds_publish: KeyTime? = none,  // From when the parent serves its DS record.
+  public_key: List<u8> = [],
 }
 
 // A key-signing key has the SEP flag too, and a revoked key has REVOKE.
 pub fn Key.is_zone_signing(self) -> Bool { @flags == 256 }
+pub fn Key.is_key_signing(self) -> Bool { @flags == 257 }
 
 // A signer finds a zone's keys by their names, which are K<zone>+<algorithm>+<tag>, with three
 // digits and then five. There, a byte such as a slash is written as %2F.

@@ -26,12 +26,14 @@ static StetOutcome fail_with(keymeta_error error) {
   });
 }
 
-static StetOutcome key_files_read(Text keys, Text zone, Text name, StetOutcome ok(Key result)) {
+static StetOutcome key_files_read(Text keys, Text zone, Text name, bool rolls_key_signing,
+                                  StetOutcome ok(Key result)) {
   keymeta_key key;
   keymeta_error error;
   const char *public_path = path_of(keys, zone, name, ".key");
   const char *private_path = path_of(keys, zone, name, ".private");
-  if (!keymeta_read(public_path, private_path, &key, &error)) return fail_with(error);
+  keymeta_ds *ds = rolls_key_signing ? stet_allocate(sizeof *ds) : NULL;
+  if (!keymeta_read(public_path, private_path, &key, ds, &error)) return fail_with(error);
 
   return ok((Key){
       .name = name,
@@ -47,6 +49,8 @@ static StetOutcome key_files_read(Text keys, Text zone, Text name, StetOutcome o
           .inactive = optional(key.times[KEYMETA_INACTIVE]),
           .delete = optional(key.times[KEYMETA_DELETE]),
       },
+      .ds_publish = optional(key.ds ? key.ds->publish : KEYMETA_UNSET),
+      .public_key = key.ds ? stet_bytes(key.ds->public_key, key.ds->key_size) : (Bytes){0},
   });
 }
 

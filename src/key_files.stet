@@ -9,8 +9,12 @@ pub data FileProblem { file: Text, line: Size?, reason: Text }
 // Each zone's key folder is `zone`, directly inside `keys`.
 pub port KeyFiles {
   // The C module refuses a file whose times are out of order. The claim checks that it did.
-  read(keys: grants.Readable, zone: Str, name: Str) reads keys within forever
-    -> ok(Key) | failed(FileProblem)
+  read(
+    keys: grants.Readable,
+    zone: Str,
+    name: Str,
+    rolls_key_signing: Bool,
+  ) reads keys within forever -> ok(Key) | failed(FileProblem)
     require not zone.has(0) and not name.has(0)
     guarded claim if result is :ok(key) { key.times.is_in_order() }
     // New times are saved under this name.

@@ -3,7 +3,7 @@ import sim
 import tasks
 
 fn read(zone: Str, name: Str) -> KeyFiles.read {
-  KeyFiles.read(grants.readable("testdata/keys"), zone, name)
+  KeyFiles.read(grants.readable("testdata/keys"), zone, name, rolls_key_signing: true)
 }
 
 test "a key is read from its two files" {
@@ -44,7 +44,13 @@ test "a private key is never copied to a file that wasn't made for it" {
 type CarelessModule { name: Text = "Kany", times: Times = Times {} }
 
 CarelessModule is KeyFiles {
-  fn read(self, _keys: grants.Readable, zone: Str, _name: Str) -> KeyFiles.read {
+  fn read(
+    self,
+    _keys: grants.Readable,
+    zone: Str,
+    _name: Str,
+    _rolls_key_signing: Bool,
+  ) -> KeyFiles.read {
     :ok(Key {
       name: @name,
       zone,

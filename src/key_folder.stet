@@ -44,7 +44,7 @@ pub data Contents { keys: List<Key> = [], refused: List<FolderProblem> = [] }
 
 // A .key with no .private, as for a key-signing key that's kept offline, can't sign and is left
 // out.
-pub fn read_keys(keys: Path, zone: Str) -> Contents {
+pub fn read_keys(keys: Path, zone: Str, policy: Policy) -> Contents {
   claim if succeeds { result.keys.all_distinct(key => key.name) }
   claim if succeeds {
     every key in result.keys { key.times.is_in_order() }
@@ -59,7 +59,13 @@ pub fn read_keys(keys: Path, zone: Str) -> Contents {
     name = file.strip_suffix(".private") else continue
     if not is_key_name(name) { continue }
 
-    key = read_key(keys, zone, name, kinds) catch problem {
+    key = read_key(
+      keys,
+      zone,
+      name,
+      kinds,
+      rolls_key_signing: policy.ksk is not none,
+    ) catch problem {
       found.refused.push(problem)
       continue
     }
@@ -90,13 +96,19 @@ fn count_spellings(kinds: Map<Text, system.FileKind>) -> Map<List<u8>, Int> {
 }
 
 // `kinds` has each of the folder's files.
-fn read_key(keys: Path, zone: Str, name: Str, kinds: Map<Text, system.FileKind>) -> Key {
+fn read_key(
+  keys: Path,
+  zone: Str,
+  name: Str,
+  kinds: Map<Text, system.FileKind>,
+  rolls_key_signing: Bool,
+) -> Key {
   // Reading a pipe would hang, and saving would replace a link.
   for part in ["{name}.key", "{name}.private"] {
     if kinds.get(part) is some(kind) and kind is not :file { fail FolderProblem.not_a_file(part) }
   }
 
-  key = match KeyFiles.read(grants.readable(keys), zone, name) {
+  key = match KeyFiles.read(grants.readable(keys), zone, name, rolls_key_signing) {
     :ok(read) => read
     :failed(problem) => fail FolderProblem.bad_file(problem)
     :timed_out | :canceled | :malformed => fail FolderProblem.no_answer(name)
@@ -107,9 +119,8 @@ fn read_key(keys: Path, zone: Str, name: Str, kinds: Map<Text, system.FileKind>)
   if not key.is_named_for_its_tag() { fail FolderProblem.wrong_tag(name) }
 
   // BIND would go by the .state file, and ignore the times that were set here.
-  if key.is_zone_signing() and kinds.has("{name}.state") {
-    fail FolderProblem.managed_by_bind(name)
-  }
+  is_rolled = key.is_zone_signing() or (rolls_key_signing and key.is_key_signing())
+  if is_rolled and kinds.has("{name}.state") { fail FolderProblem.managed_by_bind(name) }
 
   key
 }

@@ -94,7 +94,7 @@ fn plan_zone(keys: Path, zone: Str, at: Moment?, edit refused: List<FolderProble
 
   _lock = io.lock("{keys}/{zone}/", shared: true)
   policy = key_folder.read_policy(keys, zone)
-  found = key_folder.read_keys(keys, zone)
+  found = key_folder.read_keys(keys, zone, policy)
   refused = found.refused
   now = whole_seconds(at else Clock.now())
   findings_of(zone, found, decide(found, policy, now), now)
@@ -105,13 +105,13 @@ fn roll_zone(keys: Path, zone: Str, edit refused: List<FolderProblem>) -> Findin
   claim never uses Stderr
 
   // Neither the keys nor the clock are read until this run has its lock.
-  claim before key_folder.read_keys(_, _) { io.lock(shared: false) returned _ }
+  claim before key_folder.read_keys(_, _, _) { io.lock(shared: false) returned _ }
   claim before Clock.now() { io.lock(shared: false) returned _ }
 
   // What's saved is the whole plan for this zone's own keys and policy.
   claim before decide(given_keys, given_policy, _) {
-    (any key_folder.read_keys(folder, name) returned found {
-      folder == keys and name == zone and found == given_keys
+    (any key_folder.read_keys(folder, name, stated) returned found {
+      folder == keys and name == zone and stated == given_policy and found == given_keys
     })
       and (any key_folder.read_policy(folder, name) returned stated {
         folder == keys and name == zone and stated == given_policy
@@ -126,7 +126,7 @@ fn roll_zone(keys: Path, zone: Str, edit refused: List<FolderProblem>) -> Findin
 
   _lock = io.lock("{keys}/{zone}/")
   policy = key_folder.read_policy(keys, zone)
-  found = key_folder.read_keys(keys, zone)
+  found = key_folder.read_keys(keys, zone, policy)
   refused = found.refused
 
   // The clock is read after any wait for the lock, or a new time might already be in the past.

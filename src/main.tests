@@ -10,19 +10,28 @@ import ./key { Key }
 import ./key_files { FileProblem, KeyFiles }
 import ./timing { KeyTime, Times }
 
-// A key's file has its four times as numbers, with a dash for one that isn't set.
+// A key's file has its four times as numbers, with a dash for one that isn't set. A fifth number is
+// its DSPublish time.
 type FakeKeyFiles {}
 
-const slow_tag = "00000"         // Writing this key takes just over a minute.
-const key_signing_tag = "00257"  // This is a key-signing key, and its TTL is a day.
-const rsa_tags = "3"             // A key whose tag starts with this has algorithm 8, and not 13.
+const slow_tag = "00000"  // Writing this key takes just over a minute.
+
+// A key whose tag starts with this is key-signing, with a day's TTL.
+const key_signing_tags = "0025"
+const rsa_tags = "3"  // A key whose tag starts with this has algorithm 8, and not 13.
 
 FakeKeyFiles is KeyFiles {
-  fn read(self, keys: grants.Readable, zone: Str, name: Str) -> KeyFiles.read {
+  fn read(
+    self,
+    keys: grants.Readable,
+    zone: Str,
+    name: Str,
+    rolls_key_signing: Bool,
+  ) -> KeyFiles.read {
     file = "{name}.private"
     text = keys.read_text("{zone}/{file}") catch _ { return :failed(problem(file, "unreadable")) }
-    [publish, activate, inactive, delete] = text.words().map(word => KeyTime.of(try word.to_int()))
-      else return :failed(problem(file, "damaged"))
+    fields = text.words().map(word => KeyTime.of(try word.to_int()))
+    [publish, activate, inactive, delete, ..] = fields else return :failed(problem(file, "damaged"))
 
     times = Times { publish, activate, inactive, delete }
     digits = name.cut_last('+').1 else panic("a key's name has a tag")
@@ -30,8 +39,9 @@ FakeKeyFiles is KeyFiles {
     algorithm: u8 = if digits.starts_with(rsa_tags) { 8 } else { 13 }
     key = Key { name, zone, flags: 256, algorithm, tag, ttl: none, created: none, times }
     :ok(
-      if name.ends_with("+{key_signing_tag}") {
-        Key { ..key, flags: 257, ttl: 86_400 }
+      if digits.starts_with(key_signing_tags) {
+        ds_publish = if rolls_key_signing and fields.size > 4 { fields[4] } else { none }
+        Key { ..key, flags: 257, ttl: 86_400, ds_publish }
       } else {
         key
       }
@@ -196,10 +206,11 @@ test "a key that's set to retire too early fails the run, even if its algorithm 
   })
 }
 
-test "a key-signing key isn't shown, and only its TTL can refuse a zone" with scenarios {
+test "without ksk, a key-signing key isn't shown, and only its TTL can refuse a zone"
+    with scenarios {
   with_zone(() => {
-    add_key("a/Ka+013+{key_signing_tag}", "0 0 - -")
-    write_file("keys/a/Ka+013+{key_signing_tag}.state", "")
+    add_key("a/Ka+013+00257", "0 0 - -")
+    write_file("keys/a/Ka+013+00257.state", "")
     expect plan_at("1970-01-02") == CommandResult { stdout: first_plan }
 
     write_file("keys/a/policy.json", sample_policy.replace("1d", "23h59m59s"))
@@ -577,5 +588,21 @@ test "two commands at once act as if one ran after the other" (is_plan: Bool) wi
   with_zone(() => {
     if each(false, true) { _ = lose_successor() } else { _ = start_signing() }
     check_concurrent(roll, if is_plan { "plan --keys keys" } else { roll })
+  })
+}
+
+const ksk_policy = `
+  {"method": "pre-publication", "lifetime": "30d",
+   "propagation_delay": "1h", "max_ttl": "1d", "signing_delay": "2d",
+   "ksk": {"lifetime": "100d", "parent_delay": "1h", "ds_ttl": "1d"}}
+  `
+
+test "with ksk, a key-signing key that has a .state file is refused" with scenarios {
+  with_zone(() => {
+    write_file("keys/a/policy.json", ksk_policy)
+    add_key("a/Ka+013+00257", "0 0 - -")
+    write_file("keys/a/Ka+013+00257.state", "")
+    expect plan_at("1970-01-02")
+      == refusal("a: Ka+013+00257 has a .state file, so BIND's dnssec-policy is managing it")
   })
 }

@@ -10,10 +10,12 @@
   ((condition) ? (void)0 : (fprintf(stderr, "line %d: %s\n", __LINE__, #condition), exit(1)))
 
 #define RECORD "example.com. 3600 IN DNSKEY 256 3 13 cHVibGlj\n"
+#define KSK_RECORD "example.com. IN DNSKEY 257 3 13 cHVi bGlj\n"
 #define HEAD "Private-key-format: v1.3\nAlgorithm: 13 (ECDSAP256SHA256)\nPrivateKey: c2VjcmV0\n"
 #define LAST_TIME INT64_C(253402300799)
 
 static keymeta_key key;
+static keymeta_ds ds;
 static keymeta_error error;
 
 static void save(const char *path, const char *bytes, size_t size) {
@@ -25,7 +27,7 @@ static void save(const char *path, const char *bytes, size_t size) {
 static bool reads(const char *public_text, const char *private_text) {
   save("k.key", public_text, strlen(public_text));
   save("k.private", private_text, strlen(private_text));
-  return keymeta_read("k.key", "k.private", &key, &error);
+  return keymeta_read("k.key", "k.private", &key, &ds, &error);
 }
 
 static bool refuses(const char *public_text, const char *private_text, size_t line,
@@ -94,7 +96,7 @@ static void test_public_keys(void) {
 
   static const char with_zero[] = "a. IN DNSKEY 256 3 13 AQI\0";
   save("k.key", with_zero, sizeof with_zero - 1);
-  CHECK(!keymeta_read("k.key", "k.private", &key, &error) && strstr(error.reason, "base64"));
+  CHECK(!keymeta_read("k.key", "k.private", &key, &ds, &error) && strstr(error.reason, "base64"));
 
   CHECK(reads_key(256, 1, "AQIDBA==") && key.tag == 0x0203);
   CHECK(reads_key(256, 1, "AQID") && key.tag == 0x0102);
@@ -125,6 +127,8 @@ static void test_tags(void) {
       }
     }
     CHECK(reads_key(data[0] << 8 | data[1], data[3], text) && key.tag == (ac & 0xFFFF));
+    CHECK(reads_key(257, 13, text) && ds.key_size == size - 4);
+    CHECK(!memcmp(ds.public_key, data + 4, size - 4));
   }
 }
 
@@ -175,6 +179,35 @@ static void test_bad_times(void) {
     sprintf(end, "%s: 21060207062815\n", names[i]);
     CHECK(reads(RECORD, text) && key.times[i] == UINT32_MAX);
   }
+}
+
+static bool reads_without_ds(void) {
+  return keymeta_read("k.key", "k.private", &key, NULL, &error) && !key.ds;
+}
+
+static void test_ds(void) {
+  CHECK(reads(KSK_RECORD, HEAD "dspublish: 21060207062815\n"));
+  CHECK(key.ds == &ds && ds.publish == UINT32_MAX && key.times[KEYMETA_PUBLISH] == KEYMETA_UNSET);
+  CHECK(reads("; DSPublish: 20270101000000\n" KSK_RECORD, HEAD) && ds.publish == KEYMETA_UNSET);
+
+  /* These only matter in a key-signing key that's to be rolled. */
+  static const char *const bad[] = {
+      HEAD "\nDSPublish: soon\n",
+      HEAD "\nDSPublish: 19691231235959\n",
+      HEAD "\nDSPublish: 21060207062816\n",
+      HEAD "DSPublish: 20270101000000\nDSPublish: 20270101000000\n",
+  };
+  for (size_t i = 0; i < sizeof bad / sizeof *bad; i++) {
+    CHECK(refuses(KSK_RECORD, bad[i], 5, "the time") && reads_without_ds());
+    CHECK(reads(RECORD, bad[i]) && !key.ds);
+  }
+
+  /* 87,376 digits of base64 are 65,532 bytes. */
+  static char record[90000];
+  int size = sprintf(record, "a. IN DNSKEY 257 3 13 %087376d", 0);
+  CHECK(refuses(record, HEAD, 1, "too long") && reads_without_ds());
+  record[size - 1] = '=';
+  CHECK(reads(record, HEAD) && ds.key_size == 65531);
 }
 
 /* Tries every way to give each of the four fields one of three times, or none. */
@@ -246,13 +279,13 @@ static void test_dates(void) {
 static void check_damaged(const char *path, const char *bytes, size_t size) {
   const int64_t times[] = {1, 2, 3, KEYMETA_UNSET};
   save(path, bytes, size);
-  if (!keymeta_read("k.key", "k.private", &key, &error)) return;
+  if (!keymeta_read("k.key", "k.private", &key, &ds, &error)) return;
 
   save("new.key", "", 0);
   save("new.private", "", 0);
   CHECK(keymeta_copy_with_times(KEYMETA_PUBLIC, "k.key", "new.key", times, &error));
   CHECK(keymeta_copy_with_times(KEYMETA_PRIVATE, "k.private", "new.private", times, &error));
-  CHECK(keymeta_read("new.key", "new.private", &key, &error));
+  CHECK(keymeta_read("new.key", "new.private", &key, &ds, &error));
   CHECK(!memcmp(key.times, times, sizeof times));
 }
 
@@ -277,6 +310,7 @@ int main(void) {
   test_tags();
   test_fields();
   test_bad_times();
+  test_ds();
   test_order();
   test_copies();
   test_dates();
