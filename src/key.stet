@@ -1,4 +1,6 @@
 // What a key's files say about it, apart from its private key.
+import codec
+import sha256
 import ./timing { KeyTime, Time, Times }
 
 pub data Key {
@@ -25,8 +27,8 @@ pub fn Key.is_key_signing(self) -> Bool { @flags == 257 }
 pub fn Key.is_named_for_its_record(self) -> Bool {
   (rest, some(tag)) = @name.cut_last('+') else return false
   named = rest.bytes.percent_decode() else return false
-  zone = unescaped(@zone) else return false
-  named.equals_no_case_ascii(concat(["K", zone, "+{Int(@algorithm).zero_pad(3)}"]))
+  labels = labels_of(@zone) else return false
+  named.equals_no_case_ascii(concat(["K", labels.join("."), "+{Int(@algorithm).zero_pad(3)}"]))
     and tag.size == 5
     and tag.to_u64() is not none
 }
@@ -38,21 +40,49 @@ pub fn plain_spelling(name: Str) -> List<u8> {
   if name.bytes.percent_decode() is some(decoded) { decoded.lower_ascii() } else { copy name.bytes }
 }
 
-// In a record, \X stands for the character X, and \DDD for the byte with that number.
-fn unescaped(zone: [u8]) -> List<u8>? {
-  var bytes = List<u8>(), at = 0
+// The record for the parent to serve, as in RFC 4509. There's none if the owner isn't a DNS name.
+pub fn Key.ds_record(self) -> Text? {
+  owner = try canonical_name(@zone)
+  signed = concat([owner, @flags.be_bytes(), [3, @algorithm], @public_key])
+  digest = codec.hex(sha256.sha256(signed)).upper_ascii()
+  "{@zone} IN DS {@tag} {@algorithm} 2 {digest}"
+}
+
+// As in RFC 4034, section 6.2: each label in lower case after its size, and then the root's zero.
+fn canonical_name(zone: Str) -> List<u8>? {
+  if zone == "." { return [0] }
+  var labels = try labels_of(zone), name = List<u8>()
+  if labels.last()?.size == 0 { _ = labels.pop() }
+  for label in labels {
+    if not 1 <= label.size <= 63 { return none }
+    name.push(u8(label.size))
+    name.extend(label.lower_ascii())
+  }
+
+  name.push(0)
+  if name.size <= 255 { name } else { none }
+}
+
+// Splits a name at its dots, so the last part is usually empty. In a record, \X stands for the
+// character X, and \DDD for the byte with that number.
+fn labels_of(zone: [u8]) -> List<List<u8>>? {
+  var labels = List<List<u8>>(), label = List<u8>(), at = 0
   while at < zone.size {
-    if zone[at] != '\\' {
-      bytes.push(zone[at])
+    if zone[at] == '.' {
+      labels.push(replace(edit label, []))
+      at += 1
+    } else if zone[at] != '\\' {
+      label.push(zone[at])
       at += 1
     } else if zone.slice(at + 1, at + 4)?.parse_digits(10) is some(number) {
-      bytes.push(try u8.of(number))
+      label.push(try u8.of(number))
       at += 4
     } else {
-      bytes.push(try zone.get(at + 1))
+      label.push(try zone.get(at + 1))
       at += 2
     }
   }
 
-  bytes
+  labels.push(label)
+  labels
 }

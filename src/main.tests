@@ -606,3 +606,12 @@ test "with ksk, a key-signing key that has a .state file is refused" with scenar
       == refusal("a: Ka+013+00257 has a .state file, so BIND's dnssec-policy is managing it")
   })
 }
+
+test "with ksk, so is one whose owner can't have a DS record" with scenarios {
+  with_zone(() => {
+    write_file("keys/b..c/policy.json", ksk_policy)
+    add_key("b..c/Kb..c+013+00257", "0 0 - -")
+    expect plan_at("1970-01-02", "b..c")
+      == refusal("b..c: Kb..c+013+00257 has a DNSKEY record whose owner isn't a valid name")
+  })
+}

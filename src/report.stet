@@ -69,6 +69,7 @@ pub fn folder_problem(problem: FolderProblem) -> Text {
     :not_a_file(name) => "{name} isn't a regular file"
     :misnamed(name) => "{name} isn't named for its DNSKEY record, so a signer may not load it"
     :wrong_tag(name) => "{name} doesn't have its DNSKEY's key tag, so it may be a copy or damaged"
+    :bad_owner(name) => "{name} has a DNSKEY record whose owner isn't a valid name"
     :has_twin(name) => "{name} has the same algorithm and tag as another key"
     :managed_by_bind(name) => "{name} has a .state file, so BIND's dnssec-policy is managing it"
     :no_answer(name) => "the C module gave no usable answer for {name}"
