@@ -1,7 +1,7 @@
 // What a key's files say about it, apart from its private key.
 import codec
 import sha256
-import ./timing { KeyTime, Time, Times }
+import ./timing { KeyTime, Time, Times, has_passed }
 
 pub data Key {
   name: Text,  // The name of its files, without .key or .private.
@@ -21,6 +21,9 @@ pub data Key {
 // A key-signing key has the SEP flag too, and a revoked key has REVOKE.
 pub fn Key.is_zone_signing(self) -> Bool { @flags == 256 }
 pub fn Key.is_key_signing(self) -> Bool { @flags == 257 }
+
+// Whether the parent is known to serve its DS record.
+pub fn Key.is_confirmed(self, now: Time) -> Bool { has_passed(@ds_publish, now) }
 
 // A signer finds a zone's keys by their names, which are K<zone>+<algorithm>+<tag>, with three
 // digits and then five. There, a byte such as a slash is written as %2F.

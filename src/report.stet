@@ -55,6 +55,8 @@ pub fn notice(what: Notice) -> Text {
     :retirement_withdrawn(name) => "{name} has no successor, so its retirement is withdrawn"
     :retired_early(name) => "{name} was retired before its successor could have propagated"
     :will_retire_early(name) => "{name} is set to retire before its successor can have propagated"
+    :awaits_ds(name) =>
+      "{name} is ready: submit its DS record, and run ds-seen once the parent serves it"
   }
 }
 
@@ -80,6 +82,7 @@ pub fn folder_problem(problem: FolderProblem) -> Text {
 pub fn unworkable(why: Unworkable) -> Text {
   match why {
     :no_signer => "no zone-signing key is active, so there's nothing to roll"
+    :no_key_signer => "no key-signing key is active, so there's nothing to roll"
     :mixed_zones(first, second) => "the folder has keys for both {first} and {second}"
     :ttl_above_policy(name, ttl) => "{name} has a TTL of {ttl}s, which is above max_ttl"
   }

@@ -21,11 +21,16 @@ pub type Notice =
   | retirement_withdrawn(Text)
   | retired_early(Text)
   | will_retire_early(Text)
+  | awaits_ds(Text)
 
 // The changes have to be saved in this order, which is safe wherever it's cut short.
 pub data Plan { changes: List<Change> = [], notices: List<Notice> = [] }
 
-pub type Unworkable = no_signer | mixed_zones(Text, Text) | ttl_above_policy(Text, u32)
+pub type Unworkable =
+  | no_signer
+  | no_key_signer
+  | mixed_zones(Text, Text)
+  | ttl_above_policy(Text, u32)
 
 pub fn plan(keys: [Key], policy: Policy, now: Time) -> Plan {
   require keys.all(key => key.times.is_in_order())
@@ -136,7 +141,11 @@ fn plan_line(keys: [Key], policy: Policy, now: Time) -> Plan {
   var notices = retired
     .filter(key => retired_early(key.times, keys, policy))
     .map(key => Notice.retired_early(key.name))
-  if shortage(line[line.size - 1], policy, now) is some(notice) { notices.push(notice) }
+  last = line[line.size - 1]
+  if shortage(last, timeline.successor_due(last.times, policy), now) is some(notice) {
+    notices.push(notice)
+  }
+
   Plan { changes, notices }
 }
 
@@ -172,7 +181,7 @@ fn schedule_removals(retired: [Key], replaced: Time, policy: Policy, now: Time) 
 
 // Whether a key retired when no other was both signing and in every cache. The one that took over
 // may have retired since, so the keys that sign now can't tell.
-fn retired_early(key: Times, keys: [Key], policy: Policy) -> Bool {
+pub fn retired_early(key: Times, keys: [Key], policy: Policy) -> Bool {
   retired = key.inactive else return false
   not keys.any(other => {
     other.times.stage(retired) is :signing
@@ -181,7 +190,7 @@ fn retired_early(key: Times, keys: [Key], policy: Policy) -> Bool {
 }
 
 // An algorithm's last key has no successor to wait for, as when the operator is dropping it.
-fn hasty_hand_overs(keys: [Key], policy: Policy, now: Time) -> List<Notice> {
+pub fn hasty_hand_overs(keys: [Key], policy: Policy, now: Time) -> List<Notice> {
   var notices = List<Notice>()
   scheduled = keys.filter(key => key.times.activate is not none)
   for _, kin in scheduled.group_by(key => key.algorithm) {
@@ -213,34 +222,30 @@ fn line_of(keys: [Key], policy: Policy, now: Time) -> List<Key> {
     .sorted_by(key => (or_never(key.times.activate), or_never(key.times.inactive), key.name[..]))
 
   last = line[line.size - 1].times
-  if needs_successor(last, now) and best_spare(keys, last, policy, now) is some(spare) {
-    line.push(spare)
-  }
+  due = timeline.successor_due(last, policy)
+  if needs_successor(last, now) and best_spare(keys, due, now) is some(spare) { line.push(spare) }
 
   line
 }
 
 // The spare that would be published first. One with no times would be published when it's due, so
 // it only beats a publish time that's later than that. Of several like it, the oldest is best.
-fn best_spare(keys: [Key], last: Times, policy: Policy, now: Time) -> Key? {
-  due = max(timeline.successor_due(last, policy), now + 1)
+pub fn best_spare(keys: [Key], due: Int, now: Time) -> Key? {
   keys.filter(key => key.times.activate is none).min_by(key => {
-    published = if key.times.publish is some(set) { Int(set) } else { due }
+    published = if key.times.publish is some(set) { Int(set) } else { max(due, now + 1) }
     (published, key.times.publish is none, or_never(key.created), key.name[..])
   })
 }
 
 // Only one rollover is scheduled ahead, unless the operator has given its key a retire time too.
-fn needs_successor(times: Times, now: Time) -> Bool {
+pub fn needs_successor(times: Times, now: Time) -> Bool {
   has_passed(times.activate, now) or times.inactive is not none
 }
 
 // Says what's lacking if the last key in a line needs a successor, which it then didn't get.
-fn shortage(last: Key, policy: Policy, now: Time) -> Notice? {
+pub fn shortage(last: Key, due: Int, now: Time) -> Notice? {
   if not needs_successor(last.times, now) { return none }
   if last.times.inactive is not none { return :retirement_withdrawn(last.name) }
-
-  due = timeline.successor_due(last.times, policy)
   if due <= now { return :overdue(last.name) }
   :needs_spare(last.name, Time.of(due))
 }

@@ -1,5 +1,5 @@
 // The two rollover timelines for zone-signing keys in RFC 7583, sections 3.2.1 and 3.2.2.
-import ./policy { Policy }
+import ./policy { Policy, Seconds }
 import ./timing { KeyTime, Time, Times, has_passed, last_key_time, or_never }
 
 // A time that the rollover needs is after `last_key_time`.
@@ -94,7 +94,7 @@ pub spec fn is_set_by(times: Times, latest: Int) -> Bool {
 
 // Returns the time for an event that mustn't come before `earliest`. One that has passed is left
 // alone, and one that's already set is only ever postponed, since caches may be relying on it.
-fn settle(was: KeyTime?, earliest: Int, now: Time) -> KeyTime {
+pub fn settle(was: KeyTime?, earliest: Int, now: Time) -> KeyTime {
   if was is some(set) and (set <= now or set >= earliest) { return set }
   KeyTime.of(max(earliest, now + 1)) else fail TooLate {}
 }
@@ -116,8 +116,8 @@ fn overlap(policy: Policy) -> Int {
 }
 
 // A key is due to retire as its lifetime ends, unless the operator has set a time.
-fn retirement_due(key: Times, policy: Policy) -> Int {
-  if key.inactive is some(set) { set } else { or_never(key.activate) + policy.lifetime }
+pub fn retirement_due(key: Times, lifetime: Seconds) -> Int {
+  if key.inactive is some(set) { set } else { or_never(key.activate) + lifetime }
 }
 
 // Sets the times at which `successor` takes over from `key`. Neither may have retired yet.
@@ -149,7 +149,7 @@ pub fn hand_over(edit key: Times, edit successor: Times, policy: Policy, now: Ti
   started = or_never(key.activate)
 
   // A successor that already has its times has settled when the rollover is.
-  due = if successor.activate is none { retirement_due(key, policy) } else { 0 }
+  due = if successor.activate is none { retirement_due(key, policy.lifetime) } else { 0 }
 
   publish = successor.publish else settle(none, due - lead_time(policy), now)
   ready = publish + policy.publication_interval()
@@ -168,7 +168,7 @@ pub fn hand_over(edit key: Times, edit successor: Times, policy: Policy, now: Ti
 
 // When a successor has to be published, if this key is to retire on time.
 pub fn successor_due(key: Times, policy: Policy) -> Int {
-  retirement_due(key, policy) - lead_time(policy)
+  retirement_due(key, policy.lifetime) - lead_time(policy)
 }
 
 // Keeps a key that has already retired in the zone until its signatures have left every cache.

@@ -1,0 +1,192 @@
+import ./timing { KeyTime, last_key_time }
+
+// Ipub is 110, and Iret is 150.
+const sample = Policy {
+  method: :pre_publication,
+  lifetime: 400,
+  propagation_delay: 10,
+  max_ttl: 100,
+  signing_delay: 40,
+}
+
+// Ids is 90, so the lead is 200.
+const sample_ksk = KskPolicy { lifetime: 1000, parent_delay: 20, ds_ttl: 70 }
+
+fn times(publish: Time?, activate: Time?, inactive: Time? = none, delete: Time? = none) -> Times {
+  Times { publish, activate, inactive, delete }
+}
+
+fn ksk(name: Str, times: Times = Times {}, ds: KeyTime? = none) -> Key {
+  Key {
+    name,
+    zone: "example.com.",
+    flags: 257,
+    algorithm: 13,
+    tag: 0,
+    ttl: none,
+    created: 0,
+    times,
+    ds_publish: ds,
+  }
+}
+
+fn changes(keys: [Key], now: Time, rules: KskPolicy = sample_ksk) -> List<(Text, Times)> {
+  plan(keys, sample, rules, now).changes.map(change => (change.key.name, change.times))
+}
+
+fn notices(keys: [Key], now: Time) -> List<Notice> { plan(keys, sample, sample_ksk, now).notices }
+
+test "a spare starts the lead before the lifetime ends, and the old key gets no times" {
+  keys = [ksk("a", times(0, 0)), ksk("b"), ksk("c")]
+  expect changes(keys, 100) == [("b", times(800, 800))] and notices(keys, 100) == []
+  expect changes(keys, 100, KskPolicy { ..sample_ksk, ds_ttl: 1 }) == [("b", times(850, 850))]
+  expect changes(keys, 5000) == [("b", times(5001, 5001))]
+  expect plan(keys, Policy { ..sample, method: :double_signature }, sample_ksk, 100)
+    == plan(keys, sample, sample_ksk, 100)
+}
+
+test "a spare's own publish time is kept, and one that's too late is passed over" {
+  old_key = ksk("a", times(0, 0))
+  expect changes([old_key, ksk("b"), ksk("c", times(5, none))], 100) == [("c", times(5, 800))]
+  expect changes([old_key, ksk("b"), ksk("c", times(801, none))], 100) == [("b", times(800, 800))]
+  expect changes([old_key, ksk("c", times(801, none))], 100) == [("c", times(801, 801))]
+}
+
+test "with no spare, the operator is told when one is due" {
+  expect notices([ksk("a", times(0, 0))], 799) == [:needs_spare("a", 800)]
+  expect notices([ksk("a", times(0, 0))], 800) == [:overdue("a")]
+  expect notices([ksk("a", times(0, 0, 900))], 100) == [:retirement_withdrawn("a")]
+}
+
+test "a successor is ready once it has signed for Ipub, until it's confirmed" {
+  keys = [ksk("a", times(0, 0)), ksk("b", times(700, 800), ds: each(none, 5000))]
+  expect notices(keys, 909) == [] and notices(keys, each(910, 4999)) == [:awaits_ds("b")]
+  expect changes(keys + [ksk("c")], each(100, 909, 4999)) == []
+}
+
+test "a key whose predecessor has been removed is no successor" {
+  keys = [ksk("a", times(0, 0, 300, 300)), ksk("b", times(100, 100))]
+  expect notices(keys, 300) == [:needs_spare("b", 900)]
+}
+
+test "the old key goes at the latest of the two waits and the next second" {
+  old_key = ksk("a", times(0, 0))
+  expect changes([old_key, ksk("b", times(800, 800), ds: 920)], 920)
+    == [("a", times(0, 0, 1010, 1010))]
+  expect changes([old_key, ksk("b", times(700, 800), ds: 810)], 920)
+    == [("a", times(0, 0, 950, 950))]
+  expect changes([old_key, ksk("b", times(800, 800), ds: 920)], 1010)
+    == [("a", times(0, 0, 1011, 1011))]
+}
+
+test "a time that's set is postponed if it's too early, and otherwise kept" {
+  successor = ksk("b", times(800, 800), ds: 920)
+  expect changes([ksk("a", times(0, 0, 1009, 1500)), successor], 920)
+    == [("a", times(0, 0, 1010, 1500))]
+  expect changes([ksk("a", times(0, 0, 1500)), successor], 920) == [("a", times(0, 0, 1500, 1500))]
+  expect changes([ksk("a", times(0, 0, 1010, 1500)), successor], each(920, 1499)) == []
+}
+
+test "once the successor is confirmed and signing, the next spare is scheduled, and saved first" {
+  old_key = ksk("a", times(0, 0))
+  expect changes([old_key, ksk("b", times(800, 800), ds: 920), ksk("c")], 920)
+    == [("c", times(1600, 1600)), ("a", times(0, 0, 1010, 1010))]
+  expect changes([old_key, ksk("b", ds: 50), ksk("c")], 100)
+    == [("b", times(800, 800)), ("a", times(0, 0, 950, 950))]
+  expect changes(
+    [ksk("a", times(0, 0, 950, 950)), ksk("b", times(800, 800), ds: 50), ksk("c")],
+    799,
+  ) == []
+}
+
+test "a retire time that was set by hand starts the spare, and is withdrawn" {
+  keys = [ksk("a", times(0, 0, 500, 600)), ksk("b")]
+  expect changes(keys, 100) == [("b", times(300, 300)), ("a", times(0, 0))]
+  expect notices(keys, 100) == [:retirement_withdrawn("a")]
+}
+
+test "a spare starts after the key that it succeeds" {
+  keys = [ksk("a", times(0, 0, 650, 650)), ksk("b", times(500, 500, 510), ds: 0), ksk("c")]
+  expect changes(keys, 100) == [("c", times(310, 501)), ("b", times(500, 500))]
+}
+
+test "each key waits for its own successor, and any that's unconfirmed holds up the spare" {
+  keys = [
+    ksk("a", times(0, 0)),
+    ksk("b", times(100, 100)),
+    ksk("c", times(200, 200), ds: 400),
+    ksk("d"),
+  ]
+  expect changes(keys, 400) == [("b", times(100, 100, 490, 490))]
+  expect notices(keys, 400) == [:awaits_ds("b")]
+}
+
+test "of keys that started together, the one that was confirmed last stays" {
+  keys = [
+    ksk("a", times(0, 0, each(none, 900)), ds: 300),
+    ksk("b", times(0, 0), ds: each(none, 200)),
+  ]
+  expect changes(keys, 300).last() == ("b", times(0, 0, 390, 390))
+  expect notices([ksk("a", times(0, 0)), ksk("b", times(0, 0, 900))], 300)
+    == [:retirement_withdrawn("b"), :awaits_ds("a")]
+}
+
+test "a key that was retired by hand isn't removed until its successor is confirmed" {
+  retired = ksk("a", times(0, 0, 300, 310))
+  expect changes([retired, ksk("b", times(100, 100))], 305) == [("a", times(0, 0, 300))]
+  expect notices([retired, ksk("b", times(100, 100))], 305)
+    == [:retirement_withdrawn("a"), :awaits_ds("b")]
+  expect changes([retired, ksk("b", times(100, 100), ds: 305)], 305)
+    == [("a", times(0, 0, 300, 395))]
+  expect notices([retired, ksk("b", times(191, 191), ds: 305)], 305)
+    == [:retired_early("a"), :needs_spare("b", 991)]
+}
+
+test "a newer key that was abandoned is no successor, even if it was confirmed" {
+  keys = [ksk("a", times(0, 0)), ksk("b", times(100, 100, 300), ds: 250)]
+  expect changes(keys, 400) == [] and notices(keys, 400) == [:needs_spare("a", 800)]
+}
+
+test "only a key-signing key of the same algorithm is a successor, or is changed" {
+  next = ksk("b", times(100, 100), ds: 250)
+  other =
+    each(Key { ..next, flags: 256 }, Key { ..next, flags: 385 }, Key { ..ksk("b"), algorithm: 8 })
+  expect plan([ksk("a", times(0, 0)), other], sample, sample_ksk, 400)
+    == Plan { notices: [:needs_spare("a", 800)] }
+}
+
+test "each algorithm has its own line" {
+  rsa = [ksk("c", times(0, 50)), ksk("d")].map(key => Key { ..key, algorithm: 8 })
+  keys = [ksk("a", times(0, 0)), ksk("b", times(100, 100))] + rsa
+  expect changes(keys, 400) == [("d", times(850, 850))] and notices(keys, 400) == [:awaits_ds("b")]
+}
+
+test "a line with no key that's signing is left alone, but a hasty hand-over is reported" {
+  rsa = [ksk("b", times(200, 200, 300, 300)), ksk("c", times(300, 300))].map(key => Key {
+    ..key,
+    algorithm: 8,
+  })
+
+  expect plan([ksk("a", times(0, 0))] + rsa, sample, sample_ksk, 100)
+    == Plan { notices: [:needs_spare("a", 800), :will_retire_early("b")] }
+}
+
+test "a zone needs a key-signing key that's signing" {
+  key = each(ksk("a"), ksk("a", times(0, 101)), ksk("a", times(0, 0, 100)), Key {
+    ..ksk("a", times(0, 0)),
+    flags: 256,
+  })
+
+  expect changes([key], 100) fails :no_key_signer
+}
+
+test "no time is set after the last that 32 bits hold" {
+  end = last_key_time
+  expect changes([ksk("a", times(0, end - 800)), ksk("b")], end - 800) == [("b", times(end, end))]
+  expect changes([ksk("a", times(0, end - 799)), ksk("b")], end - 799) fails timeline.TooLate {}
+
+  old_key = ksk("a", times(0, 0))
+  expect changes([old_key, ksk("b", times(5, 5), ds: end - 90)], end - 9)
+    == [("a", times(0, 0, end, end))]
+  expect changes([old_key, ksk("b", times(5, 5), ds: end - 89)], end - 9) fails timeline.TooLate {}
+}
