@@ -5,6 +5,7 @@ import io
 import printf
 import ./key_files { KeyFiles }
 import ./key_folder { Contents, FolderProblem }
+import ./key_signing
 import ./policy { BadPolicy, Policy }
 import ./report
 import ./rollover { Plan, Unworkable }
@@ -12,7 +13,7 @@ import ./timeline { TooLate }
 import ./timing { Time }
 import ./withdrawal
 
-// Rolls DNSSEC zone-signing keys over by the timelines of RFC 7583.
+// Rolls DNSSEC signing keys over by the timelines of RFC 7583.
 data Options {
   keys: cli.File,  // the folder that holds each zone's key folder
   command: Command,
@@ -48,9 +49,9 @@ fn complain(zone: Str, message: Str) {
 
 data Findings { schedule: Text?, notices: List<rollover.Notice> }
 
-fn findings_of(zone: Str, found: Contents, plan: Plan, now: Time) -> Findings {
+fn findings_of(zone: Str, found: Contents, policy: Policy, plan: Plan, now: Time) -> Findings {
   if not found.refused.is_empty() { return Findings { schedule: none, notices: plan.notices } }
-  Findings { schedule: report.schedule(zone, found.keys, plan, now), notices: plan.notices }
+  Findings { schedule: report.schedule(zone, found.keys, policy, plan, now), notices: plan.notices }
 }
 
 // Returns false if a notice needs the operator's attention.
@@ -69,20 +70,36 @@ fn decide(found: Contents, policy: Policy, now: Time) -> Plan {
     found.refused.is_empty() and keys == found.keys and stated == policy and at == now
   }
 
+  claim before key_signing.plan(keys, stated, ksk, at) {
+    found.refused.is_empty()
+      and keys == found.keys
+      and stated == policy
+      and policy.ksk == ksk
+      and at == now
+  }
+
   claim before withdrawal.plan(keys, at) { keys == found.keys and at == now }
-  claim if succeeds and found.refused.is_empty() {
+  claim if succeeds and found.refused.is_empty() and policy.ksk is none {
     last rollover.plan returned made and result == made
+  }
+
+  claim if succeeds and found.refused.is_empty() and policy.ksk is not none {
+    last rollover.plan returned first
+      and last key_signing.plan returned second
+      and result.changes == first.changes + second.changes
+      and result.notices == first.notices + second.notices
   }
 
   claim if not found.refused.is_empty() {
     succeeds and last withdrawal.plan returned made and result == made
   }
 
-  if found.refused.is_empty() {
-    rollover.plan(found.keys, policy, now)
-  } else {
-    withdrawal.plan(found.keys, now)
-  }
+  if not found.refused.is_empty() { return withdrawal.plan(found.keys, now) }
+
+  first = rollover.plan(found.keys, policy, now)
+  ksk = policy.ksk else return first
+  second = key_signing.plan(found.keys, policy, ksk, now)
+  Plan { changes: first.changes + second.changes, notices: first.notices + second.notices }
 }
 
 // This and `roll_zone` set `refused` as soon as it's known, so that a later failure can't hide it.
@@ -97,7 +114,7 @@ fn plan_zone(keys: Path, zone: Str, at: Moment?, edit refused: List<FolderProble
   found = key_folder.read_keys(keys, zone, policy)
   refused = found.refused
   now = whole_seconds(at else Clock.now())
-  findings_of(zone, found, decide(found, policy, now), now)
+  findings_of(zone, found, policy, decide(found, policy, now), now)
 }
 
 fn roll_zone(keys: Path, zone: Str, edit refused: List<FolderProblem>) -> Findings {
@@ -133,7 +150,7 @@ fn roll_zone(keys: Path, zone: Str, edit refused: List<FolderProblem>) -> Findin
   now = whole_seconds(Clock.now())
   plan = decide(found, policy, now)
   key_folder.save(keys, zone, plan.changes, now)
-  findings_of(zone, found, plan, now)
+  findings_of(zone, found, policy, plan, now)
 }
 
 fn name_refused(zone: Str, refused: [FolderProblem]) {

@@ -615,3 +615,49 @@ test "with ksk, so is one whose owner can't have a DS record" with scenarios {
       == refusal("b..c: Kb..c+013+00257 has a DNSKEY record whose owner isn't a valid name")
   })
 }
+
+test "key-signing keys are shown last, in the order that they start" with scenarios {
+  with_zone(() => {
+    write_file("keys/a/policy.json", ksk_policy)
+    expect plan_at("1970-01-02")
+      == refusal("a: no key-signing key is active, so there's nothing to roll")
+
+    add_key("a/Ka+013+00250", "- - - -")
+    add_key("a/Ka+013+00251", "0 1 - - 60")
+    add_key("a/Ka+013+00252", "0 0 1 1 0")
+    key_signing_plan = """
+        Ka+013+00252  removed  (key-signing)
+        Ka+013+00251  signing  (key-signing)
+          publish   1970-01-01T00:00:00Z
+          activate  1970-01-01T00:00:01Z
+          ds-seen   1970-01-01T00:01:00Z
+        Ka+013+00250  scheduled  (key-signing)
+          publish   1970-04-07T23:00:01Z  (new)
+          activate  1970-04-07T23:00:01Z  (new)
+
+      """
+    expect plan_at("1970-01-02") == CommandResult { stdout: first_plan + key_signing_plan }
+  })
+}
+
+// Zone a has just a combined key, 250, and then `scene` adds the others.
+fn with_combined_key(scene: fn()) {
+  scenarios.run(main, autostart: false, files: [("keys/a/policy.json", ksk_policy)], () => {
+    add_key("a/Ka+013+00250", "0 0 - -")
+    scene()
+  })
+}
+
+test "a ready key's DS is offered, and fails the run" with scenarios {
+  with_combined_key(() => {
+    add_key("a/Ka+013+00251", "{day} {day} - -")
+    expect plan_at("1970-01-03") is CommandResult { exit_code: 0, stdout, stderr: "" }
+      and not stdout.contains("submit")
+
+    offer = plan_at("1970-01-04")
+    expect offer.stdout.lines().last()?.starts_with("    submit    a IN DS 251 13 2 ") == true
+    expect CommandResult { ..offer, stdout: "" } == refusal(
+      "a: Ka+013+00251 is ready: submit its DS record, and run ds-seen once the parent serves it"
+    )
+  })
+}

@@ -42,9 +42,12 @@ pub spec fn fit_together(keys: [Key], policy: Policy, now: Time) -> Bool {
   }
 }
 
+// With `ksk`, a zone may do without zone-signing keys.
 pub spec fn is_workable(keys: [Key], policy: Policy, now: Time) -> Bool {
   fit_together(keys, policy, now)
-    and any key in keys { key.flags == 256 and signs_at(key.times, now) }
+    and ((any key in keys { key.flags == 256 and signs_at(key.times, now) })
+      or (policy.ksk is not none
+        and every key in keys { key.flags != 256 or has_passed(key.times.delete, now) }))
 }
 
 // Neither the present nor any key's times are near `last_key_time`, in 2106.

@@ -3,21 +3,34 @@ import printf
 import ./key { Key }
 import ./key_files { FileProblem }
 import ./key_folder { FolderProblem }
+import ./policy { Policy }
 import ./rollover { Notice, Plan, Unworkable }
 import ./timing { Time, Times, format, or_never }
 
-// Lists the zone-signing keys as they are once the plan is saved, and marks the times that differ.
-pub fn schedule(zone: Str, keys: [Key], plan: Plan, now: Time) -> Text {
+// Lists the keys that are rolled as they are once the plan is saved, and marks the times that
+// differ.
+pub fn schedule(zone: Str, keys: [Key], policy: Policy, plan: Plan, now: Time) -> Text {
   changed = Map.of(plan.changes, change => (change.key.name, change.times))
+  ready =
+    Set.of(plan.notices.filter_map(notice => if notice is :awaits_ds(name) { name } else { none }))
   rows = keys
-    .filter(key => key.is_zone_signing())
-    .map(key => (key.name, key.times, changed.get(key.name) else key.times))
+    .filter(key => key.is_zone_signing() or (key.is_key_signing() and policy.ksk is not none))
+    .map(key => (key, changed.get(key.name) else key.times))
 
   var lines: List<Text> = [zone]
-  for (name, was, times) in rows.sorted_by(row => or_never(row.2.activate)) {
+  for (key, times) in rows.sorted_by(row => (row.0.is_key_signing(), or_never(row.1.activate))) {
     stage = times.stage(now)
-    lines.push("  {name}  {stage.name}")
-    if stage is not :removed { lines.append(event_lines(was, times)) }
+    role = if key.is_key_signing() { "  (key-signing)" } else { "" }
+    lines.push("  {key.name}  {stage.name}{role}")
+    if stage is :removed { continue }
+
+    lines.append(event_lines(key.times, times))
+    if key.ds_publish is some(seen) and key.is_confirmed(now) {
+      lines.push("    ds-seen   {format(seen)}")
+    } else if ready.has(key.name) {
+      record = key.ds_record() else panic("a key that can't have a DS record is refused")
+      lines.push("    submit    {record}")
+    }
   }
 
   lines.map(line => printf.replace_control_chars(line)).join("\n")

@@ -1,4 +1,4 @@
-// Decides what to change in one zone's keys, and in what order.
+// Decides what to change in one zone's zone-signing keys, and in what order.
 part proofs/rollover
 
 import ./key { Key }
@@ -67,7 +67,7 @@ pub fn plan(keys: [Key], policy: Policy, now: Time) -> Plan {
 
   check_keys(keys, policy, now)
   signing = keys.filter(key => key.is_zone_signing() and key.times.stage(now) is :signing)
-  if signing.is_empty() { fail Unworkable.no_signer }
+  if signing.is_empty() and needs_signer(keys, policy, now) { fail Unworkable.no_signer }
 
   // Every algorithm has to sign the whole zone, so a key can only hand over to one of its own kind.
   var planned = Plan {}
@@ -99,6 +99,12 @@ pub fn plan(keys: [Key], policy: Policy, now: Time) -> Plan {
   idle = keys.filter(key => key.is_zone_signing() and not algorithms.has(key.algorithm))
   planned.notices.append(hasty_hand_overs(idle, policy, now))
   planned
+}
+
+// Where key-signing keys are rolled, one may sign the whole zone.
+fn needs_signer(keys: [Key], policy: Policy, now: Time) -> Bool {
+  policy.ksk is none
+    or keys.any(key => key.is_zone_signing() and not has_passed(key.times.delete, now))
 }
 
 fn check_keys(keys: [Key], policy: Policy, now: Time) {

@@ -194,6 +194,21 @@ test "keys that can't be rolled safely are refused" {
   expect changes([signing, Key { ..zsk("b"), zone: "EXAMPLE.com.", ttl: 100 }], 100).size == 2
 }
 
+test "with ksk, a zone needs no zone-signing keys, but one of any that it has must be signing" {
+  with_ksk = Policy {
+    ..sample,
+    ksk: policy.KskPolicy { lifetime: 1000, parent_delay: 1, ds_ttl: 1 },
+  }
+
+  combined = Key { ..zsk("a", times(0, 0)), flags: 257 }
+  expect plan([combined], with_ksk, 100) == Plan {}
+  expect plan([combined, zsk("b", times(0, 0, 50, 100))], with_ksk, 100) == Plan {}
+  expect plan([Key { ..combined, ttl: 101 }], with_ksk, 100) fails :ttl_above_policy("a", 101)
+
+  idle = zsk("b", each(Times {}, times(0, 101), times(0, 0, 50, 101)))
+  expect plan([combined, idle], with_ksk, 100) fails :no_signer
+}
+
 test "any key's TTL counts until that key is removed" {
   long_lived = Key { ..zsk("b", times(0, 0, 50, 100)), flags: each(256, 257, 384), ttl: 101 }
   keys = [zsk("a", times(0, 0)), Key { ..long_lived, algorithm: each(8, 13) }]
