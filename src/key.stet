@@ -22,6 +22,11 @@ pub data Key {
 pub fn Key.is_zone_signing(self) -> Bool { @flags == 256 }
 pub fn Key.is_key_signing(self) -> Bool { @flags == 257 }
 
+// `rolls_key_signing` is whether the zone's policy has `ksk`.
+pub fn Key.is_rolled(self, rolls_key_signing: Bool) -> Bool {
+  @is_zone_signing() or (rolls_key_signing and @is_key_signing())
+}
+
 // Whether the parent is known to serve its DS record.
 pub fn Key.is_confirmed(self, now: Time) -> Bool { has_passed(@ds_publish, now) }
 

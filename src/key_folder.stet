@@ -119,12 +119,14 @@ fn read_key(
   if not key.is_named_for_its_record() { fail FolderProblem.misnamed(name) }
   if not key.is_named_for_its_tag() { fail FolderProblem.wrong_tag(name) }
 
-  needs_ds = rolls_key_signing and key.is_key_signing()
-  if needs_ds and key.ds_record() is none { fail FolderProblem.bad_owner(name) }
+  if rolls_key_signing and key.is_key_signing() and key.ds_record() is none {
+    fail FolderProblem.bad_owner(name)
+  }
 
   // BIND would go by the .state file, and ignore the times that were set here.
-  is_rolled = key.is_zone_signing() or needs_ds
-  if is_rolled and kinds.has("{name}.state") { fail FolderProblem.managed_by_bind(name) }
+  if key.is_rolled(rolls_key_signing) and kinds.has("{name}.state") {
+    fail FolderProblem.managed_by_bind(name)
+  }
 
   key
 }

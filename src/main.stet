@@ -78,7 +78,10 @@ fn decide(found: Contents, policy: Policy, now: Time) -> Plan {
       and at == now
   }
 
-  claim before withdrawal.plan(keys, at) { keys == found.keys and at == now }
+  claim before withdrawal.plan(keys, rolls_key_signing, at) {
+    keys == found.keys and rolls_key_signing == (policy.ksk is not none) and at == now
+  }
+
   claim if succeeds and found.refused.is_empty() and policy.ksk is none {
     last rollover.plan returned made and result == made
   }
@@ -94,7 +97,9 @@ fn decide(found: Contents, policy: Policy, now: Time) -> Plan {
     succeeds and last withdrawal.plan returned made and result == made
   }
 
-  if not found.refused.is_empty() { return withdrawal.plan(found.keys, now) }
+  if not found.refused.is_empty() {
+    return withdrawal.plan(found.keys, policy.ksk is not none, now)
+  }
 
   first = rollover.plan(found.keys, policy, now)
   ksk = policy.ksk else return first

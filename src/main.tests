@@ -661,3 +661,19 @@ test "a ready key's DS is offered, and fails the run" with scenarios {
     )
   })
 }
+
+test "while a key is refused, a key-signing key only retires for a confirmed one" with scenarios {
+  with_combined_key(() => {
+    end = whole_seconds(Clock.now()) + day
+    add_key("a/Ka+013+00250", "0 0 {end} {end}")
+    add_key("a/Ka+013+00251", "1 1 - - 2")
+    add_key("a/Ka+013+00252", "")
+    damaged = refusal("a: Ka+013+00252.private: damaged")
+    expect run_command(roll) == damaged and saved(250) == "0 0 {end} {end}"
+
+    add_key("a/Ka+013+00251", "1 1 - -")
+    expect run_command(roll)
+      == CommandResult { ..damaged, stderr: damaged.stderr + withdrawn.replace("00001", "00250") }
+    expect saved(250) == "0 0 - -"
+  })
+}

@@ -14,7 +14,7 @@ pub fn schedule(zone: Str, keys: [Key], policy: Policy, plan: Plan, now: Time) -
   ready =
     Set.of(plan.notices.filter_map(notice => if notice is :awaits_ds(name) { name } else { none }))
   rows = keys
-    .filter(key => key.is_zone_signing() or (key.is_key_signing() and policy.ksk is not none))
+    .filter(key => key.is_rolled(policy.ksk is not none))
     .map(key => (key, changed.get(key.name) else key.times))
 
   var lines: List<Text> = [zone]

@@ -13,11 +13,13 @@ fn zsk(name: Str, activate: Time?, inactive: Time? = none) -> Key {
 }
 
 // At time 100.
-fn withdrawn(keys: [Key]) -> List<Text> { plan(keys, 100).changes.map(change => change.key.name) }
+fn withdrawn(keys: [Key], rolls_key_signing: Bool = false) -> List<Text> {
+  plan(keys, rolls_key_signing, 100).changes.map(change => change.key.name)
+}
 
 test "a key that nothing takes over from loses its last two times, and is reported" {
   key = zsk("a", 5, 101)
-  expect plan([key, zsk("spare", none)], 100) == Plan {
+  expect plan([key, zsk("spare", none)], false, 100) == Plan {
     changes: [Change { key, times: Times { publish: 0, activate: 5 } }],
     notices: [:retirement_withdrawn("a")],
   }
@@ -49,10 +51,37 @@ test "only a zone-signing key of the same zone and algorithm can take over" {
   expect withdrawn([key, Key { ..next, zone: "EXAMPLE.com." }]) == []
 }
 
-test "the past, key-signing keys and algorithms that aren't signing are left alone" {
+test "the past, algorithms that aren't signing, and key-signing keys without ksk are left alone" {
   expect withdrawn([zsk("a", 0, 90), zsk("b", 100)]) == []
   expect withdrawn([zsk("a", 0, 100), zsk("b", 101, 500)]) == []
   key_signing = Key { ..zsk("c", 0, 500), flags: 257 }
   expect withdrawn([key_signing, zsk("b", 101, 400)]) == []
   expect withdrawn([key_signing, zsk("a", 0), Key { ..zsk("b", 101, 500), algorithm: 8 }]) == []
+}
+
+fn ksk(name: Str, activate: Time?, inactive: Time? = none, ds: Time? = none) -> Key {
+  Key { ..zsk(name, activate, inactive), flags: 257, ds_publish: ds }
+}
+
+test "with ksk, only a confirmed key-signing key can take over from one" {
+  key = ksk("a", 0, 500)
+  next = ksk("b", 500, ds: 100)
+  expect withdrawn([key, next], true) == []
+
+  other = each(
+    ksk("b", 0),
+    ksk("b", 0, ds: 101),
+    ksk("b", 501, ds: 100),
+    Key { ..next, flags: 256 },
+    Key { ..next, algorithm: 8 },
+    Key { ..next, zone: "example.org." },
+  )
+
+  expect withdrawn([key, other], true) == ["a"]
+}
+
+test "with ksk, neither kind of key counts for the other" {
+  expect withdrawn([zsk("a", 0, 500), ksk("b", 0, ds: 0)], true) == ["a"]
+  expect withdrawn([zsk("a", 0), ksk("b", 101, 500)], true) == []
+  expect withdrawn([ksk("a", 0), zsk("b", 101, 500)], true) == []
 }
