@@ -12,6 +12,7 @@
 
 static const char *const event_names[KEYMETA_EVENTS] = {
     "Publish", "Activate", "Inactive", "Delete"};
+static const char ds_publish_name[] = "DSPublish";
 
 static bool fail(keymeta_error *error, const char *path, size_t line, const char *reason) {
   *error = (keymeta_error){path, line, reason};
@@ -251,7 +252,7 @@ static int64_t *time_named(span name, keymeta_key *key) {
   int event = event_named(name);
   if (event < KEYMETA_EVENTS) return &key->times[event];
   if (is_word(name, "Created")) return &key->created;
-  return key->ds && is_word(name, "DSPublish") ? &key->ds->publish : NULL;
+  return key->ds && is_word(name, ds_publish_name) ? &key->ds->publish : NULL;
 }
 
 static const char *parse_field(span line, keymeta_key *key, fields_seen *seen) {
@@ -350,29 +351,30 @@ static struct tm calendar_time(int64_t time) {
   };
 }
 
-static void put_times(FILE *out, keymeta_part part, const int64_t times[KEYMETA_EVENTS],
-                      const char *newline) {
-  for (int event = 0; event < KEYMETA_EVENTS; event++) {
-    if (times[event] == KEYMETA_UNSET) continue;
-    struct tm time = calendar_time(times[event]);
-    char digits[32], words[64];
-    strftime(digits, sizeof digits, "%Y%m%d%H%M%S", &time);
-    if (part == KEYMETA_PUBLIC) {
-      strftime(words, sizeof words, "%a %b %e %H:%M:%S %Y", &time);
-      fprintf(out, "; %s: %s (%s)%s", event_names[event], digits, words, newline);
-    } else {
-      fprintf(out, "%s: %s%s", event_names[event], digits, newline);
-    }
+static void put_time(FILE *out, keymeta_part part, const char *name, int64_t seconds,
+                     const char *newline) {
+  if (seconds == KEYMETA_UNSET) return;
+  struct tm time = calendar_time(seconds);
+  char digits[32], words[64];
+  strftime(digits, sizeof digits, "%Y%m%d%H%M%S", &time);
+  if (part == KEYMETA_PUBLIC) {
+    strftime(words, sizeof words, "%a %b %e %H:%M:%S %Y", &time);
+    fprintf(out, "; %s: %s (%s)%s", name, digits, words, newline);
+  } else {
+    fprintf(out, "%s: %s%s", name, digits, newline);
   }
 }
 
-static bool is_timing_line(keymeta_part part, span line) {
+static bool is_replaced(keymeta_part part, span line, int64_t ds_publish) {
   if (part == KEYMETA_PUBLIC) take_through(&line, ';');
-  return event_named(take_field_name(&line)) < KEYMETA_EVENTS;
+  span name = take_field_name(&line);
+  return event_named(name) < KEYMETA_EVENTS ||
+         (ds_publish != KEYMETA_UNSET && is_word(name, ds_publish_name));
 }
 
 /* As in BIND's own files, the times go above the DNSKEY record, or last in the private file. */
-static void put_file(FILE *out, keymeta_part part, span rest, const int64_t times[KEYMETA_EVENTS]) {
+static void put_file(FILE *out, keymeta_part part, span rest, const int64_t times[KEYMETA_EVENTS],
+                     int64_t ds_publish) {
   const char *newline = "\n";
   bool is_line_open = false;
   while (!is_empty(rest)) {
@@ -380,18 +382,22 @@ static void put_file(FILE *out, keymeta_part part, span rest, const int64_t time
     if (size_of(line) >= 2 && !memcmp(line.end - 2, "\r\n", 2)) newline = "\r\n";
     if (part == KEYMETA_PUBLIC && is_record(line)) break;
     rest = after;
-    if (is_timing_line(part, line)) continue;
+    if (is_replaced(part, line, ds_publish)) continue;
     fwrite(line.start, 1, size_of(line), out);
     is_line_open = line.end[-1] != '\n';
   }
 
   if (is_line_open) fputs(newline, out);
-  put_times(out, part, times, newline);
+  for (int event = 0; event < KEYMETA_EVENTS; event++) {
+    put_time(out, part, event_names[event], times[event], newline);
+  }
+  put_time(out, part, ds_publish_name, ds_publish, newline);
   fwrite(rest.start, 1, size_of(rest), out);
 }
 
 bool keymeta_copy_with_times(keymeta_part part, const char *source_path, const char *target_path,
-                             const int64_t times[KEYMETA_EVENTS], keymeta_error *error) {
+                             const int64_t times[KEYMETA_EVENTS], int64_t ds_publish,
+                             keymeta_error *error) {
   span contents;
   char *bytes = load(source_path, &contents, error);
   if (!bytes) return false;
@@ -399,7 +405,7 @@ bool keymeta_copy_with_times(keymeta_part part, const char *source_path, const c
   FILE *out = fopen(target_path, "r+b"); /* This mode never creates a file. */
   bool is_written = out != NULL;
   if (out) {
-    put_file(out, part, contents, times);
+    put_file(out, part, contents, times, part == KEYMETA_PRIVATE ? ds_publish : KEYMETA_UNSET);
     is_written = !ferror(out);
     if (fclose(out) != 0) is_written = false;
   }

@@ -55,9 +55,11 @@ bool keymeta_read(const char *public_path, const char *private_path, keymeta_key
 typedef enum { KEYMETA_PUBLIC, KEYMETA_PRIVATE } keymeta_part;
 
 /* Copies one of a key's files with these times in place of its own, and every other line as it was.
+ * Unless `ds_publish` is KEYMETA_UNSET, it replaces the private file's DSPublish too.
  * The target has to be an empty file that the caller has made, since standard C can't choose who
  * may read a new one. */
 bool keymeta_copy_with_times(keymeta_part part, const char *source_path, const char *target_path,
-                             const int64_t times[KEYMETA_EVENTS], keymeta_error *error);
+                             const int64_t times[KEYMETA_EVENTS], int64_t ds_publish,
+                             keymeta_error *error);
 
 #endif

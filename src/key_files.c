@@ -55,7 +55,7 @@ static StetOutcome key_files_read(Text keys, Text zone, Text name, bool rolls_ke
 }
 
 static StetOutcome key_files_write(Text keys, Text zone, Text name, Text draft, Times times,
-                                   StetOutcome ok(void)) {
+                                   IntOrNone ds_publish, StetOutcome ok(void)) {
   static const char *const suffixes[] = {[KEYMETA_PUBLIC] = ".key", [KEYMETA_PRIVATE] = ".private"};
   const int64_t new_times[KEYMETA_EVENTS] = {
       [KEYMETA_PUBLISH] = or_unset(times.publish),
@@ -68,7 +68,9 @@ static StetOutcome key_files_write(Text keys, Text zone, Text name, Text draft, 
     keymeta_error error;
     const char *source = path_of(keys, zone, name, suffixes[part]);
     const char *target = path_of(keys, zone, draft, suffixes[part]);
-    if (!keymeta_copy_with_times(part, source, target, new_times, &error)) return fail_with(error);
+    if (!keymeta_copy_with_times(part, source, target, new_times, or_unset(ds_publish), &error)) {
+      return fail_with(error);
+    }
   }
   return ok();
 }

@@ -1,7 +1,7 @@
 // The port to the C module in keymeta/. key_files.c is the glue between the two.
 import grants
 import ./key { Key }
-import ./timing { Times }
+import ./timing { KeyTime, Times }
 
 // `file` is a name in the zone's folder.
 pub data FileProblem { file: Text, line: Size?, reason: Text }
@@ -20,9 +20,16 @@ pub port KeyFiles {
     // New times are saved under this name.
     guarded claim if result is :ok(key) { key.name == name }
 
-  // Copies a key's two files, with new times, into the empty files that `draft` names.
-  write(keys: grants.Writable, zone: Str, name: Str, draft: Str, times: Times) writes keys,
-      keeps within forever -> ok(()) | failed(FileProblem)
+  // Copies a key's two files, with new times, into the empty files that `draft` names. With no
+  // `ds_publish`, any DSPublish line stays as it is.
+  write(
+    keys: grants.Writable,
+    zone: Str,
+    name: Str,
+    draft: Str,
+    times: Times,
+    ds_publish: KeyTime?,
+  ) writes keys, keeps within forever -> ok(()) | failed(FileProblem)
     require not zone.has(0) and not name.has(0) and not draft.has(0)
     require times.is_in_order()
 }

@@ -36,7 +36,8 @@ test "a missing file is named" {
 // A file that C created could be read by anyone that the umask allows.
 test "a private key is never copied to a file that wasn't made for it" {
   name = "Kexample.com.+013+11111"
-  answer = KeyFiles.write(grants.writable("testdata/keys"), "example.com", name, "new", Times {})
+  answer =
+    KeyFiles.write(grants.writable("testdata/keys"), "example.com", name, "new", Times {}, none)
   expect answer is :failed(problem) and problem.file == "new.key"
 }
 
@@ -70,6 +71,7 @@ CarelessModule is KeyFiles {
     _name: Str,
     _draft: Str,
     _times: Times,
+    _ds_publish: KeyTime?,
   ) -> KeyFiles.write {
     :ok(())
   }

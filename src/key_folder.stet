@@ -145,12 +145,13 @@ const longest_stall = 1m
 pub fn save(keys: Path, zone: Str, changes: [Change], planned_at: Time) {
   // Each change is written for its own key, in turn, once both files of the one before are in
   // place.
-  claim before KeyFiles.write(_, folder, name, _, times) {
+  claim before KeyFiles.write(_, folder, name, _, times, ds_publish) {
     done = KeyFiles.write.calls.size
     done < changes.size
       and folder == zone
       and name == changes[done].key.name
       and times == changes[done].times
+      and ds_publish == changes[done].key.ds_publish
       and io.rename.calls.size == 2 * done
       and io.rename never failed
   }
@@ -213,7 +214,14 @@ fn save_key(keys: Path, zone: Str, change: Change, deadline: Moment) {
     }
   }
 
-  match KeyFiles.write(grants.writable(keys), zone, name, draft, change.times) {
+  match KeyFiles.write(
+    grants.writable(keys),
+    zone,
+    name,
+    draft,
+    change.times,
+    change.key.ds_publish,
+  ) {
     :ok(_) => {}
     :failed(problem) => fail FolderProblem.bad_file(problem)
     :timed_out | :canceled | :malformed => fail FolderProblem.no_answer(name)

@@ -55,9 +55,10 @@ FakeKeyFiles is KeyFiles {
     name: Str,
     draft: Str,
     times: Times,
+    ds_publish: KeyTime?,
   ) -> KeyFiles.write {
     if name.ends_with("+{slow_tag}") { _ = tasks.sleep(61s) }
-    text = file_text(times)
+    text = if ds_publish is some(seen) { "{file_text(times)} {seen}" } else { file_text(times) }
     for file in ["{draft}.key", "{draft}.private"] {
       keys.append("{zone}/{file}", text) catch _ { return :failed(problem(file, "unwritable")) }
     }
@@ -675,5 +676,14 @@ test "while a key is refused, a key-signing key only retires for a confirmed one
     expect run_command(roll)
       == CommandResult { ..damaged, stderr: damaged.stderr + withdrawn.replace("00001", "00250") }
     expect saved(250) == "0 0 - -"
+  })
+}
+
+test "a key keeps its DSPublish time when it's given others" with scenarios {
+  with_combined_key(() => {
+    now = whole_seconds(Clock.now())
+    add_key("a/Ka+013+00250", "0 0 - - 5")
+    add_key("a/Ka+013+00251", "{now} {now} - - {now}")
+    expect run_command(roll).exit_code == 0 and saved(250) == "0 0 {now + iret} {now + iret} 5"
   })
 }

@@ -35,11 +35,15 @@ static bool refuses(const char *public_text, const char *private_text, size_t li
   return !reads(public_text, private_text) && error.line == line && strstr(error.reason, reason);
 }
 
-static bool copies_as(keymeta_part part, const char *source, const int64_t *times,
-                      const char *expected) {
+static bool copy(keymeta_part part, const char *source, const char *target, const int64_t *times) {
+  return keymeta_copy_with_times(part, source, target, times, KEYMETA_UNSET, &error);
+}
+
+static bool copies_with_ds(keymeta_part part, const char *source, const int64_t *times,
+                           int64_t ds_publish, const char *expected) {
   save("source", source, strlen(source));
   save("target", "", 0);
-  CHECK(keymeta_copy_with_times(part, "source", "target", times, &error));
+  CHECK(keymeta_copy_with_times(part, "source", "target", times, ds_publish, &error));
 
   static char written[20000];
   FILE *file = fopen("target", "rb");
@@ -47,6 +51,11 @@ static bool copies_as(keymeta_part part, const char *source, const int64_t *time
   written[fread(written, 1, sizeof written - 1, file)] = 0;
   fclose(file);
   return !strcmp(written, expected);
+}
+
+static bool copies_as(keymeta_part part, const char *source, const int64_t *times,
+                      const char *expected) {
+  return copies_with_ds(part, source, times, KEYMETA_UNSET, expected);
 }
 
 static void test_records(void) {
@@ -237,18 +246,26 @@ static void test_copies(void) {
                   "; Created: 2\n; Delete me\n"
                   "; Publish: 19700101000000 (Thu Jan  1 00:00:00 1970)\n" RECORD "; end"));
 
+  CHECK(copies_as(KEYMETA_PRIVATE, "DSPublish: x\n", first,
+                  "DSPublish: x\nPublish: 19700101000000\n"));
+  CHECK(copies_with_ds(KEYMETA_PRIVATE, "dspublish: x\r\nDSRemoved: 1", first, UINT32_MAX,
+                       "DSRemoved: 1\r\nPublish: 19700101000000\r\nDSPublish: 21060207062815\r\n"));
+  CHECK(copies_with_ds(KEYMETA_PUBLIC, "; DSPublish: 1\n" RECORD, first, 0,
+                       "; DSPublish: 1\n"
+                       "; Publish: 19700101000000 (Thu Jan  1 00:00:00 1970)\n" RECORD));
+
   static char long_line[10000], expected[11000];
   sprintf(long_line, "Modulus: %09000d\n", 0);
   sprintf(expected, "%sPublish: 19700101000000\n", long_line);
   CHECK(copies_as(KEYMETA_PRIVATE, long_line, first, expected));
 
-  CHECK(!keymeta_copy_with_times(KEYMETA_PRIVATE, "source", "missing", all, &error));
+  CHECK(!copy(KEYMETA_PRIVATE, "source", "missing", all));
   CHECK(!strcmp(error.path, "missing") && !fopen("missing", "rb"));
-  CHECK(!keymeta_copy_with_times(KEYMETA_PRIVATE, "source", "/dev/full", all, &error));
+  CHECK(!copy(KEYMETA_PRIVATE, "source", "/dev/full", all));
 
   /* A file of the usual size fits in the buffer, so only closing it finds that the disk is full. */
   save("source", HEAD, strlen(HEAD));
-  CHECK(!keymeta_copy_with_times(KEYMETA_PRIVATE, "source", "/dev/full", all, &error));
+  CHECK(!copy(KEYMETA_PRIVATE, "source", "/dev/full", all));
 }
 
 static void check_date(int64_t seconds) {
@@ -283,8 +300,8 @@ static void check_damaged(const char *path, const char *bytes, size_t size) {
 
   save("new.key", "", 0);
   save("new.private", "", 0);
-  CHECK(keymeta_copy_with_times(KEYMETA_PUBLIC, "k.key", "new.key", times, &error));
-  CHECK(keymeta_copy_with_times(KEYMETA_PRIVATE, "k.private", "new.private", times, &error));
+  CHECK(copy(KEYMETA_PUBLIC, "k.key", "new.key", times));
+  CHECK(copy(KEYMETA_PRIVATE, "k.private", "new.private", times));
   CHECK(keymeta_read("new.key", "new.private", &key, &ds, &error));
   CHECK(!memcmp(key.times, times, sizeof times));
 }
