@@ -2,8 +2,8 @@
 import ./key { Key }
 import ./policy { KskPolicy, Policy }
 import ./rollover { Change, Notice, Plan, Unworkable, best_spare, needs_successor, shortage }
-import ./timeline { settle }
-import ./timing { Time, Times, has_passed, or_never }
+import ./timeline { TooLate, settle }
+import ./timing { KeyTime, Time, Times, has_passed, or_never }
 
 pub fn plan(keys: [Key], policy: Policy, ksk: KskPolicy, now: Time) -> Plan {
   signing = keys.filter(key => key.is_key_signing() and key.times.stage(now) is :signing)
@@ -125,4 +125,18 @@ fn retire(key: Times, successor: Change, policy: Policy, ksk: KskPolicy, now: Ti
 
   inactive = settle(key.inactive, replaced, now)
   Times { ..key, inactive, delete: settle(key.delete, max(inactive, replaced), now) }
+}
+
+// Each one names the key that `ds-seen` was given.
+pub type Unconfirmed = not_ready(Text) | no_ksk(Text) | key_refused(Text)
+
+// Records that the parent serves a key's DS, and returns the change that saves that, unless it was
+// confirmed already. `notices` are from the plan for these keys, and say which are ready.
+pub fn confirm(edit keys: List<Key>, name: Str, notices: [Notice], now: Time) -> List<Change> {
+  at = keys.find_where(key => key.name == name) else fail Unconfirmed.not_ready(name)
+  if keys[at].is_confirmed(now) { return [] }
+  if not notices.has(:awaits_ds(name)) { fail Unconfirmed.not_ready(name) }
+
+  keys[at].ds_publish = KeyTime.of(now) else fail TooLate {}
+  [Change { key: keys[at], times: keys[at].times }]
 }

@@ -190,3 +190,10 @@ test "no time is set after the last that 32 bits hold" {
     == [("a", times(0, 0, end, end))]
   expect changes([old_key, ksk("b", times(5, 5), ds: end - 89)], end - 9) fails timeline.TooLate {}
 }
+
+test "nor is a key confirmed after that" {
+  var keys: List<Key> = [ksk("a")]
+  expect confirm(edit keys, "a", [:awaits_ds("a")], last_key_time + 1) fails TooLate {}
+  expect confirm(edit keys, "a", [:awaits_ds("a")], last_key_time).size == 1
+  expect keys == [ksk("a", ds: last_key_time)]
+}

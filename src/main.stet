@@ -1,14 +1,15 @@
 // key-timing-bridge plan --keys FOLDER [--at TIME] [ZONE...]
 // key-timing-bridge roll --keys FOLDER [ZONE...]
+// key-timing-bridge ds-seen --keys FOLDER ZONE KEY
 import cli
 import io
 import printf
 import ./key_files { KeyFiles }
 import ./key_folder { Contents, FolderProblem }
-import ./key_signing
+import ./key_signing { Unconfirmed }
 import ./policy { BadPolicy, Policy }
 import ./report
-import ./rollover { Plan, Unworkable }
+import ./rollover { Change, Plan, Unworkable }
 import ./timeline { TooLate }
 import ./timing { Time }
 import ./withdrawal
@@ -22,6 +23,7 @@ data Options {
 type Command =
   | plan(zones: List<Text>, Preview)  // show what roll would do, and change nothing
   | roll(zones: List<Text>)           // write each zone's schedule to its key files
+  | ds_seen(zone: Text, key: Text)    // record that the parent serves a key's DS, and roll its zone
 
 data Preview {
   at: Moment?,  // plan as if it were this time, such as 2027-01-31T00:00:00Z
@@ -32,10 +34,10 @@ Preview is cli.Cli { at as "--at TIME" }
 
 // There's no other way to change a file.
 claim never uses files except [files.read, io.lock, KeyFiles.read, key_folder.save]
-claim never uses key_folder.save except [roll_zone]
+claim never uses key_folder.save except [roll_zone, confirm_zone]
 
 // Printing waits for whoever reads it, so a function that takes a zone's lock mustn't print.
-claim never uses io.lock except [plan_zone, roll_zone]
+claim never uses io.lock except [plan_zone, roll_zone, confirm_zone]
 
 data TimeOutOfRange {}
 
@@ -107,7 +109,7 @@ fn decide(found: Contents, policy: Policy, now: Time) -> Plan {
   Plan { changes: first.changes + second.changes, notices: first.notices + second.notices }
 }
 
-// This and `roll_zone` set `refused` as soon as it's known, so that a later failure can't hide it.
+// This and the next two set `refused` as soon as it's known, so that a later failure can't hide it.
 fn plan_zone(keys: Path, zone: Str, at: Moment?, edit refused: List<FolderProblem>) -> Findings {
   claim never uses Console
   claim never uses Stderr
@@ -158,6 +160,29 @@ fn roll_zone(keys: Path, zone: Str, edit refused: List<FolderProblem>) -> Findin
   findings_of(zone, found, policy, plan, now)
 }
 
+fn confirm_zone(keys: Path, zone: Str, name: Str, edit refused: List<FolderProblem>) -> Findings {
+  claim never uses Console
+  claim never uses Stderr
+  claim before key_folder.read_keys(_, _, _) { io.lock(shared: false) returned _ }
+  claim before Clock.now() { io.lock(shared: false) returned _ }
+
+  _lock = io.lock("{keys}/{zone}/")
+  policy = key_folder.read_policy(keys, zone)
+  var found = key_folder.read_keys(keys, zone, policy)
+  refused = copy found.refused
+  if not found.refused.is_empty() { fail Unconfirmed.key_refused(name) }
+  if policy.ksk is none { fail Unconfirmed.no_ksk(name) }
+
+  now = whole_seconds(Clock.now())
+  confirmation = key_signing.confirm(edit found.keys, name, decide(found, policy, now).notices, now)
+
+  // Nothing is saved until the rest is known to be workable. The confirmation goes first, since the
+  // rest counts on it.
+  plan = decide(found, policy, now)
+  key_folder.save(keys, zone, confirmation + plan.changes, now)
+  findings_of(zone, found, policy, plan, now)
+}
+
 fn name_refused(zone: Str, refused: [FolderProblem]) {
   for problem in refused { complain(zone, report.folder_problem(problem)) }
 }
@@ -170,6 +195,7 @@ fn run_zone(keys: Path, zone: Str, command: Command) -> Bool {
   findings = match command {
     :plan(_, preview) => plan_zone(keys, zone, preview.at, edit refused)
     :roll(_) => roll_zone(keys, zone, edit refused)
+    :ds_seen(_, key) => confirm_zone(keys, zone, key, edit refused)
   } catch failure {
     name_refused(zone, refused)
     complain(zone, match failure {
@@ -177,6 +203,7 @@ fn run_zone(keys: Path, zone: Str, command: Command) -> Bool {
       BadPolicy(e) => "policy.json: {e}"
       FolderProblem(e) => report.folder_problem(e)
       Unworkable(e) => report.unworkable(e)
+      Unconfirmed(e) => report.unconfirmed(e)
       TooLate(_) => "the rollover would end after {timing.format(timing.last_key_time)}"
       TimeOutOfRange(_) => "the time isn't between the years 1970 and 9999"
     })
@@ -191,8 +218,9 @@ fn run_zone(keys: Path, zone: Str, command: Command) -> Bool {
 fn main() -> u8 {
   options = cli.read<Options>("key-timing-bridge") catch e { return cli.report(e) }
   keys = options.keys.path()
-  named = match options.command {
+  named: List<Text> = match options.command {
     :plan(names, _) | :roll(names) => names
+    :ds_seen(zone, _) => [zone]
   }
 
   zones = if named.is_empty() {

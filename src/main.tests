@@ -687,3 +687,121 @@ test "a key keeps its DSPublish time when it's given others" with scenarios {
     expect run_command(roll).exit_code == 0 and saved(250) == "0 0 {now + iret} {now + iret} 5"
   })
 }
+
+const ds_seen = "ds-seen --keys keys a Ka+013+00251"
+const ids = day + 3600
+
+// Key 251 has been signing beside key 250 for ten days, and key 252 is a spare. Returns when it
+// began.
+fn make_ready() -> Int {
+  started = whole_seconds(Clock.now()) - 10 * day
+  add_key("a/Ka+013+00251", "{started} {started} - -")
+  add_key("a/Ka+013+00252", "- - - -")
+  started
+}
+
+fn ds_publish_of(tag: Int) -> Int? { saved(tag).words().get(4)?.to_int() }
+
+// `kept` is a retire time that key 250 had been given already.
+fn has_handed_over(started: Int, kept: Int? = none) -> Bool {
+  seen = ds_publish_of(251) else return false
+  end = kept else seen + ids
+  next = started + 100 * day - iret
+  saved(250) == "0 0 {end} {end}"
+    and saved(251) == "{started} {started} - - {seen}"
+    and saved(252) == "{next} {next} - -"
+}
+
+test "ds-seen confirms a ready key and rolls its zone, and a second keeps that time"
+    with scenarios {
+  with_combined_key(() => {
+    started = make_ready()
+    now = whole_seconds(Clock.now())
+    add_key("a/Ka+013+00251", saved(251) + each("", " {now + day}"))
+    write_file("keys/b/policy.json", "")
+    first = run_command(ds_seen)
+    expect first.exit_code == 0 and first.stderr == "" and not has_drafts()
+    expect has_handed_over(started) and ds_publish_of(251) == now
+    expect first.stdout.contains("    ds-seen   {timing.format(now)}\n")
+
+    move_clock(1h)
+    add_key("a/Ka+013+00250", "0 0 - -")
+    expect run_command(ds_seen).exit_code == 0
+    expect has_handed_over(started) and ds_publish_of(251) == now
+  })
+}
+
+// Checks that ds-seen says this, and leaves the keys as they were.
+fn check_unconfirmed(name: Str, messages: [Str]) {
+  tags = [1, 250, 251, 252, 253]
+  files = tags.map(tag => saved(tag))
+  stderr = messages.map(message => refusal("a: {message}").stderr).join("")
+  expect run_command("ds-seen --keys keys a {name}") == CommandResult { exit_code: 1, stderr }
+  expect tags.map(tag => saved(tag)) == files
+}
+
+test "for any other key, ds-seen changes nothing, even if roll would" with scenarios {
+  with_combined_key(() => {
+    now = whole_seconds(Clock.now())
+    _ = make_ready()
+    add_key("a/Ka+013+00250", "0 0 {now + day} -")
+    add_key("a/Ka+013+00253", "0 {now - ipub + 60} - -")
+    add_key("a/Ka+013+00001", "0 0 - - 0")
+    name = "Ka+013+{each("00001", "00250", "00252", "00253", "00254", "00251.key")}"
+    check_unconfirmed(name, ["{name} isn't a key-signing key that's ready, so nothing is changed"])
+  })
+}
+
+test "nor does it if a key or the zone is refused" with scenarios {
+  with_combined_key(() => {
+    name = "Ka+013+00251"
+    _ = make_ready()
+    add_key("a/Ka+013+00250", "0 0 {whole_seconds(Clock.now()) + day} -")
+    add_key("a/Ka+013+00001", "")
+    check_unconfirmed(name, [
+      "Ka+013+00001.private: damaged",
+      "{name} can't be confirmed while a key is refused, so nothing is changed",
+    ])
+
+    add_key("a/Ka+013+00001", "- - - -")
+    check_unconfirmed(name, ["no zone-signing key is active, so there's nothing to roll"])
+
+    add_key("a/Ka+013+00001", "0 0 - -")
+    write_file("keys/a/policy.json", sample_policy)
+    check_unconfirmed(name, ["{name} can't be confirmed, since policy.json has no ksk"])
+
+    // This zone is only refused once the key is confirmed, when the spare is scheduled.
+    write_file("keys/a/policy.json", ksk_policy.replace("100d", "50000d"))
+    check_unconfirmed(name, ["the rollover would end after 2106-02-07T06:28:15Z"])
+  })
+}
+
+test "whatever fails, no key retires before the confirmation is saved, and ds-seen can be run again"
+    with scenarios {
+  with_combined_key(() => {
+    started = make_ready()
+    first = simulate(() => run_command(ds_seen))
+    seen = ds_publish_of(251)
+    if seen is none { expect saved(250) == "0 0 - -" and saved(252) == "- - - -" }
+    expect has_handed_over(started) or (first.exit_code != 0 and saved(250) == "0 0 - -")
+
+    // If the clock was set back, the first time is ahead. It's replaced, and a retirement stands.
+    kept = saved(250).words().get(2)?.to_int()
+    now = whole_seconds(Clock.now())
+    expect run_command(ds_seen).exit_code == 0
+      and has_handed_over(started, kept)
+      and not has_drafts()
+    if seen is some(at) and at <= now {
+      expect ds_publish_of(251) == at
+    } else {
+      expect ds_publish_of(251) is some(at) and now <= at <= whole_seconds(Clock.now())
+    }
+  })
+}
+
+test "ds-seen takes turns with other runs" with scenarios {
+  with_combined_key(() => {
+    _ = make_ready()
+    check_concurrent(ds_seen, each(ds_seen, roll))
+  })
+}

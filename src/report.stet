@@ -3,6 +3,7 @@ import printf
 import ./key { Key }
 import ./key_files { FileProblem }
 import ./key_folder { FolderProblem }
+import ./key_signing { Unconfirmed }
 import ./policy { Policy }
 import ./rollover { Notice, Plan, Unworkable }
 import ./timing { Time, Times, format, or_never }
@@ -98,5 +99,13 @@ pub fn unworkable(why: Unworkable) -> Text {
     :no_key_signer => "no key-signing key is active, so there's nothing to roll"
     :mixed_zones(first, second) => "the folder has keys for both {first} and {second}"
     :ttl_above_policy(name, ttl) => "{name} has a TTL of {ttl}s, which is above max_ttl"
+  }
+}
+
+pub fn unconfirmed(why: Unconfirmed) -> Text {
+  match why {
+    :not_ready(name) => "{name} isn't a key-signing key that's ready, so nothing is changed"
+    :no_ksk(name) => "{name} can't be confirmed, since policy.json has no ksk"
+    :key_refused(name) => "{name} can't be confirmed while a key is refused, so nothing is changed"
   }
 }
