@@ -197,3 +197,165 @@ test "nor is a key confirmed after that" {
   expect confirm(edit keys, "a", [:awaits_ds("a")], last_key_time).size == 1
   expect keys == [ksk("a", ds: last_key_time)]
 }
+
+// A model of what resolvers see. It knows nothing of successors or waits, only of caches.
+
+// Ipub is 4, and Iret is 4 plus the signing delay.
+const zone_lag = 4
+
+type Few = Int where 0 <= it <= 7
+
+// `swap` is the operator's: it has the parent serve an offered DS in place of the one that it had.
+type Step =
+  | wait(Few)
+  | add_spare
+  | add_standby
+  | retire_by_hand(which: Few, delay: Few)
+  | swap
+  | ds_seen(changes: Few)
+  | run(changes: Few)
+
+type Steps = List<Step> where it.size <= 60
+
+type Story {
+  policy: Policy,
+  rules: KskPolicy,
+  keys: List<Key> = [ksk("0", times(0, 0))],
+  served: List<(Time, Text)> = [(0, "0")],  // From each time on, the parent has just that key's DS.
+  now: Time = 20,
+}
+
+fn Story.new(signing_delay: Few, ds_ttl: Few) -> Story {
+  Story {
+    policy: Policy { ..sample, propagation_delay: 1, max_ttl: zone_lag - 1, signing_delay },
+    rules: KskPolicy { lifetime: 20, parent_delay: 1, ds_ttl },
+  }
+}
+
+fn is_between(start: Time?, at: Int, end: Time?) -> Bool {
+  start is some(first) and first <= at and (end is none or (end is some(last) and at < last))
+}
+
+// A resolver needs the key whose DS it holds to have signed the DNSKEY records that it holds.
+// Either may be as old as its caches allow.
+fn Story.has_chain_of_trust(self, at: Int) -> Bool {
+  for asked_parent in at - @rules.parent_delay - @rules.ds_ttl..=at {
+    name = @served.last_where(entry => entry.0 <= asked_parent)?.1 else panic("one is from 0")
+    key = @keys.first_where(other => other.name == name) else panic("no key is lost")
+    for asked_zone in at - zone_lag..=at {
+      if not is_between(key.times.activate, asked_zone, key.times.inactive) { return false }
+    }
+  }
+
+  true
+}
+
+// With no zone-signing keys, it also needs a key for the signatures on each other record.
+fn Story.has_signatures(self, at: Int) -> Bool {
+  for asked in at - zone_lag..=at {
+    for signed in asked - @policy.signing_delay..=asked {
+      for asked_keys in at - zone_lag..=at {
+        is_checked = @keys.any(key => {
+          is_between(key.times.activate, signed, key.times.inactive)
+            and is_between(key.times.publish, max(asked, asked_keys), key.times.delete)
+            and is_between(key.times.publish, asked_keys, key.times.delete)
+        })
+
+        if not is_checked { return false }
+      }
+    }
+  }
+
+  true
+}
+
+// The first key and its DS have reached every cache by 12.
+fn Story.always_validates(self) -> Bool {
+  for at in max(@now, 12)..@now + 30 {
+    if not @has_chain_of_trust(at) or not @has_signatures(at) { return false }
+  }
+
+  true
+}
+
+fn Story.plan(self) -> Plan { plan(@keys, @policy, @rules, @now) }
+
+fn Story.offered(self) -> Text? {
+  @plan().notices.filter_map(notice => if notice is :awaits_ds(name) { name } else { none }).first()
+}
+
+// A zone that's safe has to stay so after each change, since a run may stop there.
+fn Story.run(edit self, most_changes: Int = 99) {
+  was_safe = @always_validates()
+  for change in @plan().changes.first_items(most_changes) {
+    @keys[@keys.find(change.key) else panic("a change is to one of the keys")].times = change.times
+    expect change.times.is_in_order() and (@always_validates() or not was_safe)
+  }
+}
+
+fn Story.take_step(edit self, step: Step) {
+  now = @now
+  match step {
+    :wait(seconds) => @now += seconds * 2
+    :add_spare => @keys.push(ksk("{@keys.size}"))
+    :add_standby => @keys.push(ksk("{@keys.size}", times(now, none)))
+    :retire_by_hand(which, delay) => {
+      edit chosen = @keys[which % @keys.size].times
+      if chosen.activate is some(start) and not has_passed(chosen.inactive, now) {
+        chosen.inactive = max(start, now + 1) + delay
+        chosen.delete = chosen.inactive
+      }
+
+      @run()
+    }
+    :swap => if @offered() is some(name) { @served.push((now, name)) }
+    :ds_seen(count) => if @offered() is some(name) and @served.last()?.1 == name {
+      _ = confirm(edit @keys, name, @plan().notices, now)
+      @run(count % 3)
+    }
+    :run(count) => @run(count % 3)
+  }
+
+  expect @always_validates()
+}
+
+// The second key starts at 30, and Ids is 3.
+fn validates(swapped: Time, end: Time, signing_delay: Few = 0) -> Bool {
+  var story = Story(signing_delay, 2)
+  story.keys = [ksk("0", times(0, 0, end, end)), ksk("1", times(30, 30))]
+  story.served.push((swapped, "1"))
+  story.always_validates()
+}
+
+test "the model notices each wait that's a second short" {
+  expect validates(34, 37) and not validates(33, 37) and not validates(34, 36)
+  expect validates(34, 41, signing_delay: 7) and not validates(34, 40, signing_delay: 7)
+}
+
+test "whatever the operator does and wherever a run stops, resolvers can validate" (
+  signing_delay: Few,
+  ds_ttl: Few,
+  steps: Steps,
+) {
+  var story = Story(signing_delay, ds_ttl)
+  for step in steps { story.take_step(step) }
+}
+
+test "with spares and a prompt operator, each key signs for its lifetime and is then removed" {
+  var story = Story { ..Story(each(0, 7), each(0, 7)), now: 1 }
+  for _ in 0..4 { story.keys.push(ksk("{story.keys.size}")) }
+  for _ in 0..100 {
+    story.run()
+    expect story.plan().changes.is_empty()
+    story.take_step(:swap)
+    story.take_step(:ds_seen(2))
+    story.now += 1
+  }
+
+  for key in story.keys[..4] {
+    expect or_never(key.times.inactive) - or_never(key.times.activate) == 20
+    expect key.times.stage(story.now) == :removed
+  }
+
+  expect story.keys[4].times.stage(story.now) == :signing and story.served.last()?.1 == "4"
+}
