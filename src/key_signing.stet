@@ -1,19 +1,76 @@
 // Rolls a zone's key-signing keys over by the double-KSK method of RFC 7583, section 3.3.1.
+part proofs/key_signing
+
 import ./key { Key }
+import ./key_signing_outcome {
+  all_hand_over, established, hands_over, is_in_use, is_never_stranded, is_set_to_go, is_trusted_at,
+  keeps_rules, keys_for, may_be_offered, none_is_left_out,
+}
+import ./outcome { is_next, once_saved, saved_times }
 import ./policy { KskPolicy, Policy }
-import ./rollover { Change, Notice, Plan, Unworkable, best_spare, needs_successor, shortage }
-import ./timeline { TooLate, settle }
+import ./rollover {
+  Change, Notice, Plan, Unworkable, best_spare, needs_successor, retired_early, shortage,
+}
+import ./succession { signs_at }
+import ./timeline { TooLate, respects_history, settle }
 import ./timing { KeyTime, Time, Times, has_passed, or_never }
 
 pub fn plan(keys: [Key], policy: Policy, ksk: KskPolicy, now: Time) -> Plan {
+  proved require every key in keys { key.times.is_in_order() }
+  proved require keys.all_distinct(key => key.name)
+
+  // Only a key-signing key of an algorithm that's in use is changed. Its times stay in order, none
+  // that has passed is changed, none is brought forward, and each new one is in the future.
+  claim if succeeds {
+    every change in result.changes {
+      is_fair(change, keys, now)
+        and change.key.flags == 257
+        and is_in_use(change.key.algorithm, keys, now)
+    }
+  }
+
+  // Once the changes are saved, the keys of each algorithm that's in use keep the rules in
+  // key_signing_outcome.stet.
+  claim if succeeds {
+    every algorithm: u8 {
+      if is_in_use(algorithm, keys, now) {
+        keeps_rules(once_saved(keys_for(algorithm, keys), result.changes), policy, ksk, now)
+      }
+    }
+  }
+
+  // No DS is offered until its key is in every cache.
+  claim if succeeds { are_offers_safe(result.notices, keys, policy, now) }
+  claim if succeeds {
+    any key in keys { key.flags == 257 and signs_at(key.times, now) }
+  }
+
+  claim never panics
+
   signing = keys.filter(key => key.is_key_signing() and key.times.stage(now) is :signing)
   if signing.is_empty() { fail Unworkable.no_key_signer }
 
   var planned = Plan {}
   algorithms = Set.of(signing.map(key => key.algorithm))
   for algorithm in algorithms {
+    invariant are_offers_safe(planned.notices, keys, policy, now)
+    invariant every change in planned.changes {
+      is_fair(change, keys, now)
+        and change.key.flags == 257
+        and is_in_use(change.key.algorithm, keys, now)
+        and not _rest.has(change.key.algorithm)
+    }
+
+    invariant every done: u8 {
+      if is_in_use(done, keys, now) and not _rest.has(done) {
+        keeps_rules(once_saved(keys_for(done, keys), planned.changes), policy, ksk, now)
+      }
+    }
+
     kin = keys.filter(key => key.is_key_signing() and key.algorithm == algorithm)
+    prove identical(kin, keys_for(algorithm, keys))
     line = plan_line(kin, policy, ksk, now)
+    proof algorithms_are_apart(keys, algorithm, planned.changes, line.changes)
     planned.changes.append(line.changes)
     planned.notices.append(line.notices)
   }
@@ -25,29 +82,41 @@ pub fn plan(keys: [Key], policy: Policy, ksk: KskPolicy, now: Time) -> Plan {
 
 // Plans for the keys of one algorithm.
 fn plan_line(keys: [Key], policy: Policy, ksk: KskPolicy, now: Time) -> Plan {
+  proved require can_plan(keys, now)
+  claim if succeeds {
+    every change in result.changes { is_fair(change, keys, now) }
+  }
+
+  claim if succeeds {
+    keeps_rules(once_saved(keys, result.changes), policy, ksk, now)
+  }
+
+  claim if succeeds { are_offers_safe(result.notices, keys, policy, now) }
+
   line = line_of(keys, now)
   unconfirmed = line[1..].filter(key => not has_retired(key, now) and not key.is_confirmed(now))
   last = line.last_where(key => not has_retired(key, now)) else panic("one key is signing")
   due = timeline.retirement_due(last.times, ksk.lifetime) - ksk.lead(policy)
-
   needs_spare = unconfirmed.is_empty() and needs_successor(last.times, now)
-  spare = if needs_spare and best_spare(keys, due, now) is some(best) {
-    Change { key: best, times: start(best.times, last.times, due, now) }
-  } else {
-    none
-  }
+  spare = if needs_spare { best_spare(keys, due, now) } else { none }
 
-  changes =
-    hand_overs(line, spare, policy, ksk, now).filter(change => change.times != change.key.times)
+  starts = start_line(keys, line, spare, due, now)
+  scheduled = hand_overs(starts, policy, ksk, now)
 
-  var notices = line
-    .filter(key => has_retired(key, now) and rollover.retired_early(key.times, keys, policy))
-    .map(key => Notice.retired_early(key.name))
-  notices += changes.filter(is_withdrawal)
-    .map(change => Notice.retirement_withdrawn(change.key.name))
-  notices += unconfirmed
-    .filter(key => is_ready(key, policy, now))
-    .map(key => Notice.awaits_ds(key.name))
+  // The newest is saved first, since each key counts on the times of those after it.
+  changes = scheduled.reversed().filter(change => change.times != change.key.times)
+  proof changes_are_saved(keys, scheduled, changes)
+  proof rules_are_kept(keys, starts, scheduled, once_saved(keys, changes), policy, ksk, now)
+
+  early = line.filter(key => has_retired(key, now) and retired_early(key.times, keys, policy))
+  withdrawn = changes.filter(is_withdrawal)
+  ready = unconfirmed.filter(key => is_ready(key, policy, now))
+  prove every key in ready { keys.has(key) and may_be_offered(key, policy, now) }
+  var notices = early.map(key => Notice.retired_early(key.name))
+    + withdrawn.map(change => Notice.retirement_withdrawn(change.key.name))
+    + ready.map(key => Notice.awaits_ds(key.name))
+
+  // A withdrawal has its notice already.
   if needs_spare and spare is none and last.times.inactive is none {
     if shortage(last, due, now) is some(notice) { notices.push(notice) }
   }
@@ -59,6 +128,9 @@ fn plan_line(keys: [Key], policy: Policy, ksk: KskPolicy, now: Time) -> Plan {
 // Of those that start together, the parent may only serve the DS that it was given last, so that
 // key mustn't be the one to retire.
 fn line_of(keys: [Key], now: Time) -> List<Key> {
+  proved require can_plan(keys, now)
+  claim is_line_of(keys, result, now) and every key in result { key.times.activate is not none }
+
   keys
     .filter(key => key.times.activate is not none and not has_passed(key.times.delete, now))
     .sorted_by(key => {
@@ -78,38 +150,51 @@ fn is_withdrawal(change: Change) -> Bool {
     or (change.key.times.delete is not none and change.times.delete is none)
 }
 
-// A spare starts signing as it's published. That's after `last` starts, so that the next run finds
-// them in the same order.
-fn start(spare: Times, last: Times, due: Int, now: Time) -> Times {
-  publish = spare.publish else settle(none, due, now)
-  activate = settle(none, max(max(publish, due), or_never(last.activate) + 1), now)
-  Times { publish, activate }
+// Each key in the line with the times that it has, and then the spare, which starts signing as it's
+// published. That's after the others start, so that the next run finds them in the same order.
+fn start_line(keys: [Key], line: [Key], spare: Key?, due: Int, now: Time) -> List<Change> {
+  proved require can_plan(keys, now) and is_line_of(keys, line, now) and line.size > 0
+  proved require every key in line { key.times.activate is not none }
+  proved require if spare is some(key) { keys.has(key) and key.times.activate is none }
+  claim if succeeds {
+    have_starts(result, now) and is_line_of(keys, result.map(change => change.key), now)
+  }
+
+  var starts = line.map(key => Change { key, times: key.times })
+  if spare is some(key) {
+    publish = key.times.publish else settle(none, due, now)
+    after_others = or_never(line[line.size - 1].times.activate) + 1
+    activate = settle(none, max(max(publish, due), after_others), now)
+    starts.push(Change { key, times: Times { publish, activate } })
+  }
+
+  prove every at in 0..line.size { starts.map(change => change.key)[at] == line[at] }
+  starts
 }
 
-// Gives the spare and each key in the line its times. The newest comes first, which is the order to
-// save them in, since each key counts on the times of those after it.
-fn hand_overs(
-  line: [Key],
-  spare: Change?,
-  policy: Policy,
-  ksk: KskPolicy,
-  now: Time,
-) -> List<Change> {
-  var changes = List<Change>(), successor = spare
-  if spare is some(change) { changes.push(change) }
-  for key in reverse line {
-    times = if successor is some(next) and next.key.is_confirmed(now) {
-      retire(key.times, next, policy, ksk, now)
+// Gives each key its Inactive and Delete times, if its successor is confirmed.
+fn hand_overs(line: [Change], policy: Policy, ksk: KskPolicy, now: Time) -> List<Change> {
+  proved require have_starts(line, now)
+  claim if succeeds { is_scheduled(line, result, policy, ksk, now) }
+
+  var changes = List<Change>()
+  for at, Change { key, times } in line {
+    invariant changes.size == at
+    invariant every i in 0..at { has_same_start(changes[i], line[i], now) }
+    invariant every i in 0..at { is_settled(changes[i], line, i, policy, ksk, now) }
+
+    successor = line[at + 1..].first_where(later => not has_retired(later.key, now))
+    settled = if successor is some(next) and next.key.is_confirmed(now) {
+      retire(times, next, policy, ksk, now)
     } else {
       Times {
-        ..key.times,
-        inactive: if has_retired(key, now) { key.times.inactive } else { none },
+        ..times,
+        inactive: if has_retired(key, now) { times.inactive } else { none },
         delete: none,
       }
     }
 
-    changes.push(Change { key, times })
-    if not has_retired(key, now) { successor = Change { key, times } }
+    changes.push(Change { key, times: settled })
   }
 
   changes

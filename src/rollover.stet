@@ -197,6 +197,8 @@ pub fn retired_early(key: Times, keys: [Key], policy: Policy) -> Bool {
 
 // An algorithm's last key has no successor to wait for, as when the operator is dropping it.
 pub fn hasty_hand_overs(keys: [Key], policy: Policy, now: Time) -> List<Notice> {
+  claim every notice in result { notice is :retired_early(_) | :will_retire_early(_) }
+
   var notices = List<Notice>()
   scheduled = keys.filter(key => key.times.activate is not none)
   for _, kin in scheduled.group_by(key => key.algorithm) {

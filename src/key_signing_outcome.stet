@@ -1,0 +1,120 @@
+// The terms of the claims on `key_signing.plan`. Like those in outcome.stet, they describe the keys
+// as they are once a plan is saved, and know nothing of how it was made.
+import ./key { Key }
+import ./outcome { is_in_line, is_next }
+import ./policy { KskPolicy, Policy }
+import ./rollover { Change }
+import ./succession { signs_at }
+import ./timeline { ipub, iret, is_no_later }
+import ./timing { Time, has_passed, or_never }
+
+// An algorithm's key-signing keys.
+pub spec fn keys_for(algorithm: u8, keys: [Key]) -> [Key] {
+  keys.filter(key => key.flags == 257 and key.algorithm == algorithm)
+}
+
+pub spec fn is_in_use(algorithm: u8, keys: [Key], now: Time) -> Bool {
+  any key in keys {
+    key.flags == 257 and key.algorithm == algorithm and signs_at(key.times, now)
+  }
+}
+
+// It's signing, it has been for long enough that every cache has it, and it isn't confirmed.
+pub spec fn may_be_offered(key: Key, policy: Policy, now: Time) -> Bool {
+  key.flags == 257
+    and signs_at(key.times, now)
+    and or_never(key.times.publish) + ipub(policy) <= now
+    and or_never(key.times.activate) + ipub(policy) <= now
+    and not has_passed(key.ds_publish, now)
+}
+
+// When a key can stand alone, since every cache has its DS and its signatures.
+pub spec fn established(key: Change, policy: Policy, ksk: KskPolicy) -> Int {
+  max(
+    or_never(key.key.ds_publish) + ksk.parent_delay + ksk.ds_ttl,
+    or_never(key.times.activate) + iret(policy),
+  )
+}
+
+// Neither of the key's last two times comes before its successor is confirmed and established,
+// unless it has passed. Nor is either set or moved any later than that needs.
+pub spec fn hands_over(
+  key: Change,
+  successor: Change,
+  policy: Policy,
+  ksk: KskPolicy,
+  now: Time,
+) -> Bool {
+  earliest = established(successor, policy, ksk)
+  has_passed(successor.key.ds_publish, now)
+    and successor.times.activate is not none
+    and key.times.inactive is some(retired)
+    and key.times.delete is some(removed)
+    and (retired <= now or retired >= earliest)
+    and removed >= earliest
+    and is_no_later(key.key.times.inactive, key.times.inactive, earliest, now)
+    and is_no_later(key.key.times.delete, key.times.delete, max(earliest, retired), now)
+}
+
+// In the rest, `kin` is what `once_saved` gives for one algorithm's key-signing keys.
+
+pub spec fn keeps_rules(kin: [Change], policy: Policy, ksk: KskPolicy, now: Time) -> Bool {
+  all_hand_over(kin, policy, ksk, now)
+    and none_is_left_out(kin, now)
+    and is_never_stranded(kin, policy, ksk, now)
+}
+
+pub spec fn is_set_to_go(key: Change, now: Time) -> Bool {
+  (key.times.inactive is some(retired) and retired > now)
+    or (key.times.delete is some(removed) and removed > now)
+}
+
+pub spec fn all_hand_over(kin: [Change], policy: Policy, ksk: KskPolicy, now: Time) -> Bool {
+  every key in kin {
+    if is_set_to_go(key, now) {
+      any successor in kin {
+        is_next(key.key, successor.key, kin, now) and hands_over(key, successor, policy, ksk, now)
+      }
+    }
+  }
+}
+
+// If another key is set to start after this one, it only goes without its last times for a
+// successor that isn't confirmed.
+pub spec fn none_is_left_out(kin: [Change], now: Time) -> Bool {
+  every key in kin {
+    if key.key.times.activate is some(start)
+        and key.times.delete is none
+        and (any later in kin {
+          is_in_line(later.key, now) and or_never(later.key.times.activate) > start
+        }) {
+      any successor in kin {
+        is_next(key.key, successor.key, kin, now) and not has_passed(successor.key.ds_publish, now)
+      }
+    }
+  }
+}
+
+pub spec fn is_trusted_at(
+  key: Change,
+  moment: Int,
+  policy: Policy,
+  ksk: KskPolicy,
+  now: Time,
+) -> Bool {
+  signs_at(key.times, moment)
+    and has_passed(key.key.ds_publish, now)
+    and established(key, policy, ksk) <= moment
+}
+
+// The harm: that a key stops signing, and at some moment after that, no key signs that every
+// resolver can reach from the parent.
+pub spec fn is_never_stranded(kin: [Change], policy: Policy, ksk: KskPolicy, now: Time) -> Bool {
+  every key in kin {
+    every moment: Int {
+      if key.times.inactive is some(end) and now < end <= moment {
+        any other in kin { is_trusted_at(other, moment, policy, ksk, now) }
+      }
+    }
+  }
+}
