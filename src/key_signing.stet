@@ -218,6 +218,25 @@ pub type Unconfirmed = not_ready(Text) | no_ksk(Text) | key_refused(Text)
 // Records that the parent serves a key's DS, and returns the change that saves that, unless it was
 // confirmed already. `notices` are from the plan for these keys, and say which are ready.
 pub fn confirm(edit keys: List<Key>, name: Str, notices: [Notice], now: Time) -> List<Change> {
+  // Only a key of that name that's offered and unconfirmed is changed, and only its DSPublish time.
+  claim keys.size == (old keys).size
+  claim every i in 0..keys.size {
+    was = (old keys)[i]
+    keys[i] == was
+      or (succeeds
+        and was.name == name
+        and notices.has(:awaits_ds(name))
+        and not has_passed(was.ds_publish, now)
+        and keys[i].ds_publish == now
+        and keys[i] == Key { ..was, ds_publish: keys[i].ds_publish }
+        and result == [Change { key: keys[i], times: was.times }])
+  }
+
+  claim if succeeds { result.is_empty() == (keys == old keys) }
+  claim if succeeds {
+    any key in keys { key.name == name and has_passed(key.ds_publish, now) }
+  }
+
   at = keys.find_where(key => key.name == name) else fail Unconfirmed.not_ready(name)
   if keys[at].is_confirmed(now) { return [] }
   if not notices.has(:awaits_ds(name)) { fail Unconfirmed.not_ready(name) }

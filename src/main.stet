@@ -166,6 +166,26 @@ fn confirm_zone(keys: Path, zone: Str, name: Str, edit refused: List<FolderProbl
   claim before key_folder.read_keys(_, _, _) { io.lock(shared: false) returned _ }
   claim before Clock.now() { io.lock(shared: false) returned _ }
 
+  // A key is only confirmed if a plan offers it, and no key is refused.
+  claim before key_signing.confirm(_, key, notices, _) {
+    key == name
+      and last decide(found) returned made
+      and found.refused.is_empty()
+      and notices == made.notices
+  }
+
+  // What's saved is that confirmation, and then the whole of a plan that was made after it.
+  claim before key_folder.save(folder, given_zone, changes, _) {
+    folder == keys
+      and given_zone == zone
+      and decide.calls.size == 2
+      and last key_signing.confirm returned confirmation
+      and last decide returned made
+      and changes == confirmation + made.changes
+  }
+
+  claim if succeeds { key_folder.save returned _ }
+
   _lock = io.lock("{keys}/{zone}/")
   policy = key_folder.read_policy(keys, zone)
   var found = key_folder.read_keys(keys, zone, policy)
