@@ -220,6 +220,15 @@ for tag in $(seq 10001 15000); do add_key large "$tag" 256; done
 run 0 roll --keys keys large
 [ "$(grep -c '  spare$' out)" = 4999 ]
 
+echo "or thousands of key-signing keys that are all ready"
+add_zone ready pre-publication $decades
+ksk='"ksk": {"lifetime": "365d", "parent_delay": "1h", "ds_ttl": "1d"}'
+sed "s/}/, $ksk}/" keys/large/policy.json > keys/ready/policy.json
+for tag in $(seq 10001 12000); do add_key ready "$tag" 257 "$publish" "$activate"; done
+run 1 ds-seen --keys keys ready Kz.+013+12000
+[ "$(grep -c '^    submit ' out)" = 1998 ]
+has keys/ready/Kz.+013+11999.private Inactive
+
 # A long schedule is written at once, and short ones are buffered. Either overfills the pipe.
 echo "a run whose output is left unread doesn't hold up another"
 long='large large large large'
