@@ -114,18 +114,6 @@ proof fn changes_are_saved(keys: [Key], scheduled: [Change], changes: [Change]) 
       and (scheduled.has(key)
         or (key.times == key.key.times and not any own in scheduled { own.key == key.key }))
   }
-
-  prove every own in scheduled { saved_times(own.key, changes) == own.times } by {
-    prove every change in changes {
-      if change.key.name == own.key.name { change.times == own.times }
-    }
-  }
-
-  prove every key in keys {
-    if not (any own in scheduled { own.key == key }) { saved_times(key, changes) == key.times }
-  } by {
-    prove every change in changes { change.key.name != key.name }
-  }
 }
 
 // Of the keys that are established by some moment, the last in the line has none to take over from
