@@ -174,13 +174,13 @@ fn confirm_zone(keys: Path, zone: Str, name: Str, edit refused: List<FolderProbl
       and notices == made.notices
   }
 
-  // What's saved is that confirmation, and then the whole of a plan that was made after it.
+  // What's saved is that confirmation, and then the whole of a plan in which the key is confirmed.
   claim before key_folder.save(folder, given_zone, changes, _) {
     folder == keys
       and given_zone == zone
-      and decide.calls.size == 2
       and last key_signing.confirm returned confirmation
-      and last decide returned made
+      and last decide(found, _, now) returned made
+      and found.keys.any(key => key.name == name and key.is_confirmed(now))
       and changes == confirmation + made.changes
   }
 
