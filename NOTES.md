@@ -1,9 +1,9 @@
 # Notes
 
 ## Open questions about the spec
-- **May `ds-seen` replace a `DSPublish` time that's ahead?** The ticket gives every ready key the present time, and rule 5 brings no time forward. I took rule 5 to be about the four times that a signer acts on, so it's replaced. Nothing is scheduled by a `DSPublish` time until it has passed.
-- **What should happen to a key-signing key that was retired by hand, and isn't yet removed?** The ticket only withdraws a retirement that's ahead. Removing such a key may be what takes the zone down, so it has no Delete time until its successor is confirmed. One that it had is withdrawn, with exit 1.
-- **Should a key be offered once a later one is confirmed?** That takes three keys that were started by hand. As the ticket says, the middle one is still ready, though it's set to retire. Don't swap its DS in at the parent.
+- **May a weekday's time be earlier, so that a zone-signing key can retire on the Friday?** I took it that it may. Retiring on Friday would cut a wait short, unless the successor is published earlier too, so its times are counted back from that Friday. Otherwise most keys whose lifetimes end at a weekend would outlive them.
+- **Should a key-signing key's spare start earlier if its lifetime ends at a weekend?** It doesn't, since no retire time is being set then. The old key's times later come from the waits alone, so one that falls at a weekend goes to Monday, even if that's past its lifetime.
+- **Is a key "set to retire" if the same run withdraws its retirement?** I took it that it isn't, so its DS is offered. `plan` saves nothing, so run `roll` before you submit that one.
 
 ## Rules that must always hold
 1. No key is set to retire before its successor's publish time, plus the propagation delay, plus the zone's largest record lifetime.
@@ -12,18 +12,19 @@
 4. Each key's times are whole seconds, nonnegative, and in the order publish, activate, inactive, delete. A file that breaks this is refused, not used.
 5. What has happened stays as it was: no time that has passed is changed, no new time is in the past, and none of those four times is brought forward.
 6. Only timing fields change in my key files. A crash never damages a key, exposes it, or leaves a schedule less safe than it was.
-7. Given a spare, a key retires as its lifetime ends. Only the waits, including the one for a DS to be confirmed, a time that's already in a key file, or a refusal can change that.
+7. Given a spare, a key retires as its lifetime ends. Only the waits, including the one for a DS to be confirmed, a time that's already in a key file, a weekend with `weekdays_only`, or a refusal can change that.
 8. No copy of a key, and no key that's refused, counts as a successor.
 9. While a key is refused, the only change to its zone is to withdraw retirements that would leave it unsigned, or without a confirmed key-signing key.
 10. No time after 2106-02-07T06:28:15Z is written.
 11. No key-signing key is given a retire time before its successor's DS is confirmed and has had Ids to reach every cache.
-12. No DS is offered until its key is in every cache.
+12. No DS is offered until its key is in every cache, or for a key that's set to retire.
 13. Without `ksk` in the policy, `plan` and `roll` neither roll nor report key-signing keys, and take no notice of `DSPublish`.
+14. With `weekdays_only`, no Publish, Activate, Inactive or Delete time is set on a Saturday or Sunday, in UTC. No wait is cut short for that: a time goes to Monday if Friday would break a rule above.
 
 ## Other rules
 - The format is BIND's pair of files, `K<zone>+<algorithm>+<tag>.key` and `.private`. The operator makes the spares, as keys with no times, and the command only sets times.
 - The policy states the largest TTL. The zone's records aren't read, so a figure that's too low is only noticed if a DNSKEY's own TTL is above it.
-- Without `ksk`, a key-signing key can still be refused, like any other key. `"ksk": null` refuses the policy.
+- Without `ksk`, a key-signing key can still be refused, like any other key. `"ksk": null` refuses the policy, and so does `"weekdays_only": null`.
 - A time that's already in a key file may keep a key signing past its lifetime, with exit 0. If the only spare has a publish time that's years away, or a successor has such an activate time, the rollover waits for it, and a spare that's added later doesn't help.
 - A time that isn't set counts as never, so a file with Activate but no Publish, or Delete but no Inactive, is out of order.
 - The times in the .private file count. The comments in the .key file are rewritten to match, in UTC.
@@ -40,15 +41,18 @@
 - A .key file with no .private is ignored, and so are hidden folders, and files whose names don't have the form `K…+<number>+<number>`. A zone or key whose name isn't UTF-8 is reported as missing.
 - Each algorithm has its own line of zone-signing keys, and another of key-signing keys, in the order that they activate.
 - A key-signing key's successor is the next in its line that hasn't retired. The first key that isn't removed succeeds none, so it's never ready and needn't be confirmed.
+- A key-signing key isn't ready once a later one in its line, which hasn't retired, is confirmed. Until it retires, it's still the unconfirmed successor of the key before it, which waits for that, as does the next spare.
+- A key-signing key that was retired by hand has no Delete time until its successor is confirmed. One that it had is withdrawn, with exit 1.
 - Of key-signing keys that activate in the same second, the one that was confirmed last comes last, since the parent may serve no other's DS. Then they go by their Inactive times, and then by name.
 - A line with no key that's signing has no times changed, so that an operator can drop an algorithm by hand. Rules 1 to 3 aren't applied there, so a retired key's Delete time may be too soon, and its last key isn't reported. A key that retires too early for a later one is reported, and the run exits with 1.
 - The next rollover is scheduled as soon as the newest key is signing, there's a spare, and in a line of key-signing keys, every successor is confirmed. The spare with the earliest publish time is chosen, unless the rollover would have to wait for it and another has no times. Then the oldest of those is.
 - A shorter lifetime or shorter waits only apply to times that aren't set yet. Longer waits postpone a rollover that's already scheduled, and a longer lifetime doesn't.
 - To roll early, set the signing key's Inactive time by hand, clear those of its successor's times that haven't passed, and run `roll` at once. The time is kept if it's safe, and otherwise postponed. A key-signing key's only sets when the spare starts, and is then withdrawn until that's confirmed.
 - A key that's set to retire with no successor has its Inactive and Delete times removed, and the run exits with 1. So leave a zone out while you drop an algorithm or stop signing it.
-- A missing spare is only a message until its publish time is due, and from then on the run exits with 1.
+- A missing spare is only a message until its publish time is due, and from then on the run exits with 1. With `weekdays_only`, the date is the Publish time that this run would give a spare, so it moves on once a Friday is missed. The spare is overdue from the same moment as without the setting.
 - A key was retired too early if, at that moment, no other key of its algorithm was signing and had been published for Ipub. That's judged by the present policy, and by the keys that are still in the folder. Such a key isn't brought back. If its line is signing, a zone-signing key stays published for Iret, and a key-signing key until it could have retired. Until it's removed the run exits with 1.
 - `ds-seen` takes a key's name just as the schedule spells it. Without `ksk`, no key is ready or confirmed. If it refuses, it doesn't even withdraw a retirement, so run `roll`.
+- `ds-seen` replaces a `DSPublish` time that's ahead. Nothing is scheduled by one until it has passed.
 - `ds-seen` saves `DSPublish` first, so if it's cut short, run it again. That time gets no comment in the .key file.
 - A DS record's owner is taken to end with a dot, even if it's spelled without one.
 - A key file that's read-only is given its times like any other, and stays read-only.
