@@ -110,7 +110,7 @@ fn plan_line(keys: [Key], policy: Policy, ksk: KskPolicy, now: Time) -> Plan {
 
   early = line.filter(key => has_retired(key, now) and retired_early(key.times, keys, policy))
   withdrawn = changes.filter(is_withdrawal)
-  ready = unconfirmed.filter(key => is_ready(key, policy, now))
+  ready = candidates(line, now).filter(key => is_ready(key, policy, now))
   prove every key in ready { keys.has(key) and may_be_offered(key, policy, now) }
   var notices = early.map(key => Notice.retired_early(key.name))
     + withdrawn.map(change => Notice.retirement_withdrawn(change.key.name))
@@ -140,6 +140,13 @@ fn line_of(keys: [Key], now: Time) -> List<Key> {
 }
 
 fn has_retired(key: Key, now: Time) -> Bool { has_passed(key.times.inactive, now) }
+
+// The successors that the parent may yet be given. Those before a confirmed one are on their way
+// out, so swapping in their DS would take the zone down.
+fn candidates(line: [Key], now: Time) -> List<Key> {
+  trusted = line.find_last_where(key => not has_retired(key, now) and key.is_confirmed(now))
+  line[(trusted else 0) + 1..].filter(key => not has_retired(key, now))
+}
 
 fn is_ready(successor: Key, policy: Policy, now: Time) -> Bool {
   or_never(successor.times.activate) + policy.publication_interval() <= now

@@ -118,7 +118,27 @@ test "each key waits for its own successor, and any that's unconfirmed holds up 
     ksk("d"),
   ]
   expect changes(keys, 400) == [("b", times(100, 100, 490, 490))]
-  expect notices(keys, 400) == [:awaits_ds("b")]
+  expect notices(keys, 400) == []
+
+  // Once the middle key has retired, the first hands over to the last.
+  later = [keys[0], ksk("b", times(100, 100, 490, 490)), keys[2], keys[3]]
+  expect changes(later, 490) == [("d", times(1000, 1000)), ("a", times(0, 0, 491, 491))]
+}
+
+test "a key isn't ready once a later one is confirmed, unless that one has retired" {
+  keys = [ksk("a", times(0, 0)), ksk("b", times(100, 100)), ksk("c", times(150, 150))]
+  both: List<Notice> = [:awaits_ds("b"), :awaits_ds("c")]
+  expect notices(keys + [ksk("d", times(150, each(150, 200, 900)), ds: 400)], 400) == []
+  expect notices(keys + [ksk("d", times(120, 120), ds: 400)], 400) == [:awaits_ds("c")]
+  expect notices(keys + [ksk("d", times(350, 350), ds: 401)], 400) == both
+  expect notices(keys + [ksk("d", times(200, 200, 400), ds: 350)], 400) == both
+  expect notices(keys + [Key { ..ksk("d", times(200, 200), ds: 400), algorithm: 8 }], 400)[..2]
+    == both
+}
+
+test "a key whose retirement is withdrawn is ready" {
+  expect notices([ksk("a", times(0, 0)), ksk("b", times(100, 100, 900))], 400)
+    == [:retirement_withdrawn("b"), :awaits_ds("b")]
 }
 
 test "of keys that started together, the one that was confirmed last stays" {

@@ -752,6 +752,17 @@ test "for any other key, ds-seen changes nothing, even if roll would" with scena
   })
 }
 
+test "nor does it for a key that a later one has overtaken, which isn't offered" with scenarios {
+  with_combined_key(() => {
+    name = "Ka+013+00251"
+    started = make_ready() + day
+    add_key("a/Ka+013+00253", "{started} {started} - - {started + ipub}")
+    check_unconfirmed(name, ["{name} isn't a key-signing key that's ready, so nothing is changed"])
+    expect run_command(roll) is CommandResult { exit_code: 0, stdout, stderr: "" }
+      and not stdout.contains("submit")
+  })
+}
+
 test "nor does it if a key or the zone is refused" with scenarios {
   with_combined_key(() => {
     name = "Ka+013+00251"

@@ -31,6 +31,8 @@ dnskey() {
       BTjRILwScZP0IqNavSsfWwIBlchDeA== ;;
     44444) echo 257 3 13 Qqrl9yGQmSJ1Mm0LtvL0MF9gr132ewksnZR34GSQAcRjp0aXfNrkzRaT \
       sssqqvn58KWWLOnB4vmBaFGBPWhQ3g== ;;
+    55555) echo 257 3 13 CARgkVZcOMf21iOsi2MnR39Q/uuu7yPz9S2Fj0agtEBVHhkQNVo/FvHS \
+      ntUx3aay5ezfAu0mg73bVx6jiOhEwg== ;;
     55648) echo 257 3 13 GojIhhXUN/u4v54ZQqGSnyhWJwaubCvTmeexv7bR6edbkrSqQpF64cYb \
       cB7wNcP+e+MAnLr+Wi9xMWyQLc8NAA== ;;
   esac
@@ -190,6 +192,30 @@ add_key 44444
 plan 1
 diff /dev/null out
 has err "$withdrawn"
+
+echo "a key isn't offered once a later one is confirmed"
+new_zone
+add_key 33333 20260201 20260201
+add_key 44444 20261128 20261128
+add_key 55555 20261218 20261218
+confirm 55555 20270106000000
+plan 0
+diff /dev/null err
+diff - out <<END
+example.net
+  $k+33333  signing  (key-signing)
+    publish   2026-02-01T00:00:00Z
+    activate  2026-02-01T00:00:00Z
+  $k+44444  signing  (key-signing)
+    publish   2026-11-28T00:00:00Z
+    activate  2026-11-28T00:00:00Z
+    inactive  2027-01-18T02:00:00Z  (new)
+    delete    2027-01-18T02:00:00Z  (new)
+  $k+55555  signing  (key-signing)
+    publish   2026-12-18T00:00:00Z
+    activate  2026-12-18T00:00:00Z
+    ds-seen   2027-01-06T00:00:00Z
+END
 
 echo "ds-seen changes nothing for a key that isn't ready"
 new_zone

@@ -225,8 +225,10 @@ add_zone ready pre-publication $decades
 ksk='"ksk": {"lifetime": "365d", "parent_delay": "1h", "ds_ttl": "1d"}'
 sed "s/}/, $ksk}/" keys/large/policy.json > keys/ready/policy.json
 for tag in $(seq 10001 12000); do add_key ready "$tag" 257 "$publish" "$activate"; done
-run 1 ds-seen --keys keys ready Kz.+013+12000
-[ "$(grep -c '^    submit ' out)" = 1998 ]
+run 1 plan --keys keys ready
+[ "$(grep -c '^    submit ' out)" = 1999 ]
+run 0 ds-seen --keys keys ready Kz.+013+12000
+[ "$(grep -c '^    submit ' out)" = 0 ]
 has keys/ready/Kz.+013+11999.private Inactive
 
 # A long schedule is written at once, and short ones are buffered. Either overfills the pipe.
