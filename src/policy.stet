@@ -10,11 +10,12 @@ pub type Seconds = Int where 0 <= it <= last_time
 
 pub data Policy {
   method: Method,
-  lifetime: Seconds,           // Lzsk: how long each key signs.
-  propagation_delay: Seconds,  // Dprp: until a change has reached every name server.
-  max_ttl: Seconds,            // The largest record lifetime, which bounds TTLkey and TTLsig.
-  signing_delay: Seconds,      // Dsgn: until a new key has signed every record.
-  ksk: KskPolicy? = none,      // Without it, key-signing keys are left alone.
+  lifetime: Seconds,            // Lzsk: how long each key signs.
+  propagation_delay: Seconds,   // Dprp: until a change has reached every name server.
+  max_ttl: Seconds,             // The largest record lifetime, which bounds TTLkey and TTLsig.
+  signing_delay: Seconds,       // Dsgn: until a new key has signed every record.
+  ksk: KskPolicy? = none,       // Without it, key-signing keys are left alone.
+  weekdays_only: Bool = false,  // No time is set on a Saturday or Sunday.
 }
 
 pub data KskPolicy {
@@ -57,7 +58,7 @@ BadPolicy is Shown {
   }
 }
 
-// No field has a default, since a guess that's too low would retire keys early.
+// No length of time has a default, since a guess that's too low would retire keys early.
 data PolicyFile {
   method: Text,
   lifetime: Text,
@@ -65,6 +66,7 @@ data PolicyFile {
   max_ttl: Text,
   signing_delay: Text,
   ksk: KskFile?,
+  weekdays_only: Bool = false,
 }
 
 data KskFile { lifetime: Text, parent_delay: Text, ds_ttl: Text }
@@ -109,6 +111,7 @@ pub fn parse(source: [u8]) -> Policy {
     propagation_delay: duration("propagation_delay", file.propagation_delay),
     max_ttl: duration("max_ttl", file.max_ttl),
     signing_delay: duration("signing_delay", file.signing_delay),
+    weekdays_only: file.weekdays_only,
   }
 
   // Otherwise a key would be due to go before it had finished taking over.

@@ -43,6 +43,18 @@ test "a key has to live longer than it takes to take over" {
   expect parse(sample.replace("30d", "3d1h1s")).lifetime == 262_801
 }
 
+fn parse_weekdays_only(value: Str) -> Policy {
+  parse(sample.replace(`"method"`, `"weekdays_only": ` + value + `, "method"`))
+}
+
+test "weekdays_only is true or false, and false if it's left out" {
+  expect parse_weekdays_only("true") == Policy { ..parse(sample), weekdays_only: true }
+  expect parse_weekdays_only("false") == parse(sample) and not parse(sample).weekdays_only
+  expect parse_weekdays_only(
+    each("null", `"yes"`, `"true"`, "0", "1", "[]", `{}`)
+  ) fails :unreadable(_)
+}
+
 const ksk_sample = `{"lifetime": "365d", "parent_delay": "2h", "ds_ttl": "12h"}`
 
 fn parse_with(ksk: Str) -> Policy {
