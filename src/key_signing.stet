@@ -100,7 +100,7 @@ fn plan_line(keys: [Key], policy: Policy, ksk: KskPolicy, now: Time) -> Plan {
   needs_spare = unconfirmed.is_empty() and needs_successor(last.times, now)
   spare = if needs_spare { best_spare(keys, due, now) } else { none }
 
-  starts = start_line(keys, line, spare, due, now)
+  starts = start_line(keys, line, spare, due, policy, now)
   scheduled = hand_overs(starts, policy, ksk, now)
 
   // The newest is saved first, since each key counts on the times of those after it.
@@ -118,7 +118,7 @@ fn plan_line(keys: [Key], policy: Policy, ksk: KskPolicy, now: Time) -> Plan {
 
   // A withdrawal has its notice already.
   if needs_spare and spare is none and last.times.inactive is none {
-    if shortage(last, due, now) is some(notice) { notices.push(notice) }
+    if shortage(last, due, policy, now) is some(notice) { notices.push(notice) }
   }
 
   Plan { changes, notices }
@@ -159,7 +159,14 @@ fn is_withdrawal(change: Change) -> Bool {
 
 // Each key in the line with the times that it has, and then the spare, which starts signing as it's
 // published. That's after the others start, so that the next run finds them in the same order.
-fn start_line(keys: [Key], line: [Key], spare: Key?, due: Int, now: Time) -> List<Change> {
+fn start_line(
+  keys: [Key],
+  line: [Key],
+  spare: Key?,
+  due: Int,
+  policy: Policy,
+  now: Time,
+) -> List<Change> {
   proved require can_plan(keys, now) and is_line_of(keys, line, now) and line.size > 0
   proved require every key in line { key.times.activate is not none }
   proved require if spare is some(key) { keys.has(key) and key.times.activate is none }
@@ -169,9 +176,9 @@ fn start_line(keys: [Key], line: [Key], spare: Key?, due: Int, now: Time) -> Lis
 
   var starts = line.map(key => Change { key, times: key.times })
   if spare is some(key) {
-    publish = key.times.publish else settle(none, due, now)
+    publish = key.times.publish else settle(none, 0, policy, now, due)
     after_others = or_never(line[line.size - 1].times.activate) + 1
-    activate = settle(none, max(max(publish, due), after_others), now)
+    activate = settle(none, max(publish, after_others), policy, now, due)
     starts.push(Change { key, times: Times { publish, activate } })
   }
 
@@ -215,8 +222,8 @@ fn retire(key: Times, successor: Change, policy: Policy, ksk: KskPolicy, now: Ti
     or_never(successor.times.activate) + policy.retire_interval(),
   )
 
-  inactive = settle(key.inactive, replaced, now)
-  Times { ..key, inactive, delete: settle(key.delete, max(inactive, replaced), now) }
+  inactive = settle(key.inactive, replaced, policy, now)
+  Times { ..key, inactive, delete: settle(key.delete, max(inactive, replaced), policy, now) }
 }
 
 // Each one names the key that `ds-seen` was given.

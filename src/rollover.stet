@@ -11,6 +11,7 @@ import ./policy { Policy }
 import ./succession { signs_at }
 import ./timeline { ipub, iret, is_no_later, respects_history, starts_safely }
 import ./timing { Time, Times, has_passed, last_key_time, or_never }
+import ./weekend
 
 pub data Change { key: Key, times: Times }
 
@@ -148,9 +149,8 @@ fn plan_line(keys: [Key], policy: Policy, now: Time) -> Plan {
     .filter(key => retired_early(key.times, keys, policy))
     .map(key => Notice.retired_early(key.name))
   last = line[line.size - 1]
-  if shortage(last, timeline.successor_due(last.times, policy), now) is some(notice) {
-    notices.push(notice)
-  }
+  due = timeline.successor_due(last.times, policy, now)
+  if shortage(last, due, policy, now) is some(notice) { notices.push(notice) }
 
   Plan { changes, notices }
 }
@@ -230,7 +230,7 @@ fn line_of(keys: [Key], policy: Policy, now: Time) -> List<Key> {
     .sorted_by(key => (or_never(key.times.activate), or_never(key.times.inactive), key.name[..]))
 
   last = line[line.size - 1].times
-  due = timeline.successor_due(last, policy)
+  due = timeline.successor_due(last, policy, now)
   if needs_successor(last, now) and best_spare(keys, due, now) is some(spare) { line.push(spare) }
 
   line
@@ -251,11 +251,11 @@ pub fn needs_successor(times: Times, now: Time) -> Bool {
 }
 
 // Says what's lacking if the last key in a line needs a successor, which it then didn't get.
-pub fn shortage(last: Key, due: Int, now: Time) -> Notice? {
+pub fn shortage(last: Key, due: Int, policy: Policy, now: Time) -> Notice? {
   if not needs_successor(last.times, now) { return none }
   if last.times.inactive is not none { return :retirement_withdrawn(last.name) }
   if due <= now { return :overdue(last.name) }
-  :needs_spare(last.name, Time.of(due))
+  :needs_spare(last.name, Time.of(weekend.avoid(due, now + 1, policy)))
 }
 
 // Each key has its own files, so a crash can come between any two changes to a line.

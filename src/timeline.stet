@@ -1,6 +1,7 @@
 // The two rollover timelines for zone-signing keys in RFC 7583, sections 3.2.1 and 3.2.2.
 import ./policy { Policy, Seconds }
 import ./timing { KeyTime, Time, Times, has_passed, last_key_time, or_never }
+import ./weekend
 
 // A time that the rollover needs is after `last_key_time`.
 pub data TooLate {}
@@ -93,10 +94,11 @@ pub spec fn is_set_by(times: Times, latest: Int) -> Bool {
 }
 
 // Returns the time for an event that mustn't come before `earliest`. One that has passed is left
-// alone, and one that's already set is only ever postponed, since caches may be relying on it.
-pub fn settle(was: KeyTime?, earliest: Int, now: Time) -> KeyTime {
+// alone, and one that's already set is only ever postponed, since caches may be relying on it. A
+// new one aims for `due`, which unlike `earliest` gives way to a weekend.
+pub fn settle(was: KeyTime?, earliest: Int, policy: Policy, now: Time, due: Int = 0) -> KeyTime {
   if was is some(set) and (set <= now or set >= earliest) { return set }
-  KeyTime.of(max(earliest, now + 1)) else fail TooLate {}
+  KeyTime.of(weekend.avoid(due, max(earliest, now + 1), policy)) else fail TooLate {}
 }
 
 // How long before a key retires its successor has to be published.
@@ -118,6 +120,18 @@ fn overlap(policy: Policy) -> Int {
 // A key is due to retire as its lifetime ends, unless the operator has set a time.
 pub fn retirement_due(key: Times, lifetime: Seconds) -> Int {
   if key.inactive is some(set) { set } else { or_never(key.activate) + lifetime }
+}
+
+// When an event is due, if it has to be `gap` before this key hands over. A hand-over that's due at
+// a weekend is aimed at the Friday before, unless the event would then come before `earliest`.
+fn due_before(key: Times, gap: Int, earliest: Int, policy: Policy) -> Int {
+  end = retirement_due(key, policy.lifetime)
+
+  // With double signatures, nothing else happens as a key retires, and a time that's set stays.
+  if policy.method is :double_signature and key.inactive is not none { return end - gap }
+
+  early = weekend.back_to_friday(end, policy) - gap
+  if weekend.back_to_friday(early, policy) >= earliest { early } else { end - gap }
 }
 
 // Sets the times at which `successor` takes over from `key`. Neither may have retired yet.
@@ -149,26 +163,36 @@ pub fn hand_over(edit key: Times, edit successor: Times, policy: Policy, now: Ti
   started = or_never(key.activate)
 
   // A successor that already has its times has settled when the rollover is.
-  due = if successor.activate is none { retirement_due(key, policy.lifetime) } else { 0 }
+  is_spare = successor.activate is none
 
-  publish = successor.publish else settle(none, due - lead_time(policy), now)
+  publish = successor.publish else settle(none, 0, policy, now, successor_due(key, policy, now))
   ready = publish + policy.publication_interval()
   may_sign = if policy.method is :pre_publication { ready } else { publish }
 
   // The successor starts after the key did, so that the next run finds them in the same order.
-  activate = settle(successor.activate, max(max(may_sign, due - overlap(policy)), started + 1), now)
-  inactive = settle(key.inactive, max(max(ready, activate + overlap(policy)), started), now)
+  may_start = max(may_sign, started + 1)
+  start = if is_spare {
+    due_before(key, overlap(policy), max(may_start, now + 1), policy)
+  } else {
+    0
+  }
+
+  activate = settle(successor.activate, may_start, policy, now, start)
+
+  may_retire = max(max(ready, activate + overlap(policy)), started)
+  end = if is_spare { retirement_due(key, policy.lifetime) } else { 0 }
+  inactive = settle(key.inactive, may_retire, policy, now, end)
   dead = inactive + policy.retire_interval() - overlap(policy)
 
-  key.delete = settle(key.delete, dead, now)
+  key.delete = settle(key.delete, dead, policy, now)
   key.inactive = inactive
   successor.publish = publish
   successor.activate = activate
 }
 
-// When a successor has to be published, if this key is to retire on time.
-pub fn successor_due(key: Times, policy: Policy) -> Int {
-  retirement_due(key, policy.lifetime) - lead_time(policy)
+// When a successor has to be published, if this key is to retire on time. It may be at a weekend.
+pub fn successor_due(key: Times, policy: Policy, now: Time) -> Int {
+  due_before(key, lead_time(policy), now + 1, policy)
 }
 
 // Keeps a key that has already retired in the zone until its signatures have left every cache.
@@ -192,5 +216,5 @@ pub fn wait_to_remove(key: Times, replaced: Time, policy: Policy, now: Time) -> 
   claim if max(now, replaced) + iret(policy) < last_key_time { succeeds }
 
   dead = max(or_never(key.inactive), replaced) + policy.retire_interval()
-  Times { ..key, delete: settle(key.delete, dead, now) }
+  Times { ..key, delete: settle(key.delete, dead, policy, now) }
 }
