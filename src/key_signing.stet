@@ -14,6 +14,7 @@ import ./rollover {
 import ./succession { signs_at }
 import ./timeline { TooLate, respects_history, settle }
 import ./timing { KeyTime, Time, Times, has_passed, or_never }
+import ./weekend
 
 pub fn plan(keys: [Key], policy: Policy, ksk: KskPolicy, now: Time) -> Plan {
   proved require every key in keys { key.times.is_in_order() }
@@ -98,7 +99,7 @@ fn plan_line(keys: [Key], policy: Policy, ksk: KskPolicy, now: Time) -> Plan {
   last = line.last_where(key => not has_retired(key, now)) else panic("one key is signing")
   due = timeline.retirement_due(last.times, ksk.lifetime) - ksk.lead(policy)
   needs_spare = unconfirmed.is_empty() and needs_successor(last.times, now)
-  spare = if needs_spare { best_spare(keys, due, now) } else { none }
+  spare = if needs_spare { best_spare(keys, weekend.avoid(due, now + 1, policy)) } else { none }
 
   starts = start_line(keys, line, spare, due, policy, now)
   scheduled = hand_overs(starts, policy, ksk, now)

@@ -1,3 +1,4 @@
+import ./calendar { hour, jan }
 import ./timing { KeyTime, last_key_time }
 
 // Ipub is 110, and Iret is 150.
@@ -216,6 +217,50 @@ test "nor is a key confirmed after that" {
   expect confirm(edit keys, "a", [:awaits_ds("a")], last_key_time + 1) fails TooLate {}
   expect confirm(edit keys, "a", [:awaits_ds("a")], last_key_time).size == 1
   expect keys == [ksk("a", ds: last_key_time)]
+}
+
+// Ipub and Iret are 26 hours, Ids is 24, and the lead is 50. A key that began at 0 is due to retire
+// at `end`.
+fn on_weekdays(keys: [Key], now: Time, end: Time = jan(19)) -> Plan {
+  policy = Policy {
+    ..sample,
+    propagation_delay: 2 * hour,
+    max_ttl: 24 * hour,
+    signing_delay: 0,
+    weekdays_only: true,
+  }
+
+  plan(keys, policy, KskPolicy { lifetime: end, parent_delay: 0, ds_ttl: 24 * hour }, now)
+}
+
+test "a spare that's due at a weekend starts on Friday, or else on Monday, and is asked for then" {
+  (now, start) = each((jan(15, 10) - 1, jan(15, 10)), (jan(15, 10), jan(18, 10)))
+  old_key = ksk("a", times(0, 0))
+  expect on_weekdays([old_key], now).notices == [:needs_spare("a", start)]
+
+  too_late = ksk("c", times(start + 1, none))
+  expect on_weekdays([old_key, ksk("b"), too_late], now).changes
+    == [Change { key: ksk("b"), times: times(start, start) }]
+}
+
+test "a spare doesn't start before its own publish time for a weekend" {
+  keys = [ksk("a", times(0, 0)), ksk("b", times(jan(16), none))]
+  expect on_weekdays(keys, jan(4)).changes[0].times == times(jan(16), jan(18, 10))
+}
+
+test "a spare that's due on a weekday starts then, even if the lifetime ends at a weekend" {
+  expect on_weekdays([ksk("a", times(0, 0)), ksk("b")], jan(4), jan(16)).changes[0].times
+    == times(jan(14, 10), jan(14, 10))
+}
+
+test "the old key goes on Monday if its waits end at a weekend, unless its file says otherwise" {
+  successor = ksk("b", times(jan(4), jan(4)), ds: jan(15))
+  old_key = ksk("a", each(times(0, 0), times(0, 0, jan(15, 13), jan(16, 11))))
+  expect on_weekdays([old_key, successor], jan(15)).changes[0].times
+    == times(0, 0, jan(18), jan(18))
+  expect on_weekdays([ksk("a", times(0, 0, jan(17))), successor], jan(15)).changes[0].times
+    == times(0, 0, jan(17), jan(18))
+  expect on_weekdays([ksk("a", times(0, 0, jan(16), jan(17))), successor], jan(15)).changes == []
 }
 
 // A model of what resolvers see. It knows nothing of successors or waits, only of caches.

@@ -230,17 +230,17 @@ fn line_of(keys: [Key], policy: Policy, now: Time) -> List<Key> {
     .sorted_by(key => (or_never(key.times.activate), or_never(key.times.inactive), key.name[..]))
 
   last = line[line.size - 1].times
-  due = timeline.successor_due(last, policy, now)
-  if needs_successor(last, now) and best_spare(keys, due, now) is some(spare) { line.push(spare) }
+  deadline = timeline.standby_deadline(last, policy, now)
+  if needs_successor(last, now) and best_spare(keys, deadline) is some(spare) { line.push(spare) }
 
   line
 }
 
-// The spare that would be published first. One with no times would be published when it's due, so
-// it only beats a publish time that's later than that. Of several like it, the oldest is best.
-pub fn best_spare(keys: [Key], due: Int, now: Time) -> Key? {
+// The spare that would be published first. One with no times only beats a publish time that's after
+// `deadline`, which the rollover would have to wait for. Of several like it, the oldest is best.
+pub fn best_spare(keys: [Key], deadline: Int) -> Key? {
   keys.filter(key => key.times.activate is none).min_by(key => {
-    published = if key.times.publish is some(set) { Int(set) } else { max(due, now + 1) }
+    published = if key.times.publish is some(set) { Int(set) } else { deadline }
     (published, key.times.publish is none, or_never(key.created), key.name[..])
   })
 }

@@ -1,3 +1,5 @@
+import ./calendar { hour, jan }
+
 // Ipub is 110, and Iret is 150.
 const sample = Policy {
   method: :pre_publication,
@@ -243,6 +245,45 @@ test "a retired key's wait has to end by the last time that 32 bits hold" {
     sample,
     end + 1,
   ) fails timeline.TooLate {}
+}
+
+// Ipub is 26 hours, and so is Iret. A key that began at 0 is due to retire at `end`.
+fn weekdays(end: Time, method: policy.Method = :pre_publication) -> Policy {
+  Policy {
+    method,
+    lifetime: end,
+    propagation_delay: 2 * hour,
+    max_ttl: 24 * hour,
+    signing_delay: 0,
+    weekdays_only: true,
+  }
+}
+
+test "a spare is asked for by the time that it would be published" {
+  keys = [zsk("a", times(0, 0))]
+  expect plan(keys, weekdays(jan(18)), jan(15, 10) - 1).notices == [:needs_spare("a", jan(15, 10))]
+  expect plan(keys, weekdays(jan(18)), each(jan(15, 10), jan(17, 10) - 1)).notices
+    == [:needs_spare("a", jan(18, 10))]
+  expect plan(keys, weekdays(jan(18)), jan(17, 10)).notices == [:overdue("a")]
+  expect plan(keys, weekdays(jan(16)), jan(4)).notices == [:needs_spare("a", jan(14, 10))]
+  expect plan(keys, weekdays(jan(16)), jan(14, 10)).notices == [:needs_spare("a", jan(15, 10))]
+}
+
+// Whether a standby key is chosen over a spare with no times.
+fn is_chosen(published: Time, policy: Policy, now: Time) -> Bool {
+  keys = [zsk("a", times(0, 0)), zsk("b"), zsk("c", times(published, none))]
+  plan(keys, policy, now).changes[0].key.name == "c"
+}
+
+test "a standby key is passed over if a weekend would make the rollover wait for it" {
+  for (policy, now, latest) in [
+    (weekdays(jan(18)), jan(4), jan(17, 10)),
+    (weekdays(jan(18), :double_signature), jan(4), jan(15, 10)),
+    (weekdays(jan(16)), jan(4), jan(14, 10)),
+    (weekdays(jan(18)), jan(16), jan(18, 10)),
+  ] {
+    expect is_chosen(latest, policy, now) and not is_chosen(latest + 1, policy, now)
+  }
 }
 
 // The spec's rule, at time 200. A key that nothing follows has no successor to wait for.

@@ -195,6 +195,14 @@ pub fn successor_due(key: Times, policy: Policy, now: Time) -> Int {
   due_before(key, lead_time(policy), now + 1, policy)
 }
 
+// The latest publish time that serves as well as the one that a spare with no times would get. With
+// pre-publication, a spare only has to be in every cache on time, so it can use the weekend.
+pub fn standby_deadline(key: Times, policy: Policy, now: Time) -> Int {
+  due = successor_due(key, policy, now)
+  published = weekend.avoid(due, now + 1, policy)
+  if policy.method is :pre_publication { max(published, due) } else { published }
+}
+
 // Keeps a key that has already retired in the zone until its signatures have left every cache.
 // `replaced` is when the oldest key that's now signing began to.
 pub fn wait_to_remove(key: Times, replaced: Time, policy: Policy, now: Time) -> Times {

@@ -1,3 +1,4 @@
+import ./calendar { hour, jan }
 import ./policy { Method }
 import ./timing { last_key_time }
 
@@ -62,11 +63,6 @@ test "a rollover has to end by the last time that 32 bits hold" {
   expect handed_over(:pre_publication, times(0, start), Times {}, start).0.delete == last_key_time
   expect handed_over(:pre_publication, times(0, start + 1), Times {}, start) fails TooLate {}
 }
-
-const hour = 3600
-
-// An hour of a day in January 2027, whose weekends begin on the 2nd, 9th, 16th, 23rd and 30th.
-fn jan(date: Int, hours: Int = 12) -> Time { 1_798_761_600 + ((date - 1) * 24 + hours) * hour }
 
 // Ipub is 26 hours, and Iret is three days more. A key that began at 0 is due to retire at `end`.
 fn weekdays(method: Method, end: Time) -> Policy {

@@ -1,4 +1,4 @@
-import time
+import ./calendar { is_weekend, jan }
 import ./timing { Time }
 
 const weekdays = Policy {
@@ -10,8 +10,7 @@ const weekdays = Policy {
   weekdays_only: true,
 }
 
-const saturday = 1_799_452_800
-expect timing.format(saturday) == "2027-01-09T00:00:00Z"
+const saturday = jan(9, 0)
 
 test "the weekend is from Saturday's first second through Sunday's last" {
   monday = saturday + 2 * day
@@ -28,13 +27,11 @@ test "a time goes to Monday once that time on Friday is too soon" {
   expect avoid(each(0, due), due + 7, weekdays) == saturday + 2 * day + 507
 }
 
-fn weekday(at: Int) -> Int { time.date(Moment.from_seconds(at)).weekday() }
-
 test "it agrees with the calendar" (due: Time, notice: u32) {
   earliest = due - notice % (4 * day)
   var before = Int(due), after = Int(due)
-  while weekday(before) > 5 { before -= day }
-  while weekday(after) > 5 { after += day }
+  while is_weekend(before) { before -= day }
+  while is_weekend(after) { after += day }
   expect avoid(due, earliest, weekdays) == if before >= earliest { before } else { after }
   expect avoid(due, earliest, Policy { ..weekdays, weekdays_only: false }) == due
 }
