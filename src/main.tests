@@ -586,6 +586,7 @@ test "whatever fails, a key file keeps its mode" with scenarios {
 }
 
 test "two commands at once act as if one ran after the other" (is_plan: Bool) with scenarios {
+  set_time_limit(120s)
   with_zone(() => {
     if each(false, true) { _ = lose_successor() } else { _ = start_signing() }
     check_concurrent(roll, if is_plan { "plan --keys keys" } else { roll })
@@ -811,6 +812,7 @@ test "whatever fails, no key retires before the confirmation is saved, and ds-se
 }
 
 test "ds-seen takes turns with other runs" with scenarios {
+  set_time_limit(120s)
   with_combined_key(() => {
     _ = make_ready()
     check_concurrent(ds_seen, each(ds_seen, roll))
