@@ -1,6 +1,11 @@
 // Dates for the tests of `weekdays_only`.
 import time
-import ./timing { Time }
+import ./key { Key }
+import ./key_signing
+import ./policy { KskPolicy, Policy }
+import ./rollover { Change, Plan }
+import ./timing { Time, Times }
+import ./weekend { day }
 
 pub const hour = 3600
 
@@ -10,3 +15,64 @@ pub fn jan(date: Int, hours: Int = 12) -> Time { 1_798_761_600 + ((date - 1) * 2
 expect timing.format(jan(9, 10)) == "2027-01-09T10:00:00Z"
 
 pub fn is_weekend(at: Int) -> Bool { time.date(Moment.from_seconds(at)).weekday() > 5 }
+
+fn converted(times: Times, convert: fn(Time) -> Time) -> Times {
+  Times {
+    publish: times.publish.map(at => convert(at)),
+    activate: times.activate.map(at => convert(at)),
+    inactive: times.inactive.map(at => convert(at)),
+    delete: times.delete.map(at => convert(at)),
+  }
+}
+
+fn listed(times: Times) -> [Time?; 4] {
+  [times.publish, times.activate, times.inactive, times.delete]
+}
+
+pub fn sets_weekend(change: Change) -> Bool {
+  was = listed(change.key.times)
+  for event, at in listed(change.times) {
+    if at != was[event] and at is some(set) and is_weekend(set) { return true }
+  }
+
+  false
+}
+
+// The models of caches only run for a few seconds. So that they meet weekends, this takes each of
+// their seconds as a day. It plans in the day's last second, and rounds the new times up.
+pub fn plan_in_days(keys: [Key], policy: Policy, ksk: KskPolicy?, today: Time) -> Plan {
+  real_keys = keys.map(key => Key {
+    ..key,
+    times: converted(key.times, at => at * day),
+    ds_publish: key.ds_publish.map(at => at * day),
+  })
+
+  real_policy = Policy {
+    ..policy,
+    lifetime: policy.lifetime * day,
+    propagation_delay: policy.propagation_delay * day,
+    max_ttl: policy.max_ttl * day,
+    signing_delay: policy.signing_delay * day,
+  }
+
+  now = (today + 1) * day - 1
+  planned = if ksk is some(rules) {
+    real_rules = KskPolicy {
+      lifetime: rules.lifetime * day,
+      parent_delay: rules.parent_delay * day,
+      ds_ttl: rules.ds_ttl * day,
+    }
+
+    key_signing.plan(real_keys, real_policy, real_rules, now)
+  } else {
+    rollover.plan(real_keys, real_policy, now)
+  }
+
+  expect not planned.changes.any(sets_weekend)
+  changes = planned.changes.map(change => Change {
+    key: keys[real_keys.find(change.key) else panic("a change is to one of the keys")],
+    times: converted(change.times, at => at.ceil_div(day)),
+  })
+
+  Plan { changes, notices: planned.notices }
+}

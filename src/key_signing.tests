@@ -1,4 +1,4 @@
-import ./calendar { hour, jan }
+import ./calendar { hour, jan, plan_in_days }
 import ./timing { KeyTime, last_key_time }
 
 // Ipub is 110, and Iret is 150.
@@ -343,7 +343,10 @@ fn Story.always_validates(self) -> Bool {
   true
 }
 
-fn Story.plan(self) -> Plan { plan(@keys, @policy, @rules, @now) }
+fn Story.plan(self) -> Plan {
+  if @policy.weekdays_only { return plan_in_days(@keys, @policy, @rules, @now) }
+  plan(@keys, @policy, @rules, @now)
+}
 
 fn Story.offered(self) -> Text? {
   @plan().notices.filter_map(notice => if notice is :awaits_ds(name) { name } else { none }).first()
@@ -403,6 +406,16 @@ test "whatever the operator does and wherever a run stops, resolvers can validat
   steps: Steps,
 ) {
   var story = Story(signing_delay, ds_ttl)
+  for step in steps { story.take_step(step) }
+}
+
+test "resolvers can validate if times are kept off weekends, too" (
+  signing_delay: Few,
+  ds_ttl: Few,
+  steps: Steps,
+) {
+  var story = Story(signing_delay, ds_ttl)
+  story.policy.weekdays_only = true
   for step in steps { story.take_step(step) }
 }
 

@@ -1,4 +1,4 @@
-import ./calendar { hour, jan }
+import ./calendar { hour, is_weekend, jan, plan_in_days, sets_weekend }
 
 // Ipub is 110, and Iret is 150.
 const sample = Policy {
@@ -286,6 +286,42 @@ test "a standby key is passed over if a weekend would make the rollover wait for
   }
 }
 
+type Hours = Int where 0 <= it <= 240
+
+test "a weekend only moves a rollover by whole days, and only if it meets one" (
+  method: policy.Method,
+  ttl: Hours,
+  signing: Hours,
+  end: Hours,
+  notice: Hours,
+) {
+  policy = Policy {
+    ..weekdays(jan(40, end), method),
+    max_ttl: ttl * hour,
+    signing_delay: signing * hour,
+  }
+
+  now = policy.lifetime - 3 * notice * hour
+  keys = [zsk("a", times(0, 0)), zsk("b")]
+  moved = plan(keys, policy, now).changes
+  plain = plan(keys, Policy { ..policy, weekdays_only: false }, now).changes
+  expect not moved.any(sets_weekend) and (moved == plain) != plain.any(sets_weekend)
+
+  published = or_never(moved[0].times.publish)
+  retired = or_never(moved[1].times.inactive)
+  expect (published - or_never(plain[0].times.publish)) % (24 * hour) == 0
+  expect (retired - or_never(plain[1].times.inactive)) % (24 * hour) == 0
+  if not is_weekend(policy.lifetime) { expect retired >= policy.lifetime }
+
+  saved = moved.map(change => Key { ..change.key, times: change.times })
+  expect plan(saved, policy, now).changes == []
+
+  is_overdue =
+    plan(keys[..1], Policy { ..policy, weekdays_only: false }, now).notices.has(:overdue("a"))
+  expect plan(keys[..1], policy, now).notices
+    == [if is_overdue { :overdue("a") } else { :needs_spare("a", published) }]
+}
+
 // The spec's rule, at time 200. A key that nothing follows has no successor to wait for.
 fn check_waits_or_is_reported(take keys: List<Key>) {
   planned = plan(keys, sample, 200)
@@ -428,6 +464,7 @@ type Story {
   algorithms: List<u8> = [13],
   ttls: TtlChanges = [],
   policy: Policy = small_policy(false, least_ttl),
+  has_weekends: Bool = false,
   now: Time = 10,
 }
 
@@ -443,6 +480,11 @@ fn small_policy(is_double: Bool, max_ttl: Int) -> Policy {
 
 fn Story.add_key(edit self, times: Times, kind: Kind = :ecdsa) {
   @keys.push(Key { ..zsk("{@keys.size}", times), flags: kind.flags, algorithm: kind.algorithm })
+}
+
+fn Story.plan(self) -> Plan {
+  if not @has_weekends { return plan(@keys, @policy, @now) }
+  plan_in_days(@keys, Policy { ..@policy, weekdays_only: true }, none, @now)
 }
 
 fn Story.is_safe(self, algorithm: u8) -> Bool {
@@ -482,7 +524,7 @@ fn Story.has_successor_for(self, change: Change) -> Bool {
 // in one that isn't, no change may open a gap in signing, or set a retire time without a successor.
 fn Story.run(edit self, most_changes: Int = 99) {
   safe = @algorithms.filter(algorithm => @is_safe(algorithm))
-  for change in plan(@keys, @policy, @now).changes.first_items(most_changes) {
+  for change in @plan().changes.first_items(most_changes) {
     at = @keys.find(change.key) else panic("a change is to one of the keys")
     was = @kin_of(change.key)
     @keys[at].times = change.times
@@ -531,6 +573,11 @@ fn Story.take_step(edit self, step: Step, kind: Kind) {
 
 test "whatever the operator does and wherever a run stops, resolvers can validate" (steps: Steps) {
   var story = Story {}
+  for step in steps { story.take_step(step, :ecdsa) }
+}
+
+test "resolvers can validate if times are kept off weekends, too" (steps: Steps) {
+  var story = Story { has_weekends: true }
   for step in steps { story.take_step(step, :ecdsa) }
 }
 
@@ -588,4 +635,21 @@ test "with spares and regular runs, each key signs for its lifetime and is then 
   }
 
   expect story.keys[5].times.stage(story.now) == :signing
+}
+
+test "with weekends too, no key outlives its lifetime, or goes before the Friday" {
+  policy = Policy { ..small_policy(each(false, true), least_ttl), lifetime: each(14..21) }
+  var story = Story { policy, has_weekends: true, now: 1 }
+  for _ in 0..5 { story.add_key(Times {}) }
+  for _ in 0..120 {
+    story.run()
+    expect story.plan().changes.is_empty()
+    story.now += 1
+  }
+
+  for key in story.keys[..5] {
+    var end = or_never(key.times.activate) + policy.lifetime
+    while is_weekend(end * 24 * hour) { end -= 1 }
+    expect key.times.inactive == end and key.times.stage(story.now) == :removed
+  }
 }
