@@ -6,6 +6,7 @@ import tasks
 import server/scenarios {
   CommandResult, check_concurrent, move_clock, read_file, run_command, write_file,
 }
+import ./calendar { is_weekend }
 import ./key { Key }
 import ./key_files { FileProblem, KeyFiles }
 import ./timing { KeyTime, Times }
@@ -816,5 +817,35 @@ test "ds-seen takes turns with other runs" with scenarios {
   with_combined_key(() => {
     _ = make_ready()
     check_concurrent(ds_seen, each(ds_seen, roll))
+  })
+}
+
+// Turns `weekdays_only` on, and moves the clock on to a Saturday noon, which it returns.
+fn reach_weekend(policy: Str) -> Int {
+  write_file("keys/a/policy.json", policy.replace(`"method"`, `"weekdays_only": true, "method"`))
+  now = whole_seconds(Clock.now())
+  var noon = now.round_up(day) + day / 2
+  while not is_weekend(noon) or not is_weekend(noon + day) { noon += day }
+  move_clock(Duration.from_seconds(noon - now))
+  noon
+}
+
+test "roll works at the weekend, and starts an overdue rollover on Monday" with scenarios {
+  with_zone(() => {
+    monday = reach_weekend(sample_policy) + 1 + 2 * day
+    shown = run_command("plan --keys keys")
+    expect run_command(roll) == shown and shown.exit_code == 0
+    expect saved(2) == "{monday} {monday + ipub} - -"
+    expect saved(1) == "0 0 {monday + ipub} {monday + ipub + iret}"
+  })
+}
+
+test "so does ds-seen, which still saves the present time" with scenarios {
+  with_combined_key(() => {
+    now = reach_weekend(ksk_policy)
+    started = make_ready()
+    expect run_command(ds_seen).exit_code == 0 and ds_publish_of(251) == now
+    expect saved(250) == "0 0 {now + ids + day} {now + ids + day}"
+    expect saved(252) == "{started + 100 * day - iret} {started + 100 * day - iret} - -"
   })
 }
