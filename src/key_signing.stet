@@ -12,7 +12,7 @@ import ./rollover {
   Change, Notice, Plan, Unworkable, best_spare, needs_successor, retired_early, shortage,
 }
 import ./succession { signs_at }
-import ./timeline { TooLate, respects_history, settle }
+import ./timeline { TooLate, avoids_weekends, respects_history, settle }
 import ./timing { KeyTime, Time, Times, has_passed, or_never }
 import ./weekend
 
@@ -21,10 +21,11 @@ pub fn plan(keys: [Key], policy: Policy, ksk: KskPolicy, now: Time) -> Plan {
   proved require keys.all_distinct(key => key.name)
 
   // Only a key-signing key of an algorithm that's in use is changed. Its times stay in order, none
-  // that has passed is changed, none is brought forward, and each new one is in the future.
+  // that has passed is changed, none is brought forward, and each new one is in the future, and on
+  // a day that the policy allows.
   claim if succeeds {
     every change in result.changes {
-      is_fair(change, keys, now)
+      is_fair(change, keys, policy, now)
         and change.key.flags == 257
         and is_in_use(change.key.algorithm, keys, now)
     }
@@ -56,7 +57,7 @@ pub fn plan(keys: [Key], policy: Policy, ksk: KskPolicy, now: Time) -> Plan {
   for algorithm in algorithms {
     invariant are_offers_safe(planned.notices, keys, policy, now)
     invariant every change in planned.changes {
-      is_fair(change, keys, now)
+      is_fair(change, keys, policy, now)
         and change.key.flags == 257
         and is_in_use(change.key.algorithm, keys, now)
         and not _rest.has(change.key.algorithm)
@@ -85,7 +86,7 @@ pub fn plan(keys: [Key], policy: Policy, ksk: KskPolicy, now: Time) -> Plan {
 fn plan_line(keys: [Key], policy: Policy, ksk: KskPolicy, now: Time) -> Plan {
   proved require can_plan(keys, now)
   claim if succeeds {
-    every change in result.changes { is_fair(change, keys, now) }
+    every change in result.changes { is_fair(change, keys, policy, now) }
   }
 
   claim if succeeds {
@@ -172,7 +173,7 @@ fn start_line(
   proved require every key in line { key.times.activate is not none }
   proved require if spare is some(key) { keys.has(key) and key.times.activate is none }
   claim if succeeds {
-    have_starts(result, now) and is_line_of(keys, result.map(change => change.key), now)
+    have_starts(result, policy, now) and is_line_of(keys, result.map(change => change.key), now)
   }
 
   var starts = line.map(key => Change { key, times: key.times })
@@ -189,13 +190,13 @@ fn start_line(
 
 // Gives each key its Inactive and Delete times, if its successor is confirmed.
 fn hand_overs(line: [Change], policy: Policy, ksk: KskPolicy, now: Time) -> List<Change> {
-  proved require have_starts(line, now)
+  proved require have_starts(line, policy, now)
   claim if succeeds { is_scheduled(line, result, policy, ksk, now) }
 
   var changes = List<Change>()
   for at, Change { key, times } in line {
     invariant changes.size == at
-    invariant every i in 0..at { has_same_start(changes[i], line[i], now) }
+    invariant every i in 0..at { has_same_start(changes[i], line[i], policy, now) }
     invariant every i in 0..at { is_settled(changes[i], line, i, policy, ksk, now) }
 
     successor = line[at + 1..].first_where(later => not has_retired(later.key, now))

@@ -52,8 +52,8 @@ pub spec fn hands_over(
     and key.times.delete is some(removed)
     and (retired <= now or retired >= earliest)
     and removed >= earliest
-    and is_no_later(key.key.times.inactive, key.times.inactive, earliest, now)
-    and is_no_later(key.key.times.delete, key.times.delete, max(earliest, retired), now)
+    and is_no_later(key.key.times.inactive, key.times.inactive, earliest, policy, now)
+    and is_no_later(key.key.times.delete, key.times.delete, max(earliest, retired), policy, now)
 }
 
 // In the rest, `kin` is what `once_saved` gives for one algorithm's key-signing keys.

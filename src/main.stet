@@ -10,7 +10,7 @@ import ./key_signing { Unconfirmed }
 import ./policy { BadPolicy, Policy }
 import ./report
 import ./rollover { Change, Plan, Unworkable }
-import ./timeline { TooLate }
+import ./timeline { TooLate, avoids_weekends }
 import ./timing { Time }
 import ./withdrawal
 
@@ -66,6 +66,10 @@ fn show(zone: Str, findings: Findings) -> Bool {
 fn decide(found: Contents, policy: Policy, now: Time) -> Plan {
   proved require found.keys.all_distinct(key => key.name)
   proved require every key in found.keys { key.times.is_in_order() }
+
+  claim if succeeds {
+    every change in result.changes { avoids_weekends(change.key.times, change.times, policy) }
+  }
 
   // While any key is refused, nothing is scheduled.
   claim before rollover.plan(keys, stated, at) {

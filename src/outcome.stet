@@ -5,9 +5,11 @@ import ./policy { Policy }
 import ./rollover { Change }
 import ./succession { horizon, signs_at }
 import ./timeline {
-  ipub, iret, is_no_later, is_set_by, is_prompt, is_removed_safely, retires_safely, starts_safely,
+  iret, is_no_later, is_set_by, is_prompt, is_removed_safely, retires_safely, starts_safely,
+  timely_publish, wait_for,
 }
 import ./timing { Time, Times, has_passed, or_never }
+import ./weekend { early }
 
 // Changes are saved in order, each to the files that have its key's name.
 pub spec fn saved_times(key: Key, changes: [Change]) -> Times {
@@ -136,6 +138,7 @@ pub spec fn has_its_wait(key: Change, kin: [Change], policy: Policy, now: Time) 
           key.key.times.delete,
           key.times.delete,
           max(retired, or_never(signer.key.times.activate)) + iret(policy),
+          policy,
           now,
         )
       }
@@ -176,9 +179,10 @@ pub spec fn is_always_signed(kin: [Change], now: Time) -> Bool {
 // The second harm: that a key signs for longer than its operator meant. If it's the only one with a
 // schedule and there's a spare with no times, it retires as its lifetime ends, or if it's too late
 // for that, as soon as a spare that's published in the next second can take over. Another spare's
-// publish time can shorten that wait, and never lengthens it.
+// publish time can shorten that wait, and never lengthens it. With `weekdays_only`, it retires as
+// its lifetime ends or on the Friday before, while there's time to publish a spare for that.
 pub spec fn rolls_on_time(kin: [Change], policy: Policy, now: Time) -> Bool {
-  wait = if policy.method is :pre_publication { ipub(policy) } else { iret(policy) }
+  wait = wait_for(policy)
   every key in kin {
     was = key.key.times
     due = or_never(was.activate) + policy.lifetime
@@ -189,11 +193,15 @@ pub spec fn rolls_on_time(kin: [Change], policy: Policy, now: Time) -> Bool {
           other.key.name == key.key.name or not is_in_line(other.key, now)
         }) {
       key.times.inactive is some(end)
-        and due <= end <= max(due, now + 1 + wait)
-        and (end == max(due, now + 1 + wait)
-          or (any standby in kin {
-            standby.key.times.activate is none and standby.key.times.publish is not none
-          }))
+        and early(due, policy) <= end
+        and (if now < timely_publish(due, policy) { end == early(due, policy) })
+        and if not policy.weekdays_only {
+          end <= max(due, now + 1 + wait)
+            and (end == max(due, now + 1 + wait)
+              or (any standby in kin {
+                standby.key.times.activate is none and standby.key.times.publish is not none
+              }))
+        }
     }
   }
 }

@@ -9,9 +9,12 @@ import ./outcome {
 }
 import ./policy { Policy }
 import ./succession { signs_at }
-import ./timeline { ipub, iret, is_no_later, respects_history, starts_safely }
+import ./timeline {
+  avoids_weekends, iret, is_in_time, is_no_later, respects_history, starts_safely, timely_publish,
+  wait_for,
+}
 import ./timing { Time, Times, has_passed, last_key_time, or_never }
-import ./weekend
+import ./weekend { delay }
 
 pub data Change { key: Key, times: Times }
 
@@ -39,7 +42,8 @@ pub fn plan(keys: [Key], policy: Policy, now: Time) -> Plan {
   proved require keys.all_distinct(key => key.name)
 
   // Only a zone-signing key of an algorithm that's in use is changed. Its times stay in order, none
-  // that has passed is changed, none is brought forward, and each new one is in the future.
+  // that has passed is changed, none is brought forward, and each new one is in the future, and on
+  // a day that the policy allows.
   claim if succeeds {
     every change in result.changes {
       keys.has(change.key)
@@ -47,6 +51,7 @@ pub fn plan(keys: [Key], policy: Policy, now: Time) -> Plan {
         and is_in_use(change.key.algorithm, keys, now)
         and change.times.is_in_order()
         and respects_history(change.key.times, change.times, now)
+        and avoids_weekends(change.key.times, change.times, policy)
     }
   }
 
@@ -75,7 +80,7 @@ pub fn plan(keys: [Key], policy: Policy, now: Time) -> Plan {
   algorithms = Set.of(signing.map(key => key.algorithm))
   for algorithm in algorithms {
     invariant every change in planned.changes {
-      is_fair(change, keys, now)
+      is_fair(change, keys, policy, now)
         and change.key.flags == 256
         and is_in_use(change.key.algorithm, keys, now)
         and not _rest.has(change.key.algorithm)
@@ -126,7 +131,7 @@ fn check_keys(keys: [Key], policy: Policy, now: Time) {
 fn plan_line(keys: [Key], policy: Policy, now: Time) -> Plan {
   proved require can_plan(keys, now)
   claim if succeeds {
-    every change in result.changes { is_fair(change, keys, now) }
+    every change in result.changes { is_fair(change, keys, policy, now) }
   }
 
   claim if succeeds { keeps_rules(once_saved(keys, result.changes), policy, now) }
@@ -177,7 +182,7 @@ fn schedule_line(line: [Key], policy: Policy, now: Time) -> List<Change> {
 fn schedule_removals(retired: [Key], replaced: Time, policy: Policy, now: Time) -> List<Change> {
   proved require every key in retired { key.times.is_in_order() and is_retired(key, now) }
   claim if succeeds { are_kept_waiting(retired, result, replaced, policy, now) }
-  claim if max(now, replaced) + iret(policy) < last_key_time { succeeds }
+  claim if max(now, replaced) + iret(policy) + delay(policy) < last_key_time { succeeds }
 
   retired.map(key => Change {
     key,

@@ -1,10 +1,11 @@
 // Schedules a line of keys, in which each one takes over from the one before.
 import ./policy { Policy }
 import ./timeline {
-  iret, is_kept_or_postponed, is_prompt, is_removed_safely, is_set_by, respects_history,
-  retires_safely, starts_safely,
+  avoids_weekends, iret, is_kept_or_postponed, is_prompt, is_removed_safely, is_set_by,
+  respects_history, retires_safely, starts_safely,
 }
 import ./timing { Time, Times, has_passed, last_key_time, or_never }
+import ./weekend { day }
 
 // The first key is signing, and none has retired. Only the last may still lack an activate time.
 pub fn is_line(line: [Times], now: Time) -> Bool {
@@ -21,7 +22,8 @@ pub spec fn signs_at(key: Times, at: Int) -> Bool {
 // A line of this many keys can always be scheduled if neither their times nor the present are
 // after this. With real policies, it's within a few years of 2106.
 pub spec fn horizon(policy: Policy, key_count: Int) -> Int {
-  last_key_time - policy.lifetime - 3 * iret(policy) - key_count
+  weekends = if policy.weekdays_only { 2 * day * (key_count + 4) } else { 0 }
+  last_key_time - policy.lifetime - 3 * iret(policy) - key_count - weekends
 }
 
 // Returns the new times of each key in the line.
@@ -45,6 +47,10 @@ pub fn schedule(line: [Times], policy: Policy, now: Time) -> List<Times> {
     every at in 1..line.size {
       is_prompt(line[at - 1], result[at - 1], line[at], result[at], policy, now)
     }
+  }
+
+  claim if succeeds {
+    every at in 0..line.size { avoids_weekends(line[at], result[at], policy) }
   }
 
   claim if now <= horizon(policy, line.size)
@@ -76,9 +82,15 @@ pub fn schedule(line: [Times], policy: Policy, now: Time) -> List<Times> {
     invariant key.inactive == line[at - 1].inactive and key.delete == line[at - 1].delete
     invariant is_kept_or_postponed(line[at - 1].publish, key.publish, now)
     invariant is_kept_or_postponed(line[at - 1].activate, key.activate, now)
+    invariant if at < line.size {
+      key.activate is not none and or_never(key.publish) <= or_never(key.activate)
+    }
+
+    invariant avoids_weekends(line[at - 1], key, policy)
 
     // The keys that are done have their final times.
     invariant every i in 0..done.size { respects_history(line[i], done[i], now) }
+    invariant every i in 0..done.size { avoids_weekends(line[i], done[i], policy) }
 
     // So do the hand-overs between them.
     invariant every i in 1..done.size {
@@ -87,11 +99,13 @@ pub fn schedule(line: [Times], policy: Policy, now: Time) -> List<Times> {
 
     invariant at == 1 or is_prompt(line[at - 2], done[at - 2], line[at - 1], key, policy, now)
 
-    // Only the first postponement can be long. Each one after it adds a second.
+    // Only the first postponement can be long. Each one after it adds a second, and perhaps a
+    // weekend.
     invariant if at < line.size
         and now <= horizon(policy, line.size)
         and (every other in line { is_set_by(other, horizon(policy, line.size)) }) {
-      is_set_by(key, horizon(policy, line.size) + iret(policy) + at - 1)
+      weekends = if policy.weekdays_only { 2 * day * at } else { 0 }
+      is_set_by(key, horizon(policy, line.size) + iret(policy) + at - 1 + weekends)
     }
 
     var successor = line[at]

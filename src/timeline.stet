@@ -1,7 +1,7 @@
 // The two rollover timelines for zone-signing keys in RFC 7583, sections 3.2.1 and 3.2.2.
 import ./policy { Policy, Seconds }
 import ./timing { KeyTime, Time, Times, has_passed, last_key_time, or_never }
-import ./weekend
+import ./weekend { delay, early, is_allowed, is_by }
 
 // A time that the rollover needs is after `last_key_time`.
 pub data TooLate {}
@@ -48,12 +48,43 @@ pub spec fn respects_history(was: Times, times: Times, now: Time) -> Bool {
     and is_kept_or_postponed(was.delete, times.delete, now)
 }
 
+pub spec fn is_kept_or_allowed(was: Time?, at: Time?, policy: Policy) -> Bool {
+  if at is some(set) { at == was or is_allowed(set, policy) }
+}
+
+// With `weekdays_only`, none of the four times is set on a Saturday or Sunday.
+pub spec fn avoids_weekends(was: Times, times: Times, policy: Policy) -> Bool {
+  is_kept_or_allowed(was.publish, times.publish, policy)
+    and is_kept_or_allowed(was.activate, times.activate, policy)
+    and is_kept_or_allowed(was.inactive, times.inactive, policy)
+    and is_kept_or_allowed(was.delete, times.delete, policy)
+}
+
 pub spec fn ipub(policy: Policy) -> Int { policy.propagation_delay + policy.max_ttl }
 pub spec fn iret(policy: Policy) -> Int { policy.signing_delay + ipub(policy) }
 
-// A time stays as it was, or else is no later than `needed`, or than the next second.
-pub spec fn is_no_later(was: Time?, at: Time?, needed: Int, now: Time) -> Bool {
-  at == was or (at is some(set) and set <= max(needed, now + 1))
+// A time stays as it was, or else is no later than `needed`, or than the next second. A weekend
+// may put it off to Monday.
+pub spec fn is_no_later(was: Time?, at: Time?, needed: Int, policy: Policy, now: Time) -> Bool {
+  at == was or (at is some(set) and is_by(set, max(needed, now + 1), policy))
+}
+
+// From a successor's publication until the old key can retire.
+pub spec fn wait_for(policy: Policy) -> Int {
+  if policy.method is :pre_publication { ipub(policy) } else { iret(policy) }
+}
+
+// When a spare is published, for a key to retire at `end`, or on the Friday before.
+pub spec fn timely_publish(end: Int, policy: Policy) -> Int {
+  early(early(end, policy) - wait_for(policy), policy)
+}
+
+// A spare with this publish time, or with none, doesn't hold that up.
+pub spec fn is_in_time(publish: Time?, end: Int, policy: Policy) -> Bool {
+  if publish is some(published) {
+    published <= timely_publish(end, policy)
+      or (policy.method is :pre_publication and published + ipub(policy) <= early(end, policy))
+  }
 }
 
 // A hand-over isn't put off. One to a spare aims for the end of the key's lifetime, or for the
@@ -79,11 +110,25 @@ pub spec fn is_prompt(
   may_start = max(aim - both_sign, max(published + warm_up, started + 1))
   may_retire = max(activated + both_sign, max(published + ipub(policy), started))
 
-  retired >= aim
-    and is_no_later(successor_was.publish, successor.publish, aim - both_sign - warm_up, now)
-    and is_no_later(successor_was.activate, successor.activate, may_start, now)
-    and is_no_later(was.inactive, key.inactive, may_retire, now)
-    and is_no_later(was.delete, key.delete, retired + iret(policy) - both_sign, now)
+  // A successor that starts early, on a Friday, doesn't shorten the key's life.
+  retires_by = if policy.weekdays_only { max(may_retire, aim) } else { may_retire }
+  is_timely = successor_was.activate is none
+    and was.inactive is none
+    and started <= now < timely_publish(end, policy)
+    and is_in_time(successor_was.publish, end, policy)
+
+  retired >= early(aim, policy)
+    and (if is_timely { retired == early(end, policy) })
+    and is_no_later(
+      successor_was.publish,
+      successor.publish,
+      aim - both_sign - warm_up,
+      policy,
+      now,
+    )
+    and is_no_later(successor_was.activate, successor.activate, may_start, policy, now)
+    and is_no_later(was.inactive, key.inactive, retires_by, policy, now)
+    and is_no_later(was.delete, key.delete, retired + iret(policy) - both_sign, policy, now)
 }
 
 // No time that a rollover counts from is after `latest`.
@@ -130,8 +175,8 @@ fn due_before(key: Times, gap: Int, earliest: Int, policy: Policy) -> Int {
   // With double signatures, nothing else happens as a key retires, and a time that's set stays.
   if policy.method is :double_signature and key.inactive is not none { return end - gap }
 
-  early = weekend.back_to_friday(end, policy) - gap
-  if weekend.back_to_friday(early, policy) >= earliest { early } else { end - gap }
+  sooner = weekend.back_to_friday(end, policy) - gap
+  if weekend.back_to_friday(sooner, policy) >= earliest { sooner } else { end - gap }
 }
 
 // Sets the times at which `successor` takes over from `key`. Neither may have retired yet.
@@ -144,6 +189,8 @@ pub fn hand_over(edit key: Times, edit successor: Times, policy: Policy, now: Ti
   claim if succeeds { starts_safely(successor, policy, now) }
   claim if succeeds { respects_history(old key, key, now) }
   claim if succeeds { respects_history(old successor, successor, now) }
+  claim if succeeds { avoids_weekends(old key, key, policy) }
+  claim if succeeds { avoids_weekends(old successor, successor, policy) }
   claim if succeeds { key.is_in_order() }
   claim if succeeds { or_never(successor.publish) <= or_never(successor.activate) }
   claim if succeeds {
@@ -151,7 +198,7 @@ pub fn hand_over(edit key: Times, edit successor: Times, policy: Policy, now: Ti
   }
 
   claim {
-    latest = last_key_time - policy.lifetime - 2 * iret(policy) - 1
+    latest = last_key_time - policy.lifetime - 2 * iret(policy) - 4 * delay(policy) - 1
     if now <= latest and is_set_by(old key, latest) and is_set_by(old successor, latest) {
       succeeds
     }
@@ -208,6 +255,7 @@ pub fn standby_deadline(key: Times, policy: Policy, now: Time) -> Int {
 pub fn wait_to_remove(key: Times, replaced: Time, policy: Policy, now: Time) -> Times {
   require key.is_in_order() and has_passed(key.inactive, now) and not has_passed(key.delete, now)
   claim if succeeds { result.is_in_order() and respects_history(key, result, now) }
+  claim if succeeds { avoids_weekends(key, result, policy) }
   claim if succeeds {
     wait = policy.signing_delay + policy.propagation_delay + policy.max_ttl
     result.delete is some(removed)
@@ -218,10 +266,10 @@ pub fn wait_to_remove(key: Times, replaced: Time, policy: Policy, now: Time) -> 
   // It stays no longer than that, and only the year 2106 can stop it from getting its wait.
   claim if succeeds {
     needed = max(or_never(key.inactive), replaced) + iret(policy)
-    is_no_later(key.delete, result.delete, needed, now)
+    is_no_later(key.delete, result.delete, needed, policy, now)
   }
 
-  claim if max(now, replaced) + iret(policy) < last_key_time { succeeds }
+  claim if max(now, replaced) + iret(policy) + delay(policy) < last_key_time { succeeds }
 
   dead = max(or_never(key.inactive), replaced) + policy.retire_interval()
   Times { ..key, delete: settle(key.delete, dead, policy, now) }

@@ -7,11 +7,13 @@ spec fn can_plan(keys: [Key], now: Time) -> Bool {
     and (any key in keys { signs_at(key.times, now) })
 }
 
-// The change is to one of the keys, and keeps its times in order and its past as it was.
-spec fn is_fair(change: Change, keys: [Key], now: Time) -> Bool {
+// The change is to one of the keys, and keeps its times in order, its past as it was and its
+// weekends free.
+spec fn is_fair(change: Change, keys: [Key], policy: Policy, now: Time) -> Bool {
   keys.has(change.key)
     and change.times.is_in_order()
     and respects_history(change.key.times, change.times, now)
+    and avoids_weekends(change.key.times, change.times, policy)
 }
 
 spec fn are_offers_safe(notices: [Notice], keys: [Key], policy: Policy, now: Time) -> Bool {
@@ -38,10 +40,11 @@ spec fn is_line_of(keys: [Key], line: [Key], now: Time) -> Bool {
 
 // Each key has its publish and activate times, in the order that they start, and the others are as
 // they were.
-spec fn have_starts(line: [Change], now: Time) -> Bool {
+spec fn have_starts(line: [Change], policy: Policy, now: Time) -> Bool {
   (every key in line {
     key.times.is_in_order()
       and respects_history(key.key.times, key.times, now)
+      and avoids_weekends(key.key.times, key.times, policy)
       and key.times.activate is not none
       and not has_passed(key.times.delete, now)
       and key.times.inactive == key.key.times.inactive
@@ -82,12 +85,13 @@ spec fn is_settled(
       }))
 }
 
-spec fn has_same_start(key: Change, was: Change, now: Time) -> Bool {
+spec fn has_same_start(key: Change, was: Change, policy: Policy, now: Time) -> Bool {
   key.key == was.key
     and key.times.publish == was.times.publish
     and key.times.activate == was.times.activate
     and key.times.is_in_order()
     and respects_history(key.key.times, key.times, now)
+    and avoids_weekends(key.key.times, key.times, policy)
 }
 
 spec fn is_scheduled(
@@ -98,7 +102,7 @@ spec fn is_scheduled(
   now: Time,
 ) -> Bool {
   changes.size == line.size
-    and (every at in 0..line.size { has_same_start(changes[at], line[at], now) })
+    and (every at in 0..line.size { has_same_start(changes[at], line[at], policy, now) })
     and (every at in 0..line.size { is_settled(changes[at], line, at, policy, ksk, now) })
 }
 

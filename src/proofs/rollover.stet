@@ -7,11 +7,13 @@ spec fn can_plan(keys: [Key], now: Time) -> Bool {
     and (any key in keys { signs_at(key.times, now) })
 }
 
-// The change is to one of the keys, and keeps its times in order and its past as it was.
-spec fn is_fair(change: Change, keys: [Key], now: Time) -> Bool {
+// The change is to one of the keys, and keeps its times in order, its past as it was and its
+// weekends free.
+spec fn is_fair(change: Change, keys: [Key], policy: Policy, now: Time) -> Bool {
   keys.has(change.key)
     and change.times.is_in_order()
     and respects_history(change.key.times, change.times, now)
+    and avoids_weekends(change.key.times, change.times, policy)
 }
 
 spec fn is_a_line(line: [Key], now: Time) -> Bool {
@@ -44,13 +46,14 @@ spec fn is_line_of(keys: [Key], line: [Key], now: Time) -> Bool {
 // If a spare has no times, the line's second key isn't one whose publish time would hold up the
 // first's retirement.
 spec fn has_timely_spare(keys: [Key], line: [Key], policy: Policy, now: Time) -> Bool {
-  wait = if policy.method is :pre_publication { ipub(policy) } else { iret(policy) }
   if line.size > 1
       and line[0].times.inactive is none
       and line[1].times.activate is none
       and line[1].times.publish is some(published)
       and (any key in keys { key.times.publish is none }) {
-    published <= max(or_never(line[0].times.activate) + policy.lifetime - wait, now + 1)
+    due = or_never(line[0].times.activate) + policy.lifetime
+    (if now < timely_publish(due, policy) { is_in_time(published, due, policy) })
+      and if not policy.weekdays_only { published <= max(due - wait_for(policy), now + 1) }
   }
 }
 
@@ -62,6 +65,7 @@ spec fn is_scheduled(line: [Key], changes: [Change], policy: Policy, now: Time) 
       changes[at].key == line[at]
         and changes[at].times.is_in_order()
         and respects_history(line[at].times, changes[at].times, now)
+        and avoids_weekends(line[at].times, changes[at].times, policy)
     })
     and (every at in 1..line.size {
       hands_over(changes[at - 1], changes[at], policy, now)
@@ -75,9 +79,10 @@ spec fn is_kept_waiting(change: Change, replaced: Int, policy: Policy, now: Time
   needed = max(or_never(change.key.times.inactive), replaced) + iret(policy)
   change.times.is_in_order()
     and respects_history(change.key.times, change.times, now)
+    and avoids_weekends(change.key.times, change.times, policy)
     and change.times.delete is some(removed)
     and removed >= needed
-    and is_no_later(change.key.times.delete, change.times.delete, needed, now)
+    and is_no_later(change.key.times.delete, change.times.delete, needed, policy, now)
 }
 
 spec fn are_kept_waiting(
@@ -146,13 +151,13 @@ proof fn changes_are_saved(
   require every change in changes { removals.has(change) or hand_overs.has(change) }
   require every change in removals { change.times == change.key.times or changes.has(change) }
   require every change in hand_overs { change.times == change.key.times or changes.has(change) }
-  claim every change in changes { is_fair(change, keys, now) }
+  claim every change in changes { is_fair(change, keys, policy, now) }
   claim every change in hand_overs { once_saved(keys, changes).has(change) }
   claim every key in once_saved(keys, changes) {
     is_accounted_for(key, line, hand_overs, policy, now)
   }
 
-  prove every change in changes { is_fair(change, keys, now) }
+  prove every change in changes { is_fair(change, keys, policy, now) }
   prove every own in hand_overs { saved_times(own.key, changes) == own.times } by {
     prove every change in changes {
       if change.key.name == own.key.name { change.times == own.times }
