@@ -3,8 +3,8 @@ part proofs/key_signing
 
 import ./key { Key }
 import ./key_signing_outcome {
-  all_hand_over, established, hands_over, is_in_use, is_never_stranded, is_set_to_go, is_trusted_at,
-  keeps_rules, keys_for, may_be_offered, none_is_left_out,
+  all_hand_over, established, hands_over, is_in_use, is_never_stranded, is_set_to_go, is_staying,
+  is_trusted_at, keeps_rules, keys_for, may_be_offered, none_is_left_out,
 }
 import ./outcome { is_next, once_saved, saved_times }
 import ./policy { KskPolicy, Policy }
@@ -43,6 +43,9 @@ pub fn plan(keys: [Key], policy: Policy, ksk: KskPolicy, now: Time) -> Plan {
 
   // No DS is offered until its key is in every cache.
   claim if succeeds { are_offers_safe(result.notices, keys, policy, now) }
+
+  // Nor is one offered for a key that's set to retire.
+  claim if succeeds { do_offers_stay(result.notices, keys, result.changes, now) }
   claim if succeeds {
     any key in keys { key.flags == 257 and signs_at(key.times, now) }
   }
@@ -56,6 +59,11 @@ pub fn plan(keys: [Key], policy: Policy, ksk: KskPolicy, now: Time) -> Plan {
   algorithms = Set.of(signing.map(key => key.algorithm))
   for algorithm in algorithms {
     invariant are_offers_safe(planned.notices, keys, policy, now)
+    invariant do_offers_stay(planned.notices, keys, planned.changes, now)
+    invariant every key in keys {
+      if planned.notices.has(:awaits_ds(key.name)) { not _rest.has(key.algorithm) }
+    }
+
     invariant every change in planned.changes {
       is_fair(change, keys, policy, now)
         and change.key.flags == 257
@@ -94,6 +102,7 @@ fn plan_line(keys: [Key], policy: Policy, ksk: KskPolicy, now: Time) -> Plan {
   }
 
   claim if succeeds { are_offers_safe(result.notices, keys, policy, now) }
+  claim if succeeds { do_offers_stay(result.notices, keys, result.changes, now) }
 
   line = line_of(keys, now)
   unconfirmed = line[1..].filter(key => not has_retired(key, now) and not key.is_confirmed(now))
@@ -114,6 +123,11 @@ fn plan_line(keys: [Key], policy: Policy, ksk: KskPolicy, now: Time) -> Plan {
   withdrawn = changes.filter(is_withdrawal)
   ready = candidates(line, now).filter(key => is_ready(key, policy, now))
   prove every key in ready { keys.has(key) and may_be_offered(key, policy, now) }
+  prove every key in ready { is_staying(key, keys, changes, now) } by {
+    prove unconfirmed.has(key)
+    candidate_stays(key, keys, line, starts, scheduled, changes, policy, ksk, now)
+  }
+
   var notices = early.map(key => Notice.retired_early(key.name))
     + withdrawn.map(change => Notice.retirement_withdrawn(change.key.name))
     + ready.map(key => Notice.awaits_ds(key.name))
@@ -123,6 +137,7 @@ fn plan_line(keys: [Key], policy: Policy, ksk: KskPolicy, now: Time) -> Plan {
     if shortage(last, due, policy, now) is some(notice) { notices.push(notice) }
   }
 
+  proof offers_are_for(ready, keys, notices, changes, policy, now)
   Plan { changes, notices }
 }
 
@@ -132,6 +147,7 @@ fn plan_line(keys: [Key], policy: Policy, ksk: KskPolicy, now: Time) -> Plan {
 fn line_of(keys: [Key], now: Time) -> List<Key> {
   proved require can_plan(keys, now)
   claim is_line_of(keys, result, now) and every key in result { key.times.activate is not none }
+  claim are_confirmed_last(result, now)
 
   keys
     .filter(key => key.times.activate is not none and not has_passed(key.times.delete, now))
@@ -146,6 +162,8 @@ fn has_retired(key: Key, now: Time) -> Bool { has_passed(key.times.inactive, now
 // The successors that the parent may yet be given. Those before a confirmed one are on their way
 // out, so swapping in their DS would take the zone down.
 fn candidates(line: [Key], now: Time) -> List<Key> {
+  claim every key in result { line[1..].has(key) and is_candidate(key, line, now) }
+
   trusted = line.find_last_where(key => not has_retired(key, now) and key.is_confirmed(now))
   line[(trusted else 0) + 1..].filter(key => not has_retired(key, now))
 }
@@ -175,6 +193,8 @@ fn start_line(
   claim if succeeds {
     have_starts(result, policy, now) and is_line_of(keys, result.map(change => change.key), now)
   }
+
+  claim if succeeds and spare is none { has_keys_of(result, line) }
 
   var starts = line.map(key => Change { key, times: key.times })
   if spare is some(key) {

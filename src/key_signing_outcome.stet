@@ -1,7 +1,7 @@
 // The terms of the claims on `key_signing.plan`. Like those in outcome.stet, they describe the keys
 // as they are once a plan is saved, and know nothing of how it was made.
 import ./key { Key }
-import ./outcome { is_in_line, is_next }
+import ./outcome { is_in_line, is_next, saved_times }
 import ./policy { KskPolicy, Policy }
 import ./rollover { Change }
 import ./succession { signs_at }
@@ -26,6 +26,19 @@ pub spec fn may_be_offered(key: Key, policy: Policy, now: Time) -> Bool {
     and or_never(key.times.publish) + ipub(policy) <= now
     and or_never(key.times.activate) + ipub(policy) <= now
     and not has_passed(key.ds_publish, now)
+}
+
+// Once the changes are saved it has no retire time, and no later key that could replace it is
+// confirmed.
+pub spec fn is_staying(key: Key, keys: [Key], changes: [Change], now: Time) -> Bool {
+  saved_times(key, changes).inactive is none and every later in keys {
+    if later.flags == 257
+        and later.algorithm == key.algorithm
+        and is_in_line(later, now)
+        and or_never(later.times.activate) >= or_never(key.times.activate) {
+      not has_passed(later.ds_publish, now)
+    }
+  }
 }
 
 // When a key can stand alone, since every cache has its DS and its signatures.

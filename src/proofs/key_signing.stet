@@ -24,6 +24,23 @@ spec fn are_offers_safe(notices: [Notice], keys: [Key], policy: Policy, now: Tim
   }
 }
 
+spec fn do_offers_stay(notices: [Notice], keys: [Key], changes: [Change], now: Time) -> Bool {
+  every key in keys {
+    if notices.has(:awaits_ds(key.name)) { is_staying(key, keys, changes, now) }
+  }
+}
+
+// Of keys that start together, those that are confirmed come last.
+spec fn are_confirmed_last(line: [Key], now: Time) -> Bool {
+  every j in 0..line.size {
+    every i in 0..j {
+      if line[i].times.activate == line[j].times.activate and has_passed(line[i].ds_publish, now) {
+        has_passed(line[j].ds_publish, now)
+      }
+    }
+  }
+}
+
 // The line has each key that has a start and isn't removed, once and in order, and then any spare.
 spec fn is_line_of(keys: [Key], line: [Key], now: Time) -> Bool {
   line.all_distinct(key => key.name)
@@ -36,6 +53,19 @@ spec fn is_line_of(keys: [Key], line: [Key], now: Time) -> Bool {
         or_never(line[i].times.activate) <= or_never(line[j].times.activate)
       }
     })
+}
+
+// It hasn't retired, and from its place in the line on, every key that's confirmed has.
+spec fn is_candidate(key: Key, line: [Key], now: Time) -> Bool {
+  not has_passed(key.times.inactive, now) and any at in 0..line.size {
+    line[at] == key and every later in at..line.size {
+      has_passed(line[later].times.inactive, now) or not has_passed(line[later].ds_publish, now)
+    }
+  }
+}
+
+spec fn has_keys_of(changes: [Change], line: [Key]) -> Bool {
+  changes.size == line.size and every at in 0..line.size { changes[at].key == line[at] }
 }
 
 // Each key has its publish and activate times, in the order that they start, and the others are as
@@ -117,6 +147,60 @@ proof fn changes_are_saved(keys: [Key], scheduled: [Change], changes: [Change]) 
     keys.has(key.key)
       and (scheduled.has(key)
         or (key.times == key.key.times and not any own in scheduled { own.key == key.key }))
+  }
+}
+
+// A candidate has no confirmed successor, so it's kept on.
+proof fn candidate_stays(
+  key: Key,
+  keys: [Key],
+  line: [Key],
+  starts: [Change],
+  scheduled: [Change],
+  changes: [Change],
+  policy: Policy,
+  ksk: KskPolicy,
+  now: Time,
+) {
+  require can_plan(keys, now), is_line_of(keys, line, now), are_confirmed_last(line, now)
+  require is_candidate(key, line, now), key.times.activate is not none
+  require has_keys_of(starts, line), is_scheduled(starts, scheduled, policy, ksk, now)
+  require every change in scheduled { once_saved(keys, changes).has(change) }
+  claim is_staying(key, keys, changes, now)
+
+  at = line.find(key) else return
+  prove every later in at..line.size {
+    has_passed(line[later].times.inactive, now) or not has_passed(line[later].ds_publish, now)
+  }
+
+  prove scheduled[at].times.inactive is none
+  prove once_saved(keys, changes).has(scheduled[at])
+  prove saved_times(key, changes) == scheduled[at].times
+}
+
+// No two keys share a name, so an offer is only for the key that was ready.
+proof fn offers_are_for(
+  ready: [Key],
+  keys: [Key],
+  notices: [Notice],
+  changes: [Change],
+  policy: Policy,
+  now: Time,
+) {
+  require keys.all_distinct(key => key.name)
+  require every key in ready { keys.has(key) and may_be_offered(key, policy, now) }
+  require every key in ready { is_staying(key, keys, changes, now) }
+  require every notice in notices {
+    if notice is :awaits_ds(name) {
+      any key in ready { key.name == name }
+    }
+  }
+
+  claim are_offers_safe(notices, keys, policy, now)
+  claim do_offers_stay(notices, keys, changes, now)
+
+  prove every key in keys {
+    if notices.has(:awaits_ds(key.name)) { ready.has(key) }
   }
 }
 
