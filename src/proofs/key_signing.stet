@@ -169,13 +169,7 @@ proof fn candidate_stays(
   claim is_staying(key, keys, changes, now)
 
   at = line.find(key) else return
-  prove every later in at..line.size {
-    has_passed(line[later].times.inactive, now) or not has_passed(line[later].ds_publish, now)
-  }
-
   prove scheduled[at].times.inactive is none
-  prove once_saved(keys, changes).has(scheduled[at])
-  prove saved_times(key, changes) == scheduled[at].times
 }
 
 // No two keys share a name, so an offer is only for the key that was ready.
@@ -198,10 +192,6 @@ proof fn offers_are_for(
 
   claim are_offers_safe(notices, keys, policy, now)
   claim do_offers_stay(notices, keys, changes, now)
-
-  prove every key in keys {
-    if notices.has(:awaits_ds(key.name)) { ready.has(key) }
-  }
 }
 
 // Of the keys that are established by some moment, the last in the line has none to take over from

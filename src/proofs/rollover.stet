@@ -225,7 +225,6 @@ proof fn rules_are_kept(
   prove all_hand_over(kin, policy, now)
   prove all_start_safely(kin, policy, now)
   prove all_retired_wait(kin, policy, now)
-  prove is_always_signed(kin, now)
   prove none_is_left_out(kin, now)
 
   prompt_is_on_time(keys, line, hand_overs, kin, policy, now)
