@@ -45,9 +45,11 @@
 - A key-signing key that was retired by hand has no Delete time until its successor is confirmed. One that it had is withdrawn, with exit 1.
 - Of key-signing keys that activate in the same second, the one that was confirmed last comes last, since the parent may serve no other's DS. Then they go by their Inactive times, and then by name.
 - A line with no key that's signing has no times changed, so that an operator can drop an algorithm by hand. Rules 1 to 3 aren't applied there, so a retired key's Delete time may be too soon, and its last key isn't reported. A key that retires too early for a later one is reported, and the run exits with 1.
-- The next rollover is scheduled as soon as the newest key is signing, there's a spare, and in a line of key-signing keys, every successor is confirmed. The spare with the earliest publish time is chosen, unless the rollover would have to wait for it and another has no times. Then the oldest of those is.
+- The next rollover is scheduled as soon as the newest key is signing, there's a spare, and in a line of key-signing keys, every successor is confirmed. The spare with the earliest publish time is chosen, unless the rollover would have to wait for it and another has no times. Then the oldest of those is. With `weekdays_only`, that's judged by the times that the weekend leaves them.
 - A shorter lifetime or shorter waits only apply to times that aren't set yet. Longer waits postpone a rollover that's already scheduled, and a longer lifetime doesn't.
 - To roll early, set the signing key's Inactive time by hand, clear those of its successor's times that haven't passed, and run `roll` at once. The time is kept if it's safe, and otherwise postponed. A key-signing key's only sets when the spare starts, and is then withdrawn until that's confirmed.
+- With `weekdays_only`, an Inactive time that was set by hand at a weekend stays, and a pre-published successor starts on the Friday before. If it's too late for that, both go to Monday.
+- With `weekdays_only` and double signatures, a successor that starts early, on a Friday, signs beside the old key for longer. If a run stops between their two changes, the next retires the old key after just Iret, which can be up to two days earlier.
 - A key that's set to retire with no successor has its Inactive and Delete times removed, and the run exits with 1. So leave a zone out while you drop an algorithm or stop signing it.
 - A missing spare is only a message until its publish time is due, and from then on the run exits with 1. With `weekdays_only`, the date is the Publish time that this run would give a spare, so it moves on once a Friday is missed. The spare is overdue from the same moment as without the setting.
 - A key was retired too early if, at that moment, no other key of its algorithm was signing and had been published for Ipub. That's judged by the present policy, and by the keys that are still in the folder. Such a key isn't brought back. If its line is signing, a zone-signing key stays published for Iret, and a key-signing key until it could have retired. Until it's removed the run exits with 1.
