@@ -42,3 +42,40 @@ Each of these was seen, and most are named in README.md or NOTES.md.
 - 20,000 keys in one zone (0.5 s), and 2,000 zones (5 s).
 
 Nothing was tried with a real BIND or parent.
+
+## 2027-01-07, of 749a15d
+A second review of the same code, which looked where the first didn't. The policy and the way of running later dates are as above.
+
+### Bugs, worst first
+Both need another program to write a key file while `roll` is saving its zone. NOTES.md says that such programs don't take turns with `roll`, which would excuse a lost edit. I count these because they break its rule 6, that only timing fields change, and they do it silently.
+
+**1. `roll` can destroy the private key that's signing the zone.**
+- **Input:** Key 11111 is signing, and there's a spare. Start `roll`. As soon as `.draft.key` appears, write 11111's .private file again in place, with the same bytes, as a restore or a copy from another machine would: open and truncate it, wait 200 ms, write it and close it.
+- **Right answer:** The file still has its private key. Either it gets its new times too, or the run exits with 1 and leaves it alone. The other program wrote a whole, valid file.
+- **What it did:** In 20 tries of 20, the file ended up with just four lines, `Publish`, `Activate`, `Inactive` and `Delete`. Nothing in the folder had the private key. The run exited with 0 and gave no warning, and only the next one refused the key. With a 50 ms write that began at a random moment in the 40 ms after `roll` started, the key was lost in 30 tries of 300.
+
+**2. `roll` can leave a private key readable by every user.**
+- **Input:** The same zone, with .private files of mode 0600, and umask 022. Up to 6 ms after `.draft.key` appears, save 11111's .private file as an editor does: rename it to a backup, and 1 ms later create it again, with mode 0600 and the same bytes.
+- **Right answer:** The mode is 0600, as it was on both the old file and the new one.
+- **What it did:** In 4 tries of 300, the file had its private key, its new times and mode 0644. The run exited with 0 and gave no warning.
+
+### For the owner to decide
+Each of these was seen, and follows from README.md or NOTES.md.
+- **If the old key-signing key is removed in mid-rollover, the new one's DS is no longer offered.** 33333 was damaged while 44444 was ready, so I removed it, as README.md allows. `roll` then exited with 0, and `ds-seen` refused 44444. The parent would still serve the lost key's DS, so the zone would be down.
+- **While a key is refused, a key whose DS has been replaced counts as confirmed.** Confirm 44444, set it to retire on 20 January to roll early, and add a spare that's refused. `roll` kept that retirement, and withdrew the one of 33333, whose DS is gone. It exited with 1, but didn't name 44444. The zone would go down on the 20th.
+- **Retiring a key-signing key by hand can break the chain of trust, with exit 0.** The old key was retired just after `ds-seen`, well inside Ids, and nothing was said. When the newly confirmed key was retired instead, one run exited with 1. The next exited with 0, and didn't offer the old key's DS again.
+- **An edit that's made during a run is lost,** with exit 0. An Inactive time of 10 January, set as `roll` was saving, became 3 March.
+- **A safe Delete time is put off by a month, even without `weekdays_only`.** Whoever fixes bugs 1 and 3 of the first review should try these too. An early rollover on 7 January moved the Delete time of the key before last from 9 January to 7 February. With double signatures, Inactive 7 January and Delete 8 January were accepted on the 6th, and the run on the 7th moved Delete to 7 February.
+- **With `ksk`, nothing is said if the only zone-signing key's .private file is lost.** The zone is taken to have a combined key.
+- **A signer that reads a hard link keeps a retirement that was withdrawn,** and the next run exits with 0.
+- **A SIG(0) key in a zone's folder stops all of its rollovers,** with exit 1, since its record is a KEY and not a DNSKEY.
+
+### Tried, with nothing else found
+- 600 random histories of 70 steps, about 50,000 runs of `plan`, in which the operator changes the policy and method, rolls early, loses scheduled keys, adds keys that sign at once, and confirms offered keys in any order. No retirement lacked a successor that had propagated, and the key that the parent serves was never set to retire. The only times that moved without an edit were zone-signing keys' Delete times.
+- 456 runs of `ds-seen` with a system call made to fail. No file lost anything but times, and running it again finished the job. One that hid a file for a moment changed its mode, which led to bug 2. In the C module's process such a fault kills the process, so its own handling of errors wasn't reached.
+- `ds-seen`, `roll` and `plan`, three of each at once, 30 times.
+- ACLs, a folder's default ACL, groups, extended attributes, an odd umask, few file descriptors, and closed or full outputs.
+- DS digests against a separate calculation, for the root, upper case, escapes and a long name.
+- Odd names for zones and for `--keys`, a zone inside another, a link that leaves `--keys`, odd forms of `--at`, and 15 odd or broken policies.
+
+Nothing was tried with a real BIND or parent, or as a user other than root.
