@@ -213,6 +213,65 @@ for pid in $pids; do wait "$pid"; done
 [ "$(cat out1 out2 out3 out4 | grep -c '(new)')" = 4 ]
 private_file | diff - keys/pipe/Kz.+013+00003.private
 
+busy=keys/busy/Kz.+013
+
+# Starts roll, and stops it once it's saving. The retired keys are saved first, then the spare, and
+# then the key that signs, so it's tried again in the rare case that it got as far as the spare.
+stop_roll_midway() {
+  for _ in $(seq 20); do
+    rm -rf keys/busy
+    add_zone busy pre-publication $decades
+    add_key busy 00001 256 "$publish" "$activate"
+    add_key busy 00002 256
+    for tag in $(seq 10001 10050); do
+      add_key busy "$tag" 256 'Publish: 20190101000000' "$activate" 'Inactive: 20200101000000'
+    done
+    chmod 600 $busy+00001.private
+
+    : > err
+    : > out
+    "$PROGRAM" roll --keys keys busy > out 2> err &
+    pid=$!
+    until [ -e keys/busy/.draft.key ] || [ -s out ] || [ -s err ]; do :; done
+    kill -STOP $pid 2> /dev/null || true
+    grep -q Publish $busy+00002.key || return 0
+    kill -CONT $pid 2> /dev/null || true
+    wait $pid || true
+  done
+  echo "roll was never caught saving: $(cat err)"
+  exit 1
+}
+
+resume_roll() {
+  kill -CONT $pid
+  code=0
+  wait $pid || code=$?
+}
+
+is_left_alone() {
+  private_file "$publish" "$activate" | diff - $busy+00001.private
+  [ "$(ls -l $busy+00001.private | cut -c1-10)" = -rw------- ]
+  [ $code = 1 ]
+  has err Kz.+013+00001.private
+  [ "$(grep -c Inactive $busy+00001.key)" = 0 ]
+  [ -z "$(ls -A keys/busy | grep draft)" ]
+}
+
+echo "a key that another program is rewriting in place is left alone"
+stop_roll_midway
+{
+  resume_roll
+  private_file "$publish" "$activate" >&3
+} 3> $busy+00001.private
+is_left_alone
+
+echo "so is one that it renames away and makes again"
+stop_roll_midway
+mv $busy+00001.private backup
+resume_roll
+(umask 077 && cat backup > $busy+00001.private)
+is_left_alone
+
 echo "a zone may have thousands of keys"
 add_zone large pre-publication $decades
 add_key large 00001 256 "$publish" "$activate"
