@@ -2,6 +2,7 @@
 // fake stands in for it here, and test/run.sh tries the two together.
 import file_details
 import grants
+import sim
 import tasks
 import server/scenarios {
   CommandResult, check_concurrent, move_clock, read_file, run_command, write_file,
@@ -12,8 +13,8 @@ import ./key_files { FileProblem, KeyFiles }
 import ./timing { KeyTime, Times }
 
 // A key's file has its four times as numbers, with a dash for one that isn't set. A fifth number is
-// its DSPublish time.
-type FakeKeyFiles {}
+// its DSPublish time. Any further lines stand for its private key.
+type FakeKeyFiles { write_time: Duration = 0s }
 
 const slow_tag = "00000"  // Writing this key takes just over a minute.
 
@@ -31,7 +32,7 @@ FakeKeyFiles is KeyFiles {
   ) -> KeyFiles.read {
     file = "{name}.private"
     text = keys.read_text("{zone}/{file}") catch _ { return :failed(problem(file, "unreadable")) }
-    fields = text.words().map(word => KeyTime.of(try word.to_int()))
+    fields = text.cut('\n').0.words().map(word => KeyTime.of(try word.to_int()))
     [publish, activate, inactive, delete, ..] = fields else return :failed(problem(file, "damaged"))
 
     times = Times { publish, activate, inactive, delete }
@@ -59,9 +60,18 @@ FakeKeyFiles is KeyFiles {
     ds_publish: KeyTime?,
   ) -> KeyFiles.write {
     if name.ends_with("+{slow_tag}") { _ = tasks.sleep(61s) }
+    if @write_time > 0s { _ = tasks.sleep(@write_time) }
     text = if ds_publish is some(seen) { "{file_text(times)} {seen}" } else { file_text(times) }
-    for file in ["{draft}.key", "{draft}.private"] {
-      keys.append("{zone}/{file}", text) catch _ { return :failed(problem(file, "unwritable")) }
+    for part in ["key", "private"] {
+      source = io.read_text("keys/{zone}/{name}.{part}") catch _ {
+        return :failed(problem("{name}.{part}", "unreadable"))
+      }
+
+      file = "{draft}.{part}"
+      if source.contains(secret) { expect is_private("keys/{zone}/{file}") }
+      keys.append("{zone}/{file}", with_times(source, text)) catch _ {
+        return :failed(problem(file, "unwritable"))
+      }
     }
 
     :ok(())
@@ -73,6 +83,17 @@ with KeyFiles = FakeKeyFiles {}
 fn file_text(times: Times) -> Text {
   fields = [times.publish, times.activate, times.inactive, times.delete]
   fields.map(field => if field is some(at) { "{at}" } else { "-" }).join(" ")
+}
+
+fn with_times(file: Str, times: Str) -> Text {
+  if file.cut('\n').1 is some(rest) { "{times}\n{rest}" } else { times }
+}
+
+const secret = "the private key"
+
+fn is_private(path: Path) -> Bool {
+  mode = file_details.metadata(path, follow: false)?.mode catch _ { return false }
+  mode == 0o600
 }
 
 fn problem(file: Str, reason: Str) -> FileProblem { FileProblem { file, line: none, reason } }
@@ -847,5 +868,119 @@ test "so does ds-seen, which still saves the present time" with scenarios {
     expect run_command(ds_seen).exit_code == 0 and ds_publish_of(251) == now
     expect saved(250) == "0 0 {now + ids + day} {now + ids + day}"
     expect saved(252) == "{started + 100 * day - iret} {started + 100 * day - iret} - -"
+  })
+}
+
+// The ways in which another program might save a file. Each has two halves, and the first may leave
+// the file open.
+type Saving =
+  | emptied_in_place
+  | written_in_pieces
+  | renamed_away
+  | removed
+  | made_and_then_protected
+  | renamed_over
+
+fn Saving.begin(self, path: Path, text: Str) -> io.File? {
+  match self {
+    :emptied_in_place | :written_in_pieces => {
+      file = io.open_to_write(path)
+      file.resize(if self is :emptied_in_place { 0 } else { text.size - 3 })
+      return file
+    }
+    :renamed_away => io.rename(path, "{path}~")
+    :removed => io.remove(path)
+    :made_and_then_protected => {
+      io.remove(path)
+      file = io.open_to_write(path)
+      file_details.chmod(path, 0o644)
+      return file
+    }
+    :renamed_over => {
+      io.save_private("{path}~", text)
+      io.rename("{path}~", path)
+    }
+  }
+
+  none
+}
+
+fn Saving.finish(self, path: Path, text: Str, opened: read io.File?) {
+  if opened is some(file) {
+    file_details.set_metadata(file, mode: 0o600)
+    file.write_at(0, text)
+  } else if not io.exists(path) {
+    if self is :renamed_away { io.rename("{path}~", path) } else { io.save_private(path, text) }
+  }
+}
+
+const most_operations = 160
+
+// It begins before one of a run's file operations, and finishes this long after the run began.
+data Meddling { saving: Saving, operation: Int, finish: Duration }
+
+// Another program saves a key's .private file again, just as it finds it. `rolled` has the times
+// that the command gives that key.
+fn check_saved_meanwhile(command: Str, tag: Int, rolled: Str, meddling: Meddling) {
+  host = scenarios.main_host()
+  name = "Ka+013+{tag.zero_pad(5)}"
+  path: Path = "keys/a/{name}.private"
+  host.run_function(() => io.save_private(path, "{saved(tag)}\n{secret}"))
+
+  process = scenarios.start_command(command)
+  (_, begun) = sim.pause_at_file_operation(
+    meddling.operation,
+    1m,
+    () => scenarios.wait(meddling.finish),
+    _ => {
+      text = saved(tag)
+      (text, host.run_function(() => meddling.saving.begin(path, text)))
+    },
+  )
+
+  if meddling.operation == most_operations { expect begun is none }  // So none is left out.
+  if begun is some((text, opened)) {
+    host.run_function(() => meddling.saving.finish(path, text, opened))
+  }
+
+  exit_code = process.wait_for_exit(1h)
+  expect saved(tag).cut('\n').1 == secret and mode_of(path) == 0o600 and not has_drafts()
+  if exit_code == 0 {
+    expect saved(tag).cut('\n').0 == rolled
+  } else {
+    // A file that's away as the folder is listed can't be named.
+    is_named = process.stderr().contains(name) or process.stderr().contains("key is active")
+    expect exit_code == 1 and is_named and begun is not none
+  }
+}
+
+test "however another program saves a key during roll, it stays whole and private"
+    with scenarios, KeyFiles = FakeKeyFiles { write_time: 10s } {
+  meddling = Meddling {
+    saving: each(Saving.all),
+    operation: each(1..=most_operations),
+    finish: each(15s, 1m),
+  }
+
+  with_zone(() => {
+    end = start_signing()
+    check_saved_meanwhile(roll, 1, "0 {end - 30 * day} {end} {end + iret}", meddling)
+  })
+}
+
+// This key is saved twice, to confirm it and then to withdraw its retirement.
+test "so does one during ds-seen" with scenarios, KeyFiles = FakeKeyFiles { write_time: 10s } {
+  meddling = Meddling {
+    saving: each(Saving.all),
+    operation: each(1..=most_operations),
+    finish: each(5s, 15s, 1m),
+  }
+
+  with_combined_key(() => {
+    now = whole_seconds(Clock.now())
+    start = now - 10 * day
+    add_key("a/Ka+013+00251", "{start} {start} {now + day} -")
+    add_key("a/Ka+013+00252", "- - - -")
+    check_saved_meanwhile(ds_seen, 251, "{start} {start} - - {now}", meddling)
   })
 }
