@@ -11,7 +11,7 @@
 3. No key is removed while a resolver may still need it to check a cached signature.
 4. Each key's times are whole seconds, nonnegative, and in the order publish, activate, inactive, delete. A file that breaks this is refused, not used.
 5. What has happened stays as it was: no time that has passed is changed, no new time is in the past, and none of those four times is brought forward.
-6. Only timing fields change in my key files. A crash never damages a key, exposes it, or leaves a schedule less safe than it was.
+6. Only timing fields change in my key files. A crash never damages a key, exposes it, or leaves a schedule less safe than it was. If a key is whole when a run reads it, that run never loses its private key or lets more users read it, whatever another program does to its files.
 7. Given a spare, a key retires as its lifetime ends. Only the waits, including the one for a DS to be confirmed, a time that's already in a key file, a weekend with `weekdays_only`, or a refusal can change that.
 8. No copy of a key, and no key that's refused, counts as a successor.
 9. While a key is refused, the only change to its zone is to withdraw retirements that would leave it unsigned, or without a confirmed key-signing key.
@@ -60,6 +60,6 @@
 - A key file that's read-only is given its times like any other, and stays read-only.
 - A key file that has another hard link is replaced, and the other name keeps the old times.
 - `roll` stops saving a zone if a minute has passed since it planned it. It looks at the clock just before each rename, so it misses a stall in the rename itself.
-- Runs on one zone take turns. Other programs that edit key files don't, unless they `flock` the zone's folder.
+- Runs on one zone take turns. A file that another program has saved, moved or linked to since the run read it is left alone, even if its contents are the same.
 - A closed pipe, as after `| head`, ends the run with 141, and later zones aren't rolled. If output is lost in another way, they are, and the run exits with 101.
 - If the `--keys` folder is missing, the runtime creates it empty, even for `plan`, and the run exits with 2.

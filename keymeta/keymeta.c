@@ -126,32 +126,25 @@ static const char *parse_time(span text, int64_t *time) {
 
 /* Reading */
 
-/* Returns a file's bytes, which the caller frees, or NULL. */
-static char *load(const char *path, span *contents, keymeta_error *error) {
+/* Reads a file into `contents`, which starts empty. */
+static bool load(const char *path, keymeta_file *contents, keymeta_error *error) {
   FILE *file = fopen(path, "rb");
-  if (!file) return fail(error, path, 0, strerror(errno)), NULL;
+  if (!file) return fail(error, path, 0, strerror(errno));
 
-  char *bytes = NULL;
-  size_t size = 0, room = 0;
+  size_t room = 0;
   const char *reason = NULL;
-  while (!reason && size == room) {
-    char *grown = room < SIZE_MAX / 4 ? realloc(bytes, room = room * 2 + 4096) : NULL;
+  while (!reason && contents->size == room) {
+    char *grown = room < SIZE_MAX / 4 ? realloc(contents->bytes, room = room * 2 + 4096) : NULL;
     if (grown) {
-      bytes = grown;
-      size += fread(bytes + size, 1, room - size, file);
+      contents->bytes = grown;
+      contents->size += fread(grown + contents->size, 1, room - contents->size, file);
       if (ferror(file)) reason = strerror(errno);
     } else {
       reason = "it's too large to hold in memory";
     }
   }
   fclose(file);
-
-  if (reason) {
-    free(bytes);
-    return fail(error, path, 0, reason), NULL;
-  }
-  *contents = (span){bytes, bytes + size};
-  return bytes;
+  return !reason || fail(error, path, 0, reason);
 }
 
 static bool is_record(span line) {
@@ -314,21 +307,20 @@ static bool parse_private(const char *path, span rest, keymeta_key *key, keymeta
 
 typedef bool parser(const char *path, span contents, keymeta_key *key, keymeta_error *error);
 
-static bool read_with(parser *parse, const char *path, keymeta_key *key, keymeta_error *error) {
-  span contents;
-  char *bytes = load(path, &contents, error);
-  bool is_read = bytes && parse(path, contents, key, error);
-  free(bytes);
-  return is_read;
+static bool read_with(parser *parse, const char *path, keymeta_file *file, keymeta_key *key,
+                      keymeta_error *error) {
+  return load(path, file, error) &&
+         parse(path, (span){file->bytes, file->bytes + file->size}, key, error);
 }
 
 bool keymeta_read(const char *public_path, const char *private_path, keymeta_key *key,
-                  keymeta_ds *ds, keymeta_error *error) {
+                  keymeta_ds *ds, keymeta_file files[KEYMETA_PARTS], keymeta_error *error) {
+  files[KEYMETA_PUBLIC] = files[KEYMETA_PRIVATE] = (keymeta_file){NULL, 0};
   *key = (keymeta_key){.ttl = KEYMETA_UNSET, .created = KEYMETA_UNSET, .ds = ds};
   if (ds) ds->publish = KEYMETA_UNSET;
   for (int event = 0; event < KEYMETA_EVENTS; event++) key->times[event] = KEYMETA_UNSET;
-  return read_with(parse_public, public_path, key, error) &&
-         read_with(parse_private, private_path, key, error);
+  return read_with(parse_public, public_path, &files[KEYMETA_PUBLIC], key, error) &&
+         read_with(parse_private, private_path, &files[KEYMETA_PRIVATE], key, error);
 }
 
 /* Writing */
@@ -395,21 +387,16 @@ static void put_file(FILE *out, keymeta_part part, span rest, const int64_t time
   fwrite(rest.start, 1, size_of(rest), out);
 }
 
-bool keymeta_copy_with_times(keymeta_part part, const char *source_path, const char *target_path,
-                             const int64_t times[KEYMETA_EVENTS], int64_t ds_publish,
-                             keymeta_error *error) {
-  span contents;
-  char *bytes = load(source_path, &contents, error);
-  if (!bytes) return false;
-
+bool keymeta_copy_with_times(keymeta_part part, const char *bytes, size_t size,
+                             const char *target_path, const int64_t times[KEYMETA_EVENTS],
+                             int64_t ds_publish, keymeta_error *error) {
   FILE *out = fopen(target_path, "r+b"); /* This mode never creates a file. */
   bool is_written = out != NULL;
   if (out) {
+    span contents = {bytes, bytes + size};
     put_file(out, part, contents, times, part == KEYMETA_PRIVATE ? ds_publish : KEYMETA_UNSET);
     is_written = !ferror(out);
     if (fclose(out) != 0) is_written = false;
   }
-  if (!is_written) fail(error, target_path, 0, strerror(errno));
-  free(bytes);
-  return is_written;
+  return is_written || fail(error, target_path, 0, strerror(errno));
 }

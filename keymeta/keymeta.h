@@ -46,20 +46,28 @@ typedef struct {
   const char *reason; /* It never quotes the file, which may hold a private key. */
 } keymeta_error;
 
+typedef enum { KEYMETA_PUBLIC, KEYMETA_PRIVATE, KEYMETA_PARTS } keymeta_part;
+
+/* All that's in one of a key's files. */
+typedef struct {
+  char *bytes;
+  size_t size;
+} keymeta_file;
+
 /* Fails unless the public key is base64, and the times that are set come first, are in the order
  * of the enum above, and aren't after KEYMETA_LAST_TIME. Only `created` may be later.
- * If `ds` is NULL, nothing that would go in it is read or checked. */
+ * If `ds` is NULL, nothing that would go in it is read or checked.
+ * `files` gets the very bytes that were parsed. The caller frees them, even after a failure. */
 bool keymeta_read(const char *public_path, const char *private_path, keymeta_key *key,
-                  keymeta_ds *ds, keymeta_error *error);
-
-typedef enum { KEYMETA_PUBLIC, KEYMETA_PRIVATE } keymeta_part;
+                  keymeta_ds *ds, keymeta_file files[KEYMETA_PARTS], keymeta_error *error);
 
 /* Copies one of a key's files with these times in place of its own, and every other line as it was.
+ * It takes the bytes and not a path, since another program may be rewriting that file by now.
  * Unless `ds_publish` is KEYMETA_UNSET, it replaces the private file's DSPublish too.
  * The target has to be an empty file that the caller has made, since standard C can't choose who
  * may read a new one. */
-bool keymeta_copy_with_times(keymeta_part part, const char *source_path, const char *target_path,
-                             const int64_t times[KEYMETA_EVENTS], int64_t ds_publish,
-                             keymeta_error *error);
+bool keymeta_copy_with_times(keymeta_part part, const char *bytes, size_t size,
+                             const char *target_path, const int64_t times[KEYMETA_EVENTS],
+                             int64_t ds_publish, keymeta_error *error);
 
 #endif

@@ -2,6 +2,7 @@
 // files: keymeta
 // cc: -Ikeymeta keymeta/keymeta.c
 #include <stdio.h>
+#include <stdlib.h>
 #include <string.h>
 
 #include "keymeta.h"
@@ -26,37 +27,53 @@ static StetOutcome fail_with(keymeta_error error) {
   });
 }
 
+static Key key_of(Text name, const keymeta_key *key) {
+  return (Key){
+      .name = name,
+      .zone = stet_string(key->zone),
+      .flags = key->flags,
+      .algorithm = key->algorithm,
+      .tag = key->tag,
+      .ttl = {key->ttl != KEYMETA_UNSET, (uint32_t)key->ttl},
+      .created = optional(key->created),
+      .times = {
+          .publish = optional(key->times[KEYMETA_PUBLISH]),
+          .activate = optional(key->times[KEYMETA_ACTIVATE]),
+          .inactive = optional(key->times[KEYMETA_INACTIVE]),
+          .delete = optional(key->times[KEYMETA_DELETE]),
+      },
+      .ds_publish = optional(key->ds ? key->ds->publish : KEYMETA_UNSET),
+      .public_key = key->ds ? stet_bytes(key->ds->public_key, key->ds->key_size) : (Bytes){0},
+  };
+}
+
+static Bytes bytes_of(keymeta_file file) { return stet_bytes(file.bytes, file.size); }
+
 static StetOutcome key_files_read(Text keys, Text zone, Text name, bool rolls_key_signing,
-                                  StetOutcome ok(Key result)) {
+                                  StetOutcome ok(LoadedKey result)) {
   keymeta_key key;
+  keymeta_file files[KEYMETA_PARTS];
   keymeta_error error;
   const char *public_path = path_of(keys, zone, name, ".key");
   const char *private_path = path_of(keys, zone, name, ".private");
   keymeta_ds *ds = rolls_key_signing ? stet_allocate(sizeof *ds) : NULL;
-  if (!keymeta_read(public_path, private_path, &key, ds, &error)) return fail_with(error);
+  bool is_read = keymeta_read(public_path, private_path, &key, ds, files, &error);
 
-  return ok((Key){
-      .name = name,
-      .zone = stet_string(key.zone),
-      .flags = key.flags,
-      .algorithm = key.algorithm,
-      .tag = key.tag,
-      .ttl = {key.ttl != KEYMETA_UNSET, (uint32_t)key.ttl},
-      .created = optional(key.created),
-      .times = {
-          .publish = optional(key.times[KEYMETA_PUBLISH]),
-          .activate = optional(key.times[KEYMETA_ACTIVATE]),
-          .inactive = optional(key.times[KEYMETA_INACTIVE]),
-          .delete = optional(key.times[KEYMETA_DELETE]),
-      },
-      .ds_publish = optional(key.ds ? key.ds->publish : KEYMETA_UNSET),
-      .public_key = key.ds ? stet_bytes(key.ds->public_key, key.ds->key_size) : (Bytes){0},
-  });
+  LoadedKey loaded = {0};
+  if (is_read) {
+    loaded.key = key_of(name, &key);
+    loaded.public_file = bytes_of(files[KEYMETA_PUBLIC]);
+    loaded.private_file = bytes_of(files[KEYMETA_PRIVATE]);
+  }
+  for (int part = 0; part < KEYMETA_PARTS; part++) free(files[part].bytes);
+  return is_read ? ok(loaded) : fail_with(error);
 }
 
-static StetOutcome key_files_write(Text keys, Text zone, Text name, Text draft, Times times,
-                                   IntOrNone ds_publish, StetOutcome ok(void)) {
+static StetOutcome key_files_write(Text keys, Text zone, Text draft, Bytes public_file,
+                                   Bytes private_file, Times times, IntOrNone ds_publish,
+                                   StetOutcome ok(void)) {
   static const char *const suffixes[] = {[KEYMETA_PUBLIC] = ".key", [KEYMETA_PRIVATE] = ".private"};
+  const Bytes sources[] = {[KEYMETA_PUBLIC] = public_file, [KEYMETA_PRIVATE] = private_file};
   const int64_t new_times[KEYMETA_EVENTS] = {
       [KEYMETA_PUBLISH] = or_unset(times.publish),
       [KEYMETA_ACTIVATE] = or_unset(times.activate),
@@ -66,9 +83,9 @@ static StetOutcome key_files_write(Text keys, Text zone, Text name, Text draft, 
 
   for (keymeta_part part = KEYMETA_PUBLIC; part <= KEYMETA_PRIVATE; part++) {
     keymeta_error error;
-    const char *source = path_of(keys, zone, name, suffixes[part]);
     const char *target = path_of(keys, zone, draft, suffixes[part]);
-    if (!keymeta_copy_with_times(part, source, target, new_times, or_unset(ds_publish), &error)) {
+    if (!keymeta_copy_with_times(part, (const char *)sources[part].data, sources[part].size, target,
+                                 new_times, or_unset(ds_publish), &error)) {
       return fail_with(error);
     }
   }

@@ -7,18 +7,20 @@ fn read(zone: Str, name: Str) -> KeyFiles.read {
 }
 
 test "a key is read from its two files" {
-  expect read("example.com", "Kexample.com.+013+11111") == :ok(Key {
-    name: "Kexample.com.+013+11111",
-    zone: "example.com.",
-    flags: 256,
-    algorithm: 13,
-    tag: 11_111,
-    ttl: 3600,
-    created: 1_796_083_200,
-    times: Times { publish: 1_798_588_800, activate: 1_798_761_600 },
-  })
+  expect read("example.com", "Kexample.com.+013+11111") is :ok(loaded)
+    and loaded.key == Key {
+      name: "Kexample.com.+013+11111",
+      zone: "example.com.",
+      flags: 256,
+      algorithm: 13,
+      tag: 11_111,
+      ttl: 3600,
+      created: 1_796_083_200,
+      times: Times { publish: 1_798_588_800, activate: 1_798_761_600 },
+    }
 
-  expect read("example.com", "Kexample.com.+013+22222") is :ok(spare) and spare.times == Times {}
+  expect read("example.com", "Kexample.com.+013+22222") is :ok(spare)
+    and spare.key.times == Times {}
 }
 
 test "a file whose times are out of order is refused" {
@@ -35,9 +37,8 @@ test "a missing file is named" {
 
 // A file that C created could be read by anyone that the umask allows.
 test "a private key is never copied to a file that wasn't made for it" {
-  name = "Kexample.com.+013+11111"
   answer =
-    KeyFiles.write(grants.writable("testdata/keys"), "example.com", name, "new", Times {}, none)
+    KeyFiles.write(grants.writable("testdata/keys"), "example.com", "new", "a", "b", Times {}, none)
   expect answer is :failed(problem) and problem.file == "new.key"
 }
 
@@ -52,7 +53,7 @@ CarelessModule is KeyFiles {
     _name: Str,
     _rolls_key_signing: Bool,
   ) -> KeyFiles.read {
-    :ok(Key {
+    key = Key {
       name: @name,
       zone,
       flags: 256,
@@ -61,15 +62,18 @@ CarelessModule is KeyFiles {
       ttl: none,
       created: none,
       times: @times,
-    })
+    }
+
+    :ok(LoadedKey { key, public_file: [], private_file: [] })
   }
 
   fn write(
     self,
     _keys: grants.Writable,
     _zone: Str,
-    _name: Str,
     _draft: Str,
+    _public_file: [u8],
+    _private_file: [u8],
     _times: Times,
     _ds_publish: KeyTime?,
   ) -> KeyFiles.write {

@@ -5,7 +5,7 @@ import grants
 import io
 import system
 import ./key { Key, plain_spelling }
-import ./key_files { FileProblem, KeyFiles }
+import ./key_files { FileProblem, KeyFiles, LoadedKey }
 import ./policy { Policy }
 import ./rollover { Change }
 import ./timing { Time }
@@ -19,6 +19,7 @@ pub type FolderProblem =
   | has_twin(Text)
   | managed_by_bind(Text)
   | no_answer(Text)
+  | edited(Text)
   | stalled
 
 // A link is included, so that one that can't be followed is reported.
@@ -40,8 +41,37 @@ fn is_key_name(name: Str) -> Bool {
   owner.starts_with("K") and tag.to_u64() is not none and algorithm.to_u64() is not none
 }
 
-// `refused` has one problem for each key that isn't in `keys`.
-pub data Contents { keys: List<Key> = [], refused: List<FolderProblem> = [] }
+// This differs once a file has been replaced, moved, written or given other permissions, though
+// `changed` misses what happens within one tick of the disk's clock.
+pub type Stamp { inode: Int, mode: Int, user: Int, group: Int, changed: system.FileTime }
+
+fn stamp_of(path: Path) -> Stamp? {
+  file = try file_details.metadata(path, follow: false)
+  Stamp {
+    inode: file.inode,
+    mode: file.mode,
+    user: file.user,
+    group: file.group,
+    changed: file.changed,
+  }
+}
+
+// The fields are private, since the bytes may be a private key.
+pub type SeenFile { bytes: List<u8> = [], stamp: Stamp? = none }
+
+// The .private is saved last. It's the one that counts, so a crash in between is redone next time.
+const suffixes: [Str; 2] = ["key", "private"]
+
+// A key's files, in that order.
+pub type FilePair = [SeenFile; 2]
+
+// `files` has those of each key in `keys`, by its name, and `refused` has one problem for each of
+// the others.
+pub data Contents {
+  keys: List<Key> = [],
+  files: Map<Text, FilePair> = Map(),
+  refused: List<FolderProblem> = [],
+}
 
 // A .key with no .private, as for a key-signing key that's kept offline, can't sign and is left
 // out.
@@ -60,7 +90,10 @@ pub fn read_keys(keys: Path, zone: Str, policy: Policy) -> Contents {
     name = file.strip_suffix(".private") else continue
     if not is_key_name(name) { continue }
 
-    key = read_key(
+    // These come first, so that they show any change that the C module didn't see.
+    public_stamp = stamp_of("{keys}/{zone}/{name}.key")
+    private_stamp = stamp_of("{keys}/{zone}/{file}")
+    loaded = read_key(
       keys,
       zone,
       name,
@@ -77,7 +110,11 @@ pub fn read_keys(keys: Path, zone: Str, policy: Policy) -> Contents {
       continue
     }
 
-    found.keys.push(key)
+    found.keys.push(loaded.key)
+    found.files[name] = [
+      SeenFile { bytes: loaded.public_file, stamp: public_stamp },
+      SeenFile { bytes: loaded.private_file, stamp: private_stamp },
+    ]
   }
 
   found
@@ -103,17 +140,19 @@ fn read_key(
   name: Str,
   kinds: Map<Text, system.FileKind>,
   rolls_key_signing: Bool,
-) -> Key {
+) -> LoadedKey {
   // Reading a pipe would hang, and saving would replace a link.
   for part in ["{name}.key", "{name}.private"] {
     if kinds.get(part) is some(kind) and kind is not :file { fail FolderProblem.not_a_file(part) }
   }
 
-  key = match KeyFiles.read(grants.readable(keys), zone, name, rolls_key_signing) {
+  loaded = match KeyFiles.read(grants.readable(keys), zone, name, rolls_key_signing) {
     :ok(read) => read
     :failed(problem) => fail FolderProblem.bad_file(problem)
     :timed_out | :canceled | :malformed => fail FolderProblem.no_answer(name)
   }
+
+  key = loaded.key
 
   // A signer may never load it, so it can't be counted on to sign.
   if not key.is_named_for_its_record() { fail FolderProblem.misnamed(name) }
@@ -128,7 +167,7 @@ fn read_key(
     fail FolderProblem.managed_by_bind(name)
   }
 
-  key
+  loaded
 }
 
 // A key's new files have this name until they're complete. No signer takes it for a key's.
@@ -141,15 +180,23 @@ const owner_may_write = 0o200
 const longest_stall = 1m
 
 // Saves the changes in order, and stops at the first that fails. The caller holds the folder's
-// lock.
-pub fn save(keys: Path, zone: Str, changes: [Change], planned_at: Time) {
-  // Each change is written for its own key, in turn, once both files of the one before are in
-  // place.
-  claim before KeyFiles.write(_, folder, name, _, times, ds_publish) {
+// lock, and `files` are from when it read the keys.
+pub fn save(
+  keys: Path,
+  zone: Str,
+  files: Map<Text, FilePair>,
+  changes: [Change],
+  planned_at: Time,
+) {
+  // Each change is written in turn, once both files of the one before are in place. It's made from
+  // its own key's files as they were read, whatever has happened to them since.
+  claim before KeyFiles.write(_, folder, _, public_file, private_file, times, ds_publish) {
     done = KeyFiles.write.calls.size
     done < changes.size
       and folder == zone
-      and name == changes[done].key.name
+      and files.get(changes[done].key.name) is some(original)
+      and public_file == original[0].bytes
+      and private_file == original[1].bytes
       and times == changes[done].times
       and ds_publish == changes[done].key.ds_publish
       and io.rename.calls.size == 2 * done
@@ -163,11 +210,11 @@ pub fn save(keys: Path, zone: Str, changes: [Change], planned_at: Time) {
   }
 
   claim never uses files except [
+    files.read,
     io.remove,
     io.sync,
     io.stage,
     io.rename,
-    file_details.metadata,
     file_details.chmod,
     KeyFiles.write,
   ]
@@ -177,10 +224,16 @@ pub fn save(keys: Path, zone: Str, changes: [Change], planned_at: Time) {
   remove_drafts(keys, zone)
   io.sync("{keys}/{zone}")
 
+  // ds-seen may save a key twice.
+  var saved = Map<Text, FilePair>()
+  deadline = Moment.from_seconds(planned_at) + longest_stall
   for at, change in changes {
     invariant KeyFiles.write.calls.size == at and io.rename.calls.size == 2 * at
 
-    save_key(keys, zone, change, Moment.from_seconds(planned_at) + longest_stall) catch failure {
+    name = change.key.name
+    original = files.get(name) else panic("a change is to one of the keys that were read")
+    expected = saved.get(name) else original
+    saved[name] = save_key(keys, zone, change, original, expected, deadline) catch failure {
       remove_drafts(keys, zone)
       fail failure
     }
@@ -192,22 +245,37 @@ fn remove_drafts(keys: Path, zone: Str) {
   io.remove("{keys}/{zone}/{draft}.private", durable: false)
 }
 
-fn save_key(keys: Path, zone: Str, change: Change, deadline: Moment) {
+// The drafts are made from `original`, and only replace files that are still as in `expected`.
+// Returns the new files.
+fn save_key(
+  keys: Path,
+  zone: Str,
+  change: Change,
+  original: FilePair,
+  expected: FilePair,
+  deadline: Moment,
+) -> FilePair {
   // A key's file is only replaced once its draft has been written in full.
   claim before io.rename(_, _) { KeyFiles.write returned :ok(_) }
 
-  // The .private goes last. It's the one that counts, so a crash in between is redone next time.
   folder: Path = "{keys}/{zone}"
   name = change.key.name
-  suffixes: [Str; 2] = ["key", "private"]
 
   // Each draft has its original's owner and permissions before anything is written to it. If those
   // make it read-only, its owner may write it until the C module has.
   var read_only = List<(Path, Int)>()
-  for suffix in suffixes {
+  for at, suffix in suffixes {
+    file = "{name}.{suffix}"
     path: Path = "{folder}/{draft}.{suffix}"
-    io.stage("{folder}/{name}.{suffix}", [], at: path, durable: false)
+    io.stage("{folder}/{file}", [], at: path, durable: false)
     mode = file_details.metadata(path, follow: false)?.mode else fail io.error(path, :missing)
+
+    // If the file was away just then, the draft has the permissions of any new one.
+    check_unchanged(folder, file, expected[at])
+    if not (expected[at].stamp is some(stamp) and (mode & ~stamp.mode) == 0) {
+      fail FolderProblem.edited(file)
+    }
+
     if (mode & owner_may_write) == 0 {
       file_details.chmod(path, mode | owner_may_write)
       read_only.push((path, mode))
@@ -217,8 +285,9 @@ fn save_key(keys: Path, zone: Str, change: Change, deadline: Moment) {
   match KeyFiles.write(
     grants.writable(keys),
     zone,
-    name,
     draft,
+    original[0].bytes,
+    original[1].bytes,
     change.times,
     change.key.ds_publish,
   ) {
@@ -229,11 +298,37 @@ fn save_key(keys: Path, zone: Str, change: Change, deadline: Moment) {
 
   for (path, mode) in read_only { file_details.chmod(path, mode) }
 
-  // The syncs are what a slow disk holds up, so none comes between the clock and the rename.
-  for suffix in suffixes {
+  var saved: FilePair = [SeenFile {}, SeenFile {}]
+  for at, suffix in suffixes {
+    saved[at].bytes = io.read("{folder}/{draft}.{suffix}")
     io.sync("{folder}/{draft}.{suffix}")
+  }
+
+  // If the .private is to be left alone, so is the .key.
+  check_unchanged(folder, "{name}.private", expected[1])
+
+  // The syncs are what a slow disk holds up, so none comes between the checks and the rename.
+  for at, suffix in suffixes {
+    file = "{name}.{suffix}"
+    check_unchanged(folder, file, expected[at])
     if Clock.now() > deadline { fail FolderProblem.stalled }
-    io.rename("{folder}/{draft}.{suffix}", "{folder}/{name}.{suffix}", durable: false)
+    io.rename("{folder}/{draft}.{suffix}", "{folder}/{file}", durable: false)
+    saved[at].stamp = stamp_of("{folder}/{file}")
     io.sync(folder)
+  }
+
+  saved
+}
+
+// Other programs don't take the folder's lock. One that has the file open may be partway through
+// it, and would write the rest to a file that had been replaced.
+fn check_unchanged(folder: Path, file: Str, seen: SeenFile) {
+  path: Path = "{folder}/{file}"
+  bytes = file_details.open_regular_file(path).read_all() catch io.Error { reason: :missing, .. } {
+    fail FolderProblem.edited(file)
+  }
+
+  if bytes != seen.bytes or io.is_open_for_writing(path) == true or stamp_of(path) != seen.stamp {
+    fail FolderProblem.edited(file)
   }
 }

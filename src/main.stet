@@ -146,8 +146,12 @@ fn roll_zone(keys: Path, zone: Str, edit refused: List<FolderProblem>) -> Findin
       })
   }
 
-  claim before key_folder.save(folder, name, changes, _) {
-    folder == keys and name == zone and last decide returned made and changes == made.changes
+  claim before key_folder.save(folder, name, files, changes, _) {
+    folder == keys
+      and name == zone
+      and last decide(found) returned made
+      and identical(files, found.files)
+      and changes == made.changes
   }
 
   claim if succeeds { key_folder.save returned _ }
@@ -160,7 +164,7 @@ fn roll_zone(keys: Path, zone: Str, edit refused: List<FolderProblem>) -> Findin
   // The clock is read after any wait for the lock, or a new time might already be in the past.
   now = whole_seconds(Clock.now())
   plan = decide(found, policy, now)
-  key_folder.save(keys, zone, plan.changes, now)
+  key_folder.save(keys, zone, found.files, plan.changes, now)
   findings_of(zone, found, policy, plan, now)
 }
 
@@ -179,12 +183,13 @@ fn confirm_zone(keys: Path, zone: Str, name: Str, edit refused: List<FolderProbl
   }
 
   // What's saved is that confirmation, and then the whole of a plan in which the key is confirmed.
-  claim before key_folder.save(folder, given_zone, changes, _) {
+  claim before key_folder.save(folder, given_zone, files, changes, _) {
     folder == keys
       and given_zone == zone
       and last key_signing.confirm returned confirmation
       and last decide(found, _, now) returned made
       and found.keys.any(key => key.name == name and key.is_confirmed(now))
+      and identical(files, found.files)
       and changes == confirmation + made.changes
   }
 
@@ -203,7 +208,7 @@ fn confirm_zone(keys: Path, zone: Str, name: Str, edit refused: List<FolderProbl
   // Nothing is saved until the rest is known to be workable. The confirmation goes first, since the
   // rest counts on it.
   plan = decide(found, policy, now)
-  key_folder.save(keys, zone, confirmation + plan.changes, now)
+  key_folder.save(keys, zone, found.files, confirmation + plan.changes, now)
   findings_of(zone, found, policy, plan, now)
 }
 

@@ -9,14 +9,12 @@ import server/scenarios {
 }
 import ./calendar { is_weekend }
 import ./key { Key }
-import ./key_files { FileProblem, KeyFiles }
+import ./key_files { FileProblem, KeyFiles, LoadedKey }
 import ./timing { KeyTime, Times }
 
 // A key's file has its four times as numbers, with a dash for one that isn't set. A fifth number is
 // its DSPublish time. Any further lines stand for its private key.
 type FakeKeyFiles { write_time: Duration = 0s }
-
-const slow_tag = "00000"  // Writing this key takes just over a minute.
 
 // A key whose tag starts with this is key-signing, with a day's TTL.
 const key_signing_tags = "0025"
@@ -39,37 +37,34 @@ FakeKeyFiles is KeyFiles {
     digits = name.cut_last('+').1 else panic("a key's name has a tag")
     tag = u16(digits.to_int() else panic("a tag is a number"))
     algorithm: u8 = if digits.starts_with(rsa_tags) { 8 } else { 13 }
-    key = Key { name, zone, flags: 256, algorithm, tag, ttl: none, created: none, times }
-    :ok(
-      if digits.starts_with(key_signing_tags) {
-        ds_publish = if rolls_key_signing and fields.size > 4 { fields[4] } else { none }
-        Key { ..key, flags: 257, ttl: 86_400, ds_publish }
-      } else {
-        key
-      }
-    )
+    var key = Key { name, zone, flags: 256, algorithm, tag, ttl: none, created: none, times }
+    if digits.starts_with(key_signing_tags) {
+      ds_publish = if rolls_key_signing and fields.size > 4 { fields[4] } else { none }
+      key = Key { ..key, flags: 257, ttl: 86_400, ds_publish }
+    }
+
+    public_file = keys.read("{zone}/{name}.key") catch _ {
+      return :failed(problem("{name}.key", "unreadable"))
+    }
+
+    :ok(LoadedKey { key, public_file, private_file: text.bytes })
   }
 
   fn write(
     self,
     keys: grants.Writable,
     zone: Str,
-    name: Str,
     draft: Str,
+    public_file: [u8],
+    private_file: [u8],
     times: Times,
     ds_publish: KeyTime?,
   ) -> KeyFiles.write {
-    if name.ends_with("+{slow_tag}") { _ = tasks.sleep(61s) }
     if @write_time > 0s { _ = tasks.sleep(@write_time) }
     text = if ds_publish is some(seen) { "{file_text(times)} {seen}" } else { file_text(times) }
-    for part in ["key", "private"] {
-      source = io.read_text("keys/{zone}/{name}.{part}") catch _ {
-        return :failed(problem("{name}.{part}", "unreadable"))
-      }
-
-      file = "{draft}.{part}"
+    for (file, source) in [("{draft}.key", public_file), ("{draft}.private", private_file)] {
       if source.contains(secret) { expect is_private("keys/{zone}/{file}") }
-      keys.append("{zone}/{file}", with_times(source, text)) catch _ {
+      keys.append("{zone}/{file}", with_times(source.utf8_lossy(), text)) catch _ {
         return :failed(problem(file, "unwritable"))
       }
     }
@@ -511,12 +506,12 @@ test "a successor that has a twin is refused, even if the twin is damaged" with 
   })
 }
 
-test "a plan that has stalled isn't saved" with scenarios {
+test "a plan that has stalled isn't saved"
+    with scenarios, KeyFiles = FakeKeyFiles { write_time: 61s } {
   with_zone(() => {
-    add_key("a/Ka+013+{slow_tag}", "- - - -")
     expect run_command(roll)
       == refusal("a: saving stalled and the plan is out of date, so run this again")
-    expect saved(1) == "0 0 - -" and saved(0) == "- - - -" and not has_drafts()
+    expect saved(1) == "0 0 - -" and saved(2) == "- - - -" and not has_drafts()
   })
 }
 
@@ -914,7 +909,7 @@ fn Saving.finish(self, path: Path, text: Str, opened: read io.File?) {
   }
 }
 
-const most_operations = 160
+const most_operations = 260
 
 // It begins before one of a run's file operations, and finishes this long after the run began.
 data Meddling { saving: Saving, operation: Int, finish: Duration }
@@ -945,7 +940,7 @@ fn check_saved_meanwhile(command: Str, tag: Int, rolled: Str, meddling: Meddling
 
   exit_code = process.wait_for_exit(1h)
   expect saved(tag).cut('\n').1 == secret and mode_of(path) == 0o600 and not has_drafts()
-  if exit_code == 0 {
+  if process.stdout() != "" {
     expect saved(tag).cut('\n').0 == rolled
   } else {
     // A file that's away as the folder is listed can't be named.
@@ -956,6 +951,7 @@ fn check_saved_meanwhile(command: Str, tag: Int, rolled: Str, meddling: Meddling
 
 test "however another program saves a key during roll, it stays whole and private"
     with scenarios, KeyFiles = FakeKeyFiles { write_time: 10s } {
+  set_time_limit(120s)
   meddling = Meddling {
     saving: each(Saving.all),
     operation: each(1..=most_operations),
@@ -970,6 +966,7 @@ test "however another program saves a key during roll, it stays whole and privat
 
 // This key is saved twice, to confirm it and then to withdraw its retirement.
 test "so does one during ds-seen" with scenarios, KeyFiles = FakeKeyFiles { write_time: 10s } {
+  set_time_limit(120s)
   meddling = Meddling {
     saving: each(Saving.all),
     operation: each(1..=most_operations),
@@ -980,7 +977,32 @@ test "so does one during ds-seen" with scenarios, KeyFiles = FakeKeyFiles { writ
     now = whole_seconds(Clock.now())
     start = now - 10 * day
     add_key("a/Ka+013+00251", "{start} {start} {now + day} -")
-    add_key("a/Ka+013+00252", "- - - -")
     check_saved_meanwhile(ds_seen, 251, "{start} {start} - - {now}", meddling)
+  })
+}
+
+test "an edit that's made while a run is saving isn't undone, and its key is left alone"
+    with scenarios, KeyFiles = FakeKeyFiles { write_time: 10s } {
+  (part, is_chmod, delay) = (each("key", "private"), each(false, true), each(5s, 15s))
+  with_zone(() => {
+    end = start_signing()
+    file = "Ka+013+00001.{part}"
+    path: Path = "keys/a/{file}"
+    process = scenarios.start_command(roll)
+    scenarios.wait(delay)
+    scenarios.main_host().run_function(() => {
+      if is_chmod {
+        file_details.chmod(path, 0o400)
+      } else {
+        io.open_to_write(path).write_at(0, "1")
+      }
+    })
+
+    edited = (read_file("keys/a/Ka+013+00001.key"), saved(1), mode_of(path))
+    expect process.wait_for_exit(1h) == 1 and not has_drafts()
+    message = "a: {file} has changed or is being written, so it's left alone: run this again"
+    expect process.stderr() == refusal(message).stderr
+    expect (read_file("keys/a/Ka+013+00001.key"), saved(1), mode_of(path)) == edited
+    expect run_command(roll).exit_code == 0 and saved(1).ends_with("{end} {end + iret}")
   })
 }

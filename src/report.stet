@@ -89,6 +89,7 @@ pub fn folder_problem(problem: FolderProblem) -> Text {
     :has_twin(name) => "{name} has the same algorithm and tag as another key"
     :managed_by_bind(name) => "{name} has a .state file, so BIND's dnssec-policy is managing it"
     :no_answer(name) => "the C module gave no usable answer for {name}"
+    :edited(name) => "{name} has changed or is being written, so it's left alone: run this again"
     :stalled => "saving stalled and the plan is out of date, so run this again"
   }
 }

@@ -16,6 +16,7 @@
 
 static keymeta_key key;
 static keymeta_ds ds;
+static keymeta_file files[KEYMETA_PARTS];
 static keymeta_error error;
 
 static void save(const char *path, const char *bytes, size_t size) {
@@ -24,10 +25,21 @@ static void save(const char *path, const char *bytes, size_t size) {
   CHECK(file && fwrite(bytes, 1, size, file) == size && fclose(file) == 0);
 }
 
+static bool read_files(const char *public_path, const char *private_path, keymeta_ds *wanted) {
+  for (int part = 0; part < KEYMETA_PARTS; part++) free(files[part].bytes);
+  return keymeta_read(public_path, private_path, &key, wanted, files, &error);
+}
+
+static bool holds(keymeta_file file, const char *text) {
+  return file.size == strlen(text) && !memcmp(file.bytes, text, file.size);
+}
+
 static bool reads(const char *public_text, const char *private_text) {
   save("k.key", public_text, strlen(public_text));
   save("k.private", private_text, strlen(private_text));
-  return keymeta_read("k.key", "k.private", &key, &ds, &error);
+  if (!read_files("k.key", "k.private", &ds)) return false;
+  CHECK(holds(files[KEYMETA_PUBLIC], public_text) && holds(files[KEYMETA_PRIVATE], private_text));
+  return true;
 }
 
 static bool refuses(const char *public_text, const char *private_text, size_t line,
@@ -35,15 +47,16 @@ static bool refuses(const char *public_text, const char *private_text, size_t li
   return !reads(public_text, private_text) && error.line == line && strstr(error.reason, reason);
 }
 
-static bool copy(keymeta_part part, const char *source, const char *target, const int64_t *times) {
-  return keymeta_copy_with_times(part, source, target, times, KEYMETA_UNSET, &error);
+/* Copies one of the files that were last read. */
+static bool copy(keymeta_part part, const char *target, const int64_t *times) {
+  keymeta_file file = files[part];
+  return keymeta_copy_with_times(part, file.bytes, file.size, target, times, KEYMETA_UNSET, &error);
 }
 
 static bool copies_with_ds(keymeta_part part, const char *source, const int64_t *times,
                            int64_t ds_publish, const char *expected) {
-  save("source", source, strlen(source));
   save("target", "", 0);
-  CHECK(keymeta_copy_with_times(part, "source", "target", times, ds_publish, &error));
+  CHECK(keymeta_copy_with_times(part, source, strlen(source), "target", times, ds_publish, &error));
 
   static char written[20000];
   FILE *file = fopen("target", "rb");
@@ -105,7 +118,7 @@ static void test_public_keys(void) {
 
   static const char with_zero[] = "a. IN DNSKEY 256 3 13 AQI\0";
   save("k.key", with_zero, sizeof with_zero - 1);
-  CHECK(!keymeta_read("k.key", "k.private", &key, &ds, &error) && strstr(error.reason, "base64"));
+  CHECK(!read_files("k.key", "k.private", &ds) && strstr(error.reason, "base64"));
 
   CHECK(reads_key(256, 1, "AQIDBA==") && key.tag == 0x0203);
   CHECK(reads_key(256, 1, "AQID") && key.tag == 0x0102);
@@ -191,7 +204,7 @@ static void test_bad_times(void) {
 }
 
 static bool reads_without_ds(void) {
-  return keymeta_read("k.key", "k.private", &key, NULL, &error) && !key.ds;
+  return read_files("k.key", "k.private", NULL) && !key.ds;
 }
 
 static void test_ds(void) {
@@ -259,13 +272,15 @@ static void test_copies(void) {
   sprintf(expected, "%sPublish: 19700101000000\n", long_line);
   CHECK(copies_as(KEYMETA_PRIVATE, long_line, first, expected));
 
-  CHECK(!copy(KEYMETA_PRIVATE, "source", "missing", all));
+  sprintf(expected, HEAD "%s", long_line);
+  CHECK(reads(RECORD, expected));
+  CHECK(!copy(KEYMETA_PRIVATE, "missing", all));
   CHECK(!strcmp(error.path, "missing") && !fopen("missing", "rb"));
-  CHECK(!copy(KEYMETA_PRIVATE, "source", "/dev/full", all));
+  CHECK(!copy(KEYMETA_PRIVATE, "/dev/full", all));
 
   /* A file of the usual size fits in the buffer, so only closing it finds that the disk is full. */
-  save("source", HEAD, strlen(HEAD));
-  CHECK(!copy(KEYMETA_PRIVATE, "source", "/dev/full", all));
+  CHECK(reads(RECORD, HEAD));
+  CHECK(!copy(KEYMETA_PRIVATE, "/dev/full", all));
 }
 
 static void check_date(int64_t seconds) {
@@ -296,13 +311,13 @@ static void test_dates(void) {
 static void check_damaged(const char *path, const char *bytes, size_t size) {
   const int64_t times[] = {1, 2, 3, KEYMETA_UNSET};
   save(path, bytes, size);
-  if (!keymeta_read("k.key", "k.private", &key, &ds, &error)) return;
+  if (!read_files("k.key", "k.private", &ds)) return;
 
   save("new.key", "", 0);
   save("new.private", "", 0);
-  CHECK(copy(KEYMETA_PUBLIC, "k.key", "new.key", times));
-  CHECK(copy(KEYMETA_PRIVATE, "k.private", "new.private", times));
-  CHECK(keymeta_read("new.key", "new.private", &key, &ds, &error));
+  CHECK(copy(KEYMETA_PUBLIC, "new.key", times));
+  CHECK(copy(KEYMETA_PRIVATE, "new.private", times));
+  CHECK(read_files("new.key", "new.private", &ds));
   CHECK(!memcmp(key.times, times, sizeof times));
 }
 
