@@ -1,9 +1,7 @@
 # Notes
 
 ## Open questions about the spec
-- **May a weekday's time be earlier, so that a zone-signing key can retire on the Friday?** I took it that it may. Retiring on Friday would cut a wait short, unless the successor is published earlier too, so its times are counted back from that Friday. Otherwise most keys whose lifetimes end at a weekend would outlive them.
-- **Should a key-signing key's spare start earlier if its lifetime ends at a weekend?** It doesn't, since no retire time is being set then. The old key's times later come from the waits alone, so one that falls at a weekend goes to Monday, even if that's past its lifetime.
-- **Is a key "set to retire" if the same run withdraws its retirement?** I took it that it isn't, so its DS is offered. `plan` saves nothing, so run `roll` before you submit that one.
+None.
 
 ## Rules that must always hold
 1. No key is set to retire before its successor's publish time, plus the propagation delay, plus the zone's largest record lifetime.
@@ -42,12 +40,14 @@
 - Each algorithm has its own line of zone-signing keys, and another of key-signing keys, in the order that they activate.
 - A key-signing key's successor is the next in its line that hasn't retired. The first key that isn't removed succeeds none, so it's never ready and needn't be confirmed.
 - A key-signing key isn't ready once a later one in its line, which hasn't retired, is confirmed. Until it retires, it's still the unconfirmed successor of the key before it, which waits for that, as does the next spare.
+- A key isn't set to retire if the same run withdraws its retirement, so its DS may be offered.
 - A key-signing key that was retired by hand has no Delete time until its successor is confirmed. One that it had is withdrawn, with exit 1.
 - Of key-signing keys that activate in the same second, the one that was confirmed last comes last, since the parent may serve no other's DS. Then they go by their Inactive times, and then by name.
 - A line with no key that's signing has no times changed, so that an operator can drop an algorithm by hand. Rules 1 to 3 aren't applied there, so a retired key's Delete time may be too soon, and its last key isn't reported. A key that retires too early for a later one is reported, and the run exits with 1.
 - The next rollover is scheduled as soon as the newest key is signing, there's a spare, and in a line of key-signing keys, every successor is confirmed. The spare with the earliest publish time is chosen, unless the rollover would have to wait for it and another has no times. Then the oldest of those is. With `weekdays_only`, that's judged by the times that the weekend leaves them.
 - A shorter lifetime or shorter waits only apply to times that aren't set yet. Longer waits postpone a rollover that's already scheduled, and a longer lifetime doesn't.
 - To roll early, set the signing key's Inactive time by hand, clear those of its successor's times that haven't passed, and run `roll` at once. The time is kept if it's safe, and otherwise postponed. A key-signing key's only sets when the spare starts, and is then withdrawn until that's confirmed.
+- With `weekdays_only`, a key-signing key's spare doesn't start earlier because the old key's lifetime ends at a weekend. The old key's times come from the waits alone, so one that falls at a weekend goes to Monday, even if that's past its lifetime.
 - With `weekdays_only`, an Inactive time that was set by hand at a weekend stays, and a pre-published successor starts on the Friday before. If it's too late for that, both go to Monday.
 - With `weekdays_only` and double signatures, a successor that starts early, on a Friday, signs beside the old key for longer. If a run stops between their two changes, the next retires the old key after just Iret, which can be up to two days earlier.
 - A key that's set to retire with no successor has its Inactive and Delete times removed, and the run exits with 1. So leave a zone out while you drop an algorithm or stop signing it.
