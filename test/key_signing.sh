@@ -236,3 +236,72 @@ cp -R keys before
 run 0 ds-seen --keys keys example.net $k+55648
 diff expected out
 diff -r before keys
+
+# add_low_key TAG [DATE...], for a key-signing key with the tag 11111 or 22222
+add_low_key() {
+  add_key "$@"
+  case $1 in
+    11111) key='ZoVh85rvlDUn+0MWF9g6qEcbklorNBjycREmm0jAV3ekPobBSznNLzBC'
+      key="$key BfKgkv87dsIHfN1PyOAIBEk3gUUMTQ==" ;;
+    22222) key='dSBfizG4IpbHnLS72hhrtxRQQy/7/9iaxo3uDqN+soU02bd33fDiwak7'
+      key="$key 6AinW3Menwd/eFf7QuVzm+OxrWoaBw==" ;;
+  esac
+  echo "example.net. IN DNSKEY 257 3 13 $key" > "$zone/$k+$1.key"
+}
+
+echo "keys that started together go by name, even if one has an Inactive time ahead"
+new_zone
+add_low_key 11111 20260601 20260601
+add_low_key 22222 20260601 20260601 20270301
+plan 1
+has err "$k+22222 has no successor, so its retirement is withdrawn"
+diff - out <<END
+example.net
+  $k+11111  signing  (key-signing)
+    publish   2026-06-01T00:00:00Z
+    activate  2026-06-01T00:00:00Z
+  $k+22222  signing  (key-signing)
+    publish   2026-06-01T00:00:00Z
+    activate  2026-06-01T00:00:00Z
+    inactive  never  (was 2027-03-01T00:00:00Z)
+    submit    example.net. IN DS 22222 13 2 A1B597175B6406BF12C64B99386DCB9C3A06190DE1D218DC3EF8CB9797862324
+END
+
+echo "one that has retired still comes first"
+add_low_key 22222 20260601 20260601 20270106
+plan 1
+has err "$k+11111 is ready"
+diff - out <<END
+example.net
+  $k+11111  signing  (key-signing)
+    publish   2026-06-01T00:00:00Z
+    activate  2026-06-01T00:00:00Z
+    submit    example.net. IN DS 11111 13 2 72535572CA2F4002AAAE24B91C3480675AFF6291D6C52ADE602601E35168D873
+  $k+22222  retired  (key-signing)
+    publish   2026-06-01T00:00:00Z
+    activate  2026-06-01T00:00:00Z
+    inactive  2027-01-06T00:00:00Z
+END
+
+echo "a retirement for a third key that's confirmed doesn't move between the two"
+add_low_key 11111 20260313 20260313
+add_low_key 22222 20260313 20260313
+printf '%s: 20270202020000\n' Inactive Delete >> $zone/$k+22222.private
+add_key 33333 20270102 20270102
+confirm 33333 20270106000000
+plan 0
+diff - out <<END
+example.net
+  $k+11111  signing  (key-signing)
+    publish   2026-03-13T00:00:00Z
+    activate  2026-03-13T00:00:00Z
+  $k+22222  signing  (key-signing)
+    publish   2026-03-13T00:00:00Z
+    activate  2026-03-13T00:00:00Z
+    inactive  2027-02-02T02:00:00Z
+    delete    2027-02-02T02:00:00Z
+  $k+33333  signing  (key-signing)
+    publish   2027-01-02T00:00:00Z
+    activate  2027-01-02T00:00:00Z
+    ds-seen   2027-01-06T00:00:00Z
+END
