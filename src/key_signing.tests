@@ -263,6 +263,48 @@ test "the old key goes on Monday if its waits end at a weekend, unless its file 
   expect on_weekdays([ksk("a", times(0, 0, jan(16), jan(17))), successor], jan(15)).changes == []
 }
 
+// Each line of three keys that start at one of two times, in which one is signing at 400. Each key
+// may have retired or be set to, and may be confirmed or have a DSPublish time that's ahead.
+fn for_each_line(check: fn([Key])) {
+  ends: [Time?; 4] = [none, 300, 450, 2000]
+  confirmations: [KeyTime?; 4] = [none, 200, 390, 401]
+  var sketches = List<Key>()
+  for start in [0, 100] {
+    for end in ends {
+      for ds in confirmations { sketches.push(ksk("", times(0, start, end), ds)) }
+    }
+  }
+
+  first = Key { ..sketches[each(0..32)], name: "a" }
+  for second in sketches {
+    for third in sketches {
+      line = [first, Key { ..second, name: "b" }, Key { ..third, name: "c" }]
+      if line.any(key => key.times.stage(400) is :signing) { check(line) }
+    }
+  }
+}
+
+fn once_rolled(keys: [Key], planned: Plan) -> List<Key> {
+  keys.map(key => Key {
+    ..key,
+    times: planned.changes.last_where(change => change.key == key)?.times else key.times,
+  })
+}
+
+fn offers(planned: Plan) -> List<Notice> {
+  planned.notices.filter(notice => notice is :awaits_ds(_))
+}
+
+test "a second run changes nothing, and offers the same keys" {
+  spares: List<Key> = each([], [ksk("d")])
+  for_each_line(line => {
+    keys = line + spares
+    first = plan(keys, sample, sample_ksk, 400)
+    second = plan(once_rolled(keys, first), sample, sample_ksk, 400)
+    expect second.changes == [] and offers(second) == offers(first)
+  })
+}
+
 // A model of what resolvers see. It knows nothing of successors or waits, only of caches.
 
 // Ipub is 4, and Iret is 4 plus the signing delay.
