@@ -42,7 +42,7 @@ None.
 - A key-signing key isn't ready once a later one in its line, which hasn't retired, is confirmed. Until it retires, it's still the unconfirmed successor of the key before it, which waits for that, as does the next spare.
 - A key isn't set to retire if the same run withdraws its retirement, so its DS may be offered.
 - A key-signing key that was retired by hand has no Delete time until its successor is confirmed. One that it had is withdrawn, with exit 1.
-- Of key-signing keys that activate in the same second, the one that was confirmed last comes last, since the parent may serve no other's DS. Then they go by their Inactive times, and then by name.
+- Of key-signing keys that activate in the same second, the one that was confirmed last comes last, since the parent may serve no other's DS. Then those that have retired come first, in the order that they did, and the rest go by name. An Inactive time that's ahead doesn't count.
 - A line with no key that's signing has no times changed, so that an operator can drop an algorithm by hand. Rules 1 to 3 aren't applied there, so a retired key's Delete time may be too soon, and its last key isn't reported. A key that retires too early for a later one is reported, and the run exits with 1.
 - The next rollover is scheduled as soon as the newest key is signing, there's a spare, and in a line of key-signing keys, every successor is confirmed. The spare with the earliest publish time is chosen, unless the rollover would have to wait for it and another has no times. Then the oldest of those is. With `weekdays_only`, that's judged by the times that the weekend leaves them.
 - A shorter lifetime or shorter waits only apply to times that aren't set yet. Longer waits postpone a rollover that's already scheduled, and a longer lifetime doesn't.

@@ -13,7 +13,7 @@ import ./rollover {
 }
 import ./succession { signs_at }
 import ./timeline { TooLate, avoids_weekends, respects_history, settle }
-import ./timing { KeyTime, Time, Times, has_passed, or_never }
+import ./timing { KeyTime, Time, Times, has_passed, no_time, or_never }
 import ./weekend
 
 pub fn plan(keys: [Key], policy: Policy, ksk: KskPolicy, now: Time) -> Plan {
@@ -143,7 +143,8 @@ fn plan_line(keys: [Key], policy: Policy, ksk: KskPolicy, now: Time) -> Plan {
 
 // The keys that have started or are set to, and aren't yet removed, in the order that they start.
 // Of those that start together, the parent may only serve the DS that it was given last, so that
-// key mustn't be the one to retire.
+// key mustn't be the one to retire. An Inactive time that's ahead doesn't count, since a run may
+// set or withdraw it.
 fn line_of(keys: [Key], now: Time) -> List<Key> {
   proved require can_plan(keys, now)
   claim is_line_of(keys, result, now) and every key in result { key.times.activate is not none }
@@ -153,7 +154,8 @@ fn line_of(keys: [Key], now: Time) -> List<Key> {
     .filter(key => key.times.activate is not none and not has_passed(key.times.delete, now))
     .sorted_by(key => {
       confirmed = if key.is_confirmed(now) { or_never(key.ds_publish) } else { -1 }
-      (or_never(key.times.activate), confirmed, or_never(key.times.inactive), key.name[..])
+      retired = if has_retired(key, now) { or_never(key.times.inactive) } else { no_time }
+      (or_never(key.times.activate), confirmed, retired, key.name[..])
     })
 }
 

@@ -148,8 +148,13 @@ test "of keys that started together, the one that was confirmed last stays" {
     ksk("b", times(0, 0), ds: each(none, 200)),
   ]
   expect changes(keys, 300).last() == ("b", times(0, 0, 390, 390))
-  expect notices([ksk("a", times(0, 0)), ksk("b", times(0, 0, 900))], 300)
-    == [:retirement_withdrawn("b"), :awaits_ds("a")]
+}
+
+test "if neither is confirmed they go by name, unless one has retired" {
+  first = ksk("a", times(0, 0))
+  expect notices([first, ksk("b", times(0, 0, 301))], 300)
+    == [:retirement_withdrawn("b"), :awaits_ds("b")]
+  expect notices([first, ksk("b", times(0, 0, 300))], 300) == [:awaits_ds("a")]
 }
 
 test "a key that was retired by hand isn't removed until its successor is confirmed" {
