@@ -178,6 +178,19 @@ plan 1
 diff /dev/null out
 has err "$withdrawn"
 
+echo "so is the retirement of a confirmed key, if only an earlier one would be left"
+new_zone
+add_key 33333 20260201 20260201 20270201 20270201
+confirm 33333 20260205000000
+add_key 44444 20261231 20261231 20270120 20270120
+confirm 44444 20270104000000
+add_key 55555
+: > $zone/$k+55555.private
+plan 1
+diff /dev/null out
+has err "$withdrawn"
+has err "$k+44444 has no successor, so its retirement is withdrawn"
+
 echo "a key isn't offered once a later one is confirmed"
 new_zone
 add_key 33333 20260201 20260201
