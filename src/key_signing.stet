@@ -4,7 +4,7 @@ part proofs/key_signing
 import ./key { Key }
 import ./key_signing_outcome {
   all_hand_over, established, hands_over, is_in_use, is_never_stranded, is_set_to_go, is_staying,
-  is_trusted_at, keeps_rules, keys_for, may_be_offered, none_is_left_out,
+  is_trusted_at, keeps_rules, keys_for, may_be_offered, none_is_left_out, supersedes,
 }
 import ./outcome { is_next, once_saved, saved_times }
 import ./policy { KskPolicy, Policy }

@@ -41,6 +41,22 @@ pub spec fn is_staying(key: Key, keys: [Key], changes: [Change], now: Time) -> B
   }
 }
 
+// Of two key-signing keys in a line, `later` is confirmed, hasn't retired, and comes after `key`.
+// The parent's DS is swapped for each in turn, so an earlier key's is gone even if it was
+// confirmed.
+pub spec fn supersedes(later: Key, key: Key, now: Time) -> Bool {
+  later.ds_publish is some(seen)
+    and seen <= now
+    and not has_passed(later.times.inactive, now)
+    and if later.times.activate != key.times.activate {
+      or_never(later.times.activate) > or_never(key.times.activate)
+    } else if key.ds_publish != seen {
+      not seen < or_never(key.ds_publish) <= now
+    } else {
+      has_passed(key.times.inactive, now) or key.name < later.name
+    }
+}
+
 // When a key can stand alone, since every cache has its DS and its signatures.
 pub spec fn established(key: Change, policy: Policy, ksk: KskPolicy) -> Int {
   max(
@@ -120,13 +136,15 @@ pub spec fn is_trusted_at(
     and established(key, policy, ksk) <= moment
 }
 
-// The harm: that a key stops signing, and at some moment after that, no key signs that every
-// resolver can reach from the parent.
+// The harm: that a key stops signing, and at some moment after that, no later key signs that
+// every resolver can reach from the parent.
 pub spec fn is_never_stranded(kin: [Change], policy: Policy, ksk: KskPolicy, now: Time) -> Bool {
   every key in kin {
     every moment: Int {
       if key.times.inactive is some(end) and now < end <= moment {
-        any other in kin { is_trusted_at(other, moment, policy, ksk, now) }
+        any other in kin {
+          supersedes(other.key, key.key, now) and is_trusted_at(other, moment, policy, ksk, now)
+        }
       }
     }
   }

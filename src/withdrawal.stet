@@ -1,6 +1,7 @@
 // What's done for a zone while any of its keys is refused. That key may be the one that's signing,
 // or its successor, so the others' times can't be planned, and are only kept from leaving a gap.
 import ./key { Key }
+import ./key_signing_outcome { supersedes }
 import ./outcome { saved_times }
 import ./rollover { Change, Notice, Plan }
 import ./succession { signs_at }
@@ -18,7 +19,7 @@ spec fn is_alike(other: Key, key: Key) -> Bool {
 }
 
 spec fn can_stand_in(other: Key, key: Key, now: Time) -> Bool {
-  is_alike(other, key) and (key.flags == 256 or (other.ds_publish is some(seen) and seen <= now))
+  is_alike(other, key) and (key.flags == 256 or supersedes(other, key, now))
 }
 
 spec fn would_leave_unsigned(key: Key, keys: [Key], rolls_key_signing: Bool, now: Time) -> Bool {

@@ -53,6 +53,17 @@ spec fn is_line_of(keys: [Key], line: [Key], now: Time) -> Bool {
         or_never(line[i].times.activate) <= or_never(line[j].times.activate)
       }
     })
+    and are_superseded_in_turn(line, now)
+}
+
+spec fn are_superseded_in_turn(line: [Key], now: Time) -> Bool {
+  every j in 0..line.size {
+    every i in 0..j {
+      if has_passed(line[j].ds_publish, now) and not has_passed(line[j].times.inactive, now) {
+        supersedes(line[j], line[i], now)
+      }
+    }
+  }
 }
 
 // It hasn't retired, and from its place in the line on, every key that's confirmed has.
@@ -204,12 +215,15 @@ proof fn none_is_stranded(
   now: Time,
 ) {
   require is_scheduled(line, scheduled, policy, ksk, now)
+  require are_superseded_in_turn(line.map(change => change.key), now)
   claim is_never_stranded(scheduled, policy, ksk, now)
 
   prove every key in scheduled {
     every moment: Int {
       if key.times.inactive is some(end) and now < end <= moment {
-        any other in scheduled { is_trusted_at(other, moment, policy, ksk, now) }
+        any other in scheduled {
+          supersedes(other.key, key.key, now) and is_trusted_at(other, moment, policy, ksk, now)
+        }
       }
     }
   } by {
