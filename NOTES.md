@@ -12,12 +12,13 @@ None.
 6. Only timing fields change in my key files. A crash never damages a key, exposes it, or leaves a schedule less safe than it was. If a key is whole when a run reads it, that run never loses its private key or lets more users read it, whatever another program does to its files.
 7. Given a spare, a key retires as its lifetime ends. Only the waits, including the one for a DS to be confirmed, a time that's already in a key file, a weekend with `weekdays_only`, or a refusal can change that.
 8. No copy of a key, and no key that's refused, counts as a successor.
-9. While a key is refused, the only change to its zone is to withdraw retirements that would leave it unsigned, or without a confirmed key-signing key.
+9. While a key is refused, the only change to its zone is to withdraw retirements that would leave it unsigned, or leave a key-signing key without a later one that's confirmed.
 10. No time after 2106-02-07T06:28:15Z is written.
 11. No key-signing key is given a retire time before its successor's DS is confirmed and has had Ids to reach every cache.
 12. No DS is offered until its key is in every cache, or for a key that's set to retire.
 13. Without `ksk` in the policy, `plan` and `roll` neither roll nor report key-signing keys, and take no notice of `DSPublish`.
 14. With `weekdays_only`, no Publish, Activate, Inactive or Delete time is set on a Saturday or Sunday, in UTC. No wait is cut short for that: a time goes to Monday if Friday would break a rule above.
+15. No key-signing key's retirement rests on the DS of an earlier key.
 
 ## Other rules
 - The format is BIND's pair of files, `K<zone>+<algorithm>+<tag>.key` and `.private`. The operator makes the spares, as keys with no times, and the command only sets times.

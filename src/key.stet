@@ -1,7 +1,7 @@
 // What a key's files say about it, apart from its private key.
 import codec
 import sha256
-import ./timing { KeyTime, Time, Times, has_passed }
+import ./timing { KeyTime, Time, Times, has_passed, no_time, or_never }
 
 pub data Key {
   name: Text,  // The name of its files, without .key or .private.
@@ -29,6 +29,22 @@ pub fn Key.is_rolled(self, rolls_key_signing: Bool) -> Bool {
 
 // Whether the parent is known to serve its DS record.
 pub fn Key.is_confirmed(self, now: Time) -> Bool { has_passed(@ds_publish, now) }
+
+pub fn Key.has_retired(self, now: Time) -> Bool { has_passed(@times.inactive, now) }
+
+// An algorithm's key-signing keys go in this order. Of those that start together, the parent may
+// only serve the DS that it was given last, so that key mustn't be the one to retire. An Inactive
+// time that's ahead doesn't count, since a run may set or withdraw it.
+pub fn Key.place_in_line(self, now: Time) -> (Int, Int, Int, Str) {
+  confirmed = if @is_confirmed(now) { or_never(@ds_publish) } else { -1 }
+  retired = if @has_retired(now) { or_never(@times.inactive) } else { no_time }
+  (or_never(@times.activate), confirmed, retired, @name[..])
+}
+
+// Whether this key-signing key's DS has taken the place of that of another in its line.
+pub fn Key.replaces(self, other: Key, now: Time) -> Bool {
+  @is_confirmed(now) and not @has_retired(now) and @place_in_line(now) > other.place_in_line(now)
+}
 
 // A signer finds a zone's keys by their names, which are K<zone>+<algorithm>+<tag>, with three
 // digits and then five. There, a byte such as a slash is written as %2F.

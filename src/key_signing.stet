@@ -13,7 +13,7 @@ import ./rollover {
 }
 import ./succession { signs_at }
 import ./timeline { TooLate, avoids_weekends, respects_history, settle }
-import ./timing { KeyTime, Time, Times, has_passed, no_time, or_never }
+import ./timing { KeyTime, Time, Times, has_passed, or_never }
 import ./weekend
 
 pub fn plan(keys: [Key], policy: Policy, ksk: KskPolicy, now: Time) -> Plan {
@@ -105,8 +105,8 @@ fn plan_line(keys: [Key], policy: Policy, ksk: KskPolicy, now: Time) -> Plan {
   claim if succeeds { do_offers_stay(result.notices, keys, result.changes, now) }
 
   line = line_of(keys, now)
-  unconfirmed = line[1..].filter(key => not has_retired(key, now) and not key.is_confirmed(now))
-  last = line.last_where(key => not has_retired(key, now)) else panic("one key is signing")
+  unconfirmed = line[1..].filter(key => not key.has_retired(now) and not key.is_confirmed(now))
+  last = line.last_where(key => not key.has_retired(now)) else panic("one key is signing")
   due = timeline.retirement_due(last.times, ksk.lifetime) - ksk.lead(policy)
   needs_spare = unconfirmed.is_empty() and needs_successor(last.times, now)
   spare = if needs_spare { best_spare(keys, weekend.avoid(due, now + 1, policy)) } else { none }
@@ -119,7 +119,7 @@ fn plan_line(keys: [Key], policy: Policy, ksk: KskPolicy, now: Time) -> Plan {
   proof changes_are_saved(keys, scheduled, changes)
   proof rules_are_kept(keys, starts, scheduled, once_saved(keys, changes), policy, ksk, now)
 
-  early = line.filter(key => has_retired(key, now) and retired_early(key.times, keys, policy))
+  early = line.filter(key => key.has_retired(now) and retired_early(key.times, keys, policy))
   withdrawn = changes.filter(is_withdrawal)
   ready = candidates(line, now).filter(key => is_ready(key, policy, now))
   prove every key in ready { keys.has(key) and may_be_offered(key, policy, now) }
@@ -142,9 +142,6 @@ fn plan_line(keys: [Key], policy: Policy, ksk: KskPolicy, now: Time) -> Plan {
 }
 
 // The keys that have started or are set to, and aren't yet removed, in the order that they start.
-// Of those that start together, the parent may only serve the DS that it was given last, so that
-// key mustn't be the one to retire. An Inactive time that's ahead doesn't count, since a run may
-// set or withdraw it.
 fn line_of(keys: [Key], now: Time) -> List<Key> {
   proved require can_plan(keys, now)
   claim is_line_of(keys, result, now) and every key in result { key.times.activate is not none }
@@ -152,22 +149,16 @@ fn line_of(keys: [Key], now: Time) -> List<Key> {
 
   keys
     .filter(key => key.times.activate is not none and not has_passed(key.times.delete, now))
-    .sorted_by(key => {
-      confirmed = if key.is_confirmed(now) { or_never(key.ds_publish) } else { -1 }
-      retired = if has_retired(key, now) { or_never(key.times.inactive) } else { no_time }
-      (or_never(key.times.activate), confirmed, retired, key.name[..])
-    })
+    .sorted_by(key => key.place_in_line(now))
 }
-
-fn has_retired(key: Key, now: Time) -> Bool { has_passed(key.times.inactive, now) }
 
 // The successors that the parent may yet be given. Those before a confirmed one are on their way
 // out, so swapping in their DS would take the zone down.
 fn candidates(line: [Key], now: Time) -> List<Key> {
   claim every key in result { line[1..].has(key) and is_candidate(key, line, now) }
 
-  trusted = line.find_last_where(key => not has_retired(key, now) and key.is_confirmed(now))
-  line[(trusted else 0) + 1..].filter(key => not has_retired(key, now))
+  trusted = line.find_last_where(key => not key.has_retired(now) and key.is_confirmed(now))
+  line[(trusted else 0) + 1..].filter(key => not key.has_retired(now))
 }
 
 fn is_ready(successor: Key, policy: Policy, now: Time) -> Bool {
@@ -221,13 +212,13 @@ fn hand_overs(line: [Change], policy: Policy, ksk: KskPolicy, now: Time) -> List
     invariant every i in 0..at { has_same_start(changes[i], line[i], policy, now) }
     invariant every i in 0..at { is_settled(changes[i], line, i, policy, ksk, now) }
 
-    successor = line[at + 1..].first_where(later => not has_retired(later.key, now))
+    successor = line[at + 1..].first_where(later => not later.key.has_retired(now))
     settled = if successor is some(next) and next.key.is_confirmed(now) {
       retire(times, next, policy, ksk, now)
     } else {
       Times {
         ..times,
-        inactive: if has_retired(key, now) { times.inactive } else { none },
+        inactive: if key.has_retired(now) { times.inactive } else { none },
         delete: none,
       }
     }

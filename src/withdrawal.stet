@@ -104,7 +104,7 @@ fn leaves_gap(key: Key, signers: [Key], now: Time) -> Bool {
     other.times.stage(end) is :signing
       and other.flags == key.flags
       and other.algorithm == key.algorithm
-      and (key.is_zone_signing() or other.is_confirmed(now))
+      and (key.is_zone_signing() or other.replaces(key, now))
       and other.zone.equals_no_case_ascii(key.zone)
   })
 }

@@ -80,6 +80,16 @@ test "with ksk, only a confirmed key-signing key can take over from one" {
   expect withdrawn([key, other], true) == ["a"]
 }
 
+test "it has to be later in the line, too" {
+  expect withdrawn([ksk("a", 0, ds: each(5, 90)), ksk("b", 10, 500, ds: 50)], true) == ["b"]
+  expect withdrawn([ksk("a", 0, 600, ds: 5), ksk("b", 10, 500, ds: 50)], true) == ["a", "b"]
+
+  // Keys that started together go by when they were confirmed, and then by name.
+  expect withdrawn([ksk("a", 0, ds: each(49, 50)), ksk("b", 0, 500, ds: 50)], true) == ["b"]
+  expect withdrawn([ksk("a", 0, ds: 51), ksk("b", 0, 500, ds: each(none, 50, 101))], true) == []
+  expect withdrawn([ksk("a", 0, 500, ds: 50), ksk("b", 0, ds: 50)], true) == []
+}
+
 test "with ksk, neither kind of key counts for the other" {
   expect withdrawn([zsk("a", 0, 500), ksk("b", 0, ds: 0)], true) == ["a"]
   expect withdrawn([zsk("a", 0), ksk("b", 101, 500)], true) == []
