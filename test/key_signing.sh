@@ -250,6 +250,19 @@ run 0 ds-seen --keys keys example.net $k+55648
 diff expected out
 diff -r before keys
 
+echo "ds-seen refuses a confirmed key once a later one is, and names that one"
+new_zone
+add_key 33333 20250201 20250201 21000101 21000101
+confirm 33333 20250205000000
+add_key 44444 20260101 20260101
+confirm 44444 20260105000000
+rm -r before
+cp -R keys before
+run 1 ds-seen --keys keys example.net $k+33333
+diff /dev/null out
+has err "the parent must serve the DS of $k+44444"
+diff -r before keys
+
 # add_low_key TAG [DATE...], for a key-signing key with the tag 11111 or 22222
 add_low_key() {
   add_key "$@"
