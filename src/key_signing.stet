@@ -3,8 +3,8 @@ part proofs/key_signing
 
 import ./key { Key }
 import ./key_signing_outcome {
-  all_hand_over, established, hands_over, is_in_use, is_never_stranded, is_set_to_go, is_staying,
-  is_trusted_at, keeps_rules, keys_for, may_be_offered, none_is_left_out, supersedes,
+  all_hand_over, established, hands_over, is_current, is_in_use, is_never_stranded, is_set_to_go,
+  is_staying, is_trusted_at, keeps_rules, keys_for, may_be_offered, none_is_left_out, supersedes,
 }
 import ./outcome { is_next, once_saved, saved_times }
 import ./policy { KskPolicy, Policy }
@@ -264,6 +264,11 @@ pub fn confirm(edit keys: List<Key>, name: Str, notices: [Notice], now: Time) ->
   claim if succeeds { result.is_empty() == (keys == old keys) }
   claim if succeeds {
     any key in keys { key.name == name and has_passed(key.ds_publish, now) }
+  }
+
+  // Even a key that was confirmed before is only accepted while the parent may serve its DS.
+  claim if succeeds {
+    any key in old keys { key.name == name and is_current(key, old keys, now) }
   }
 
   at = keys.find_where(key => key.name == name) else fail Unconfirmed.not_ready(name)

@@ -310,6 +310,19 @@ test "a second run changes nothing, and offers the same keys" {
   })
 }
 
+test "ds-seen accepts each key that's offered, and none that would still retire" {
+  for_each_line(line => {
+    planned = plan(line, sample, sample_ksk, 400)
+    for at, key in line {
+      var keys = copy line
+      is_accepted = (confirm(edit keys, key.name, planned.notices, 400).size <= 1) catch _ { false }
+      stays = once_rolled(keys, plan(keys, sample, sample_ksk, 400))[at].times.inactive is none
+      if is_accepted { expect stays } else { expect keys == line }
+      if planned.notices.has(:awaits_ds(key.name)) { expect is_accepted }
+    }
+  })
+}
+
 // A model of what resolvers see. It knows nothing of successors or waits, only of caches.
 
 // Ipub is 4, and Iret is 4 plus the signing delay.

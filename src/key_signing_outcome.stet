@@ -57,6 +57,19 @@ pub spec fn supersedes(later: Key, key: Key, now: Time) -> Bool {
     }
 }
 
+pub spec fn is_replaced_by(key: Key, later: Key, now: Time) -> Bool {
+  later.flags == key.flags
+    and later.algorithm == key.algorithm
+    and later.times.activate is not none
+    and supersedes(later, key, now)
+}
+
+// The parent may serve its DS, since it hasn't retired, and nothing in its line has replaced it.
+pub spec fn is_current(key: Key, keys: [Key], now: Time) -> Bool {
+  not has_passed(key.times.inactive, now)
+    and not any later in keys { is_replaced_by(key, later, now) }
+}
+
 // When a key can stand alone, since every cache has its DS and its signatures.
 pub spec fn established(key: Change, policy: Policy, ksk: KskPolicy) -> Int {
   max(
