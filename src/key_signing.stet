@@ -3,8 +3,9 @@ part proofs/key_signing
 
 import ./key { Key }
 import ./key_signing_outcome {
-  all_hand_over, established, hands_over, is_current, is_in_use, is_never_stranded, is_set_to_go,
-  is_staying, is_trusted_at, keeps_rules, keys_for, may_be_offered, none_is_left_out, supersedes,
+  all_hand_over, established, hands_over, is_current, is_in_use, is_never_stranded, is_replaced_by,
+  is_set_to_go, is_staying, is_trusted_at, keeps_rules, keys_for, may_be_offered, none_is_left_out,
+  supersedes,
 }
 import ./outcome { is_next, once_saved, saved_times }
 import ./policy { KskPolicy, Policy }
@@ -242,7 +243,25 @@ fn retire(key: Times, successor: Change, policy: Policy, ksk: KskPolicy, now: Ti
 }
 
 // Each one names the key that `ds-seen` was given.
-pub type Unconfirmed = not_ready(Text) | no_ksk(Text) | key_refused(Text)
+pub type Unconfirmed =
+  | not_ready(Text)
+  | retired(Text)
+  | replaced(Text, successor: Text)
+  | no_ksk(Text)
+  | key_refused(Text)
+
+// The last key in its line that has replaced this one, which is the one whose DS the parent needs.
+fn last_replacement(key: Key, keys: [Key], now: Time) -> Key? {
+  claim (result is none) == not any later in keys { is_replaced_by(key, later, now) }
+  claim if result is some(last) {
+    keys.has(last) and is_replaced_by(key, last, now) and is_current(last, keys, now)
+  }
+
+  keys
+    .filter(later => later.flags == key.flags and later.algorithm == key.algorithm)
+    .filter(later => later.times.activate is not none and later.replaces(key, now))
+    .max_by(later => later.place_in_line(now))
+}
 
 // Records that the parent serves a key's DS, and returns the change that saves that, unless it was
 // confirmed already. `notices` are from the plan for these keys, and say which are ready.
@@ -272,8 +291,14 @@ pub fn confirm(edit keys: List<Key>, name: Str, notices: [Notice], now: Time) ->
   }
 
   at = keys.find_where(key => key.name == name) else fail Unconfirmed.not_ready(name)
-  if keys[at].is_confirmed(now) { return [] }
-  if not notices.has(:awaits_ds(name)) { fail Unconfirmed.not_ready(name) }
+  if last_replacement(keys[at], keys, now) is some(last) {
+    fail Unconfirmed.replaced(name, last.name)
+  }
+
+  is_confirmed = keys[at].is_confirmed(now)
+  if not is_confirmed and not notices.has(:awaits_ds(name)) { fail Unconfirmed.not_ready(name) }
+  if keys[at].has_retired(now) { fail Unconfirmed.retired(name) }
+  if is_confirmed { return [] }
 
   keys[at].ds_publish = KeyTime.of(now) else fail TooLate {}
   [Change { key: keys[at], times: keys[at].times }]

@@ -224,6 +224,13 @@ test "nor is a key confirmed after that" {
   expect keys == [ksk("a", ds: last_key_time)]
 }
 
+test "a key isn't replaced by one of another algorithm" {
+  var keys: List<Key> = [ksk("a", times(0, 0), ds: 5), ksk("b", times(9, 9), ds: 20)]
+  expect confirm(edit keys, "a", [], 20) fails :replaced("a", "b")
+  keys[1].algorithm = 8
+  expect confirm(edit keys, "a", [], 20) == []
+}
+
 // Ipub and Iret are 26 hours, Ids is 24, and the lead is 50. A key that began at 0 is due to retire
 // at `end`.
 fn on_weekdays(keys: [Key], now: Time, end: Time = jan(19)) -> Plan {

@@ -770,14 +770,38 @@ test "for any other key, ds-seen changes nothing, even if roll would" with scena
   })
 }
 
+fn replaced(name: Str, last: Str) -> Text {
+  "{name} has been replaced, so nothing is changed: the parent must serve the DS of {last}"
+}
+
 test "nor does it for a key that a later one has overtaken, which isn't offered" with scenarios {
   with_combined_key(() => {
     name = "Ka+013+00251"
     started = make_ready() + day
     add_key("a/Ka+013+00253", "{started} {started} - - {started + ipub}")
-    check_unconfirmed(name, ["{name} isn't a key-signing key that's ready, so nothing is changed"])
+    check_unconfirmed(name, [replaced(name, "Ka+013+00253")])
     expect run_command(roll) is CommandResult { exit_code: 0, stdout, stderr: "" }
       and not stdout.contains("submit")
+  })
+}
+
+test "nor for a confirmed key that's been replaced, or has retired" with scenarios {
+  with_combined_key(() => {
+    name = "Ka+013+00251"
+    add_key("a/{name}", "1 1 {each("- -", "9 -", "9 9")} 5")
+    add_key("a/Ka+013+00252", "3 3 - - 6")
+    add_key("a/Ka+013+00253", "2 2 - - 7")
+    check_unconfirmed(name, [replaced(name, "Ka+013+00252")])
+
+    add_key("a/Ka+013+00252", each("3 3 9 - 6", "3 3 - -", "- - - - 6"))
+    check_unconfirmed(name, [replaced(name, "Ka+013+00253")])
+
+    add_key("a/Ka+013+00253", "2 2 9 - 7")
+    if saved(251) != "1 1 - - 5" {
+      check_unconfirmed(name, ["{name} has retired, so nothing is changed"])
+    } else {
+      expect run_command(ds_seen).stdout.contains("{name}  signing") and ds_publish_of(251) == 5
+    }
   })
 }
 

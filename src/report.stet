@@ -106,6 +106,9 @@ pub fn unworkable(why: Unworkable) -> Text {
 pub fn unconfirmed(why: Unconfirmed) -> Text {
   match why {
     :not_ready(name) => "{name} isn't a key-signing key that's ready, so nothing is changed"
+    :retired(name) => "{name} has retired, so nothing is changed"
+    :replaced(name, last) =>
+      "{name} has been replaced, so nothing is changed: the parent must serve the DS of {last}"
     :no_ksk(name) => "{name} can't be confirmed, since policy.json has no ksk"
     :key_refused(name) => "{name} can't be confirmed while a key is refused, so nothing is changed"
   }
