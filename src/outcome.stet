@@ -122,25 +122,43 @@ pub spec fn all_start_safely(kin: [Change], policy: Policy, now: Time) -> Bool {
   }
 }
 
-// A key that had retired stays for Iret after that, and after some key that's signing began to. It
-// isn't kept any longer than that needs.
+// With double signatures, a later key starts to replace this one's signatures while it's still
+// signing. Those of a key that's been removed are no use.
+pub spec fn signs_beside(other: Times, key: Times, policy: Policy, now: Time) -> Bool {
+  policy.method is :double_signature
+    and not has_passed(other.delete, now)
+    and (or_never(other.activate) > or_never(key.activate)
+      or (other.activate == key.activate and or_never(other.inactive) > or_never(key.inactive)))
+}
+
+// A retired key's signatures have been giving way to others at every moment since `start`.
+pub spec fn is_replaced_since(
+  key: Times,
+  start: Int,
+  kin: [Change],
+  policy: Policy,
+  now: Time,
+) -> Bool {
+  every moment: Int {
+    if start <= moment < now {
+      any other in kin {
+        signs_at(other.key.times, moment)
+          and (moment >= or_never(key.inactive) or signs_beside(other.key.times, key, policy, now))
+      }
+    }
+  }
+}
+
+// A key that had retired stays until that's gone on for Iret. A Delete time that has that wait is
+// kept, and any other is put no later than it needs.
 pub spec fn has_its_wait(key: Change, kin: [Change], policy: Policy, now: Time) -> Bool {
+  was = key.key.times
   key.times.delete is some(removed)
-    and key.times.inactive is some(retired)
-    and removed >= retired + iret(policy)
-    and (any signer in kin {
-      signs_at(signer.key.times, now)
-        and removed >= or_never(signer.key.times.activate) + iret(policy)
-    })
-    and (every signer in kin {
-      if signs_at(signer.key.times, now) {
-        is_no_later(
-          key.key.times.delete,
-          key.times.delete,
-          max(retired, or_never(signer.key.times.activate)) + iret(policy),
-          policy,
-          now,
-        )
+    and is_replaced_since(was, removed - iret(policy), kin, policy, now)
+    and (every start: Int {
+      if is_replaced_since(was, start, kin, policy, now) {
+        is_no_later(was.delete, key.times.delete, start + iret(policy), policy, now)
+          and if was.delete is some(set) and set >= start + iret(policy) { removed == set }
       }
     })
 }

@@ -637,6 +637,48 @@ test "with spares and regular runs, each key signs for its lifetime and is then 
   expect story.keys[5].times.stage(story.now) == :signing
 }
 
+// Iret is 8, so a key may still be waiting when its successor retires.
+fn brief_policy(is_double: Bool, lifetime: Int) -> Policy {
+  Policy { ..small_policy(is_double, least_ttl), signing_delay: 4, lifetime }
+}
+
+test "while the waits stay the same, no retired key's removal is put off" (
+  is_double: Bool,
+  has_weekends: Bool,
+  extra_life: Few,
+  steps: Steps,
+) {
+  policy = brief_policy(is_double, 9 + extra_life)
+  var story = Story { policy, has_weekends }
+  for _ in 0..6 { story.add_key(Times {}) }
+  for step in steps {
+    if step is :change_policy(_, _) | :change_ttl(_) { continue }
+    story.take_step(step, :ecdsa)
+    for _ in 0..3 {
+      story.now += 1
+      expect not story.plan().changes.any(change => change.key.times.stage(story.now) is :retired)
+      story.run()
+    }
+  }
+}
+
+test "however short the lifetime is, each retired key is removed" {
+  policy = brief_policy(each(false, true), each(9..16))
+  var story = Story { policy, has_weekends: each(false, true), now: 1 }
+  for _ in 0..10 { story.add_key(Times {}) }
+  for _ in 0..60 {
+    story.run()
+    story.now += 1
+
+    // A weekend may add 2 to Iret.
+    for key in story.keys {
+      if or_never(key.times.inactive) + 10 <= story.now {
+        expect key.times.stage(story.now) == :removed
+      }
+    }
+  }
+}
+
 test "with weekends too, no key outlives its lifetime, or goes before the Friday" {
   policy = Policy { ..small_policy(each(false, true), least_ttl), lifetime: each(14..21) }
   var story = Story { policy, has_weekends: true, now: 1 }
