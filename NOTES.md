@@ -1,7 +1,7 @@
 # Notes
 
 ## Open questions about the spec
-None.
+- **Does a break in signing restart a retired key's wait if that wait was already over?** I took it that it does, as it did before, since the ticket makes no exception and keeping the key is safe. It only matters if the key's Delete time was later than it needed to be, or wasn't set.
 
 ## Rules that must always hold
 1. No key is set to retire before its successor's publish time, plus the propagation delay, plus the zone's largest record lifetime.
@@ -19,6 +19,7 @@ None.
 13. Without `ksk` in the policy, `plan` and `roll` neither roll nor report key-signing keys, and take no notice of `DSPublish`.
 14. With `weekdays_only`, no Publish, Activate, Inactive or Delete time is set on a Saturday or Sunday, in UTC. No wait is cut short for that: a time goes to Monday if Friday would break a rule above.
 15. No key-signing key's retirement rests on the DS of an earlier key.
+16. A retired zone-signing key's Delete time that has its whole wait is never put off, and no wait is cut short.
 
 ## Other rules
 - The format is BIND's pair of files, `K<zone>+<algorithm>+<tag>.key` and `.private`. The operator makes the spares, as keys with no times, and the command only sets times.
@@ -51,9 +52,10 @@ None.
 - With `weekdays_only`, a key-signing key's spare doesn't start earlier because the old key's lifetime ends at a weekend. The old key's times come from the waits alone, so one that falls at a weekend goes to Monday, even if that's past its lifetime.
 - With `weekdays_only`, an Inactive time that was set by hand at a weekend stays, and a pre-published successor starts on the Friday before. If it's too late for that, both go to Monday.
 - With `weekdays_only` and double signatures, a successor that starts early, on a Friday, signs beside the old key for longer. If a run stops between their two changes, the next retires the old key after just Iret, which can be up to two days earlier.
+- With double signatures, a retired key's wait only runs from before it retired if later keys signed beside it from then on without a gap. A key that's been removed doesn't count for that, since rule 3 would be broken if it went too soon. Of two that started together, the later is the one that signs longer. The method is the present policy's.
 - A key that's set to retire with no successor has its Inactive and Delete times removed, and the run exits with 1. So leave a zone out while you drop an algorithm or stop signing it.
 - A missing spare is only a message until its publish time is due, and from then on the run exits with 1. With `weekdays_only`, the date is the Publish time that this run would give a spare, so it moves on once a Friday is missed. The spare is overdue from the same moment as without the setting.
-- A key was retired too early if, at that moment, no other key of its algorithm was signing and had been published for Ipub. That's judged by the present policy, and by the keys that are still in the folder. Such a key isn't brought back. If its line is signing, a zone-signing key stays published for Iret, and a key-signing key until it could have retired. Until it's removed the run exits with 1.
+- A key was retired too early if, at that moment, no other key of its algorithm was signing and had been published for Ipub. That's judged by the present policy, and by the keys that are still in the folder. Such a key isn't brought back. If its line is signing, a zone-signing key stays published for its whole wait, and a key-signing key until it could have retired. Until it's removed the run exits with 1.
 - `ds-seen` takes a key's name just as the schedule spells it. Without `ksk`, no key is ready or confirmed. If it refuses, it doesn't even withdraw a retirement, so run `roll`.
 - `ds-seen` replaces a `DSPublish` time that's ahead. Nothing is scheduled by one until it has passed.
 - `ds-seen` saves `DSPublish` first, so if it's cut short, run it again. That time gets no comment in the .key file.

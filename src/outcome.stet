@@ -135,15 +135,15 @@ pub spec fn signs_beside(other: Times, key: Times, policy: Policy, now: Time) ->
 pub spec fn is_replaced_since(
   key: Times,
   start: Int,
-  kin: [Change],
+  keys: [Key],
   policy: Policy,
   now: Time,
 ) -> Bool {
   every moment: Int {
     if start <= moment < now {
-      any other in kin {
-        signs_at(other.key.times, moment)
-          and (moment >= or_never(key.inactive) or signs_beside(other.key.times, key, policy, now))
+      any other in keys {
+        signs_at(other.times, moment)
+          and (moment >= or_never(key.inactive) or signs_beside(other.times, key, policy, now))
       }
     }
   }
@@ -151,12 +151,12 @@ pub spec fn is_replaced_since(
 
 // A key that had retired stays until that's gone on for Iret. A Delete time that has that wait is
 // kept, and any other is put no later than it needs.
-pub spec fn has_its_wait(key: Change, kin: [Change], policy: Policy, now: Time) -> Bool {
+pub spec fn has_its_wait(key: Change, keys: [Key], policy: Policy, now: Time) -> Bool {
   was = key.key.times
   key.times.delete is some(removed)
-    and is_replaced_since(was, removed - iret(policy), kin, policy, now)
+    and is_replaced_since(was, removed - iret(policy), keys, policy, now)
     and (every start: Int {
-      if is_replaced_since(was, start, kin, policy, now) {
+      if is_replaced_since(was, start, keys, policy, now) {
         is_no_later(was.delete, key.times.delete, start + iret(policy), policy, now)
           and if was.delete is some(set) and set >= start + iret(policy) { removed == set }
       }
@@ -165,7 +165,7 @@ pub spec fn has_its_wait(key: Change, kin: [Change], policy: Policy, now: Time) 
 
 pub spec fn all_retired_wait(kin: [Change], policy: Policy, now: Time) -> Bool {
   every key in kin {
-    if is_retired(key.key, now) { has_its_wait(key, kin, policy, now) }
+    if is_retired(key.key, now) { has_its_wait(key, kin.map(other => other.key), policy, now) }
   }
 }
 

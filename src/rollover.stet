@@ -4,8 +4,8 @@ part proofs/rollover
 import ./key { Key }
 import ./outcome {
   fit_together, has_time, is_workable, keeps_rules, rolls_on_time, all_hand_over, all_retired_wait,
-  all_start_safely, hands_over, is_always_signed, is_in_line, is_in_use, is_next, is_retired,
-  keys_for, none_is_left_out, once_saved, saved_times,
+  all_start_safely, hands_over, has_its_wait, is_always_signed, is_in_line, is_in_use, is_next,
+  is_replaced_since, is_retired, keys_for, none_is_left_out, once_saved, saved_times, signs_beside,
 }
 import ./policy { Policy }
 import ./succession { signs_at }
@@ -140,9 +140,8 @@ fn plan_line(keys: [Key], policy: Policy, now: Time) -> Plan {
   line = line_of(keys, policy, now)
   hand_overs = schedule_line(line, policy, now)
 
-  replaced = line[0].times.activate else panic("a line starts with a key that's signing")
   retired = keys.filter(key => key.times.stage(now) is :retired)
-  removals = schedule_removals(retired, replaced, policy, now)
+  removals = schedule_removals(retired, keys, policy, now)
   spec waits = removals
 
   changes =
@@ -179,15 +178,62 @@ fn schedule_line(line: [Key], policy: Policy, now: Time) -> List<Change> {
   changes
 }
 
-fn schedule_removals(retired: [Key], replaced: Time, policy: Policy, now: Time) -> List<Change> {
+// `retired` are those of `keys` that have retired and aren't yet removed.
+fn schedule_removals(retired: [Key], keys: [Key], policy: Policy, now: Time) -> List<Change> {
   proved require every key in retired { key.times.is_in_order() and is_retired(key, now) }
-  claim if succeeds { are_kept_waiting(retired, result, replaced, policy, now) }
-  claim if max(now, replaced) + iret(policy) + delay(policy) < last_key_time { succeeds }
+  claim if succeeds { are_kept_waiting(retired, result, keys, policy, now) }
+  claim if now + iret(policy) + delay(policy) < last_key_time { succeeds }
 
-  retired.map(key => Change {
-    key,
-    times: timeline.wait_to_remove(key.times, replaced, policy, now),
+  // No signature is replaced while nothing signs, so a break starts every wait again.
+  history = keys.map(key => key.times).sorted_by(times => or_never(times.activate))
+  resumed = signed_since(history, now)
+  var changes = List<Change>()
+  for at, key in retired {
+    invariant are_kept_waiting(retired[..at], changes, keys, policy, now)
+
+    replaced = replaced_from(key.times, history, policy, now)
+    proof wait_starts_at(key.times, replaced, resumed, keys, history, policy, now)
+    times = timeline.wait_to_remove(key.times, max(replaced, resumed), policy, now)
+    changes.push(Change { key, times })
+  }
+
+  changes
+}
+
+// When a retired key's signatures began to be replaced. With double signatures, that's from when
+// later keys signed beside it. One that's been removed has left the records to this key again.
+fn replaced_from(key: Times, history: [Times], policy: Policy, now: Time) -> Time {
+  proved require are_by_start(history) and key.inactive is not none
+  claim is_start_of_overlap(key, result, history, policy, now)
+
+  retired = key.inactive else panic("the key has retired")
+  if policy.method is :pre_publication { return retired }
+
+  later = history.filter(other => {
+    not has_passed(other.delete, now)
+      and (or_never(other.activate), or_never(other.inactive)) > (or_never(key.activate), retired)
   })
+
+  signed_since(later, retired)
+}
+
+// The earliest time from which one of these keys was always signing, until `end`. They're in the
+// order that they start.
+fn signed_since(keys: [Times], end: Time) -> Time {
+  proved require are_by_start(keys)
+  claim is_start_of_signing(keys, result, end)
+
+  var since = end
+  for at, key in reverse keys {
+    invariant since <= end and is_signed_between(keys, since, end)
+    invariant every later in keys[at..] {
+      or_never(later.activate) >= since or or_never(later.inactive) < since
+    }
+
+    if key.activate is some(start) and start < since <= or_never(key.inactive) { since = start }
+  }
+
+  since
 }
 
 // Whether a key retired when no other was both signing and in every cache. The one that took over

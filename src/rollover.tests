@@ -154,6 +154,38 @@ test "every retired key gets its wait" {
   expect changes(keys, 505) == [("a", times(0, 0, 500, 650)), ("b", times(0, 0, 502, 652))]
 }
 
+test "no retirement starts a wait again, but a break does, even if the keys since are removed" {
+  retired = zsk("a", times(0, 0, 500, 650))
+  middle = zsk("b", times(0, 500, 520, each(520, 900)))
+  expect changes([retired, middle, zsk("c", times(0, each(510, 520)))], 530) == []
+  expect changes([retired, middle, zsk("c", times(0, 521))], 530) == [("a", times(0, 0, 500, 671))]
+}
+
+// The Delete time that the first key gets at 505, with double signatures.
+fn removal(keys: [Times]) -> Time? {
+  named = keys.map(key => zsk("{keys.find(key) else 0}", key))
+  planned = plan(named, Policy { ..sample, method: :double_signature }, 505)
+  planned.changes.first_where(change => change.key == named[0])?.times.delete
+}
+
+test "with double signatures, the wait runs from when later keys began to sign beside it" {
+  retired = times(0, 100, 500)
+  expect removal([retired, times(0, 400)]) == 550
+  expect removal([retired, times(0, each(100, 300))]) == 506
+  expect removal([retired, times(0, 400, each(450, 503)), times(0, 450)]) == 550
+  expect removal([retired, times(0, 400, 502), times(0, 503)]) == 653
+}
+
+test "an earlier key doesn't count for that, nor one that stopped too soon or was removed" {
+  retired = times(0, 100, 500)
+  expect removal([retired, times(0, 99)]) == 650
+  expect removal([retired, times(0, 200, 449), times(0, 450)]) == 600
+  expect removal([retired, times(0, 200, 502, 502), times(0, 450)]) == 600
+
+  // Otherwise each of these two would be removed for the other.
+  expect removal([retired, times(1, 100, 500), times(0, 500)]) == 650
+}
+
 test "a key that someone retired too early is reported" {
   retired = zsk("a", times(0, 0, 500, 650))
   expect plan([retired, zsk("b", times(391, 500))], sample, 500).notices.has(:retired_early("a"))

@@ -251,7 +251,7 @@ pub fn standby_deadline(key: Times, policy: Policy, now: Time) -> Int {
 }
 
 // Keeps a key that has already retired in the zone until its signatures have left every cache.
-// `replaced` is when the oldest key that's now signing began to.
+// `replaced` is when they began to be replaced.
 pub fn wait_to_remove(key: Times, replaced: Time, policy: Policy, now: Time) -> Times {
   require key.is_in_order() and has_passed(key.inactive, now) and not has_passed(key.delete, now)
   claim if succeeds { result.is_in_order() and respects_history(key, result, now) }
@@ -259,18 +259,16 @@ pub fn wait_to_remove(key: Times, replaced: Time, policy: Policy, now: Time) -> 
   claim if succeeds {
     wait = policy.signing_delay + policy.propagation_delay + policy.max_ttl
     result.delete is some(removed)
-      and removed >= or_never(key.inactive) + wait
       and removed >= replaced + wait
+      and if key.delete is some(set) and set >= replaced + wait { removed == set }
   }
 
   // It stays no longer than that, and only the year 2106 can stop it from getting its wait.
   claim if succeeds {
-    needed = max(or_never(key.inactive), replaced) + iret(policy)
-    is_no_later(key.delete, result.delete, needed, policy, now)
+    is_no_later(key.delete, result.delete, replaced + iret(policy), policy, now)
   }
 
   claim if max(now, replaced) + iret(policy) + delay(policy) < last_key_time { succeeds }
 
-  dead = max(or_never(key.inactive), replaced) + policy.retire_interval()
-  Times { ..key, delete: settle(key.delete, dead, policy, now) }
+  Times { ..key, delete: settle(key.delete, replaced + policy.retire_interval(), policy, now) }
 }

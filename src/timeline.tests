@@ -119,7 +119,7 @@ test "a successor that misses its Friday holds the rollover up" {
 test "a key is removed on Monday, since Friday would cut its wait short" {
   policy = weekdays(:pre_publication, jan(12))
   expect rolled(policy, jan(4)).0 == times(0, 0, jan(12), jan(18, 14))
-  expect wait_to_remove(times(0, 0, jan(12), each(none, jan(14))), 0, policy, jan(13))
+  expect wait_to_remove(times(0, 0, jan(12), each(none, jan(14))), jan(12), policy, jan(13))
     == times(0, 0, jan(12), jan(18, 14))
 }
 

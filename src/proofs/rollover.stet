@@ -75,42 +75,102 @@ spec fn is_scheduled(line: [Key], changes: [Change], policy: Policy, now: Time) 
     and is_always_signed(changes, now)
 }
 
-spec fn is_kept_waiting(change: Change, replaced: Int, policy: Policy, now: Time) -> Bool {
-  needed = max(or_never(change.key.times.inactive), replaced) + iret(policy)
+spec fn are_by_start(keys: [Times]) -> Bool {
+  every j in 0..keys.size {
+    every i in 0..j { or_never(keys[i].activate) <= or_never(keys[j].activate) }
+  }
+}
+
+spec fn is_signed_between(keys: [Times], start: Int, end: Int) -> Bool {
+  every moment: Int {
+    if start <= moment < end {
+      any key in keys { signs_at(key, moment) }
+    }
+  }
+}
+
+spec fn is_start_of_signing(keys: [Times], start: Int, end: Int) -> Bool {
+  start <= end
+    and is_signed_between(keys, start, end)
+    and not any key in keys { signs_at(key, start - 1) }
+}
+
+spec fn is_overlapped_at(key: Times, at: Int, history: [Times], policy: Policy, now: Time) -> Bool {
+  any other in history {
+    signs_at(other, at) and signs_beside(other, key, policy, now)
+  }
+}
+
+spec fn is_start_of_overlap(
+  key: Times,
+  start: Int,
+  history: [Times],
+  policy: Policy,
+  now: Time,
+) -> Bool {
+  start <= or_never(key.inactive)
+    and not is_overlapped_at(key, start - 1, history, policy, now)
+    and every moment: Int {
+      if start <= moment < or_never(key.inactive) {
+        is_overlapped_at(key, moment, history, policy, now)
+      }
+    }
+}
+
+// Nothing was replacing the key's signatures in the second before the later of these two times.
+proof fn wait_starts_at(
+  key: Times,
+  replaced: Int,
+  resumed: Int,
+  keys: [Key],
+  history: [Times],
+  policy: Policy,
+  now: Time,
+) {
+  require every other in keys { history.has(other.times) }
+  require every times in history {
+    any other in keys { other.times == times }
+  }
+
+  require has_passed(key.inactive, now), is_start_of_signing(history, resumed, now)
+  require is_start_of_overlap(key, replaced, history, policy, now)
+  claim every start: Int {
+    is_replaced_since(key, start, keys, policy, now) == (start >= max(replaced, resumed))
+  }
+}
+
+spec fn is_kept_waiting(change: Change, keys: [Key], policy: Policy, now: Time) -> Bool {
   change.times.is_in_order()
     and respects_history(change.key.times, change.times, now)
     and avoids_weekends(change.key.times, change.times, policy)
-    and change.times.delete is some(removed)
-    and removed >= needed
-    and is_no_later(change.key.times.delete, change.times.delete, needed, policy, now)
+    and has_its_wait(change, keys, policy, now)
 }
 
 spec fn are_kept_waiting(
   retired: [Key],
   changes: [Change],
-  replaced: Int,
+  keys: [Key],
   policy: Policy,
   now: Time,
 ) -> Bool {
   changes.size == retired.size and every at in 0..retired.size {
-    changes[at].key == retired[at] and is_kept_waiting(changes[at], replaced, policy, now)
+    changes[at].key == retired[at] and is_kept_waiting(changes[at], keys, policy, now)
   }
 }
 
 // A key is in the line, or has retired and waits, or is left as it was.
 spec fn is_accounted_for(
   key: Change,
-  line: [Key],
+  keys: [Key],
   hand_overs: [Change],
   policy: Policy,
   now: Time,
 ) -> Bool {
-  line.size > 0
-    and if is_retired(key.key, now) {
-      is_kept_waiting(key, or_never(line[0].times.activate), policy, now)
-    } else {
-      hand_overs.has(key) or (not is_in_line(key.key, now) and key.times == key.key.times)
-    }
+  if is_retired(key.key, now) {
+    is_kept_waiting(key, keys, policy, now)
+  } else {
+    hand_overs.has(key) or (not is_in_line(key.key, now) and key.times == key.key.times)
+  }
 }
 
 proof fn same_name_is_same_key(keys: [Key], a: Key, b: Key) {
@@ -147,14 +207,14 @@ proof fn changes_are_saved(
     if is_retired(key, now) { retired.has(key) }
   }
 
-  require are_kept_waiting(retired, removals, or_never(line[0].times.activate), policy, now)
+  require are_kept_waiting(retired, removals, keys, policy, now)
   require every change in changes { removals.has(change) or hand_overs.has(change) }
   require every change in removals { change.times == change.key.times or changes.has(change) }
   require every change in hand_overs { change.times == change.key.times or changes.has(change) }
   claim every change in changes { is_fair(change, keys, policy, now) }
   claim every change in hand_overs { once_saved(keys, changes).has(change) }
   claim every key in once_saved(keys, changes) {
-    is_accounted_for(key, line, hand_overs, policy, now)
+    is_accounted_for(key, keys, hand_overs, policy, now)
   }
 
   prove every change in changes { is_fair(change, keys, policy, now) }
@@ -191,7 +251,7 @@ proof fn changes_are_saved(
   prove every key in keys {
     is_accounted_for(
       Change { key, times: saved_times(key, changes) },
-      line,
+      keys,
       hand_overs,
       policy,
       now,
@@ -215,10 +275,11 @@ proof fn rules_are_kept(
   require every key in kin {
     keys.has(key.key)
       and key.key.times.is_in_order()
-      and is_accounted_for(key, line, hand_overs, policy, now)
+      and is_accounted_for(key, keys, hand_overs, policy, now)
   }
 
   require every change in hand_overs { kin.has(change) }
+  require identical(kin.map(key => key.key), keys)
   claim keeps_rules(kin, policy, now)
 
   prove every at in 1..line.size { is_next(line[at - 1], line[at], kin, now) }
@@ -244,7 +305,7 @@ proof fn prompt_is_on_time(
   require every key in kin {
     keys.has(key.key)
       and key.key.times.is_in_order()
-      and is_accounted_for(key, line, hand_overs, policy, now)
+      and is_accounted_for(key, keys, hand_overs, policy, now)
   }
 
   require every change in hand_overs { kin.has(change) }
