@@ -224,12 +224,7 @@ fn signed_since(keys: [Times], end: Time) -> Time {
   claim is_start_of_signing(keys, result, end)
 
   var since = end
-  for at, key in reverse keys {
-    invariant since <= end and is_signed_between(keys, since, end)
-    invariant every later in keys[at..] {
-      or_never(later.activate) >= since or or_never(later.inactive) < since
-    }
-
+  for key in reverse keys {
     if key.activate is some(start) and start < since <= or_never(key.inactive) { since = start }
   }
 

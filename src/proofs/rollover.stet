@@ -178,15 +178,6 @@ proof fn same_name_is_same_key(keys: [Key], a: Key, b: Key) {
   claim if a.name == b.name { a == b }
 }
 
-proof fn is_saved_with(key: Key, times: Times, changes: [Change]) {
-  require every change in changes {
-    if change.key.name == key.name { change.times == times }
-  }
-
-  require times == key.times or any change in changes { change.key.name == key.name }
-  claim saved_times(key, changes) == times
-}
-
 // No two keys share a name, so each ends up with the times that were worked out for it, in whatever
 // order the changes are saved.
 proof fn changes_are_saved(
@@ -224,28 +215,18 @@ proof fn changes_are_saved(
     } by {
       same_name_is_same_key(keys, change.key, own.key)
     }
-
-    is_saved_with(own.key, own.times, changes)
   }
 
   prove every own in removals { saved_times(own.key, changes) == own.times } by {
     prove every change in changes {
       if change.key.name == own.key.name { change.times == own.times }
-    } by {
-      same_name_is_same_key(keys, change.key, own.key)
     }
-
-    is_saved_with(own.key, own.times, changes)
   }
 
   prove every key in keys {
     if not line.has(key) and not retired.has(key) { saved_times(key, changes) == key.times }
   } by {
-    prove every change in changes { change.key.name != key.name } by {
-      same_name_is_same_key(keys, change.key, key)
-    }
-
-    is_saved_with(key, key.times, changes)
+    prove every change in changes { change.key.name != key.name }
   }
 
   prove every key in keys {
