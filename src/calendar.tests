@@ -2,17 +2,17 @@
 import time
 import ./key { Key }
 import ./key_signing
+import ./key_times { Time, Times }
 import ./policy { KskPolicy, Policy }
-import ./rollover { Change, Plan }
-import ./timing { Time, Times }
 import ./weekend { day }
+import ./zone_signing { Change, Plan }
 
 pub const hour = 3600
 
 // An hour of a day in January 2027, whose weekends begin on the 2nd, 9th, 16th, 23rd and 30th.
 pub fn jan(date: Int, hours: Int = 12) -> Time { 1_798_761_600 + ((date - 1) * 24 + hours) * hour }
 
-expect timing.format(jan(9, 10)) == "2027-01-09T10:00:00Z"
+expect key_times.format(jan(9, 10)) == "2027-01-09T10:00:00Z"
 
 pub fn is_weekend(at: Int) -> Bool { time.date(Moment.from_seconds(at)).weekday() > 5 }
 
@@ -65,7 +65,7 @@ pub fn plan_in_days(keys: [Key], policy: Policy, ksk: KskPolicy?, today: Time) -
 
     key_signing.plan(real_keys, real_policy, real_rules, now)
   } else {
-    rollover.plan(real_keys, real_policy, now)
+    zone_signing.plan(real_keys, real_policy, now)
   }
 
   expect not planned.changes.any(sets_weekend)

@@ -1,7 +1,7 @@
 // What a key's files say about it, apart from its private key.
 import codec
 import sha256
-import ./timing { KeyTime, Time, Times, has_passed, no_time, or_never }
+import ./key_times { KeyTime, Time, Times, has_passed, no_time, or_never }
 
 pub data Key {
   name: Text,  // The name of its files, without .key or .private.

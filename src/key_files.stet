@@ -1,7 +1,7 @@
 // The port to the C module in keymeta/. key_files.c is the glue between the two.
 import grants
 import ./key { Key }
-import ./timing { KeyTime, Times }
+import ./key_times { KeyTime, Times }
 
 // `file` is a name in the zone's folder.
 pub data FileProblem { file: Text, line: Size?, reason: Text }

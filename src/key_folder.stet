@@ -6,9 +6,9 @@ import io
 import system
 import ./key { Key, plain_spelling }
 import ./key_files { FileProblem, KeyFiles, LoadedKey }
+import ./key_times { Time }
 import ./policy { Policy }
-import ./rollover { Change }
-import ./timing { Time }
+import ./zone_signing { Change }
 
 pub type FolderProblem =
   | bad_file(FileProblem)

@@ -1,21 +1,21 @@
 // Rolls a zone's key-signing keys over by the double-KSK method of RFC 7583, section 3.3.1.
-part proofs/key_signing
+part key_signing/proofs
 
 import ./key { Key }
-import ./key_signing_outcome {
+import ./key_signing/outcome as key_signing_outcome {
   all_hand_over, established, hands_over, is_current, is_in_use, is_never_stranded, is_replaced_by,
   is_set_to_go, is_staying, is_trusted_at, keeps_rules, keys_for, may_be_offered, none_is_left_out,
   supersedes,
 }
-import ./outcome { is_next, once_saved, saved_times }
+import ./key_times { KeyTime, Time, Times, has_passed, or_never }
 import ./policy { KskPolicy, Policy }
-import ./rollover {
+import ./weekend
+import ./zone_signing {
   Change, Notice, Plan, Unworkable, best_spare, needs_successor, retired_early, shortage,
 }
-import ./succession { signs_at }
-import ./timeline { TooLate, avoids_weekends, respects_history, settle }
-import ./timing { KeyTime, Time, Times, has_passed, or_never }
-import ./weekend
+import ./zone_signing/outcome { is_next, once_saved, saved_times }
+import ./zone_signing/succession { signs_at }
+import ./zone_signing/timeline { TooLate, avoids_weekends, respects_history, settle }
 
 pub fn plan(keys: [Key], policy: Policy, ksk: KskPolicy, now: Time) -> Plan {
   proved require every key in keys { key.times.is_in_order() }
@@ -33,7 +33,7 @@ pub fn plan(keys: [Key], policy: Policy, ksk: KskPolicy, now: Time) -> Plan {
   }
 
   // Once the changes are saved, the keys of each algorithm that's in use keep the rules in
-  // key_signing_outcome.stet.
+  // key_signing/outcome.stet.
   claim if succeeds {
     every algorithm: u8 {
       if is_in_use(algorithm, keys, now) {
@@ -87,7 +87,7 @@ pub fn plan(keys: [Key], policy: Policy, ksk: KskPolicy, now: Time) -> Plan {
   }
 
   idle = keys.filter(key => key.is_key_signing() and not algorithms.has(key.algorithm))
-  planned.notices.append(rollover.hasty_hand_overs(idle, policy, now))
+  planned.notices.append(zone_signing.hasty_hand_overs(idle, policy, now))
   planned
 }
 

@@ -1,5 +1,5 @@
 import ./calendar { hour, jan, plan_in_days }
-import ./timing { KeyTime, last_key_time }
+import ./key_times { KeyTime, last_key_time }
 
 // Ipub is 110, and Iret is 150.
 const sample = Policy {

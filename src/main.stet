@@ -7,12 +7,12 @@ import printf
 import ./key_files { KeyFiles }
 import ./key_folder { Contents, FolderProblem }
 import ./key_signing { Unconfirmed }
+import ./key_times { Time }
 import ./policy { BadPolicy, Policy }
 import ./report
-import ./rollover { Change, Plan, Unworkable }
-import ./timeline { TooLate, avoids_weekends }
-import ./timing { Time }
 import ./withdrawal
+import ./zone_signing { Change, Plan, Unworkable }
+import ./zone_signing/timeline { TooLate, avoids_weekends }
 
 // Rolls DNSSEC signing keys over by the timelines of RFC 7583.
 data Options {
@@ -49,7 +49,7 @@ fn complain(zone: Str, message: Str) {
   io.print_error(printf.replace_control_chars("key-timing-bridge: {zone}: {message}"))
 }
 
-data Findings { schedule: Text?, notices: List<rollover.Notice> }
+data Findings { schedule: Text?, notices: List<zone_signing.Notice> }
 
 fn findings_of(zone: Str, found: Contents, policy: Policy, plan: Plan, now: Time) -> Findings {
   if not found.refused.is_empty() { return Findings { schedule: none, notices: plan.notices } }
@@ -72,7 +72,7 @@ fn decide(found: Contents, policy: Policy, now: Time) -> Plan {
   }
 
   // While any key is refused, nothing is scheduled.
-  claim before rollover.plan(keys, stated, at) {
+  claim before zone_signing.plan(keys, stated, at) {
     found.refused.is_empty() and keys == found.keys and stated == policy and at == now
   }
 
@@ -89,11 +89,11 @@ fn decide(found: Contents, policy: Policy, now: Time) -> Plan {
   }
 
   claim if succeeds and found.refused.is_empty() and policy.ksk is none {
-    last rollover.plan returned made and result == made
+    last zone_signing.plan returned made and result == made
   }
 
   claim if succeeds and found.refused.is_empty() and policy.ksk is not none {
-    last rollover.plan returned first
+    last zone_signing.plan returned first
       and last key_signing.plan returned second
       and result.changes == first.changes + second.changes
       and result.notices == first.notices + second.notices
@@ -107,7 +107,7 @@ fn decide(found: Contents, policy: Policy, now: Time) -> Plan {
     return withdrawal.plan(found.keys, policy.ksk is not none, now)
   }
 
-  first = rollover.plan(found.keys, policy, now)
+  first = zone_signing.plan(found.keys, policy, now)
   ksk = policy.ksk else return first
   second = key_signing.plan(found.keys, policy, ksk, now)
   Plan { changes: first.changes + second.changes, notices: first.notices + second.notices }
@@ -233,7 +233,7 @@ fn run_zone(keys: Path, zone: Str, command: Command) -> Bool {
       FolderProblem(e) => report.folder_problem(e)
       Unworkable(e) => report.unworkable(e)
       Unconfirmed(e) => report.unconfirmed(e)
-      TooLate(_) => "the rollover would end after {timing.format(timing.last_key_time)}"
+      TooLate(_) => "the rollover would end after {key_times.format(key_times.last_key_time)}"
       TimeOutOfRange(_) => "the time isn't between the years 1970 and 9999"
     })
 

@@ -10,7 +10,7 @@ import server/scenarios {
 import ./calendar { is_weekend }
 import ./key { Key }
 import ./key_files { FileProblem, KeyFiles, LoadedKey }
-import ./timing { KeyTime, Times }
+import ./key_times { KeyTime, Times }
 
 // A key's file has its four times as numbers, with a dash for one that isn't set. A fifth number is
 // its DSPublish time. Any further lines stand for its private key.
@@ -740,7 +740,7 @@ test "ds-seen confirms a ready key and rolls its zone, and a second keeps that t
     first = run_command(ds_seen)
     expect first.exit_code == 0 and first.stderr == "" and not has_drafts()
     expect has_handed_over(started) and ds_publish_of(251) == now
-    expect first.stdout.contains("    ds-seen   {timing.format(now)}\n")
+    expect first.stdout.contains("    ds-seen   {key_times.format(now)}\n")
 
     move_clock(1h)
     add_key("a/Ka+013+00250", "0 0 - -")

@@ -1,7 +1,7 @@
 // A zone's policy.json, and the intervals of RFC 7583 that follow from it.
 import json { Json }
 import system
-import ./timing { last_time }
+import ./key_times { last_time }
 
 pub type Method = pre_publication | double_signature
 

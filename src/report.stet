@@ -4,9 +4,9 @@ import ./key { Key }
 import ./key_files { FileProblem }
 import ./key_folder { FolderProblem }
 import ./key_signing { Unconfirmed }
+import ./key_times { Time, Times, format, or_never }
 import ./policy { Policy }
-import ./rollover { Notice, Plan, Unworkable }
-import ./timing { Time, Times, format, or_never }
+import ./zone_signing { Notice, Plan, Unworkable }
 
 // Lists the keys that are rolled as they are once the plan is saved, and marks the times that
 // differ.

@@ -1,5 +1,5 @@
 import ./calendar { is_weekend, jan }
-import ./timing { Time }
+import ./key_times { Time }
 
 const weekdays = Policy {
   method: :pre_publication,

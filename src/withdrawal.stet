@@ -1,11 +1,11 @@
 // What's done for a zone while any of its keys is refused. That key may be the one that's signing,
 // or its successor, so the others' times can't be planned, and are only kept from leaving a gap.
 import ./key { Key }
-import ./key_signing_outcome { supersedes }
-import ./outcome { saved_times }
-import ./rollover { Change, Notice, Plan }
-import ./succession { signs_at }
-import ./timing { Time, Times, or_never }
+import ./key_signing/outcome as key_signing_outcome { supersedes }
+import ./key_times { Time, Times, or_never }
+import ./zone_signing { Change, Notice, Plan }
+import ./zone_signing/outcome { saved_times }
+import ./zone_signing/succession { signs_at }
 
 spec fn is_rolled(key: Key, rolls_key_signing: Bool) -> Bool {
   key.flags == 256 or (key.flags == 257 and rolls_key_signing)

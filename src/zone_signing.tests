@@ -255,16 +255,16 @@ test "a key-signing key of another zone is refused too" {
   expect plan([zsk("a", times(0, 0)), stray], sample, 100) fails :mixed_zones(_, "example.org.")
 }
 
-test "with no spare, no lifetime is too long" (lifetime: policy.Seconds, start: timing.KeyTime) {
+test "with no spare, no lifetime is too long" (lifetime: policy.Seconds, start: key_times.KeyTime) {
   long = Policy { ..sample, lifetime: max(lifetime, 151) }
   expect plan([zsk("a", times(0, start))], long, start)
     == Plan { notices: [:needs_spare("a", Time.of(start + long.lifetime - 110))] }
 }
 
 test "a spare that's due after the year 9999 is asked for with no date" {
-  longest = Policy { ..sample, lifetime: timing.last_time }
+  longest = Policy { ..sample, lifetime: key_times.last_time }
   expect plan([zsk("a", times(0, 110))], longest, 200).notices
-    == [:needs_spare("a", timing.last_time)]
+    == [:needs_spare("a", key_times.last_time)]
   expect plan([zsk("a", times(0, 111))], longest, 200).notices == [:needs_spare("a", none)]
 }
 

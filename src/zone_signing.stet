@@ -1,20 +1,21 @@
 // Decides what to change in one zone's zone-signing keys, and in what order.
-part proofs/rollover
+part zone_signing/proofs
 
 import ./key { Key }
-import ./outcome {
-  fit_together, has_time, is_workable, keeps_rules, rolls_on_time, all_hand_over, all_retired_wait,
-  all_start_safely, hands_over, has_its_wait, is_always_signed, is_in_line, is_in_use, is_next,
-  is_replaced_since, is_retired, keys_for, none_is_left_out, once_saved, saved_times, signs_beside,
-}
+import ./key_times { Time, Times, has_passed, last_key_time, or_never }
 import ./policy { Policy }
-import ./succession { signs_at }
-import ./timeline {
+import ./weekend { delay }
+import ./zone_signing/outcome {
+  all_hand_over, all_retired_wait, all_start_safely, fit_together, hands_over, has_its_wait,
+  has_time, is_always_signed, is_in_line, is_in_use, is_next, is_replaced_since, is_retired,
+  is_workable, keeps_rules, keys_for, none_is_left_out, once_saved, rolls_on_time, saved_times,
+  signs_beside,
+}
+import ./zone_signing/succession { signs_at }
+import ./zone_signing/timeline {
   avoids_weekends, iret, is_in_time, is_no_later, respects_history, starts_safely, timely_publish,
   wait_for,
 }
-import ./timing { Time, Times, has_passed, last_key_time, or_never }
-import ./weekend { delay }
 
 pub data Change { key: Key, times: Times }
 
@@ -56,8 +57,8 @@ pub fn plan(keys: [Key], policy: Policy, now: Time) -> Plan {
   }
 
   // Once the changes are saved, the keys of each algorithm that's in use keep the rules in
-  // outcome.stet. The order of the changes, the choice among spares that are in time, and the
-  // notices are only tested.
+  // zone_signing/outcome.stet. The order of the changes, the choice among spares that are in time,
+  // and the notices are only tested.
   claim if succeeds {
     every algorithm: u8 {
       if is_in_use(algorithm, keys, now) {

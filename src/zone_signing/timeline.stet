@@ -1,7 +1,7 @@
 // The two rollover timelines for zone-signing keys in RFC 7583, sections 3.2.1 and 3.2.2.
-import ./policy { Policy, Seconds }
-import ./timing { KeyTime, Time, Times, has_passed, last_key_time, or_never }
-import ./weekend { delay, early, is_allowed, is_by }
+import ../key_times { KeyTime, Time, Times, has_passed, last_key_time, or_never }
+import ../policy { Policy, Seconds }
+import ../weekend { delay, early, is_allowed, is_by }
 
 // A time that the rollover needs is after `last_key_time`.
 pub data TooLate {}

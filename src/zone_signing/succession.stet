@@ -1,11 +1,11 @@
 // Schedules a line of keys, in which each one takes over from the one before.
-import ./policy { Policy }
+import ../key_times { Time, Times, has_passed, last_key_time, or_never }
+import ../policy { Policy }
+import ../weekend { day }
 import ./timeline {
   avoids_weekends, iret, is_kept_or_postponed, is_prompt, is_removed_safely, is_set_by,
   respects_history, retires_safely, starts_safely,
 }
-import ./timing { Time, Times, has_passed, last_key_time, or_never }
-import ./weekend { day }
 
 // The first key is signing, and none has retired. Only the last may still lack an activate time.
 pub fn is_line(line: [Times], now: Time) -> Bool {

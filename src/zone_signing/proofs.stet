@@ -1,5 +1,5 @@
 // How the claims on `plan` follow from those on a line of times.
-part of rollover
+part of zone_signing
 
 spec fn can_plan(keys: [Key], now: Time) -> Bool {
   keys.all_distinct(key => key.name)

@@ -1,12 +1,12 @@
-// The terms of the claims on `key_signing.plan`. Like those in outcome.stet, they describe the keys
-// as they are once a plan is saved, and know nothing of how it was made.
-import ./key { Key }
-import ./outcome { is_in_line, is_next, saved_times }
-import ./policy { KskPolicy, Policy }
-import ./rollover { Change }
-import ./succession { signs_at }
-import ./timeline { ipub, iret, is_no_later }
-import ./timing { Time, has_passed, or_never }
+// The terms of the claims on `key_signing.plan`. They describe the keys as they are once a plan is
+// saved, and know nothing of how it was made.
+import ../key { Key }
+import ../key_times { Time, has_passed, or_never }
+import ../policy { KskPolicy, Policy }
+import ../zone_signing { Change }
+import ../zone_signing/outcome { is_in_line, is_next, saved_times }
+import ../zone_signing/succession { signs_at }
+import ../zone_signing/timeline { ipub, iret, is_no_later }
 
 // An algorithm's key-signing keys.
 pub spec fn keys_for(algorithm: u8, keys: [Key]) -> [Key] {

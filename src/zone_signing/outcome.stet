@@ -1,15 +1,15 @@
-// The terms of the claims on `rollover.plan`. They describe the keys as they are once a plan is
+// The terms of the claims on `zone_signing.plan`. They describe the keys as they are once a plan is
 // saved, and know nothing of how it was made.
-import ./key { Key }
-import ./policy { Policy }
-import ./rollover { Change }
+import ../key { Key }
+import ../key_times { Time, Times, has_passed, or_never }
+import ../policy { Policy }
+import ../weekend { early }
+import ../zone_signing { Change }
 import ./succession { horizon, signs_at }
 import ./timeline {
-  iret, is_no_later, is_set_by, is_prompt, is_removed_safely, retires_safely, starts_safely,
+  iret, is_no_later, is_prompt, is_removed_safely, is_set_by, retires_safely, starts_safely,
   timely_publish, wait_for,
 }
-import ./timing { Time, Times, has_passed, or_never }
-import ./weekend { early }
 
 // Changes are saved in order, each to the files that have its key's name.
 pub spec fn saved_times(key: Key, changes: [Change]) -> Times {

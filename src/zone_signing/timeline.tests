@@ -1,6 +1,6 @@
-import ./calendar { hour, jan }
-import ./policy { Method }
-import ./timing { last_key_time }
+import ../calendar { hour, jan }
+import ../key_times { last_key_time }
+import ../policy { Method }
 
 // Ipub is 110, and Iret is 150.
 fn sample(method: Method) -> Policy {
