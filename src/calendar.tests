@@ -3,9 +3,10 @@ import time
 import ./key { Key }
 import ./key_signing
 import ./key_times { Time, Times }
+import ./plans { Change, Plan }
 import ./policy { KskPolicy, Policy }
 import ./weekend { day }
-import ./zone_signing { Change, Plan }
+import ./zone_signing
 
 pub const hour = 3600
 

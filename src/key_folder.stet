@@ -7,8 +7,8 @@ import system
 import ./key { Key, plain_spelling }
 import ./key_files { FileProblem, KeyFiles, LoadedKey }
 import ./key_times { Time }
+import ./plans { Change }
 import ./policy { Policy }
-import ./zone_signing { Change }
 
 pub type FolderProblem =
   | bad_file(FileProblem)

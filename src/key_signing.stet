@@ -8,14 +8,15 @@ import ./key_signing/outcome as key_signing_outcome {
   supersedes,
 }
 import ./key_times { KeyTime, Time, Times, has_passed, or_never }
+import ./plans { Change, Notice, Plan, TooLate, Unworkable }
 import ./policy { KskPolicy, Policy }
-import ./weekend
-import ./zone_signing {
-  Change, Notice, Plan, Unworkable, best_spare, needs_successor, retired_early, shortage,
+import ./scheduling {
+  best_spare, hasty_hand_overs, needs_successor, retired_early, retirement_due, settle, shortage,
 }
+import ./weekend
 import ./zone_signing/outcome { is_next, once_saved, saved_times }
 import ./zone_signing/succession { signs_at }
-import ./zone_signing/timeline { TooLate, avoids_weekends, respects_history, settle }
+import ./zone_signing/timeline { avoids_weekends, respects_history }
 
 pub fn plan(keys: [Key], policy: Policy, ksk: KskPolicy, now: Time) -> Plan {
   proved require every key in keys { key.times.is_in_order() }
@@ -87,7 +88,7 @@ pub fn plan(keys: [Key], policy: Policy, ksk: KskPolicy, now: Time) -> Plan {
   }
 
   idle = keys.filter(key => key.is_key_signing() and not algorithms.has(key.algorithm))
-  planned.notices.append(zone_signing.hasty_hand_overs(idle, policy, now))
+  planned.notices.append(hasty_hand_overs(idle, policy, now))
   planned
 }
 
@@ -108,7 +109,7 @@ fn plan_line(keys: [Key], policy: Policy, ksk: KskPolicy, now: Time) -> Plan {
   line = line_of(keys, now)
   unconfirmed = line[1..].filter(key => not key.has_retired(now) and not key.is_confirmed(now))
   last = line.last_where(key => not key.has_retired(now)) else panic("one key is signing")
-  due = timeline.retirement_due(last.times, ksk.lifetime) - ksk.lead(policy)
+  due = retirement_due(last.times, ksk.lifetime) - ksk.lead(policy)
   needs_spare = unconfirmed.is_empty() and needs_successor(last.times, now)
   spare = if needs_spare { best_spare(keys, weekend.avoid(due, now + 1, policy)) } else { none }
 

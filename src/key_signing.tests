@@ -209,12 +209,12 @@ test "a zone needs a key-signing key that's signing" {
 test "no time is set after the last that 32 bits hold" {
   end = last_key_time
   expect changes([ksk("a", times(0, end - 800)), ksk("b")], end - 800) == [("b", times(end, end))]
-  expect changes([ksk("a", times(0, end - 799)), ksk("b")], end - 799) fails timeline.TooLate {}
+  expect changes([ksk("a", times(0, end - 799)), ksk("b")], end - 799) fails TooLate {}
 
   old_key = ksk("a", times(0, 0))
   expect changes([old_key, ksk("b", times(5, 5), ds: end - 90)], end - 9)
     == [("a", times(0, 0, end, end))]
-  expect changes([old_key, ksk("b", times(5, 5), ds: end - 89)], end - 9) fails timeline.TooLate {}
+  expect changes([old_key, ksk("b", times(5, 5), ds: end - 89)], end - 9) fails TooLate {}
 }
 
 test "nor is a key confirmed after that" {

@@ -8,11 +8,12 @@ import ./key_files { KeyFiles }
 import ./key_folder { Contents, FolderProblem }
 import ./key_signing { Unconfirmed }
 import ./key_times { Time }
+import ./plans { Notice, Plan, TooLate, Unworkable }
 import ./policy { BadPolicy, Policy }
 import ./report
 import ./withdrawal
-import ./zone_signing { Change, Plan, Unworkable }
-import ./zone_signing/timeline { TooLate, avoids_weekends }
+import ./zone_signing
+import ./zone_signing/timeline { avoids_weekends }
 
 // Rolls DNSSEC signing keys over by the timelines of RFC 7583.
 data Options {
@@ -49,7 +50,7 @@ fn complain(zone: Str, message: Str) {
   io.print_error(printf.replace_control_chars("key-timing-bridge: {zone}: {message}"))
 }
 
-data Findings { schedule: Text?, notices: List<zone_signing.Notice> }
+data Findings { schedule: Text?, notices: List<Notice> }
 
 fn findings_of(zone: Str, found: Contents, policy: Policy, plan: Plan, now: Time) -> Findings {
   if not found.refused.is_empty() { return Findings { schedule: none, notices: plan.notices } }

@@ -5,8 +5,8 @@ import ./key_files { FileProblem }
 import ./key_folder { FolderProblem }
 import ./key_signing { Unconfirmed }
 import ./key_times { Time, Times, format, or_never }
+import ./plans { Notice, Plan, Unworkable }
 import ./policy { Policy }
-import ./zone_signing { Notice, Plan, Unworkable }
 
 // Lists the keys that are rolled as they are once the plan is saved, and marks the times that
 // differ.

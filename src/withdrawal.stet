@@ -3,7 +3,7 @@
 import ./key { Key }
 import ./key_signing/outcome as key_signing_outcome { supersedes }
 import ./key_times { Time, Times, or_never }
-import ./zone_signing { Change, Notice, Plan }
+import ./plans { Change, Notice, Plan }
 import ./zone_signing/outcome { saved_times }
 import ./zone_signing/succession { signs_at }
 

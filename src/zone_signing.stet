@@ -3,7 +3,9 @@ part zone_signing/proofs
 
 import ./key { Key }
 import ./key_times { Time, Times, has_passed, last_key_time, or_never }
+import ./plans { Change, Notice, Plan, Unworkable }
 import ./policy { Policy }
+import ./scheduling { best_spare, hasty_hand_overs, needs_successor, retired_early, shortage }
 import ./weekend { delay }
 import ./zone_signing/outcome {
   all_hand_over, all_retired_wait, all_start_safely, fit_together, hands_over, has_its_wait,
@@ -16,26 +18,6 @@ import ./zone_signing/timeline {
   avoids_weekends, iret, is_in_time, is_no_later, respects_history, starts_safely, timely_publish,
   wait_for,
 }
-
-pub data Change { key: Key, times: Times }
-
-// Each one names a key.
-pub type Notice =
-  | needs_spare(Text, Time?)  // It has no time if that's after the year 9999.
-  | overdue(Text)
-  | retirement_withdrawn(Text)
-  | retired_early(Text)
-  | will_retire_early(Text)
-  | awaits_ds(Text)
-
-// The changes have to be saved in this order, which is safe wherever it's cut short.
-pub data Plan { changes: List<Change> = [], notices: List<Notice> = [] }
-
-pub type Unworkable =
-  | no_signer
-  | no_key_signer
-  | mixed_zones(Text, Text)
-  | ttl_above_policy(Text, u32)
 
 pub fn plan(keys: [Key], policy: Policy, now: Time) -> Plan {
   require keys.all(key => key.times.is_in_order())
@@ -232,38 +214,6 @@ fn signed_since(keys: [Times], end: Time) -> Time {
   since
 }
 
-// Whether a key retired when no other was both signing and in every cache. The one that took over
-// may have retired since, so the keys that sign now can't tell.
-pub fn retired_early(key: Times, keys: [Key], policy: Policy) -> Bool {
-  retired = key.inactive else return false
-  not keys.any(other => {
-    other.times.stage(retired) is :signing
-      and or_never(other.times.publish) + policy.publication_interval() <= retired
-  })
-}
-
-// An algorithm's last key has no successor to wait for, as when the operator is dropping it.
-pub fn hasty_hand_overs(keys: [Key], policy: Policy, now: Time) -> List<Notice> {
-  claim every notice in result { notice is :retired_early(_) | :will_retire_early(_) }
-
-  var notices = List<Notice>()
-  scheduled = keys.filter(key => key.times.activate is not none)
-  for _, kin in scheduled.group_by(key => key.algorithm) {
-    for key in kin {
-      if not has_passed(key.times.delete, now)
-          and kin.any(other => or_never(other.times.inactive) > or_never(key.times.inactive))
-          and retired_early(key.times, kin, policy) {
-        has_retired = has_passed(key.times.inactive, now)
-        notices.push(
-          if has_retired { :retired_early(key.name) } else { :will_retire_early(key.name) }
-        )
-      }
-    }
-  }
-
-  notices
-}
-
 // The keys that sign or are set to, in the order that they start, and then a spare if one is
 // needed.
 fn line_of(keys: [Key], policy: Policy, now: Time) -> List<Key> {
@@ -281,28 +231,6 @@ fn line_of(keys: [Key], policy: Policy, now: Time) -> List<Key> {
   if needs_successor(last, now) and best_spare(keys, deadline) is some(spare) { line.push(spare) }
 
   line
-}
-
-// The spare that would be published first. One with no times only beats a publish time that's after
-// `deadline`, which the rollover would have to wait for. Of several like it, the oldest is best.
-pub fn best_spare(keys: [Key], deadline: Int) -> Key? {
-  keys.filter(key => key.times.activate is none).min_by(key => {
-    published = if key.times.publish is some(set) { Int(set) } else { deadline }
-    (published, key.times.publish is none, or_never(key.created), key.name[..])
-  })
-}
-
-// Only one rollover is scheduled ahead, unless the operator has given its key a retire time too.
-pub fn needs_successor(times: Times, now: Time) -> Bool {
-  has_passed(times.activate, now) or times.inactive is not none
-}
-
-// Says what's lacking if the last key in a line needs a successor, which it then didn't get.
-pub fn shortage(last: Key, due: Int, policy: Policy, now: Time) -> Notice? {
-  if not needs_successor(last.times, now) { return none }
-  if last.times.inactive is not none { return :retirement_withdrawn(last.name) }
-  if due <= now { return :overdue(last.name) }
-  :needs_spare(last.name, Time.of(weekend.avoid(due, now + 1, policy)))
 }
 
 // Each key has its own files, so a crash can come between any two changes to a line.

@@ -276,7 +276,7 @@ test "a retired key's wait has to end by the last time that 32 bits hold" {
     [zsk("a", times(0, 0, end + 1)), zsk("b", times(0, 0))],
     sample,
     end + 1,
-  ) fails timeline.TooLate {}
+  ) fails plans.TooLate {}
 }
 
 // Ipub is 26 hours, and so is Iret. A key that began at 0 is due to retire at `end`.

@@ -2,8 +2,8 @@
 // saved, and know nothing of how it was made.
 import ../key { Key }
 import ../key_times { Time, has_passed, or_never }
+import ../plans { Change }
 import ../policy { KskPolicy, Policy }
-import ../zone_signing { Change }
 import ../zone_signing/outcome { is_in_line, is_next, saved_times }
 import ../zone_signing/succession { signs_at }
 import ../zone_signing/timeline { ipub, iret, is_no_later }

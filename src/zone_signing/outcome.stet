@@ -2,9 +2,9 @@
 // saved, and know nothing of how it was made.
 import ../key { Key }
 import ../key_times { Time, Times, has_passed, or_never }
+import ../plans { Change }
 import ../policy { Policy }
 import ../weekend { early }
-import ../zone_signing { Change }
 import ./succession { horizon, signs_at }
 import ./timeline {
   iret, is_no_later, is_prompt, is_removed_safely, is_set_by, retires_safely, starts_safely,

@@ -1,10 +1,8 @@
 // The two rollover timelines for zone-signing keys in RFC 7583, sections 3.2.1 and 3.2.2.
-import ../key_times { KeyTime, Time, Times, has_passed, last_key_time, or_never }
-import ../policy { Policy, Seconds }
+import ../key_times { Time, Times, has_passed, last_key_time, or_never }
+import ../policy { Policy }
+import ../scheduling { retirement_due, settle }
 import ../weekend { delay, early, is_allowed, is_by }
-
-// A time that the rollover needs is after `last_key_time`.
-pub data TooLate {}
 
 // The claims below work out their intervals from the policy's fields, so that they share no
 // arithmetic with the code.
@@ -138,14 +136,6 @@ pub spec fn is_set_by(times: Times, latest: Int) -> Bool {
     and (if times.inactive is some(at) { at <= latest })
 }
 
-// Returns the time for an event that mustn't come before `earliest`. One that has passed is left
-// alone, and one that's already set is only ever postponed, since caches may be relying on it. A
-// new one aims for `due`, which unlike `earliest` gives way to a weekend.
-pub fn settle(was: KeyTime?, earliest: Int, policy: Policy, now: Time, due: Int = 0) -> KeyTime {
-  if was is some(set) and (set <= now or set >= earliest) { return set }
-  KeyTime.of(weekend.avoid(due, max(earliest, now + 1), policy)) else fail TooLate {}
-}
-
 // How long before a key retires its successor has to be published.
 fn lead_time(policy: Policy) -> Int {
   match policy.method {
@@ -160,11 +150,6 @@ fn overlap(policy: Policy) -> Int {
     :pre_publication => 0
     :double_signature => policy.retire_interval()
   }
-}
-
-// A key is due to retire as its lifetime ends, unless the operator has set a time.
-pub fn retirement_due(key: Times, lifetime: Seconds) -> Int {
-  if key.inactive is some(set) { set } else { or_never(key.activate) + lifetime }
 }
 
 // When an event is due, if it has to be `gap` before this key hands over. A hand-over that's due at

@@ -1,5 +1,6 @@
 import ../calendar { hour, jan }
 import ../key_times { last_key_time }
+import ../plans { TooLate }
 import ../policy { Method }
 
 // Ipub is 110, and Iret is 150.
