@@ -11,8 +11,10 @@ import ./key_times { Time }
 import ./plans { Notice, Plan, TooLate, Unworkable }
 import ./policy { BadPolicy, Policy }
 import ./report
+import ./whole_zone { fit_together }
 import ./withdrawal
 import ./zone_signing
+import ./zone_signing/outcome { has_needed_signer, has_time }
 import ./zone_signing/timeline { avoids_weekends }
 
 // Rolls DNSSEC signing keys over by the timelines of RFC 7583.
@@ -89,6 +91,16 @@ fn decide(found: Contents, policy: Policy, now: Time) -> Plan {
     keys == found.keys and rolls_key_signing == (policy.ksk is not none) and at == now
   }
 
+  // A zone is planned only if its keys fit together. If they do, that doesn't refuse it.
+  claim if succeeds and found.refused.is_empty() { fit_together(found.keys, policy, now) }
+  claim if found.refused.is_empty()
+      and fit_together(found.keys, policy, now)
+      and has_needed_signer(found.keys, policy, now)
+      and has_time(found.keys, policy, now) {
+    zone_signing.plan returned _
+  }
+
+  // The result is just what those plans gave.
   claim if succeeds and found.refused.is_empty() and policy.ksk is none {
     last zone_signing.plan returned made and result == made
   }
@@ -108,6 +120,7 @@ fn decide(found: Contents, policy: Policy, now: Time) -> Plan {
     return withdrawal.plan(found.keys, policy.ksk is not none, now)
   }
 
+  whole_zone.check_keys(found.keys, policy, now)
   first = zone_signing.plan(found.keys, policy, now)
   ksk = policy.ksk else return first
   second = key_signing.plan(found.keys, policy, ksk, now)

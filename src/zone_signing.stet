@@ -8,10 +8,9 @@ import ./policy { Policy }
 import ./scheduling { best_spare, hasty_hand_overs, needs_successor, retired_early, shortage }
 import ./weekend { delay }
 import ./zone_signing/outcome {
-  all_hand_over, all_retired_wait, all_start_safely, fit_together, hands_over, has_its_wait,
+  all_hand_over, all_retired_wait, all_start_safely, hands_over, has_its_wait, has_needed_signer,
   has_time, is_always_signed, is_in_line, is_in_use, is_next, is_replaced_since, is_retired,
-  is_workable, keeps_rules, keys_for, none_is_left_out, once_saved, rolls_on_time, saved_times,
-  signs_beside,
+  keeps_rules, keys_for, none_is_left_out, once_saved, rolls_on_time, saved_times, signs_beside,
 }
 import ./zone_signing/succession { signs_at }
 import ./zone_signing/timeline {
@@ -49,12 +48,11 @@ pub fn plan(keys: [Key], policy: Policy, now: Time) -> Plan {
     }
   }
 
-  // A zone is planned only if it's workable. One that is can only be refused near the year 2106.
-  claim if succeeds { is_workable(keys, policy, now) }
-  claim if is_workable(keys, policy, now) and has_time(keys, policy, now) { succeeds }
+  // It fails if the zone needs a signer and has none, and otherwise only near the year 2106.
+  claim if succeeds { has_needed_signer(keys, policy, now) }
+  claim if has_needed_signer(keys, policy, now) and has_time(keys, policy, now) { succeeds }
   claim never panics
 
-  check_keys(keys, policy, now)
   signing = keys.filter(key => key.is_zone_signing() and key.times.stage(now) is :signing)
   if signing.is_empty() and needs_signer(keys, policy, now) { fail Unworkable.no_signer }
 
@@ -94,20 +92,6 @@ pub fn plan(keys: [Key], policy: Policy, now: Time) -> Plan {
 fn needs_signer(keys: [Key], policy: Policy, now: Time) -> Bool {
   policy.ksk is none
     or keys.any(key => key.is_zone_signing() and not has_passed(key.times.delete, now))
-}
-
-fn check_keys(keys: [Key], policy: Policy, now: Time) {
-  claim succeeds == fit_together(keys, policy, now)
-
-  for key in keys {
-    if not key.zone.equals_no_case_ascii(keys[0].zone) {
-      fail Unworkable.mixed_zones(keys[0].zone, key.zone)
-    }
-
-    if key.ttl is some(ttl) and ttl > policy.max_ttl and not has_passed(key.times.delete, now) {
-      fail Unworkable.ttl_above_policy(key.name, ttl)
-    }
-  }
 }
 
 // Plans for the keys of one algorithm.

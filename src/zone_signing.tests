@@ -1,30 +1,5 @@
 import ./calendar { hour, is_weekend, jan, plan_in_days, sets_weekend }
-
-// Ipub is 110, and Iret is 150.
-const sample = Policy {
-  method: :pre_publication,
-  lifetime: 1000,
-  propagation_delay: 10,
-  max_ttl: 100,
-  signing_delay: 40,
-}
-
-fn times(publish: Time?, activate: Time?, inactive: Time? = none, delete: Time? = none) -> Times {
-  Times { publish, activate, inactive, delete }
-}
-
-fn zsk(name: Str, times: Times = Times {}) -> Key {
-  Key {
-    name,
-    zone: "example.com.",
-    flags: 256,
-    algorithm: 13,
-    tag: 0,
-    ttl: none,
-    created: 0,
-    times,
-  }
-}
+import ./samples { sample, times, zsk }
 
 fn changes(keys: [Key], now: Time) -> List<(Text, Times)> {
   plan(keys, sample, now).changes.map(change => (change.key.name, change.times))
@@ -217,15 +192,15 @@ test "a key that retired before any other was signing is reported" {
   expect plan(keys, sample, 530).notices == [:retired_early("a"), :needs_spare("b", 1391)]
 }
 
-test "keys that can't be rolled safely are refused" {
+test "a zone with no zone-signing key that's signing is refused" {
   signing = zsk("a", times(0, 0))
   expect plan([], sample, 100) fails :no_signer
   expect plan([zsk("b"), Key { ..signing, flags: 257 }], sample, 100) fails :no_signer
-  expect plan([signing, Key { ..zsk("b"), zone: "example.org." }], sample, 100) fails :mixed_zones(
-    _, _,
-  )
-  expect plan([signing, Key { ..zsk("b"), ttl: 101 }], sample, 100) fails :ttl_above_policy(_, 101)
-  expect changes([signing, Key { ..zsk("b"), zone: "EXAMPLE.com.", ttl: 100 }], 100).size == 2
+}
+
+test "a spare may spell its zone in another case, and have the largest TTL" {
+  spare = Key { ..zsk("b"), zone: "EXAMPLE.com.", ttl: 100 }
+  expect changes([zsk("a", times(0, 0)), spare], 100).size == 2
 }
 
 test "with ksk, a zone needs no zone-signing keys, but one of any that it has must be signing" {
@@ -237,22 +212,14 @@ test "with ksk, a zone needs no zone-signing keys, but one of any that it has mu
   combined = Key { ..zsk("a", times(0, 0)), flags: 257 }
   expect plan([combined], with_ksk, 100) == Plan {}
   expect plan([combined, zsk("b", times(0, 0, 50, 100))], with_ksk, 100) == Plan {}
-  expect plan([Key { ..combined, ttl: 101 }], with_ksk, 100) fails :ttl_above_policy("a", 101)
 
   idle = zsk("b", each(Times {}, times(0, 101), times(0, 0, 50, 101)))
   expect plan([combined, idle], with_ksk, 100) fails :no_signer
 }
 
-test "any key's TTL counts until that key is removed" {
-  long_lived = Key { ..zsk("b", times(0, 0, 50, 100)), flags: each(256, 257, 384), ttl: 101 }
-  keys = [zsk("a", times(0, 0)), Key { ..long_lived, algorithm: each(8, 13) }]
-  expect plan(keys, sample, each(10, 99)) fails :ttl_above_policy("b", 101)
-  expect changes(keys, 100) == []
-}
-
-test "a key-signing key of another zone is refused too" {
-  stray = Key { ..zsk("b", times(0, 0)), flags: 257, zone: "example.org." }
-  expect plan([zsk("a", times(0, 0)), stray], sample, 100) fails :mixed_zones(_, "example.org.")
+test "a key that's been removed is left alone, whatever its kind" {
+  removed = Key { ..zsk("b", times(0, 0, 50, 100)), flags: each(256, 257, 384), ttl: 101 }
+  expect changes([zsk("a", times(0, 0)), Key { ..removed, algorithm: each(8, 13) }], 100) == []
 }
 
 test "with no spare, no lifetime is too long" (lifetime: policy.Seconds, start: key_times.KeyTime) {

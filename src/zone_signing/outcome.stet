@@ -36,20 +36,11 @@ pub spec fn is_in_use(algorithm: u8, keys: [Key], now: Time) -> Bool {
   }
 }
 
-// The keys are all for one zone, and none that's still to be served has a TTL above the policy's.
-pub spec fn fit_together(keys: [Key], policy: Policy, now: Time) -> Bool {
-  every key in keys {
-    key.zone.equals_no_case_ascii(keys[0].zone)
-      and (if key.ttl is some(ttl) { ttl <= policy.max_ttl or has_passed(key.times.delete, now) })
-  }
-}
-
 // With `ksk`, a zone may do without zone-signing keys.
-pub spec fn is_workable(keys: [Key], policy: Policy, now: Time) -> Bool {
-  fit_together(keys, policy, now)
-    and ((any key in keys { key.flags == 256 and signs_at(key.times, now) })
-      or (policy.ksk is not none
-        and every key in keys { key.flags != 256 or has_passed(key.times.delete, now) }))
+pub spec fn has_needed_signer(keys: [Key], policy: Policy, now: Time) -> Bool {
+  (any key in keys { key.flags == 256 and signs_at(key.times, now) })
+    or (policy.ksk is not none
+      and every key in keys { key.flags != 256 or has_passed(key.times.delete, now) })
 }
 
 // Neither the present nor any key's times are near `last_key_time`, in 2106.
