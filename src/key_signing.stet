@@ -2,9 +2,9 @@
 part key_signing/proofs
 
 import ./key { Key }
-import ./key_signing/outcome as key_signing_outcome {
-  all_hand_over, established, hands_over, is_current, is_in_use, is_never_stranded, is_replaced_by,
-  is_set_to_go, is_staying, is_trusted_at, keeps_rules, keys_for, may_be_offered, none_is_left_out,
+import ./key_signing/outcome {
+  all_hand_over, established, hands_over, is_current, is_never_stranded, is_replaced_by,
+  is_set_to_go, is_staying, is_trusted_at, keeps_rules, may_be_offered, none_is_left_out,
   supersedes,
 }
 import ./key_times { KeyTime, Time, Times, has_passed, or_never }
@@ -13,10 +13,11 @@ import ./policy { KskPolicy, Policy }
 import ./scheduling {
   best_spare, hasty_hand_overs, needs_successor, retired_early, retirement_due, settle, shortage,
 }
+import ./terms {
+  algorithms_are_apart, avoids_weekends, is_fair, is_in_use, is_next, keys_for, ksk_flags,
+  once_saved, respects_history, signs_at,
+}
 import ./weekend
-import ./zone_signing/outcome { is_next, once_saved, saved_times }
-import ./zone_signing/succession { signs_at }
-import ./zone_signing/timeline { avoids_weekends, respects_history }
 
 pub fn plan(keys: [Key], policy: Policy, ksk: KskPolicy, now: Time) -> Plan {
   proved require every key in keys { key.times.is_in_order() }
@@ -28,8 +29,8 @@ pub fn plan(keys: [Key], policy: Policy, ksk: KskPolicy, now: Time) -> Plan {
   claim if succeeds {
     every change in result.changes {
       is_fair(change, keys, policy, now)
-        and change.key.flags == 257
-        and is_in_use(change.key.algorithm, keys, now)
+        and change.key.flags == ksk_flags
+        and is_in_use(ksk_flags, change.key.algorithm, keys, now)
     }
   }
 
@@ -37,8 +38,13 @@ pub fn plan(keys: [Key], policy: Policy, ksk: KskPolicy, now: Time) -> Plan {
   // key_signing/outcome.stet.
   claim if succeeds {
     every algorithm: u8 {
-      if is_in_use(algorithm, keys, now) {
-        keeps_rules(once_saved(keys_for(algorithm, keys), result.changes), policy, ksk, now)
+      if is_in_use(ksk_flags, algorithm, keys, now) {
+        keeps_rules(
+          once_saved(keys_for(ksk_flags, algorithm, keys), result.changes),
+          policy,
+          ksk,
+          now,
+        )
       }
     }
   }
@@ -49,7 +55,7 @@ pub fn plan(keys: [Key], policy: Policy, ksk: KskPolicy, now: Time) -> Plan {
   // Nor is one offered for a key that's set to retire.
   claim if succeeds { do_offers_stay(result.notices, keys, result.changes, now) }
   claim if succeeds {
-    any key in keys { key.flags == 257 and signs_at(key.times, now) }
+    any key in keys { key.flags == ksk_flags and signs_at(key.times, now) }
   }
 
   claim never panics
@@ -68,21 +74,21 @@ pub fn plan(keys: [Key], policy: Policy, ksk: KskPolicy, now: Time) -> Plan {
 
     invariant every change in planned.changes {
       is_fair(change, keys, policy, now)
-        and change.key.flags == 257
-        and is_in_use(change.key.algorithm, keys, now)
+        and change.key.flags == ksk_flags
+        and is_in_use(ksk_flags, change.key.algorithm, keys, now)
         and not _rest.has(change.key.algorithm)
     }
 
     invariant every done: u8 {
-      if is_in_use(done, keys, now) and not _rest.has(done) {
-        keeps_rules(once_saved(keys_for(done, keys), planned.changes), policy, ksk, now)
+      if is_in_use(ksk_flags, done, keys, now) and not _rest.has(done) {
+        keeps_rules(once_saved(keys_for(ksk_flags, done, keys), planned.changes), policy, ksk, now)
       }
     }
 
     kin = keys.filter(key => key.is_key_signing() and key.algorithm == algorithm)
-    prove identical(kin, keys_for(algorithm, keys))
+    prove identical(kin, keys_for(ksk_flags, algorithm, keys))
     line = plan_line(kin, policy, ksk, now)
-    proof algorithms_are_apart(keys, algorithm, planned.changes, line.changes)
+    proof algorithms_are_apart(keys, ksk_flags, algorithm, planned.changes, line.changes)
     planned.changes.append(line.changes)
     planned.notices.append(line.notices)
   }

@@ -11,11 +11,11 @@ import ./key_times { Time }
 import ./plans { Notice, Plan, TooLate, Unworkable }
 import ./policy { BadPolicy, Policy }
 import ./report
+import ./terms { avoids_weekends }
 import ./whole_zone { fit_together }
 import ./withdrawal
 import ./zone_signing
 import ./zone_signing/outcome { has_needed_signer, has_time }
-import ./zone_signing/timeline { avoids_weekends }
 
 // Rolls DNSSEC signing keys over by the timelines of RFC 7583.
 data Options {

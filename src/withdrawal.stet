@@ -1,14 +1,13 @@
 // What's done for a zone while any of its keys is refused. That key may be the one that's signing,
 // or its successor, so the others' times can't be planned, and are only kept from leaving a gap.
 import ./key { Key }
-import ./key_signing/outcome as key_signing_outcome { supersedes }
+import ./key_signing/outcome { supersedes }
 import ./key_times { Time, Times, or_never }
 import ./plans { Change, Notice, Plan }
-import ./zone_signing/outcome { saved_times }
-import ./zone_signing/succession { signs_at }
+import ./terms { ksk_flags, saved_times, signs_at, zsk_flags }
 
 spec fn is_rolled(key: Key, rolls_key_signing: Bool) -> Bool {
-  key.flags == 256 or (key.flags == 257 and rolls_key_signing)
+  key.flags == zsk_flags or (key.flags == ksk_flags and rolls_key_signing)
 }
 
 // Whether `other` is the same kind of key as `key`, for the same zone and algorithm.
@@ -19,7 +18,7 @@ spec fn is_alike(other: Key, key: Key) -> Bool {
 }
 
 spec fn can_stand_in(other: Key, key: Key, now: Time) -> Bool {
-  is_alike(other, key) and (key.flags == 256 or supersedes(other, key, now))
+  is_alike(other, key) and (key.flags == zsk_flags or supersedes(other, key, now))
 }
 
 spec fn would_leave_unsigned(key: Key, keys: [Key], rolls_key_signing: Bool, now: Time) -> Bool {

@@ -6,17 +6,18 @@ import ./key_times { Time, Times, has_passed, last_key_time, or_never }
 import ./plans { Change, Notice, Plan, Unworkable }
 import ./policy { Policy }
 import ./scheduling { best_spare, hasty_hand_overs, needs_successor, retired_early, shortage }
+import ./terms {
+  algorithms_are_apart, avoids_weekends, iret, is_fair, is_in_line, is_in_use, is_next, keys_for,
+  once_saved, respects_history, saved_times, signs_at, zsk_flags,
+}
 import ./weekend { delay }
 import ./zone_signing/outcome {
   all_hand_over, all_retired_wait, all_start_safely, hands_over, has_its_wait, has_needed_signer,
-  has_time, is_always_signed, is_in_line, is_in_use, is_next, is_replaced_since, is_retired,
-  keeps_rules, keys_for, none_is_left_out, once_saved, rolls_on_time, saved_times, signs_beside,
+  has_time, is_always_signed, is_replaced_since, is_retired, keeps_rules, none_is_left_out,
+  rolls_on_time, signs_beside,
 }
-import ./zone_signing/succession { signs_at }
-import ./zone_signing/timeline {
-  avoids_weekends, iret, is_in_time, is_no_later, respects_history, starts_safely, timely_publish,
-  wait_for,
-}
+import ./zone_signing/succession
+import ./zone_signing/timeline { is_in_time, starts_safely, timely_publish, wait_for }
 
 pub fn plan(keys: [Key], policy: Policy, now: Time) -> Plan {
   require keys.all(key => key.times.is_in_order())
@@ -28,12 +29,9 @@ pub fn plan(keys: [Key], policy: Policy, now: Time) -> Plan {
   // a day that the policy allows.
   claim if succeeds {
     every change in result.changes {
-      keys.has(change.key)
-        and change.key.flags == 256
-        and is_in_use(change.key.algorithm, keys, now)
-        and change.times.is_in_order()
-        and respects_history(change.key.times, change.times, now)
-        and avoids_weekends(change.key.times, change.times, policy)
+      is_fair(change, keys, policy, now)
+        and change.key.flags == zsk_flags
+        and is_in_use(zsk_flags, change.key.algorithm, keys, now)
     }
   }
 
@@ -42,8 +40,8 @@ pub fn plan(keys: [Key], policy: Policy, now: Time) -> Plan {
   // and the notices are only tested.
   claim if succeeds {
     every algorithm: u8 {
-      if is_in_use(algorithm, keys, now) {
-        keeps_rules(once_saved(keys_for(algorithm, keys), result.changes), policy, now)
+      if is_in_use(zsk_flags, algorithm, keys, now) {
+        keeps_rules(once_saved(keys_for(zsk_flags, algorithm, keys), result.changes), policy, now)
       }
     }
   }
@@ -62,22 +60,22 @@ pub fn plan(keys: [Key], policy: Policy, now: Time) -> Plan {
   for algorithm in algorithms {
     invariant every change in planned.changes {
       is_fair(change, keys, policy, now)
-        and change.key.flags == 256
-        and is_in_use(change.key.algorithm, keys, now)
+        and change.key.flags == zsk_flags
+        and is_in_use(zsk_flags, change.key.algorithm, keys, now)
         and not _rest.has(change.key.algorithm)
     }
 
     invariant every done: u8 {
-      if is_in_use(done, keys, now) and not _rest.has(done) {
-        keeps_rules(once_saved(keys_for(done, keys), planned.changes), policy, now)
+      if is_in_use(zsk_flags, done, keys, now) and not _rest.has(done) {
+        keeps_rules(once_saved(keys_for(zsk_flags, done, keys), planned.changes), policy, now)
       }
     }
 
     kin = keys.filter(key => key.is_zone_signing() and key.algorithm == algorithm)
-    prove identical(kin, keys_for(algorithm, keys))
+    prove identical(kin, keys_for(zsk_flags, algorithm, keys))
     prove if has_time(keys, policy, now) { has_time(kin, policy, now) }
     line = plan_line(kin, policy, now)
-    proof algorithms_are_apart(keys, algorithm, planned.changes, line.changes)
+    proof algorithms_are_apart(keys, zsk_flags, algorithm, planned.changes, line.changes)
     planned.changes.append(line.changes)
     planned.notices.append(line.notices)
   }

@@ -4,24 +4,11 @@ import ../key { Key }
 import ../key_times { Time, has_passed, or_never }
 import ../plans { Change }
 import ../policy { KskPolicy, Policy }
-import ../zone_signing/outcome { is_in_line, is_next, saved_times }
-import ../zone_signing/succession { signs_at }
-import ../zone_signing/timeline { ipub, iret, is_no_later }
-
-// An algorithm's key-signing keys.
-pub spec fn keys_for(algorithm: u8, keys: [Key]) -> [Key] {
-  keys.filter(key => key.flags == 257 and key.algorithm == algorithm)
-}
-
-pub spec fn is_in_use(algorithm: u8, keys: [Key], now: Time) -> Bool {
-  any key in keys {
-    key.flags == 257 and key.algorithm == algorithm and signs_at(key.times, now)
-  }
-}
+import ../terms { ipub, iret, is_in_line, is_next, is_no_later, ksk_flags, saved_times, signs_at }
 
 // It's signing, it has been for long enough that every cache has it, and it isn't confirmed.
 pub spec fn may_be_offered(key: Key, policy: Policy, now: Time) -> Bool {
-  key.flags == 257
+  key.flags == ksk_flags
     and signs_at(key.times, now)
     and or_never(key.times.publish) + ipub(policy) <= now
     and or_never(key.times.activate) + ipub(policy) <= now
@@ -32,7 +19,7 @@ pub spec fn may_be_offered(key: Key, policy: Policy, now: Time) -> Bool {
 // confirmed.
 pub spec fn is_staying(key: Key, keys: [Key], changes: [Change], now: Time) -> Bool {
   saved_times(key, changes).inactive is none and every later in keys {
-    if later.flags == 257
+    if later.flags == ksk_flags
         and later.algorithm == key.algorithm
         and is_in_line(later, now)
         and or_never(later.times.activate) >= or_never(key.times.activate) {

@@ -3,17 +3,8 @@ part of key_signing
 
 spec fn can_plan(keys: [Key], now: Time) -> Bool {
   keys.all_distinct(key => key.name)
-    and (every key in keys { key.flags == 257 and key.times.is_in_order() })
+    and (every key in keys { key.flags == ksk_flags and key.times.is_in_order() })
     and (any key in keys { signs_at(key.times, now) })
-}
-
-// The change is to one of the keys, and keeps its times in order, its past as it was and its
-// weekends free.
-spec fn is_fair(change: Change, keys: [Key], policy: Policy, now: Time) -> Bool {
-  keys.has(change.key)
-    and change.times.is_in_order()
-    and respects_history(change.key.times, change.times, now)
-    and avoids_weekends(change.key.times, change.times, policy)
 }
 
 spec fn are_offers_safe(notices: [Notice], keys: [Key], policy: Policy, now: Time) -> Bool {
@@ -277,25 +268,4 @@ proof fn rules_are_kept(
 
   none_is_stranded(line, scheduled, policy, ksk, now)
   prove is_never_stranded(kin, policy, ksk, now)
-}
-
-// Adding one algorithm's changes to those of the others gives each key the same times as before.
-proof fn algorithms_are_apart(keys: [Key], algorithm: u8, earlier: [Change], added: [Change]) {
-  require keys.all_distinct(key => key.name)
-  require every change in earlier { keys.has(change.key) and change.key.algorithm != algorithm }
-  require every change in added { keys.has(change.key) and change.key.algorithm == algorithm }
-  claim every kind: u8 {
-    kin = keys_for(kind, keys)
-    identical(
-      once_saved(kin, earlier + added),
-      once_saved(kin, if kind == algorithm { added } else { earlier }),
-    )
-  } by {
-    kin = keys_for(kind, keys)
-    prove every key in kin {
-      every change in earlier + added {
-        change.key.name != key.name or change.key.algorithm == kind
-      }
-    }
-  }
 }

@@ -4,54 +4,24 @@ import ../key { Key }
 import ../key_times { Time, Times, has_passed, or_never }
 import ../plans { Change }
 import ../policy { Policy }
+import ../terms { iret, is_in_line, is_next, is_no_later, signs_at, zsk_flags }
 import ../weekend { early }
-import ./succession { horizon, signs_at }
+import ./succession { horizon }
 import ./timeline {
-  iret, is_no_later, is_prompt, is_removed_safely, is_set_by, retires_safely, starts_safely,
-  timely_publish, wait_for,
-}
-
-// Changes are saved in order, each to the files that have its key's name.
-pub spec fn saved_times(key: Key, changes: [Change]) -> Times {
-  if changes.last_where(change => change.key.name == key.name) is some(last) {
-    last.times
-  } else {
-    key.times
-  }
-}
-
-// Each of these keys as it was, beside the times that it has once the changes are saved.
-pub spec fn once_saved(keys: [Key], changes: [Change]) -> [Change] {
-  keys.map(key => Change { key, times: saved_times(key, changes) })
-}
-
-// An algorithm's zone-signing keys.
-pub spec fn keys_for(algorithm: u8, keys: [Key]) -> [Key] {
-  keys.filter(key => key.flags == 256 and key.algorithm == algorithm)
-}
-
-pub spec fn is_in_use(algorithm: u8, keys: [Key], now: Time) -> Bool {
-  any key in keys {
-    key.flags == 256 and key.algorithm == algorithm and signs_at(key.times, now)
-  }
+  is_prompt, is_removed_safely, is_set_by, retires_safely, starts_safely, timely_publish, wait_for,
 }
 
 // With `ksk`, a zone may do without zone-signing keys.
 pub spec fn has_needed_signer(keys: [Key], policy: Policy, now: Time) -> Bool {
-  (any key in keys { key.flags == 256 and signs_at(key.times, now) })
+  (any key in keys { key.flags == zsk_flags and signs_at(key.times, now) })
     or (policy.ksk is not none
-      and every key in keys { key.flags != 256 or has_passed(key.times.delete, now) })
+      and every key in keys { key.flags != zsk_flags or has_passed(key.times.delete, now) })
 }
 
 // Neither the present nor any key's times are near `last_key_time`, in 2106.
 pub spec fn has_time(keys: [Key], policy: Policy, now: Time) -> Bool {
   latest = horizon(policy, keys.size)
   now <= latest and every key in keys { is_set_by(key.times, latest) }
-}
-
-// It signs, or is set to.
-pub spec fn is_in_line(key: Key, now: Time) -> Bool {
-  key.times.activate is not none and not has_passed(key.times.inactive, now)
 }
 
 pub spec fn is_retired(key: Key, now: Time) -> Bool {
@@ -67,19 +37,6 @@ pub spec fn keeps_rules(kin: [Change], policy: Policy, now: Time) -> Bool {
     and none_is_left_out(kin, now)
     and is_always_signed(kin, now)
     and rolls_on_time(kin, policy, now)
-}
-
-// The successor is another key that hasn't retired, and none starts between the two. A spare
-// counts as starting last.
-pub spec fn is_next(key: Key, successor: Key, kin: [Change], now: Time) -> Bool {
-  start = or_never(key.times.activate)
-  next_start = or_never(successor.times.activate)
-  successor.name != key.name
-    and not has_passed(successor.times.inactive, now)
-    and start <= next_start
-    and (every other in kin {
-      not (is_in_line(other.key, now) and start < or_never(other.key.times.activate) < next_start)
-    })
 }
 
 pub spec fn hands_over(key: Change, successor: Change, policy: Policy, now: Time) -> Bool {

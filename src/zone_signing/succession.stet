@@ -1,11 +1,9 @@
 // Schedules a line of keys, in which each one takes over from the one before.
 import ../key_times { Time, Times, has_passed, last_key_time, or_never }
 import ../policy { Policy }
+import ../terms { avoids_weekends, iret, is_kept_or_postponed, respects_history, signs_at }
 import ../weekend { day }
-import ./timeline {
-  avoids_weekends, iret, is_kept_or_postponed, is_prompt, is_removed_safely, is_set_by,
-  respects_history, retires_safely, starts_safely,
-}
+import ./timeline { is_prompt, is_removed_safely, is_set_by, retires_safely, starts_safely }
 
 // The first key is signing, and none has retired. Only the last may still lack an activate time.
 pub fn is_line(line: [Times], now: Time) -> Bool {
@@ -13,10 +11,6 @@ pub fn is_line(line: [Times], now: Time) -> Bool {
     and has_passed(line[0].activate, now)
     and line.all(key => key.is_in_order() and not has_passed(key.inactive, now))
     and (every at in 0..line.size - 1 { line[at].activate is not none })
-}
-
-pub spec fn signs_at(key: Times, at: Int) -> Bool {
-  key.activate is some(start) and start <= at and (if key.inactive is some(end) { at < end })
 }
 
 // A line of this many keys can always be scheduled if neither their times nor the present are

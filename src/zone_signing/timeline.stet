@@ -2,10 +2,8 @@
 import ../key_times { Time, Times, has_passed, last_key_time, or_never }
 import ../policy { Policy }
 import ../scheduling { retirement_due, settle }
-import ../weekend { delay, early, is_allowed, is_by }
-
-// The claims below work out their intervals from the policy's fields, so that they share no
-// arithmetic with the code.
+import ../terms { avoids_weekends, ipub, iret, is_no_later, respects_history }
+import ../weekend { delay, early }
 
 // The old key retires only once its successor is signing, and is in every cache.
 pub spec fn retires_safely(key: Times, successor: Times, policy: Policy) -> Bool {
@@ -32,39 +30,6 @@ pub spec fn starts_safely(successor: Times, policy: Policy, now: Time) -> Bool {
     and if policy.method is :pre_publication and activated > now {
       activated >= published + policy.propagation_delay + policy.max_ttl
     }
-}
-
-// A time stays as it was, or else goes from one time in the future to a later one.
-pub spec fn is_kept_or_postponed(was: Time?, at: Time?, now: Time) -> Bool {
-  at == was or (or_never(at) > now and (was is none or now < or_never(was) < or_never(at)))
-}
-
-pub spec fn respects_history(was: Times, times: Times, now: Time) -> Bool {
-  is_kept_or_postponed(was.publish, times.publish, now)
-    and is_kept_or_postponed(was.activate, times.activate, now)
-    and is_kept_or_postponed(was.inactive, times.inactive, now)
-    and is_kept_or_postponed(was.delete, times.delete, now)
-}
-
-pub spec fn is_kept_or_allowed(was: Time?, at: Time?, policy: Policy) -> Bool {
-  if at is some(set) { at == was or is_allowed(set, policy) }
-}
-
-// With `weekdays_only`, none of the four times is set on a Saturday or Sunday.
-pub spec fn avoids_weekends(was: Times, times: Times, policy: Policy) -> Bool {
-  is_kept_or_allowed(was.publish, times.publish, policy)
-    and is_kept_or_allowed(was.activate, times.activate, policy)
-    and is_kept_or_allowed(was.inactive, times.inactive, policy)
-    and is_kept_or_allowed(was.delete, times.delete, policy)
-}
-
-pub spec fn ipub(policy: Policy) -> Int { policy.propagation_delay + policy.max_ttl }
-pub spec fn iret(policy: Policy) -> Int { policy.signing_delay + ipub(policy) }
-
-// A time stays as it was, or else is no later than `needed`, or than the next second. A weekend
-// may put it off to Monday.
-pub spec fn is_no_later(was: Time?, at: Time?, needed: Int, policy: Policy, now: Time) -> Bool {
-  at == was or (at is some(set) and is_by(set, max(needed, now + 1), policy))
 }
 
 // From a successor's publication until the old key can retire.
