@@ -14,7 +14,7 @@ pub data Key {
   times: Times,
 
   // These are only read for a key-signing key, in a zone whose policy rolls those.
-  ds_publish: KeyTime? = none,  // From when the parent serves its DS record.
+  ds_publish: KeyTime? = none,  // When the parent was seen to serve its DS record.
   public_key: List<u8> = [],
 }
 
@@ -27,9 +27,11 @@ pub fn Key.is_rolled(self, rolls_key_signing: Bool) -> Bool {
   @is_zone_signing() or (rolls_key_signing and @is_key_signing())
 }
 
-// Whether the parent is known to serve its DS record.
+// Whether the parent has ever been seen to serve its DS record. That stays true once a later key
+// `replaces` it, though the parent then serves that key's.
 pub fn Key.is_confirmed(self, now: Time) -> Bool { has_passed(@ds_publish, now) }
 
+// This stays true once the key is removed, unlike the stage `:retired`.
 pub fn Key.has_retired(self, now: Time) -> Bool { has_passed(@times.inactive, now) }
 
 // An algorithm's key-signing keys go in this order. Of those that start together, the parent may

@@ -18,7 +18,7 @@ pub spec fn signs_at(key: Times, at: Int) -> Bool {
   key.activate is some(start) and start <= at and (if key.inactive is some(end) { at < end })
 }
 
-pub spec fn is_in_line(key: Key, now: Time) -> Bool {
+pub spec fn signs_now_or_later(key: Key, now: Time) -> Bool {
   key.times.activate is not none and not has_passed(key.times.inactive, now)
 }
 
@@ -96,7 +96,8 @@ pub spec fn is_next(key: Key, successor: Key, kin: [Change], now: Time) -> Bool 
     and not has_passed(successor.times.inactive, now)
     and start <= next_start
     and (every other in kin {
-      not (is_in_line(other.key, now) and start < or_never(other.key.times.activate) < next_start)
+      not (signs_now_or_later(other.key, now)
+        and start < or_never(other.key.times.activate) < next_start)
     })
 }
 

@@ -7,13 +7,13 @@ import ./plans { Change, Notice, Plan, Unworkable }
 import ./policy { Policy }
 import ./scheduling { best_spare, hasty_hand_overs, needs_successor, retired_early, shortage }
 import ./terms {
-  algorithms_are_apart, avoids_weekends, iret, is_fair, is_in_line, is_in_use, is_next, keys_for,
-  once_saved, respects_history, saved_times, signs_at, zsk_flags,
+  algorithms_are_apart, avoids_weekends, iret, is_fair, is_in_use, is_next, keys_for, once_saved,
+  respects_history, saved_times, signs_at, signs_now_or_later, zsk_flags,
 }
 import ./weekend { delay }
 import ./zone_signing/outcome {
-  all_hand_over, all_retired_wait, all_start_safely, hands_over, has_its_wait, has_needed_signer,
-  has_time, is_always_signed, is_replaced_since, is_retired, keeps_rules, none_is_left_out,
+  all_hand_over, all_retired_wait, all_start_safely, awaits_removal, hands_over, has_its_wait,
+  has_needed_signer, has_time, is_always_signed, is_replaced_since, keeps_rules, none_is_left_out,
   rolls_on_time, signs_beside,
 }
 import ./zone_signing/succession
@@ -145,7 +145,7 @@ fn schedule_line(line: [Key], policy: Policy, now: Time) -> List<Change> {
 
 // `retired` are those of `keys` that have retired and aren't yet removed.
 fn schedule_removals(retired: [Key], keys: [Key], policy: Policy, now: Time) -> List<Change> {
-  proved require every key in retired { key.times.is_in_order() and is_retired(key, now) }
+  proved require every key in retired { key.times.is_in_order() and awaits_removal(key, now) }
   claim if succeeds { are_kept_waiting(retired, result, keys, policy, now) }
   claim if now + iret(policy) + delay(policy) < last_key_time { succeeds }
 

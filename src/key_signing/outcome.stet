@@ -4,7 +4,9 @@ import ../key { Key }
 import ../key_times { Time, has_passed, or_never }
 import ../plans { Change }
 import ../policy { KskPolicy, Policy }
-import ../terms { ipub, iret, is_in_line, is_next, is_no_later, ksk_flags, saved_times, signs_at }
+import ../terms {
+  ipub, iret, is_next, is_no_later, ksk_flags, saved_times, signs_at, signs_now_or_later,
+}
 
 // It's signing, it has been for long enough that every cache has it, and it isn't confirmed.
 pub spec fn may_be_offered(key: Key, policy: Policy, now: Time) -> Bool {
@@ -21,7 +23,7 @@ pub spec fn is_staying(key: Key, keys: [Key], changes: [Change], now: Time) -> B
   saved_times(key, changes).inactive is none and every later in keys {
     if later.flags == ksk_flags
         and later.algorithm == key.algorithm
-        and is_in_line(later, now)
+        and signs_now_or_later(later, now)
         and or_never(later.times.activate) >= or_never(key.times.activate) {
       not has_passed(later.ds_publish, now)
     }
@@ -115,7 +117,7 @@ pub spec fn none_is_left_out(kin: [Change], now: Time) -> Bool {
     if key.key.times.activate is some(start)
         and key.times.delete is none
         and (any later in kin {
-          is_in_line(later.key, now) and or_never(later.key.times.activate) > start
+          signs_now_or_later(later.key, now) and or_never(later.key.times.activate) > start
         }) {
       any successor in kin {
         is_next(key.key, successor.key, kin, now) and not has_passed(successor.key.ds_publish, now)

@@ -4,7 +4,7 @@ import ../key { Key }
 import ../key_times { Time, Times, has_passed, or_never }
 import ../plans { Change }
 import ../policy { Policy }
-import ../terms { iret, is_in_line, is_next, is_no_later, signs_at, zsk_flags }
+import ../terms { iret, is_next, is_no_later, signs_at, signs_now_or_later, zsk_flags }
 import ../weekend { early }
 import ./succession { horizon }
 import ./timeline {
@@ -24,7 +24,8 @@ pub spec fn has_time(keys: [Key], policy: Policy, now: Time) -> Bool {
   now <= latest and every key in keys { is_set_by(key.times, latest) }
 }
 
-pub spec fn is_retired(key: Key, now: Time) -> Bool {
+// It has retired, and isn't yet removed.
+pub spec fn awaits_removal(key: Key, now: Time) -> Bool {
   has_passed(key.times.inactive, now) and not has_passed(key.times.delete, now)
 }
 
@@ -113,7 +114,7 @@ pub spec fn has_its_wait(key: Change, keys: [Key], policy: Policy, now: Time) ->
 
 pub spec fn all_retired_wait(kin: [Change], policy: Policy, now: Time) -> Bool {
   every key in kin {
-    if is_retired(key.key, now) { has_its_wait(key, kin.map(other => other.key), policy, now) }
+    if awaits_removal(key.key, now) { has_its_wait(key, kin.map(other => other.key), policy, now) }
   }
 }
 
@@ -121,7 +122,7 @@ pub spec fn all_retired_wait(kin: [Change], policy: Policy, now: Time) -> Bool {
 // spare.
 pub spec fn none_is_left_out(kin: [Change], now: Time) -> Bool {
   every key in kin {
-    if is_in_line(key.key, now) and key.times.inactive is none {
+    if signs_now_or_later(key.key, now) and key.times.inactive is none {
       every other in kin {
         if other.key.times.activate is some(start) {
           has_passed(other.key.times.inactive, now) or start <= or_never(key.key.times.activate)
@@ -156,7 +157,7 @@ pub spec fn rolls_on_time(kin: [Change], policy: Policy, now: Time) -> Bool {
         and was.inactive is none
         and (any spare in kin { spare.key.times.publish is none })
         and (every other in kin {
-          other.key.name == key.key.name or not is_in_line(other.key, now)
+          other.key.name == key.key.name or not signs_now_or_later(other.key, now)
         }) {
       key.times.inactive is some(end)
         and early(due, policy) <= end

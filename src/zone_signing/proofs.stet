@@ -22,7 +22,7 @@ spec fn is_line_of(keys: [Key], line: [Key], now: Time) -> Bool {
     and line.all_distinct(key => key.name)
     and (every key in line { keys.has(key) })
     and (every key in keys {
-      if is_in_line(key, now) { line.has(key) }
+      if signs_now_or_later(key, now) { line.has(key) }
     })
     and (every j in 0..line.size {
       every i in 0..j {
@@ -157,10 +157,10 @@ spec fn is_accounted_for(
   policy: Policy,
   now: Time,
 ) -> Bool {
-  if is_retired(key.key, now) {
+  if awaits_removal(key.key, now) {
     is_kept_waiting(key, keys, policy, now)
   } else {
-    hand_overs.has(key) or (not is_in_line(key.key, now) and key.times == key.key.times)
+    hand_overs.has(key) or (not signs_now_or_later(key.key, now) and key.times == key.key.times)
   }
 }
 
@@ -184,9 +184,9 @@ proof fn changes_are_saved(
   require can_plan(keys, now), is_a_line(line, now), is_line_of(keys, line, now)
   require is_scheduled(line, hand_overs, policy, now)
   require retired.all_distinct(key => key.name)
-  require every key in retired { keys.has(key) and is_retired(key, now) }
+  require every key in retired { keys.has(key) and awaits_removal(key, now) }
   require every key in keys {
-    if is_retired(key, now) { retired.has(key) }
+    if awaits_removal(key, now) { retired.has(key) }
   }
 
   require are_kept_waiting(retired, removals, keys, policy, now)
