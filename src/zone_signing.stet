@@ -17,7 +17,8 @@ import ./zone_signing/outcome {
   rolls_on_time, signs_beside,
 }
 import ./zone_signing/succession
-import ./zone_signing/timeline { is_in_time, starts_safely, timely_publish, wait_for }
+import ./zone_signing/timeline
+import ./zone_signing/timeline_terms { is_in_time, starts_safely, timely_publish, wait_for }
 
 pub fn plan(keys: [Key], policy: Policy, now: Time) -> Plan {
   require keys.all(key => key.times.is_in_order())

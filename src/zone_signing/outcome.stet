@@ -7,7 +7,7 @@ import ../policy { Policy }
 import ../terms { iret, is_next, is_no_later, signs_at, signs_now_or_later, zsk_flags }
 import ../weekend { early }
 import ./succession { horizon }
-import ./timeline {
+import ./timeline_terms {
   is_prompt, is_removed_safely, is_set_by, retires_safely, starts_safely, timely_publish, wait_for,
 }
 

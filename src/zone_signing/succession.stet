@@ -3,7 +3,8 @@ import ../key_times { Time, Times, has_passed, last_key_time, or_never }
 import ../policy { Policy }
 import ../terms { avoids_weekends, iret, is_kept_or_postponed, respects_history, signs_at }
 import ../weekend { day }
-import ./timeline { is_prompt, is_removed_safely, is_set_by, retires_safely, starts_safely }
+import ./timeline
+import ./timeline_terms { is_prompt, is_removed_safely, is_set_by, retires_safely, starts_safely }
 
 // The first key is signing, and none has retired. Only the last may still lack an activate time.
 pub fn is_line(line: [Times], now: Time) -> Bool {

@@ -2,132 +2,9 @@
 import ../key_times { Time, Times, has_passed, last_key_time, or_never }
 import ../policy { Policy }
 import ../scheduling { retirement_due, settle }
-import ../terms { avoids_weekends, ipub, iret, is_no_later, respects_history }
-import ../weekend { delay, early }
-
-// The old key retires only once its successor is signing, and is in every cache.
-pub spec fn retires_safely(key: Times, successor: Times, policy: Policy) -> Bool {
-  key.inactive is some(retired)
-    and successor.publish is some(published)
-    and successor.activate is some(activated)
-    and retired >= published + policy.propagation_delay + policy.max_ttl
-    and retired >= activated
-}
-
-// The old key is removed only once every cached record has its successor's signature. With double
-// signatures that's counted from when the successor starts, and otherwise from the retirement.
-pub spec fn is_removed_safely(key: Times, successor: Times, policy: Policy) -> Bool {
-  key.delete is some(removed)
-    and (if policy.method is :double_signature { successor.activate } else { key.inactive })
-      is some(replaced)
-    and removed >= replaced + policy.signing_delay + policy.propagation_delay + policy.max_ttl
-}
-
-// With pre-publication, a successor isn't set to start signing until every cache has it.
-pub spec fn starts_safely(successor: Times, policy: Policy, now: Time) -> Bool {
-  successor.publish is some(published)
-    and successor.activate is some(activated)
-    and if policy.method is :pre_publication and activated > now {
-      activated >= published + policy.propagation_delay + policy.max_ttl
-    }
-}
-
-// From a successor's publication until the old key can retire.
-pub spec fn wait_for(policy: Policy) -> Int {
-  if policy.method is :pre_publication { ipub(policy) } else { iret(policy) }
-}
-
-// When a spare is published, for a key to retire at `end`, or on the Friday before.
-pub spec fn timely_publish(end: Int, policy: Policy) -> Int {
-  early(early(end, policy) - wait_for(policy), policy)
-}
-
-// A spare with this publish time, or with none, doesn't hold that up.
-pub spec fn is_in_time(publish: Time?, end: Int, policy: Policy) -> Bool {
-  if publish is some(published) {
-    published <= timely_publish(end, policy)
-      or (policy.method is :pre_publication and published + ipub(policy) <= early(end, policy))
-  }
-}
-
-// A hand-over isn't put off. One to a spare aims for the end of the key's lifetime, or for the
-// operator's retire time. Beyond that, no time is set or moved later than the waits need.
-pub spec fn is_prompt(
-  was: Times,
-  key: Times,
-  successor_was: Times,
-  successor: Times,
-  policy: Policy,
-  now: Time,
-) -> Bool {
-  started = or_never(key.activate)
-  published = or_never(successor.publish)
-  activated = or_never(successor.activate)
-  retired = or_never(key.inactive)
-  end = if was.inactive is some(set) { set } else { started + policy.lifetime }
-  aim = if successor_was.activate is none { end } else { 0 }
-
-  // RFC 7583's gaps: from publication to signing, and from there to the old key's retirement.
-  warm_up = if policy.method is :pre_publication { ipub(policy) } else { 0 }
-  both_sign = if policy.method is :pre_publication { 0 } else { iret(policy) }
-  may_start = max(aim - both_sign, max(published + warm_up, started + 1))
-  may_retire = max(activated + both_sign, max(published + ipub(policy), started))
-
-  // A successor that starts early, on a Friday, doesn't shorten the key's life.
-  retires_by = if policy.weekdays_only { max(may_retire, aim) } else { may_retire }
-  is_timely = successor_was.activate is none
-    and was.inactive is none
-    and started <= now < timely_publish(end, policy)
-    and is_in_time(successor_was.publish, end, policy)
-
-  retired >= early(aim, policy)
-    and (if is_timely { retired == early(end, policy) })
-    and is_no_later(
-      successor_was.publish,
-      successor.publish,
-      aim - both_sign - warm_up,
-      policy,
-      now,
-    )
-    and is_no_later(successor_was.activate, successor.activate, may_start, policy, now)
-    and is_no_later(was.inactive, key.inactive, retires_by, policy, now)
-    and is_no_later(was.delete, key.delete, retired + iret(policy) - both_sign, policy, now)
-}
-
-// No time that a rollover counts from is after `latest`.
-pub spec fn is_set_by(times: Times, latest: Int) -> Bool {
-  (if times.publish is some(at) { at <= latest })
-    and (if times.activate is some(at) { at <= latest })
-    and (if times.inactive is some(at) { at <= latest })
-}
-
-// How long before a key retires its successor has to be published.
-fn lead_time(policy: Policy) -> Int {
-  match policy.method {
-    :pre_publication => policy.publication_interval()
-    :double_signature => policy.retire_interval()
-  }
-}
-
-// How long both keys sign.
-fn overlap(policy: Policy) -> Int {
-  match policy.method {
-    :pre_publication => 0
-    :double_signature => policy.retire_interval()
-  }
-}
-
-// When an event is due, if it has to be `gap` before this key hands over. A hand-over that's due at
-// a weekend is aimed at the Friday before, unless the event would then come before `earliest`.
-fn due_before(key: Times, gap: Int, earliest: Int, policy: Policy) -> Int {
-  end = retirement_due(key, policy.lifetime)
-
-  // With double signatures, nothing else happens as a key retires, and a time that's set stays.
-  if policy.method is :double_signature and key.inactive is not none { return end - gap }
-
-  sooner = weekend.back_to_friday(end, policy) - gap
-  if weekend.back_to_friday(sooner, policy) >= earliest { sooner } else { end - gap }
-}
+import ../terms { avoids_weekends, iret, is_no_later, respects_history }
+import ../weekend { delay }
+import ./timeline_terms { is_prompt, is_removed_safely, is_set_by, retires_safely, starts_safely }
 
 // Sets the times at which `successor` takes over from `key`. Neither may have retired yet.
 pub fn hand_over(edit key: Times, edit successor: Times, policy: Policy, now: Time) {
@@ -221,4 +98,32 @@ pub fn wait_to_remove(key: Times, replaced: Time, policy: Policy, now: Time) -> 
   claim if max(now, replaced) + iret(policy) + delay(policy) < last_key_time { succeeds }
 
   Times { ..key, delete: settle(key.delete, replaced + policy.retire_interval(), policy, now) }
+}
+
+// How long before a key retires its successor has to be published.
+fn lead_time(policy: Policy) -> Int {
+  match policy.method {
+    :pre_publication => policy.publication_interval()
+    :double_signature => policy.retire_interval()
+  }
+}
+
+// How long both keys sign.
+fn overlap(policy: Policy) -> Int {
+  match policy.method {
+    :pre_publication => 0
+    :double_signature => policy.retire_interval()
+  }
+}
+
+// When an event is due, if it has to be `gap` before this key hands over. A hand-over that's due at
+// a weekend is aimed at the Friday before, unless the event would then come before `earliest`.
+fn due_before(key: Times, gap: Int, earliest: Int, policy: Policy) -> Int {
+  end = retirement_due(key, policy.lifetime)
+
+  // With double signatures, nothing else happens as a key retires, and a time that's set stays.
+  if policy.method is :double_signature and key.inactive is not none { return end - gap }
+
+  sooner = weekend.back_to_friday(end, policy) - gap
+  if weekend.back_to_friday(sooner, policy) >= earliest { sooner } else { end - gap }
 }
