@@ -1,7 +1,7 @@
 // What a key's files say about it, apart from its private key.
 import codec
 import sha256
-import ./key_times { KeyTime, Time, Times, has_passed, no_time, or_never }
+import ./key_times { KeyTime, Time, Times, has_passed, or_never }
 
 pub data Key {
   name: Text,  // The name of its files, without .key or .private.
@@ -37,10 +37,11 @@ pub fn Key.has_retired(self, now: Time) -> Bool { has_passed(@times.inactive, no
 // An algorithm's key-signing keys go in this order. Of those that start together, the parent may
 // only serve the DS that it was given last, so that key mustn't be the one to retire. An Inactive
 // time that's ahead doesn't count, since a run may set or withdraw it.
-pub fn Key.place_in_line(self, now: Time) -> (Int, Int, Int, Str) {
-  confirmed = if @is_confirmed(now) { or_never(@ds_publish) } else { -1 }
-  retired = if @has_retired(now) { or_never(@times.inactive) } else { no_time }
-  (or_never(@times.activate), confirmed, retired, @name[..])
+pub fn Key.place_in_line(self, now: Time) -> (Int, Bool, Int, Int, Str) {
+  is_confirmed = @is_confirmed(now)
+  confirmed = if is_confirmed { @ds_publish } else { none }
+  retired = if @has_retired(now) { @times.inactive } else { none }
+  (or_never(@times.activate), is_confirmed, or_never(confirmed), or_never(retired), @name[..])
 }
 
 // Whether this key-signing key's DS has taken the place of that of another in its line.

@@ -11,7 +11,8 @@ import ./key_times { KeyTime, Time, Times, has_passed, or_never }
 import ./plans { Change, Notice, Plan, TooLate, Unworkable }
 import ./policy { KskPolicy, Policy }
 import ./scheduling {
-  best_spare, hasty_hand_overs, needs_successor, retired_early, retirement_due, settle, shortage,
+  aim_for, best_spare, hasty_hand_overs, needs_successor, retired_early, retirement_due, settle,
+  shortage,
 }
 import ./terms {
   algorithms_are_apart, avoids_weekends, is_fair, is_in_use, is_next, keys_for, ksk_flags,
@@ -166,7 +167,10 @@ fn candidates(line: [Key], now: Time) -> List<Key> {
   claim every key in result { line[1..].has(key) and is_candidate(key, line, now) }
 
   trusted = line.find_last_where(key => not key.has_retired(now) and key.is_confirmed(now))
-  line[(trusted else 0) + 1..].filter(key => not key.has_retired(now))
+
+  // The first key in a line succeeds none, even if no key is confirmed.
+  first = if trusted is some(at) { at + 1 } else { 1 }
+  line[first..].filter(key => not key.has_retired(now))
 }
 
 fn is_ready(successor: Key, policy: Policy, now: Time) -> Bool {
@@ -199,7 +203,7 @@ fn start_line(
 
   var starts = line.map(key => Change { key, times: key.times })
   if spare is some(key) {
-    publish = key.times.publish else settle(none, 0, policy, now, due)
+    publish = key.times.publish else aim_for(due, policy, now)
     after_others = or_never(line[line.size - 1].times.activate) + 1
     activate = settle(none, max(publish, after_others), policy, now, due)
     starts.push(Change { key, times: Times { publish, activate } })

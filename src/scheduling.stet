@@ -6,12 +6,24 @@ import ./plans { Notice, TooLate }
 import ./policy { Policy, Seconds }
 import ./weekend
 
+// Returns a new time for an event that's wanted at `due`, and waits for nothing.
+pub fn aim_for(due: Int, policy: Policy, now: Time) -> KeyTime {
+  KeyTime.of(weekend.avoid(due, now + 1, policy)) else fail TooLate {}
+}
+
 // Returns the time for an event that mustn't come before `earliest`. One that has passed is left
 // alone, and one that's already set is only ever postponed, since caches may be relying on it. A
-// new one aims for `due`, which unlike `earliest` gives way to a weekend.
-pub fn settle(was: KeyTime?, earliest: Int, policy: Policy, now: Time, due: Int = 0) -> KeyTime {
+// new one aims for `due`, which unlike `earliest` gives way to a weekend, or else for the soonest.
+pub fn settle(
+  was: KeyTime?,
+  earliest: Int,
+  policy: Policy,
+  now: Time,
+  due: Int? = none,
+) -> KeyTime {
   if was is some(set) and (set <= now or set >= earliest) { return set }
-  KeyTime.of(weekend.avoid(due, max(earliest, now + 1), policy)) else fail TooLate {}
+  soonest = max(earliest, now + 1)
+  KeyTime.of(weekend.avoid(due else soonest, soonest, policy)) else fail TooLate {}
 }
 
 // A key is due to retire as its lifetime ends, unless the operator has set a time.

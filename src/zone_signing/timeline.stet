@@ -1,7 +1,7 @@
 // The two rollover timelines for zone-signing keys in RFC 7583, sections 3.2.1 and 3.2.2.
 import ../key_times { Time, Times, has_passed, last_key_time, or_never }
 import ../policy { Policy }
-import ../scheduling { retirement_due, settle }
+import ../scheduling { aim_for, retirement_due, settle }
 import ../terms { avoids_weekends, iret, is_no_later, respects_history }
 import ../weekend { delay }
 import ./timeline_terms { is_prompt, is_removed_safely, is_set_by, retires_safely, starts_safely }
@@ -36,26 +36,26 @@ pub fn hand_over(edit key: Times, edit successor: Times, policy: Policy, now: Ti
 
   started = or_never(key.activate)
 
-  // A successor that already has its times has settled when the rollover is.
+  // A successor that already has its times has settled when the rollover is, so nothing is due.
   is_spare = successor.activate is none
 
-  publish = successor.publish else settle(none, 0, policy, now, successor_due(key, policy, now))
+  publish = successor.publish else aim_for(successor_due(key, policy, now), policy, now)
   ready = publish + policy.publication_interval()
   may_sign = if policy.method is :pre_publication { ready } else { publish }
 
   // The successor starts after the key did, so that the next run finds them in the same order.
   may_start = max(may_sign, started + 1)
-  start = if is_spare {
+  start_due: Int? = if is_spare {
     due_before(key, overlap(policy), max(may_start, now + 1), policy)
   } else {
-    0
+    none
   }
 
-  activate = settle(successor.activate, may_start, policy, now, start)
+  activate = settle(successor.activate, may_start, policy, now, start_due)
 
   may_retire = max(max(ready, activate + overlap(policy)), started)
-  end = if is_spare { retirement_due(key, policy.lifetime) } else { 0 }
-  inactive = settle(key.inactive, may_retire, policy, now, end)
+  end_due: Int? = if is_spare { retirement_due(key, policy.lifetime) } else { none }
+  inactive = settle(key.inactive, may_retire, policy, now, end_due)
   dead = inactive + policy.retire_interval() - overlap(policy)
 
   key.delete = settle(key.delete, dead, policy, now)

@@ -63,34 +63,35 @@ pub spec fn is_prompt(
   published = or_never(successor.publish)
   activated = or_never(successor.activate)
   retired = or_never(key.inactive)
-  end = if was.inactive is some(set) { set } else { started + policy.lifetime }
-  aim = if successor_was.activate is none { end } else { 0 }
 
   // RFC 7583's gaps: from publication to signing, and from there to the old key's retirement.
   warm_up = if policy.method is :pre_publication { ipub(policy) } else { 0 }
   both_sign = if policy.method is :pre_publication { 0 } else { iret(policy) }
-  may_start = max(aim - both_sign, max(published + warm_up, started + 1))
+  may_start = max(published + warm_up, started + 1)
   may_retire = max(activated + both_sign, max(published + ipub(policy), started))
 
-  // A successor that starts early, on a Friday, doesn't shorten the key's life.
-  retires_by = if policy.weekdays_only { max(may_retire, aim) } else { may_retire }
-  is_timely = successor_was.activate is none
-    and was.inactive is none
-    and started <= now < timely_publish(end, policy)
-    and is_in_time(successor_was.publish, end, policy)
+  is_no_later(was.delete, key.delete, retired + iret(policy) - both_sign, policy, now)
+    and if successor_was.activate is not none {
+      successor.publish == successor_was.publish
+        and is_no_later(successor_was.activate, successor.activate, may_start, policy, now)
+        and is_no_later(was.inactive, key.inactive, may_retire, policy, now)
+    } else {
+      end = if was.inactive is some(set) { set } else { started + policy.lifetime }
+      published_by = end - both_sign - warm_up
+      starts_by = max(may_start, end - both_sign)
 
-  retired >= early(aim, policy)
-    and (if is_timely { retired == early(end, policy) })
-    and is_no_later(
-      successor_was.publish,
-      successor.publish,
-      aim - both_sign - warm_up,
-      policy,
-      now,
-    )
-    and is_no_later(successor_was.activate, successor.activate, may_start, policy, now)
-    and is_no_later(was.inactive, key.inactive, retires_by, policy, now)
-    and is_no_later(was.delete, key.delete, retired + iret(policy) - both_sign, policy, now)
+      // A successor that starts early, on a Friday, doesn't shorten the key's life.
+      retires_by = if policy.weekdays_only { max(may_retire, end) } else { may_retire }
+      is_timely = was.inactive is none
+        and started <= now < timely_publish(end, policy)
+        and is_in_time(successor_was.publish, end, policy)
+
+      retired >= early(end, policy)
+        and (if is_timely { retired == early(end, policy) })
+        and is_no_later(successor_was.publish, successor.publish, published_by, policy, now)
+        and is_no_later(successor_was.activate, successor.activate, starts_by, policy, now)
+        and is_no_later(was.inactive, key.inactive, retires_by, policy, now)
+    }
 }
 
 // No time that a rollover counts from is after `latest`.
