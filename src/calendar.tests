@@ -1,10 +1,10 @@
-// Dates for the tests of `weekdays_only`.
+// Dates and policies for the tests of `weekdays_only`.
 import time
 import ./key { Key }
 import ./key_signing
 import ./key_times { Time, Times }
 import ./plans { Change, Plan }
-import ./policy { KskPolicy, Policy }
+import ./policy { KskPolicy, Method, Policy }
 import ./weekend { day }
 import ./zone_signing
 
@@ -16,6 +16,18 @@ pub fn jan(date: Int, hours: Int = 12) -> Time { 1_798_761_600 + ((date - 1) * 2
 expect key_times.format(jan(9, 10)) == "2027-01-09T10:00:00Z"
 
 pub fn is_weekend(at: Int) -> Bool { time.date(Moment.from_seconds(at)).weekday() > 5 }
+
+// Ipub is 26 hours, and so is Iret. A key that began at 0 is due to retire at `end`.
+pub fn weekdays(end: Time, method: Method = :pre_publication) -> Policy {
+  Policy {
+    method,
+    lifetime: end,
+    propagation_delay: 2 * hour,
+    max_ttl: 24 * hour,
+    signing_delay: 0,
+    weekdays_only: true,
+  }
+}
 
 fn converted(times: Times, convert: fn(Time) -> Time) -> Times {
   Times {

@@ -1,16 +1,7 @@
-fn fits(name: Str, zone: Str, algorithm: u8 = 13) -> Bool {
-  key = Key {
-    name,
-    zone,
-    flags: 256,
-    algorithm,
-    tag: 1234,
-    ttl: none,
-    created: none,
-    times: Times {},
-  }
+import ./samples { zsk }
 
-  key.is_named_for_its_record()
+fn fits(name: Str, zone: Str, algorithm: u8 = 13) -> Bool {
+  Key { ..zsk(name), zone, algorithm, tag: 1234 }.is_named_for_its_record()
 }
 
 test "the names that BIND gives to keys are accepted" {
@@ -37,36 +28,14 @@ test "a damaged name or zone fits nothing" {
 
 test "a name has to end with its record's own tag" (tag: u16, other: u16) {
   name = "Ka.+013+{Int(tag).zero_pad(5)}"
-  key = Key {
-    name,
-    zone: "a.",
-    flags: 256,
-    algorithm: 13,
-    tag,
-    ttl: none,
-    created: none,
-    times: Times {},
-  }
-
+  key = Key { ..zsk(name), zone: "a.", tag }
   expect key.is_named_for_its_tag()
   expect Key { ..key, tag: other }.is_named_for_its_tag() == (other == tag)
 }
 
 fn ds_of(zone: Str, flags: u16, algorithm: u8, tag: u16, base64: Str) -> Text? {
   public_key = codec.from_base64(base64) else panic("a sample is base64")
-  key = Key {
-    name: "",
-    zone,
-    flags,
-    algorithm,
-    tag,
-    ttl: none,
-    created: none,
-    times: Times {},
-    public_key,
-  }
-
-  key.ds_record()
+  Key { ..zsk(""), zone, flags, algorithm, tag, public_key }.ds_record()
 }
 
 test "the key in RFC 4509 has the DS record that's given there" {

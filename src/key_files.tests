@@ -1,6 +1,7 @@
 // These tests call the real C code, in its sandbox. test/keymeta.sh tries the format's details.
 import sim
 import tasks
+import ./samples { zsk }
 
 fn read(zone: Str, name: Str) -> KeyFiles.read {
   KeyFiles.read(grants.readable("testdata/keys"), zone, name, rolls_key_signing: true)
@@ -49,22 +50,11 @@ CarelessModule is KeyFiles {
   fn read(
     self,
     _keys: grants.Readable,
-    zone: Str,
+    _zone: Str,
     _name: Str,
     _rolls_key_signing: Bool,
   ) -> KeyFiles.read {
-    key = Key {
-      name: @name,
-      zone,
-      flags: 256,
-      algorithm: 13,
-      tag: 0,
-      ttl: none,
-      created: none,
-      times: @times,
-    }
-
-    :ok(LoadedKey { key, public_file: [], private_file: [] })
+    :ok(LoadedKey { key: zsk(@name, @times), public_file: [], private_file: [] })
   }
 
   fn write(

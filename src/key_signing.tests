@@ -1,35 +1,9 @@
-import ./calendar { hour, jan, plan_in_days }
+import ./calendar { hour, jan, plan_in_days, weekdays }
 import ./key_times { KeyTime, last_key_time }
+import ./samples { Few, is_between, ksk, retire_by_hand, sample_ksk, times }
 
-// Ipub is 110, and Iret is 150.
-const sample = Policy {
-  method: :pre_publication,
-  lifetime: 400,
-  propagation_delay: 10,
-  max_ttl: 100,
-  signing_delay: 40,
-}
-
-// Ids is 90, so the lead is 200.
-const sample_ksk = KskPolicy { lifetime: 1000, parent_delay: 20, ds_ttl: 70 }
-
-fn times(publish: Time?, activate: Time?, inactive: Time? = none, delete: Time? = none) -> Times {
-  Times { publish, activate, inactive, delete }
-}
-
-fn ksk(name: Str, times: Times = Times {}, ds: KeyTime? = none) -> Key {
-  Key {
-    name,
-    zone: "example.com.",
-    flags: 257,
-    algorithm: 13,
-    tag: 0,
-    ttl: none,
-    created: 0,
-    times,
-    ds_publish: ds,
-  }
-}
+// Its lifetime, which is for zone-signing keys, differs from `sample_ksk`'s so that a mix-up shows.
+const sample = Policy { ..samples.sample, lifetime: 400 }
 
 fn changes(keys: [Key], now: Time, rules: KskPolicy = sample_ksk) -> List<(Text, Times)> {
   plan(keys, sample, rules, now).changes.map(change => (change.key.name, change.times))
@@ -150,7 +124,7 @@ test "of keys that started together, the one that was confirmed last stays" {
   expect changes(keys, 300).last() == ("b", times(0, 0, 390, 390))
 }
 
-test "if neither is confirmed they go by name, unless one has retired" {
+test "unconfirmed keys that started together go by name, unless one has retired" {
   first = ksk("a", times(0, 0))
   expect notices([first, ksk("b", times(0, 0, 301))], 300)
     == [:retirement_withdrawn("b"), :awaits_ds("b")]
@@ -217,7 +191,7 @@ test "no time is set after the last that 32 bits hold" {
   expect changes([old_key, ksk("b", times(5, 5), ds: end - 89)], end - 9) fails TooLate {}
 }
 
-test "nor is a key confirmed after that" {
+test "no key is confirmed after the last time that 32 bits hold" {
   var keys: List<Key> = [ksk("a")]
   expect confirm(edit keys, "a", [:awaits_ds("a")], last_key_time + 1) fails TooLate {}
   expect confirm(edit keys, "a", [:awaits_ds("a")], last_key_time).size == 1
@@ -234,15 +208,8 @@ test "a key isn't replaced by one of another algorithm" {
 // Ipub and Iret are 26 hours, Ids is 24, and the lead is 50. A key that began at 0 is due to retire
 // at `end`.
 fn on_weekdays(keys: [Key], now: Time, end: Time = jan(19)) -> Plan {
-  policy = Policy {
-    ..sample,
-    propagation_delay: 2 * hour,
-    max_ttl: 24 * hour,
-    signing_delay: 0,
-    weekdays_only: true,
-  }
-
-  plan(keys, policy, KskPolicy { lifetime: end, parent_delay: 0, ds_ttl: 24 * hour }, now)
+  rules = KskPolicy { lifetime: end, parent_delay: 0, ds_ttl: 24 * hour }
+  plan(keys, weekdays(sample.lifetime), rules, now)
 }
 
 test "a spare that's due at a weekend starts on Friday, or else on Monday, and is asked for then" {
@@ -335,8 +302,6 @@ test "ds-seen accepts each key that's offered, and none that would still retire"
 // Ipub is 4, and Iret is 4 plus the signing delay.
 const zone_lag = 4
 
-type Few = Int where 0 <= it <= 7
-
 // `swap` is the operator's: it has the parent serve an offered DS in place of the one that it had.
 type Step =
   | wait(Few)
@@ -362,10 +327,6 @@ fn Story.new(signing_delay: Few, ds_ttl: Few) -> Story {
     policy: Policy { ..sample, propagation_delay: 1, max_ttl: zone_lag - 1, signing_delay },
     rules: KskPolicy { lifetime: 20, parent_delay: 1, ds_ttl },
   }
-}
-
-fn is_between(start: Time?, at: Int, end: Time?) -> Bool {
-  start is some(first) and first <= at and (end is none or (end is some(last) and at < last))
 }
 
 // A resolver needs the key whose DS it holds to have signed the DNSKEY records that it holds.
@@ -435,12 +396,7 @@ fn Story.take_step(edit self, step: Step) {
     :add_spare => @keys.push(ksk("{@keys.size}"))
     :add_standby => @keys.push(ksk("{@keys.size}", times(now, none)))
     :retire_by_hand(which, delay) => {
-      edit chosen = @keys[which % @keys.size].times
-      if chosen.activate is some(start) and not has_passed(chosen.inactive, now) {
-        chosen.inactive = max(start, now + 1) + delay
-        chosen.delete = chosen.inactive
-      }
-
+      retire_by_hand(edit @keys[which % @keys.size].times, delay, now)
       @run()
     }
     :swap => if @offered() is some(name) { @served.push((now, name)) }

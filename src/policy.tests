@@ -67,7 +67,7 @@ test "a policy may have a part for key-signing keys" {
   expect parse(sample).ksk is none and ksk.ds_interval() == 50_400
 }
 
-test "that part needs its three fields, and may have no other" {
+test "ksk needs its three fields, and may have no other" {
   field = each(`"lifetime": "365d",`, `"parent_delay": "2h",`, `, "ds_ttl": "12h"`)
   expect parse_with(ksk_sample.replace(field, "")) fails :unreadable(_)
   expect parse_with(ksk_sample.replace(`"12h"`, `"12h", "ttl": "1d"`)) fails :unreadable(_)

@@ -1,5 +1,5 @@
-import ./calendar { hour, is_weekend, jan, plan_in_days, sets_weekend }
-import ./samples { sample, times, zsk }
+import ./calendar { hour, is_weekend, jan, plan_in_days, sets_weekend, weekdays }
+import ./samples { Few, is_between, ksk, retire_by_hand, sample, sample_ksk, times, zsk }
 
 fn changes(keys: [Key], now: Time) -> List<(Text, Times)> {
   plan(keys, sample, now).changes.map(change => (change.key.name, change.times))
@@ -70,7 +70,7 @@ test "no notice hides another" {
 }
 
 test "a key-signing key, or a key of another algorithm, is no successor" {
-  other = each(Key { ..zsk("b"), flags: 257 }, Key { ..zsk("b"), algorithm: 8 })
+  other = each(ksk("b"), Key { ..zsk("b"), algorithm: 8 })
   expect plan([zsk("a", times(0, 0)), other], sample, 100)
     == Plan { notices: [:needs_spare("a", 890)] }
 }
@@ -151,7 +151,7 @@ test "with double signatures, the wait runs from when later keys began to sign b
   expect removal([retired, times(0, 400, 502), times(0, 503)]) == 653
 }
 
-test "an earlier key doesn't count for that, nor one that stopped too soon or was removed" {
+test "a wait isn't shortened by an earlier key, nor one that stopped too soon or was removed" {
   retired = times(0, 100, 500)
   expect removal([retired, times(0, 99)]) == 650
   expect removal([retired, times(0, 200, 449), times(0, 450)]) == 600
@@ -204,12 +204,8 @@ test "a spare may spell its zone in another case, and have the largest TTL" {
 }
 
 test "with ksk, a zone needs no zone-signing keys, but one of any that it has must be signing" {
-  with_ksk = Policy {
-    ..sample,
-    ksk: policy.KskPolicy { lifetime: 1000, parent_delay: 1, ds_ttl: 1 },
-  }
-
-  combined = Key { ..zsk("a", times(0, 0)), flags: 257 }
+  with_ksk = Policy { ..sample, ksk: sample_ksk }
+  combined = ksk("a", times(0, 0))
   expect plan([combined], with_ksk, 100) == Plan {}
   expect plan([combined, zsk("b", times(0, 0, 50, 100))], with_ksk, 100) == Plan {}
 
@@ -244,18 +240,6 @@ test "a retired key's wait has to end by the last time that 32 bits hold" {
     sample,
     end + 1,
   ) fails plans.TooLate {}
-}
-
-// Ipub is 26 hours, and so is Iret. A key that began at 0 is due to retire at `end`.
-fn weekdays(end: Time, method: policy.Method = :pre_publication) -> Policy {
-  Policy {
-    method,
-    lifetime: end,
-    propagation_delay: 2 * hour,
-    max_ttl: 24 * hour,
-    signing_delay: 0,
-    weekdays_only: true,
-  }
 }
 
 test "a spare is asked for by the time that it would be published" {
@@ -380,10 +364,6 @@ fn held_until(ttls: TtlChanges, at: Int) -> Int {
   at + propagation_seconds + (ttls.last_where(change => change.0 <= at)?.1 else least_ttl)
 }
 
-fn is_between(start: Time?, at: Int, end: Time?) -> Bool {
-  start is some(first) and first <= at and (end is none or (end is some(last) and at < last))
-}
-
 // A resolver holds a record that was served at one moment, and the keys that were served at
 // another, for as long as each one's TTL then allowed. The record was signed up to
 // `signing_seconds` before it was served, and has lost the signatures of any keys that were removed
@@ -431,8 +411,6 @@ test "the model notices a successor that can't sign for a key" {
   other = each(Key { ..successor, flags: 257 }, Key { ..successor, algorithm: 8 })
   expect not always_validates([zsk("a", times(0, 0, 20, 26)), other], 40)
 }
-
-type Few = Int where 0 <= it <= 7
 
 // Like a change by hand, a longer TTL is followed by a whole run.
 type Step =
@@ -551,12 +529,7 @@ fn Story.take_step(edit self, step: Step, kind: Kind) {
       @run()
     }
     :retire_by_hand(which, delay) => {
-      edit chosen = @keys[which % @keys.size].times
-      if chosen.activate is some(start) and not has_passed(chosen.inactive, now) {
-        chosen.inactive = max(start, now + 1) + delay
-        chosen.delete = chosen.inactive
-      }
-
+      retire_by_hand(edit @keys[which % @keys.size].times, delay, now)
       @run()
     }
     :run => @run()

@@ -1,15 +1,4 @@
-// Ipub is 110, and Iret is 150.
-const sample = Policy {
-  method: :pre_publication,
-  lifetime: 1000,
-  propagation_delay: 10,
-  max_ttl: 100,
-  signing_delay: 40,
-}
-
-fn times(publish: Time?, activate: Time?, inactive: Time? = none, delete: Time? = none) -> Times {
-  Times { publish, activate, inactive, delete }
-}
+import ../samples { sample, times }
 
 test "a key with no successor doesn't retire" {
   expect schedule([times(0, 0)], sample, 5000) == [times(0, 0)]
