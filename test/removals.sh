@@ -3,51 +3,12 @@
 set -eu
 . "$(dirname "$0")/common.sh"
 
-zone=keys/example.com
-k=Kexample.com.+013
-
-public_key() {
-  case $1 in
-    11111) echo TxNCOCshNEEB4d4RumH65E/q+NfKWfoLnLZD/KR/dbhE139TDwrnj2NO \
-      f5uci/oDyCvPm13ovE+MilGmtekfBw== ;;
-    22222) echo xc1bofGIY+H2c8Or4tXf8l7zSTvgmkgOadDnBBODvG6ds3RcKiFOswx/ \
-      8WOYC9RxOY5OSO1zpfIQeNwJaZ4Gvg== ;;
-    33333) echo roHS9QfCjLvIoImwwSU2To4KVsvCuQEREVdPFOdbijhzJn8J5LMQCEYm \
-      4YkvwjKnn0vDIBGuoslbDReieqMukQ== ;;
-    44444) echo TFOu098w7lR4tCQZtHLiLhsvRqzfZQLriIAB39Ymjl39b4pxSMG4QgLZ \
-      5KEQj4Xxy8ugdkj0TpSKTrLSExcffw== ;;
-  esac
-}
-
-# new_zone METHOD LIFETIME SIGNING_DELAY WEEKDAYS_ONLY
-new_zone() {
-  rm -rf keys
-  mkdir -p $zone
-  printf '{"method": "%s", "lifetime": "%s", "signing_delay": "%s", "weekdays_only": %s, %s}' \
-    "$@" '"propagation_delay": "2h", "max_ttl": "1d"' > $zone/policy.json
-}
-
-# add_key TAG [PUBLISH [ACTIVATE [INACTIVE [DELETE]]]], each as YYYYMMDDHH
-add_key() {
-  path=$zone/$k+$1
-  printf '; a key\nexample.com. IN DNSKEY 256 3 13 %s\n' "$(public_key "$1")" > "$path.key"
-  printf 'Private-key-format: v1.3\nAlgorithm: 13\nPrivateKey: c2Vj\n' > "$path.private"
-  shift
-  for field in Publish Activate Inactive Delete; do
-    [ $# -gt 0 ] || break
-    echo "$field: ${1}0000" >> "$path.private"
-    shift
-  done
-}
-
-plan() { run "$1" plan --keys keys --at "$2"; }
-
-echo "a key's removal stays when its successor retires"
-new_zone pre-publication 30d 28d true
-add_key 11111 2027010100 2027010800 2027020500 2027030802
-add_key 22222 2027020322 2027020500 2027030500 2027040502
-add_key 33333 2027030322 2027030500
-add_key 44444
+check "a key's removal stays when its successor retires"
+add_zone example.com lifetime=30d signing_delay=28d weekdays_only=true
+add_key zsk 11111 20270101000000 20270108000000 20270205000000 20270308020000
+add_key zsk 22222 20270203220000 20270205000000 20270305000000 20270405020000
+add_key zsk 33333 20270303220000 20270305000000
+add_key zsk 44444
 plan 0 2027-03-05T03:00:00Z
 diff - out <<END
 example.com
@@ -71,12 +32,12 @@ example.com
     activate  2027-04-02T00:00:00Z  (new)
 END
 
-echo "one that's too soon only gets the wait from its own retirement"
-new_zone pre-publication 90d 30d false
-add_key 11111 2026090100 2026091000 2026120900 2027010800
-add_key 22222 2026120700 2026120900 2027010500 2027020502
-add_key 33333 2027010300 2027010500
-plan 0 2027-01-07T00:00:00Z
+check "a removal that's too soon only gets the wait from its own retirement"
+add_zone example.com weekdays_only=false
+add_key zsk 11111 20260901000000 20260910000000 20261209000000 20270108000000
+add_key zsk 22222 20261207000000 20261209000000 20270105000000 20270205020000
+add_key zsk 33333 20270103000000 20270105000000
+plan 0
 has err "needs a spare"
 diff - out <<END
 example.com
@@ -95,12 +56,12 @@ example.com
     activate  2027-01-05T00:00:00Z
 END
 
-echo "a break in signing starts the wait again"
-new_zone pre-publication 90d 30d false
-add_key 11111 2026090100 2026091000 2026120900 2027010902
-add_key 22222 2026120700 2026120900 2026121000 2027011002
-add_key 33333 2026121800 2026122000
-plan 1 2027-01-07T00:00:00Z
+check "a break in signing starts the wait again"
+add_zone example.com weekdays_only=false
+add_key zsk 11111 20260901000000 20260910000000 20261209000000 20270109020000
+add_key zsk 22222 20261207000000 20261209000000 20261210000000 20270110020000
+add_key zsk 33333 20261218000000 20261220000000
+plan 1
 has err "$k+22222"
 diff - out <<END
 example.com
@@ -119,9 +80,9 @@ example.com
     activate  2026-12-20T00:00:00Z
 END
 
-echo "with double signatures, a removal that went to Monday stays there once the key has retired"
-new_zone double-signature 90d 30d true
-add_key 11111 2026120100 2026120100 2027021312 2027021512
-add_key 22222 2027011310 2027011310
+check "with double signatures, a removal that went to Monday stays there once the key has retired"
+add_zone example.com method=double-signature weekdays_only=true
+add_key zsk 11111 20261201000000 20261201000000 20270213120000 20270215120000
+add_key zsk 22222 20270113100000 20270113100000
 plan 0 2027-02-14T12:00:00Z
 grep -qx '    delete    2027-02-15T12:00:00Z' out

@@ -2,45 +2,12 @@
 # Plans zones that have weekdays_only, with the real C module. 2027-01-07 is a Thursday.
 set -eu
 . "$(dirname "$0")/common.sh"
-. "$(dirname "$0")/dnskeys.sh"
 
-waits='"propagation_delay": "2h", "max_ttl": "1d", "signing_delay": "30d"'
-ksk='"ksk": {"lifetime": "365d", "parent_delay": "1h", "ds_ttl": "1d"}'
-on='"weekdays_only": true'
-
-begin() {
-  echo "$1"
-  rm -rf keys
-}
-
-# add_zone NAME FIELDS [METHOD]
-add_zone() {
-  zone=$1
-  mkdir -p keys/$zone
-  printf '{"method": "%s", "lifetime": "90d", %s}' "${3:-pre-publication}" "$2" \
-    > keys/$zone/policy.json
-}
-
-# add_key TAG [PUBLISH [ACTIVATE [INACTIVE [DELETE]]]], to the last zone
-add_key() {
-  path=keys/$zone/K$zone.+013+$1
-  printf '; a key\n%s. IN DNSKEY %s\n' $zone "$(dnskey "$1")" > "$path.key"
-  printf 'Private-key-format: v1.3\nAlgorithm: 13\nPrivateKey: c2Vj\n' > "$path.private"
-  shift
-  for field in Publish Activate Inactive Delete; do
-    [ $# -gt 0 ] || break
-    echo "$field: $1" >> "$path.private"
-    shift
-  done
-}
-
-plan() { run "$1" plan --keys keys --at "$2"; }
-
-begin "a publish time goes from Sunday to Friday"
-add_zone example.com "$waits, $on"
-add_key 11111 20261101120000 20261103120000
-add_key 22222
-plan 0 2027-01-07T00:00:00Z
+check "a publish time goes from Sunday to Friday"
+add_zone example.com weekdays_only=true
+add_key zsk 11111 20261101120000 20261103120000
+add_key zsk 22222
+plan 0
 diff - out <<END
 example.com
   Kexample.com.+013+11111  signing
@@ -53,18 +20,18 @@ example.com
     activate  2027-02-01T12:00:00Z  (new)
 END
 
-begin "so does a whole hand-over, but only with the setting"
-short='"propagation_delay": "1h", "max_ttl": "2h", "signing_delay": "7d"'
-add_zone a.example "$short, $on"
-add_key 11111 20261106120000 20261108120000
-add_key 22222
-add_zone b.example "$short, \"weekdays_only\": false"
-add_key 11111 20261106120000 20261108120000
-add_key 22222
-add_zone c.example "$short"
-add_key 11111 20261106120000 20261108120000
-add_key 22222
-plan 0 2027-01-07T00:00:00Z
+check "a whole hand-over goes from the weekend to Friday, but only with the setting"
+short='propagation_delay=1h max_ttl=2h signing_delay=7d'
+add_zone a.example $short weekdays_only=true
+add_key zsk 11111 20261106120000 20261108120000
+add_key zsk 22222
+add_zone b.example $short weekdays_only=false
+add_key zsk 11111 20261106120000 20261108120000
+add_key zsk 22222
+add_zone c.example $short
+add_key zsk 11111 20261106120000 20261108120000
+add_key zsk 22222
+plan 0
 diff - out <<END
 a.example
   Ka.example.+013+11111  signing
@@ -95,12 +62,12 @@ c.example
     activate  2027-02-06T12:00:00Z  (new)
 END
 
-begin "with double signatures too"
-short='"propagation_delay": "2h", "max_ttl": "22h", "signing_delay": "13d"'
-add_zone example.com "$short, $on" double-signature
-add_key 11111 20261114063000 20261116063000
-add_key 22222
-plan 0 2027-01-07T00:00:00Z
+check "with double signatures, a hand-over goes from the weekend to Friday"
+short='max_ttl=22h signing_delay=13d'
+add_zone example.com method=double-signature $short weekdays_only=true
+add_key zsk 11111 20261114063000 20261116063000
+add_key zsk 22222
+plan 0
 diff - out <<END
 example.com
   Kexample.com.+013+11111  signing
@@ -113,20 +80,20 @@ example.com
     activate  2027-01-29T06:30:00Z  (new)
 END
 
-begin "the weekend is from Saturday's first second through Sunday's last"
-add_zone a.example "$waits, $ksk, $on"
-add_key 33333 20260216015959 20260216015959
-add_key 44444
-add_zone b.example "$waits, $ksk, $on"
-add_key 33333 20260216020000 20260216020000
-add_key 44444
-add_zone c.example "$waits, $ksk, $on"
-add_key 33333 20260218015959 20260218015959
-add_key 44444
-add_zone d.example "$waits, $ksk, $on"
-add_key 33333 20260218020000 20260218020000
-add_key 44444
-plan 0 2027-01-07T00:00:00Z
+check "the weekend is from Saturday's first second through Sunday's last"
+add_zone a.example ksk=365d weekdays_only=true
+add_key ksk 33333 20260216015959 20260216015959
+add_key ksk 44444
+add_zone b.example ksk=365d weekdays_only=true
+add_key ksk 33333 20260216020000 20260216020000
+add_key ksk 44444
+add_zone c.example ksk=365d weekdays_only=true
+add_key ksk 33333 20260218015959 20260218015959
+add_key ksk 44444
+add_zone d.example ksk=365d weekdays_only=true
+add_key ksk 33333 20260218020000 20260218020000
+add_key ksk 44444
+plan 0
 diff - out <<END
 a.example
   Ka.example.+013+33333  signing  (key-signing)
@@ -158,13 +125,13 @@ d.example
     activate  2027-01-18T00:00:00Z  (new)
 END
 
-begin "a time goes to Monday once that time on Friday has gone"
-add_zone a.example "$waits, $ksk, $on"
-add_key 33333 20260209120000 20260209120000
-add_key 44444
-add_zone b.example "$waits, $ksk, $on"
-add_key 33333 20260210200000 20260210200000
-add_key 44444
+check "a time goes to Monday once that time on Friday has gone"
+add_zone a.example ksk=365d weekdays_only=true
+add_key ksk 33333 20260209120000 20260209120000
+add_key ksk 44444
+add_zone b.example ksk=365d weekdays_only=true
+add_key ksk 33333 20260210200000 20260210200000
+add_key ksk 44444
 plan 0 2027-01-08T15:00:00Z
 diff - out <<END
 a.example
@@ -183,12 +150,12 @@ b.example
     activate  2027-01-08T18:00:00Z  (new)
 END
 
-begin "times in the files stay, and a spare is asked for by Friday"
-add_zone a.example "$waits, $on"
-add_key 11111 20261107120000 20261109120000 20270207120000 20270314120000
-add_key 22222 20270206100000 20270207120000
-add_zone b.example "$waits, $on"
-add_key 11111 20261101120000 20261103120000
+check "times in the files stay, and a spare is asked for by Friday"
+add_zone a.example weekdays_only=true
+add_key zsk 11111 20261107120000 20261109120000 20270207120000 20270314120000
+add_key zsk 22222 20270206100000 20270207120000
+add_zone b.example weekdays_only=true
+add_key zsk 11111 20261101120000 20261103120000
 plan 0 2027-01-10T08:00:00Z
 has err 'by 2027-01-29T10:00:00Z'
 diff - out <<END
@@ -207,14 +174,14 @@ b.example
     activate  2026-11-03T12:00:00Z
 END
 
-begin "any other value refuses the policy"
-add_zone a.example "$waits, \"weekdays_only\": \"yes\""
-add_key 11111 20261101120000 20261103120000
-add_key 22222
-add_zone b.example "$waits, $on"
-add_key 11111 20261102120000 20261104120000
-add_key 22222
-plan 1 2027-01-07T00:00:00Z
+check "a value that isn't true or false refuses the policy"
+add_zone a.example weekdays_only='"yes"'
+add_key zsk 11111 20261101120000 20261103120000
+add_key zsk 22222
+add_zone b.example weekdays_only=true
+add_key zsk 11111 20261102120000 20261104120000
+add_key zsk 22222
+plan 1
 has err 'policy.json'
 diff - out <<END
 b.example
@@ -228,12 +195,10 @@ b.example
     activate  2027-02-02T12:00:00Z  (new)
 END
 
-begin "roll saves a Friday for a lifetime that ends on Saturday, 2 January 2100"
-add_zone example.com "$waits, $on"
-sed 's/90d/47483d/' keys/$zone/policy.json > edited
-mv edited keys/$zone/policy.json
-add_key 11111 19700101000000 19700101000000
-add_key 22222
+check "roll saves a Friday for a lifetime that ends on Saturday, 2 January 2100"
+add_zone example.com lifetime=47483d weekdays_only=true
+add_key zsk 11111 19700101000000 19700101000000
+add_key zsk 22222
 run 0 roll --keys keys
-has keys/$zone/K$zone.+013+11111.private 'Inactive: 21000101000000'
-has keys/$zone/K$zone.+013+22222.private 'Publish: 20991230220000'
+has $zone/$k+11111.private 'Inactive: 21000101000000'
+has $zone/$k+22222.private 'Publish: 20991230220000'
