@@ -3,238 +3,221 @@
 set -eu
 . "$(dirname "$0")/common.sh"
 
-# add_zone FOLDER METHOD LIFETIME
-add_zone() {
-  mkdir -p "keys/$1"
-  printf '{"method": "%s", "lifetime": "%s", %s}' "$2" "$3" \
-    '"propagation_delay": "1h", "max_ttl": "1d", "signing_delay": "2d"' > "keys/$1/policy.json"
+start=20200101000000
+signing="$start $start"
+
+# add_signed_zone FOLDER [SETTING=VALUE...]
+# Its key 00001 has signed since 2020. A lifetime of 80 years makes the schedule the same whenever
+# this runs.
+add_signed_zone() {
+  folder=$1
+  shift
+  add_zone "$folder" owner=z. lifetime=29220d propagation_delay=1h signing_delay=2d "$@"
+  add_key zsk 00001 $signing
 }
 
-private_file() {
-  printf '%s\n' 'Private-key-format: v1.3' 'Algorithm: 13 (ECDSAP256SHA256)' \
-    'PrivateKey: c2VjcmV0' 'Created: 20200101000000' "$@"
+# add_rolling_zone FOLDER [SETTING=VALUE...]
+# It also has a spare, 00002.
+add_rolling_zone() {
+  add_signed_zone "$@"
+  add_key zsk 00002
 }
 
-base64_digits="$(echo ABCDEFGHIJKLMNOPQRSTUVWXYZabcdefghijklmnopqrstuvwxyz0123456789+/ | fold -w1)"
-nth() { shift $(($1 + 1)); printf %s "$1"; }
+# has_times TAG [TIME...]
+# Checks all of a zone-signing key's .private file.
+has_times() {
+  tag=$1
+  shift
+  private_file zsk "$@" | diff - $zone/$k+$tag.private
+}
 
-# dnskey TAG FLAGS ALGORITHM
-# Prints a record after its owner and TTL. The key's first two bytes give it any tag but 0.
-dnskey() {
-  word=$(((1$1 - 100000 - $2 - 3 * 256 - $3 + 65535) % 65535))
-  printf 'IN DNSKEY %s 3 %s ' "$2" "$3"
-  for digit in $((word >> 10)) $((word >> 4 & 63)) $((word << 2 & 63)); do
-    nth $digit $base64_digits
+# A zone for each method, whose keys have a TTL and a Created time, as BIND's do.
+created=Created=$start
+add_zone_for_each_method() {
+  for method in pre-publication double-signature; do
+    add_signed_zone $method method=$method
+    add_key zsk 00001 $created $signing
+    add_key zsk 00002 $created
+    add_key ksk 00003 $created $signing
+    for tag in 00001 00002; do set_record $k+$tag "z. 3600 $(dnskey zsk $tag)"; done
   done
-  echo A
 }
 
-# add_key FOLDER TAG FLAGS [FIELD...]
-add_key() {
-  path="keys/$1/Kz.+013+$2"
-  { printf '; A key\nz. 3600 '; dnskey "$2" "$3" 13; } > "$path.key"
-  shift 3
-  private_file "$@" > "$path.private"
-}
-
-# A lifetime of 80 years makes the schedule the same whenever this runs.
-decades=29220d
-publish='Publish: 20200101000000'
-activate='Activate: 20200101000000'
-for method in pre-publication double-signature; do
-  add_zone $method $method $decades
-  add_key $method 00001 256 "$publish" "$activate"
-  add_key $method 00002 256
-  add_key $method 00003 257 "$publish" "$activate"
-done
-pre=keys/pre-publication/Kz.+013
-double=keys/double-signature/Kz.+013
-chmod 600 $pre+00001.private
-chmod 640 $pre+00002.private
-
-echo "plan changes nothing, and shows what roll does"
+check "plan changes nothing, and shows what roll does, and the times read back as they were written"
+add_zone_for_each_method
 cp -R keys before
 run 0 plan --keys keys
 diff -r before keys
 mv out planned
 run 0 roll --keys keys
 diff planned out
-
-echo "each method writes its timeline, and nothing else changes"
-private_file "$publish" "$activate" 'Inactive: 21000101000000' 'Delete: 21000104010000' |
-  diff - $pre+00001.private
-private_file 'Publish: 20991230230000' 'Activate: 21000101000000' | diff - $pre+00002.private
-private_file "$publish" "$activate" 'Inactive: 21000101000000' 'Delete: 21000101000000' |
-  diff - $double+00001.private
-private_file 'Publish: 20991228230000' 'Activate: 20991228230000' | diff - $double+00002.private
-diff - $pre+00002.key <<END
-; A key
-; Publish: 20991230230000 (Wed Dec 30 23:00:00 2099)
-; Activate: 21000101000000 (Fri Jan  1 00:00:00 2100)
-z. 3600 $(dnskey 00002 256 13)
-END
-diff before/pre-publication/Kz.+013+00003.private $pre+00003.private
-[ "$(ls -A keys/pre-publication)" = "$(ls -A before/pre-publication)" ]
-[ "$(ls -l $pre+00001.private | cut -c1-10)" = -rw------- ]
-[ "$(ls -l $pre+00002.private | cut -c1-10)" = -rw-r----- ]
-
-echo "the times read back as they were written"
 run 0 roll --keys keys
 sed 's/  (new)//' planned | diff - out
 
-echo "a key whose successor has gone doesn't retire"
-rm $pre+00002.key $pre+00002.private
-run 1 roll --keys keys pre-publication
-has err 'Kz.+013+00001 has no successor'
-private_file "$publish" "$activate" | diff - $pre+00001.private
-
-echo "nor does one whose successor is refused"
-: > $double+00002.private
-run 1 roll --keys keys double-signature
-has err 'Kz.+013+00001 has no successor'
-private_file "$publish" "$activate" | diff - $double+00001.private
-diff /dev/null $double+00002.private
-
-echo "a file that's out of order, negative or a pipe is refused, and its zone is left alone"
-rm -r keys before
-for zone in disordered negative pipe; do
-  add_zone $zone pre-publication 30d
-  add_key $zone 00001 256 "$publish" "$activate"
-  add_key $zone 00002 256
-done
-add_key disordered 00003 256 'Publish: 20200101000001' "$activate"
-add_key negative 00003 256 'Publish: 19691231235959'
+check "each method writes its timeline, and nothing else changes"
+add_zone_for_each_method
+zone=keys/pre-publication
+chmod 600 $zone/$k+00001.private
+chmod 640 $zone/$k+00002.private
 cp -R keys before
-mkfifo keys/pipe/Kz.+013+00003.private
+run 0 roll --keys keys
+has_times 00001 $created $signing 21000101000000 21000104010000
+has_times 00002 $created 20991230230000 21000101000000
+diff - $zone/$k+00002.key <<END
+; a key
+; Publish: 20991230230000 (Wed Dec 30 23:00:00 2099)
+; Activate: 21000101000000 (Fri Jan  1 00:00:00 2100)
+z. 3600 $(dnskey zsk 00002)
+END
+diff before/pre-publication/$k+00003.private $zone/$k+00003.private
+[ "$(ls -A $zone)" = "$(ls -A before/pre-publication)" ]
+has_mode $zone/$k+00001.private -rw-------
+has_mode $zone/$k+00002.private -rw-r-----
+zone=keys/double-signature
+has_times 00001 $created $signing 21000101000000 21000101000000
+has_times 00002 $created 20991228230000 20991228230000
+
+check "a key whose successor has gone doesn't retire"
+add_rolling_zone gone
+run 0 roll --keys keys
+rm $zone/$k+00002.key $zone/$k+00002.private
+run 1 roll --keys keys gone
+has err "$k+00001 has no successor"
+has_times 00001 $signing
+
+check "a key whose successor is refused doesn't retire"
+add_rolling_zone refused method=double-signature
+run 0 roll --keys keys
+: > $zone/$k+00002.private
+run 1 roll --keys keys refused
+has err "$k+00001 has no successor"
+has_times 00001 $signing
+diff /dev/null $zone/$k+00002.private
+
+check "a file that's out of order, negative or a pipe is refused, and its zone is left alone"
+add_rolling_zone disordered lifetime=30d
+add_key zsk 00003 20200101000001 $start
+add_rolling_zone negative lifetime=30d
+add_key zsk 00003 $created 19691231235959
+add_rolling_zone pipe lifetime=30d
+cp -R keys before
+mkfifo $zone/$k+00003.private
 run 1 roll --keys keys
 diff - err <<END
 key-timing-bridge: disordered: Kz.+013+00003.private: its times are out of order: Activate needs a Publish at or before it
 key-timing-bridge: negative: Kz.+013+00003.private:5: the time is before 1970
 key-timing-bridge: pipe: Kz.+013+00003.private isn't a regular file
 END
-rm keys/pipe/Kz.+013+00003.private
+rm $zone/$k+00003.private
 diff -r before keys
 
-echo "a zone whose rollover would end after 2106 is left alone"
-add_zone late pre-publication 36500d
-add_key late 00001 256 "$publish" "$activate"
-add_key late 00002 256
-cp -R keys/late before
+check "a zone whose rollover would end after 2106 is left alone"
+add_rolling_zone late lifetime=36500d
+cp -R keys before
 run 1 roll --keys keys late
 has err 2106
 diff -r before keys
 
-echo "a key with a file that's a link is refused, since saving would replace the link"
+check "a key with a file that's a link is refused, since saving would replace the link"
+add_rolling_zone linked lifetime=30d
+cp -R keys before
 for part in key private; do
-  mv keys/pipe/Kz.+013+00002.$part keys/pipe/moved
-  ln -s moved keys/pipe/Kz.+013+00002.$part
-  run 1 roll --keys keys pipe
-  has err "pipe: Kz.+013+00002.$part isn't a regular file"
-  mv keys/pipe/moved keys/pipe/Kz.+013+00002.$part
+  mv $zone/$k+00002.$part $zone/moved
+  ln -s moved $zone/$k+00002.$part
+  run 1 roll --keys keys linked
+  has err "linked: $k+00002.$part isn't a regular file"
+  mv $zone/moved $zone/$k+00002.$part
 done
 diff -r before keys
 
-echo "a revoked key is no successor, and a key-signing key's TTL and zone count"
-add_zone others pre-publication $decades
-add_key others 00001 256 "$publish" "$activate"
-add_key others 00002 384
+check "a revoked key is no successor, and a key-signing key's TTL and zone count"
+add_signed_zone others
+add_key revoked 00002
 run 0 roll --keys keys others
-has err 'Kz.+013+00001 needs a spare key'
-add_key others 00003 257
-echo "z. 86401 $(dnskey 00003 257 13)" > keys/others/Kz.+013+00003.key
+has err "$k+00001 needs a spare key"
+add_key ksk 00003
+set_record $k+00003 "z. 86401 $(dnskey ksk 00003)"
 run 1 roll --keys keys others
-has err 'Kz.+013+00003 has a TTL of 86401s, which is above max_ttl'
-rm keys/others/Kz.+013+00003.key
-mv keys/others/Kz.+013+00003.private keys/others/Ky.+013+00003.private
-echo "y. $(dnskey 00003 257 13)" > keys/others/Ky.+013+00003.key
+has err "$k+00003 has a TTL of 86401s, which is above max_ttl"
+rm $zone/$k+00003.key
+mv $zone/$k+00003.private $zone/Ky.+013+00003.private
+set_record Ky.+013+00003 "y. $(dnskey ksk 00003)"
 run 1 roll --keys keys others
 has err 'the folder has keys for both y. and z.'
-private_file | diff - keys/others/Kz.+013+00002.private
+private_file revoked | diff - $zone/$k+00002.private
 
-echo "an RSA key with no TTL, that has signed since 1970 began, has a rollover of its own"
-add_zone rsa pre-publication 47482d
-add_key rsa 00001 256 "$publish" "$activate"
-add_key rsa 00002 256 'Publish: 19700101000000' 'Activate: 19700101000000'
-add_key rsa 00003 256
-for tag in 00002 00003; do
-  echo "z. $(dnskey $tag 256 8)" > keys/rsa/Kz.+008+$tag.key
-  sed 's/^Algorithm:.*/Algorithm: 8 (RSASHA256)/; s/^PrivateKey:/PrivateExponent:/' \
-    keys/rsa/Kz.+013+$tag.private > keys/rsa/Kz.+008+$tag.private
-  rm keys/rsa/Kz.+013+$tag.*
-done
+epoch=19700101000000
+
+check "an RSA key with no TTL, that has signed since 1970 began, has a rollover of its own"
+add_signed_zone rsa lifetime=47482d
+add_key rsa 00002 $epoch $epoch
+add_key rsa 00003
 run 0 roll --keys keys rsa
-has err 'Kz.+013+00001 needs a spare key'
-has keys/rsa/Kz.+008+00002.private 'Inactive: 21000101000000'
-has keys/rsa/Kz.+008+00003.private 'Activate: 21000101000000'
+has err "$k+00001 needs a spare key"
+private_file rsa $epoch $epoch 21000101000000 21000104010000 | diff - $zone/Kz.+008+00002.private
+private_file rsa 20991230230000 21000101000000 | diff - $zone/Kz.+008+00003.private
 
-echo "keys of two algorithms may have the same tag"
-add_key rsa 00002 257
+check "keys of two algorithms may have the same tag"
+add_signed_zone rsa
+add_key rsa 00002 $signing
+add_key ksk 00002
 run 0 plan --keys keys rsa
 
-echo "a key that retired too early is reported, even if no other key of its algorithm signs yet"
-sed '/^Inactive/d; /^Delete/d' keys/rsa/Kz.+008+00002.private > edited
-echo 'Inactive: 20200101000000' | cat edited - > keys/rsa/Kz.+008+00002.private
+check "a key that retired too early is reported, even if no other key of its algorithm signs yet"
+add_signed_zone rsa
+add_key rsa 00002 $epoch $epoch $start
+add_key rsa 00003 20991230230000 21000101000000
 run 1 roll --keys keys rsa
 has err 'Kz.+008+00002 was retired before its successor could have propagated'
 
-echo "a key doesn't hand over to a backup of itself"
-add_zone backup pre-publication $decades
-add_key backup 00001 256 "$publish" "$activate"
-for part in key private; do
-  cp keys/backup/Kz.+013+00001.$part keys/backup/Kz.old+013+00001.$part
-done
+check "a key doesn't hand over to a backup of itself"
+add_signed_zone backup
+for part in key private; do cp $zone/$k+00001.$part $zone/Kz.old+013+00001.$part; done
 run 1 roll --keys keys backup
 has err "Kz.old+013+00001 isn't named for its DNSKEY record"
-private_file "$publish" "$activate" | diff - keys/backup/Kz.+013+00001.private
+has_times 00001 $signing
 
-echo "a private key that's read-only is rolled, and stays read-only"
-add_zone protected pre-publication $decades
-add_key protected 00001 256 "$publish" "$activate"
-add_key protected 00002 256
-chmod 400 keys/protected/*.private
+check "a private key that's read-only is rolled, and stays read-only"
+add_rolling_zone protected
+chmod 400 $zone/*.private
 run 0 roll --keys keys protected
-has keys/protected/Kz.+013+00001.private 'Inactive: 21000101000000'
-[ "$(ls -l keys/protected/*.private | grep -c '^-r--------')" = 2 ]
+has $zone/$k+00001.private 'Inactive: 21000101000000'
+for tag in 00001 00002; do has_mode $zone/$k+$tag.private -r--------; done
 
-echo "a link to a zone's folder that can't be followed is reported"
-mkdir linked
-ln -s nowhere linked/zone
-run 1 roll --keys linked
+check "a link to a zone's folder that can't be followed is reported"
+mkdir keys
+ln -s nowhere keys/zone
+run 1 roll --keys keys
 has err 'zone: '
 
-echo "runs at the same time use one spare between them"
-add_key pipe 00003 256
+check "runs at the same time use one spare between them"
+add_rolling_zone shared lifetime=30d
+add_key zsk 00003
 pids=
 for n in 1 2 3 4; do
-  "$PROGRAM" roll --keys keys pipe > out$n &
+  "$PROGRAM" roll --keys keys shared > out$n &
   pids="$pids $!"
 done
 for pid in $pids; do wait "$pid"; done
 [ "$(cat out1 out2 out3 out4 | grep -c '(new)')" = 4 ]
-private_file | diff - keys/pipe/Kz.+013+00003.private
-
-busy=keys/busy/Kz.+013
+has_times 00003
 
 # Starts roll, and stops it once it's saving. The retired keys are saved first, then the spare, and
 # then the key that signs, so it's tried again in the rare case that it got as far as the spare.
 stop_roll_midway() {
   for _ in $(seq 20); do
-    rm -rf keys/busy
-    add_zone busy pre-publication $decades
-    add_key busy 00001 256 "$publish" "$activate"
-    add_key busy 00002 256
-    for tag in $(seq 10001 10050); do
-      add_key busy "$tag" 256 'Publish: 20190101000000' "$activate" 'Inactive: 20200101000000'
-    done
-    chmod 600 $busy+00001.private
+    rm -rf keys
+    add_rolling_zone busy
+    for tag in $(seq 10001 10050); do add_key zsk "$tag" 20190101000000 $start $start; done
+    chmod 600 $zone/$k+00001.private
 
     : > err
     : > out
     "$PROGRAM" roll --keys keys busy > out 2> err &
     pid=$!
-    until [ -e keys/busy/.draft.key ] || [ -s out ] || [ -s err ]; do :; done
+    until [ -e $zone/.draft.key ] || [ -s out ] || [ -s err ]; do :; done
     kill -STOP $pid 2> /dev/null || true
-    grep -q Publish $busy+00002.key || return 0
+    grep -q Publish $zone/$k+00002.key || return 0
     kill -CONT $pid 2> /dev/null || true
     wait $pid || true
   done
@@ -249,55 +232,58 @@ resume_roll() {
 }
 
 is_left_alone() {
-  private_file "$publish" "$activate" | diff - $busy+00001.private
-  [ "$(ls -l $busy+00001.private | cut -c1-10)" = -rw------- ]
+  has_times 00001 $signing
+  has_mode $zone/$k+00001.private -rw-------
   [ $code = 1 ]
-  has err Kz.+013+00001.private
-  [ "$(grep -c Inactive $busy+00001.key)" = 0 ]
-  [ -z "$(ls -A keys/busy | grep draft)" ]
+  has err $k+00001.private
+  [ "$(grep -c Inactive $zone/$k+00001.key)" = 0 ]
+  [ -z "$(ls -A $zone | grep draft)" ]
 }
 
-echo "a key that another program is rewriting in place is left alone"
+check "a key that another program is rewriting in place is left alone"
 stop_roll_midway
 {
   resume_roll
-  private_file "$publish" "$activate" >&3
-} 3> $busy+00001.private
+  private_file zsk $signing >&3
+} 3> $zone/$k+00001.private
 is_left_alone
 
-echo "so is one that it renames away and makes again"
+check "a key that another program renames away and makes again is left alone"
 stop_roll_midway
-mv $busy+00001.private backup
+mv $zone/$k+00001.private backup
 resume_roll
-(umask 077 && cat backup > $busy+00001.private)
+(umask 077 && cat backup > $zone/$k+00001.private)
 is_left_alone
 
-echo "a zone may have thousands of keys"
-add_zone large pre-publication $decades
-add_key large 00001 256 "$publish" "$activate"
-for tag in $(seq 10001 15000); do add_key large "$tag" 256; done
+add_large_zone() {
+  add_signed_zone large
+  for tag in $(seq 10001 15000); do add_key zsk "$tag"; done
+}
+
+check "a zone may have thousands of keys"
+add_large_zone
 run 0 roll --keys keys large
 [ "$(grep -c '  spare$' out)" = 4999 ]
 
-echo "or thousands of key-signing keys that are all ready"
-add_zone ready pre-publication $decades
-ksk='"ksk": {"lifetime": "365d", "parent_delay": "1h", "ds_ttl": "1d"}'
-sed "s/}/, $ksk}/" keys/large/policy.json > keys/ready/policy.json
-for tag in $(seq 10001 12000); do add_key ready "$tag" 257 "$publish" "$activate"; done
+check "a zone may have thousands of key-signing keys that are all ready"
+add_zone ready signing_delay=2d ksk=365d
+for tag in $(seq 10001 12000); do add_key ksk "$tag" $signing; done
 run 1 plan --keys keys ready
 [ "$(grep -c '^    submit ' out)" = 1999 ]
-run 0 ds-seen --keys keys ready Kz.+013+12000
+run 0 ds-seen --keys keys ready $k+12000
 [ "$(grep -c '^    submit ' out)" = 0 ]
-has keys/ready/Kz.+013+11999.private Inactive
+has $zone/$k+11999.private Inactive
 
 # A long schedule is written at once, and short ones are buffered. Either overfills the pipe.
-echo "a run whose output is left unread doesn't hold up another"
+check "a run whose output is left unread doesn't hold up another"
+add_large_zone
+add_rolling_zone small
 long='large large large large'
-for command in "plan $long" "roll $long" "plan $(yes pipe | head -3000)"; do
+for command in "plan $long" "roll $long" "plan $(yes small | head -3000)"; do
   "$PROGRAM" --keys keys $command | {
     read -r _
     sleep 2
-    timeout 20 "$PROGRAM" roll --keys keys large pipe > out
+    timeout 20 "$PROGRAM" roll --keys keys large small > out
     cat > rest
   }
 done
