@@ -204,3 +204,102 @@ example.com
     publish   2027-03-30T22:00:00Z
     activate  2027-04-01T00:00:00Z
 END
+
+check "a zone with a key that's out of order doesn't hold up the next"
+add_zone a.example
+add_key zsk 11111 20261230000000 20270101000000
+add_key zsk 22222 20270302000000 20270301000000
+add_zone b.example
+add_key zsk 11111 20261230000000 20270101000000
+add_key zsk 22222
+plan 1
+has err 'out of order'
+diff - out <<END
+b.example
+  Kb.example.+013+11111  signing
+    publish   2026-12-30T00:00:00Z
+    activate  2027-01-01T00:00:00Z
+    inactive  2027-04-01T00:00:00Z  (new)
+    delete    2027-05-02T02:00:00Z  (new)
+  Kb.example.+013+22222  scheduled
+    publish   2027-03-30T22:00:00Z  (new)
+    activate  2027-04-01T00:00:00Z  (new)
+END
+
+check "a rollover that starts late waits in full by either method, and with no spare is overdue"
+add_zone a.example
+add_key zsk 11111 20260801000000 20260901000000
+add_key zsk 22222
+add_zone b.example method=double-signature
+add_key zsk 11111 20260801000000 20260901000000
+add_key zsk 22222
+add_zone c.example
+add_key zsk 11111 20260801000000 20260901000000
+plan 1
+has err 'overdue'
+diff - out <<END
+a.example
+  Ka.example.+013+11111  signing
+    publish   2026-08-01T00:00:00Z
+    activate  2026-09-01T00:00:00Z
+    inactive  2027-01-08T02:00:01Z  (new)
+    delete    2027-02-08T04:00:01Z  (new)
+  Ka.example.+013+22222  scheduled
+    publish   2027-01-07T00:00:01Z  (new)
+    activate  2027-01-08T02:00:01Z  (new)
+b.example
+  Kb.example.+013+11111  signing
+    publish   2026-08-01T00:00:00Z
+    activate  2026-09-01T00:00:00Z
+    inactive  2027-02-07T02:00:01Z  (new)
+    delete    2027-02-07T02:00:01Z  (new)
+  Kb.example.+013+22222  scheduled
+    publish   2027-01-07T00:00:01Z  (new)
+    activate  2027-01-07T00:00:01Z  (new)
+c.example
+  Kc.example.+013+11111  signing
+    publish   2026-08-01T00:00:00Z
+    activate  2026-09-01T00:00:00Z
+END
+
+check "a standby key is chosen if it's in time, and otherwise the oldest spare with no times"
+add_zone a.example
+add_key zsk 10000 20260701000000 20260801000000 20261101000000 20261205000000
+add_key zsk 11111 20261030000000 20261101000000
+add_key zsk 22222 Created=20261202000000
+add_key zsk 33333 Created=20261201000000
+add_key zsk 44444 20270128220000
+add_zone b.example
+add_key zsk 10000 20260701000000 20260801000000 20261101000000 20261205000000
+add_key zsk 11111 20261030000000 20261101000000
+add_key zsk 22222 Created=20261202000000
+add_key zsk 33333 Created=20261201000000
+add_key zsk 44444 20270128220001
+plan 0
+diff - out <<END
+a.example
+  Ka.example.+013+10000  removed
+  Ka.example.+013+11111  signing
+    publish   2026-10-30T00:00:00Z
+    activate  2026-11-01T00:00:00Z
+    inactive  2027-01-30T00:00:00Z  (new)
+    delete    2027-03-02T02:00:00Z  (new)
+  Ka.example.+013+44444  scheduled
+    publish   2027-01-28T22:00:00Z
+    activate  2027-01-30T00:00:00Z  (new)
+  Ka.example.+013+22222  spare
+  Ka.example.+013+33333  spare
+b.example
+  Kb.example.+013+10000  removed
+  Kb.example.+013+11111  signing
+    publish   2026-10-30T00:00:00Z
+    activate  2026-11-01T00:00:00Z
+    inactive  2027-01-30T00:00:00Z  (new)
+    delete    2027-03-02T02:00:00Z  (new)
+  Kb.example.+013+33333  scheduled
+    publish   2027-01-28T22:00:00Z  (new)
+    activate  2027-01-30T00:00:00Z  (new)
+  Kb.example.+013+22222  spare
+  Kb.example.+013+44444  scheduled
+    publish   2027-01-28T22:00:01Z
+END

@@ -280,3 +280,34 @@ example.net
     activate  2027-01-02T00:00:00Z
     ds-seen   2027-01-06T00:00:00Z
 END
+
+check "a combined key's TTL counts, and only the zones that are named are planned"
+add_zone a.example ksk=365d
+add_key ksk 33333 20260601000000 20260601000000
+set_record $k+33333 "$owner 86401 $(dnskey ksk 33333)"
+add_zone b.example
+add_key zsk 11111 20261230000000 20270101000000
+add_key zsk 22222
+add_zone c.example ksk=365d
+add_key ksk 33333 20260601000000 20260601000000
+set_record $k+33333 "$owner 86400 $(dnskey ksk 33333)"
+add_key ksk 44444
+run 1 plan --keys keys --at 2027-01-07T00:00:00Z a.example c.example
+has err 'above max_ttl'
+diff - out <<END
+c.example
+  Kc.example.+013+33333  signing  (key-signing)
+    publish   2026-06-01T00:00:00Z
+    activate  2026-06-01T00:00:00Z
+  Kc.example.+013+44444  scheduled  (key-signing)
+    publish   2027-04-30T22:00:00Z  (new)
+    activate  2027-04-30T22:00:00Z  (new)
+END
+
+check "ds-seen refuses a confirmed key that has retired"
+add_zone example.net ksk=365d
+add_key ksk 33333 20260201000000 20260201000000
+add_key ksk 44444 20261101000000 20261101000000 20261220000000 DSPublish=20261105000000
+run 1 ds-seen --keys keys example.net Kexample.net.+013+44444
+has err 'has retired'
+diff /dev/null out

@@ -86,3 +86,55 @@ add_key zsk 11111 20261201000000 20261201000000 20270213120000 20270215120000
 add_key zsk 22222 20270113100000 20270113100000
 plan 0 2027-02-14T12:00:00Z
 grep -qx '    delete    2027-02-15T12:00:00Z' out
+
+check "with double signatures, a wait runs from when a later key that isn't removed began to sign"
+add_zone a.example method=double-signature
+add_key zsk 11111 20260901000000 20260901000000 20270105000000
+add_key zsk 22222 20261220000000 20261220000000
+add_zone b.example method=double-signature
+add_key zsk 11111 20260901000000 20260901000000 20270105000000
+add_key zsk 22222 20261210000000 20261210000000 20270106000000 20270106000000
+add_key zsk 33333 20261228000000 20261228000000
+plan 0
+has err 'needs a spare'
+diff - out <<END
+a.example
+  Ka.example.+013+11111  retired
+    publish   2026-09-01T00:00:00Z
+    activate  2026-09-01T00:00:00Z
+    inactive  2027-01-05T00:00:00Z
+    delete    2027-01-20T02:00:00Z  (new)
+  Ka.example.+013+22222  signing
+    publish   2026-12-20T00:00:00Z
+    activate  2026-12-20T00:00:00Z
+b.example
+  Kb.example.+013+11111  retired
+    publish   2026-09-01T00:00:00Z
+    activate  2026-09-01T00:00:00Z
+    inactive  2027-01-05T00:00:00Z
+    delete    2027-01-28T02:00:00Z  (new)
+  Kb.example.+013+22222  removed
+  Kb.example.+013+33333  signing
+    publish   2026-12-28T00:00:00Z
+    activate  2026-12-28T00:00:00Z
+END
+
+check "a break in signing restarts a wait that was already over"
+add_zone a.example
+add_key zsk 11111 20260601000000 20260603000000 20260901000000 20270110000000
+add_key zsk 22222 20260830000000 20260901000000 20261218000000 20261219000000
+add_key zsk 33333 20261210000000 20261220000000
+plan 0
+has err 'needs a spare'
+diff - out <<END
+a.example
+  Ka.example.+013+11111  retired
+    publish   2026-06-01T00:00:00Z
+    activate  2026-06-03T00:00:00Z
+    inactive  2026-09-01T00:00:00Z
+    delete    2027-01-20T02:00:00Z  (was 2027-01-10T00:00:00Z)
+  Ka.example.+013+22222  removed
+  Ka.example.+013+33333  signing
+    publish   2026-12-10T00:00:00Z
+    activate  2026-12-20T00:00:00Z
+END

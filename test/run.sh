@@ -190,6 +190,14 @@ ln -s nowhere keys/zone
 run 1 roll --keys keys
 has err 'zone: '
 
+check "a zone's own folder won't do for --keys"
+add_zone a.example
+add_key zsk 11111 20261230000000 20270101000000
+add_key zsk 22222
+run 2 plan --keys keys/a.example --at 2027-01-07T00:00:00Z
+has err 'no zone folders'
+diff /dev/null out
+
 check "runs at the same time use one spare between them"
 add_rolling_zone shared lifetime=30d
 add_key zsk 00003
