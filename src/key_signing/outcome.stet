@@ -1,5 +1,6 @@
 // The terms of the claims on `key_signing.plan`. They describe the keys as they are once a plan is
-// saved, and know nothing of how it was made.
+// saved, and know nothing of how it was made. A term with the same name as one in
+// zone_signing/outcome.stet is a different rule, which does the same job for this kind of key.
 import ../key { Key }
 import ../key_times { Time, has_passed, or_never }
 import ../plans { Change }
